@@ -1,0 +1,129 @@
+import ./samples { at, hospital, swap_to }
+
+// The porter's side of the sample hospital, and its handovers.
+type Desk { roster: Roster, handovers: Handovers = Handovers {}, ids_used: Int = 0 }
+
+fn desk_with(swaps: [Swap]) -> Desk {
+  var roster = hospital()
+  roster.roles.truncate(1)
+  roster.roles[0].swaps = copy swaps
+  Desk { roster }
+}
+
+fn Desk.update(edit self, clock: Str, replies: [Reply] = []) {
+  var handovers = @handovers.settled(@roster, replies, at(clock)), ids_used = @ids_used
+  handovers.ask_what_is_due(@roster, at(clock), () => {
+    ids_used += 1
+    "{ids_used}"
+  })
+
+  (@handovers, @ids_used) = (handovers, ids_used)
+}
+
+// Moves on to this time, and returns who is then being asked.
+fn Desk.asked_at(edit self, clock: Str) -> Text {
+  @update(clock)
+  @handovers.unanswered().map(ask => ask.turn.person).join(" ")
+}
+
+fn Desk.reply_from(edit self, name: Str, clock: Str, answer: Answer = :accepted) -> Reply {
+  @update(clock)
+  open = @handovers.unanswered()
+  ask = open.first_where(ask => ask.turn.person == name) else panic("they haven't been asked")
+  Reply { id: ask.id, answer }
+}
+
+fn Desk.answer(edit self, name: Str, clock: Str, answer: Answer = :accepted) {
+  reply = @reply_from(name, clock, answer)
+  @update(clock, [reply])
+}
+
+fn Desk.on_duty_at(edit self, clock: Str) -> Text {
+  @update(clock)
+  @handovers.accepted_turn_at(@roster.roles[0], at(clock))?.person else "nobody"
+}
+
+test "the incoming person is asked ten minutes ahead, and is on duty from the start of the shift" {
+  var desk = desk_with([])
+  expect desk.asked_at("07:49") == "" and desk.asked_at("07:50") == "Ann"
+  desk.answer("Ann", "07:55")
+  expect desk.asked_at("07:56") == ""
+  expect desk.on_duty_at("07:59") == "nobody" and desk.on_duty_at("08:00") == "Ann"
+  expect desk.on_duty_at("12:00") == "nobody"
+  desk.answer("Bob", "13:00")
+  expect desk.on_duty_at("13:00") == "Bob"
+}
+
+test "a question stands until its shift ends, and old answers are forgotten" {
+  var desk = desk_with([])
+  expect desk.asked_at("11:59") == "Ann Bob" and desk.asked_at("12:00") == "Bob"
+  desk.answer("Bob", "12:00")
+  desk.update("20:10")
+  expect desk.handovers.asks.is_empty()
+}
+
+test "the first answer stands" {
+  var desk = desk_with([])
+  reply = desk.reply_from("Ann", "08:00", :declined)
+  desk.update("08:00", [reply])
+  desk.update("08:01", [Reply { ..reply, answer: :accepted }])
+  expect desk.on_duty_at("08:02") == "nobody" and desk.asked_at("08:02") == ""
+}
+
+test "a swap counts once it's accepted, and the role is handed back with a new question" {
+  var desk = desk_with([swap_to("Cy", "09:00", "10:00")])
+  desk.answer("Ann", "08:00")
+  expect desk.on_duty_at("09:05") == "Ann"
+  desk.answer("Cy", "09:05")
+  expect desk.on_duty_at("09:05") == "Cy" and desk.asked_at("09:50") == "Ann"
+  expect desk.on_duty_at("10:00") == "nobody"
+  desk.answer("Ann", "10:01")
+  expect desk.on_duty_at("11:45") == "Ann" and desk.asked_at("11:45") == ""
+}
+
+test "a swap that's declined, ignored or accepted after its end leaves the shift alone" {
+  var desk = desk_with([swap_to("Cy", "09:00", "10:00")])
+  desk.answer("Ann", "08:00")
+  (answer, clock) = each((Answer.declined, "09:00"), (:pending, "09:00"), (:accepted, "10:00"))
+  reply = desk.reply_from("Cy", "09:00", answer)
+  desk.update(clock, [reply])
+  expect desk.on_duty_at("10:00") == "Ann" and desk.asked_at("10:00") == ""
+}
+
+test "a late acceptance of a canceled or deleted swap changes nothing, even if it's put back" {
+  wanted = swap_to("Cy", "09:00", "10:00")
+  var desk = desk_with([wanted])
+  desk.answer("Ann", "08:00")
+  late = desk.reply_from("Cy", "09:00")
+
+  desk.roster.roles[0].swaps = if each(true, false) {
+    []
+  } else {
+    [Swap { ..wanted, canceled: true }]
+  }
+
+  desk.update("09:01", [late])
+  expect desk.on_duty_at("09:01") == "Ann" and desk.asked_at("09:01") == ""
+
+  desk.roster.roles[0].swaps = [wanted]
+  desk.update("09:02")
+  desk.update("09:02", [late])
+  expect desk.on_duty_at("09:02") == "Ann" and desk.asked_at("09:02") == "Cy"
+}
+
+test "canceling a swap that has begun gives the role back to the shift" {
+  var desk = desk_with([swap_to("Cy", "09:00", "10:00")])
+  desk.answer("Ann", "08:00")
+  desk.answer("Cy", "09:00")
+  desk.roster.roles[0].swaps[0].canceled = true
+  expect desk.on_duty_at("09:30") == "Ann" and desk.on_duty_at("10:30") == "Ann"
+}
+
+test "a shift keeps its acceptance if its end moves, but not if it goes to someone else" {
+  var desk = desk_with([])
+  desk.answer("Ann", "08:00")
+  desk.roster.roles[0].shifts[0].end = at("11:00")
+  expect desk.on_duty_at("09:00") == "Ann"
+  desk.roster.roles[0].shifts[0].person = "Cy"
+  expect desk.on_duty_at("09:00") == "nobody" and desk.asked_at("09:00") == "Cy"
+}

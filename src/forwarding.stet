@@ -1,0 +1,190 @@
+// The phone system's forwarding table, and which changes to it are safe.
+import json { Json }
+import ./plan { Target }
+import ./roster { Person, Role, Roster }
+
+// `forwards` has every line that's forwarded, including handsets and the switchboard. The revision
+// changes whenever any of them does.
+pub data Table is Json { revision: Int, forwards: Map<Text, Text> }
+
+// A change that's safe to make to one revision of the table. The phone system refuses it at any
+// other, so it does no harm if it arrives late, or after somebody else's change.
+pub check Permit { pub number: Text, pub to: Text, pub revision: Int }
+
+// Returns the line that rings when `number` is dialed, or none if the call goes round in a loop or
+// passes through `avoiding`.
+pub fn Table.end_of(self, number: Text, avoiding: Text? = none) -> Text? {
+  claim (result is not none) == rings(SpecMap.of(@forwards), number, @forwards.size, avoiding)
+
+  var line = number
+  for hops in 0..=@forwards.size {
+    invariant rings(SpecMap.of(@forwards), number, @forwards.size, avoiding)
+      == rings(SpecMap.of(@forwards), line, @forwards.size - hops, avoiding)
+
+    if line == avoiding { return none }
+    line = @forwards.get(line) else return line
+  }
+
+  none
+}
+
+fn has_room(roster: Roster, forwards: Map<Text, Text>, person: Person) -> Bool {
+  held = forwards.count((number, to) => {
+    to == person.handset and roster.roles.any(role => role.number == number)
+  })
+
+  held < person.max_roles
+}
+
+// Every change has to pass this, whatever the plan says.
+pub fn Table.permit(self, roster: Roster, role: Role, to: Text) -> Permit? {
+  claim if result is some(permit) {
+    permit.number == role.number and permit.to == to and permit.revision == @revision
+  }
+
+  claim if result is not none { @is_safe(roster, role, to) }
+
+  // The switchboard is only ever refused to prevent a loop.
+  claim if to == roster.switchboard and roster.owner_of(to) is none and not @forwards.has(to) {
+    result is not none or to == role.number
+  }
+
+  if to != roster.switchboard and roster.owner_of(to) is none { return none }
+  for person in roster.staff {
+    if person.handset != to { continue }
+    if not role.qualified.has(person.name) or not has_room(roster, @forwards, person) {
+      return none
+    }
+  }
+
+  if @end_of(to, avoiding: role.number) is none { return none }
+  proof no_new_loops(SpecMap.of(@forwards), role.number, to, @forwards.size)
+  Permit { number: role.number, to, revision: @revision }
+}
+
+// How often each change has been tried since the forwarder last rested. A change that keeps failing
+// has to give way to the others.
+pub type Tries { counts: Map<(Text, Text), Int> = Map() }
+
+const max_tries = 2
+
+pub fn Tries.new() -> Tries { Tries {} }
+
+pub fn Tries.add(edit self, permit: Permit) { @counts.increment((permit.number, permit.to)) }
+
+fn Tries.count(self, number: Text, to: Text) -> Int { @counts.get((number, to)) else 0 }
+
+// Returns the next change on the way to the targets, which has one for each role.
+pub fn Table.next_change(self, roster: Roster, targets: [Target], tries: Tries) -> Permit? {
+  claim if result is some(permit) {
+    permit.revision == @revision and any role in roster.roles {
+      role.number == permit.number and @is_safe(roster, role, permit.to)
+    }
+  }
+
+  for earlier_tries in 0..max_tries {
+    for index, target in targets {
+      if @forwards.get(target.number) == target.to { continue }
+      if tries.count(target.number, target.to) != earlier_tries { continue }
+      if @permit(roster, roster.roles[index], target.to) is some(permit) { return permit }
+    }
+  }
+
+  // What's left can't go straight to its target, as when two people trade roles and neither has
+  // room for both. It waits at the switchboard, least important first, which frees its holder.
+  for index, target in reverse targets {
+    current = @forwards.get(target.number)
+    if current == target.to or current == roster.switchboard { continue }
+    if tries.count(target.number, roster.switchboard) >= max_tries { continue }
+    if @permit(roster, roster.roles[index], roster.switchboard) is some(permit) { return permit }
+  }
+
+  none
+}
+
+// ## What makes a change safe
+
+spec fn Table.is_safe(self, roster: Roster, role: Role, to: Text) -> Bool {
+  before = SpecMap.of(@forwards)
+  after = before.with_entry(role.number, to)
+  is_qualified = to == roster.switchboard
+    or any person in roster.staff { person.handset == to and role.qualified.has(person.name) }
+
+  // Someone who was over their limit already, by another's doing, at least gains nothing.
+  overloads_nobody = every person in roster.staff {
+    roles_held(roster, after, person) <= max(person.max_roles, roles_held(roster, before, person))
+  }
+
+  // The number rings somewhere, and so does every line that did before.
+  makes_no_loop = rings(after, role.number, @forwards.size + 1, none)
+    and every line: Text, hops: Int {
+      if rings(before, line, hops, none) { rings(after, line, hops + @forwards.size + 1, none) }
+    }
+
+  is_qualified and overloads_nobody and makes_no_loop
+}
+
+spec fn roles_held(roster: Roster, forwards: SpecMap<Text, Text>, person: Person) -> Int {
+  forwards.entry_list().count(
+    entry => entry.value == person.handset and roster.roles.any(role => role.number == entry.key)
+  )
+}
+
+// A call to the line comes to rest within this many hops, and doesn't pass through `avoiding`.
+spec fn rings(forwards: SpecMap<Text, Text>, line: Text, hops: Int, avoiding: Text?) -> Bool {
+  if hops < 0 or line == avoiding { return false }
+  next = forwards.get(line) else return true
+  rings(forwards, next, hops - 1, avoiding)
+}
+
+proof fn no_new_loops(forwards: SpecMap<Text, Text>, number: Text, to: Text, size: Int) {
+  require rings(forwards, to, size, number)
+  claim rings(forwards.with_entry(number, to), number, size + 1, none)
+  claim every line: Text, hops: Int {
+    if rings(forwards, line, hops, none) {
+      rings(forwards.with_entry(number, to), line, hops + size + 1, none)
+    }
+  } by {
+    still_rings(forwards, number, to, size, line, hops)
+  }
+
+  is_unaffected(forwards, number, to, to, size, size)
+}
+
+// A call that doesn't pass through the number goes as it did before, and spare hops do no harm.
+proof fn is_unaffected(
+  forwards: SpecMap<Text, Text>,
+  number: Text,
+  to: Text,
+  line: Text,
+  hops: Int,
+  more: Int,
+) {
+  claim if rings(forwards, line, hops, number) and hops <= more {
+    rings(forwards.with_entry(number, to), line, more, none)
+  }
+
+  if hops >= 0 and forwards.get(line) is some(next) {
+    is_unaffected(forwards, number, to, next, hops - 1, more - 1)
+  }
+}
+
+// Any other call goes as it did until it reaches the number, and then follows the new target.
+proof fn still_rings(
+  forwards: SpecMap<Text, Text>,
+  number: Text,
+  to: Text,
+  size: Int,
+  line: Text,
+  hops: Int,
+) {
+  require rings(forwards, to, size, number)
+  claim if rings(forwards, line, hops, none) {
+    rings(forwards.with_entry(number, to), line, hops + size + 1, none)
+  }
+
+  is_unaffected(forwards, number, to, to, size, hops + size)
+  if hops >= 0 and forwards.get(line) is some(next) {
+    still_rings(forwards, number, to, size, next, hops - 1)
+  }
+}

@@ -1,15 +1,28 @@
-// dutyphone check ROSTER
+// The command line. README.md describes each command.
 import cli
+import client
 import io
+import sockets
+import ./phones
 import ./roster
+import ./worker
 
 // Keeps duty numbers forwarded to the right handsets.
 data Options { command: Command }
 
 type Command =
+  | run(roster: cli.File)    // keep the numbers forwarded, until stopped
   | check(roster: cli.File)  // say whether a roster can be used
 
 Options is cli.Cli { command as "COMMAND" }
+
+// Stopping leaves every number forwarded as it is.
+fn run_worker(roster_path: Path) {
+  with Http = client.new_pool(quiet: true) {
+    system = phones.from_env()
+    _ = sockets.until_signal([:int, :term, :hup], 10s, () => worker.run(system, roster_path))
+  }
+}
 
 fn check_roster(path: Path) {
   checked = roster.parse(roster.read_file(path))
@@ -21,6 +34,7 @@ fn check_roster(path: Path) {
 fn main() -> u8 {
   options = cli.read<Options>("dutyphone") catch e { return cli.report(e) }
   match options.command {
+    :run(file) => run_worker(file.path())
     :check(file) => check_roster(file.path())
   } catch e {
     return io.report(1, "dutyphone: {e}")

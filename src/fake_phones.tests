@@ -1,0 +1,58 @@
+// A phone system for the sample hospital. It fails the test at any change that breaks a rule.
+import json
+import server/scenarios { FakeResponse, PeerRequest, Peers }
+
+pub shared type FakePhones {
+  pub reachable: List<Text> = ["201", "202", "203", "204", "205"],
+  pub forwards: Map<Text, Text> = Map(),
+  pub revision: Int = 0,
+  pub changes: List<Text> = [],
+  pub ignored_number: Text = "",  // Changes to this one are acknowledged, and not made.
+}
+
+pub FakePhones is Peers {
+  fn respond(edit self, request: PeerRequest) -> FakeResponse {
+    if request.header("authorization") != "Bearer secret" { return FakeResponse { status: 401 } }
+    match request.route {
+      ["GET", "handsets"] => FakeResponse {
+        body: json.object().put("reachable", @reachable).finish(),
+      }
+      ["GET", "forwards"] => FakeResponse {
+        body: json.object().put("revision", @revision).put("forwards", @forwards).finish(),
+      }
+      ["PUT", "forwards", number] => {
+        if request.int_at("if_revision") != @revision { return FakeResponse { status: 409 } }
+        if number != @ignored_number { @change(number, request.text_at("to")) }
+        FakeResponse {}
+      }
+      else => FakeResponse { status: 404 }
+    }
+  }
+}
+
+fn FakePhones.change(edit self, number: Text, to: Text) {
+  @forward_by_hand(number, to)
+  @changes.push("{number}>{to}")
+
+  allowed: List<Text> = if number == "400" { ["201", "202", "203", "204"] } else { ["201", "204"] }
+  expect to == "100" or allowed.has(to)
+  expect to == "100" or @forwards.get("400") != @forwards.get("401")
+
+  var line = number
+  for _ in 0..10 { line = @forwards.get(line) else break }
+  expect not @forwards.has(line)
+}
+
+pub fn FakePhones.forward_by_hand(edit self, number: Text, to: Text) {
+  @forwards[number] = to
+  @revision += 1
+}
+
+pub fn FakePhones.switch_off(edit self, handset: Text) {
+  @reachable.retain(other => other != handset)
+}
+
+// Returns where the porter's number and the pharmacist's are forwarded.
+pub fn FakePhones.duty_lines(self) -> Text {
+  "{@forwards.get("400") else "-"} {@forwards.get("401") else "-"}"
+}

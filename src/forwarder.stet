@@ -1,0 +1,49 @@
+// The job that keeps the phone system's forwarding in line with the plan.
+import ./board { Board }
+import ./forwarding { Table, Tries }
+import ./phones { Phones }
+import ./plan { Situation, Target }
+import ./rounds { Warnings }
+
+pub fn run(phones: Phones) {
+  rounds.repeat((edit warnings) => bring_into_line(phones, edit warnings))
+}
+
+// Makes one change at a time. A reply to a change proves nothing, so each is followed by reading
+// the table back, and by planning again from whatever has happened meanwhile.
+fn bring_into_line(phones: Phones, edit warnings: Warnings) {
+  var tries = Tries.new()
+  loop {
+    table = phones.forwarding() catch e { return warnings.add("can't read the forwarding: {e}") }
+    reachable = Board.reachable() else return
+    desk = Board.desk()
+    targets = Situation {
+      roster: desk.roster.value,
+      handovers: desk.handovers.value,
+      reachable,
+      forwards: table.forwards,
+      now: Clock.now(),
+    }.targets()
+
+    permit = table.next_change(desk.roster.value, targets, tries)
+      else return warn_of_misses(table, targets, edit warnings)
+
+    tries.add(permit)
+    phones.forward(permit) catch e {
+      warnings.add("can't forward {permit.number} to {permit.to}: {e}")
+    }
+  }
+}
+
+fn warn_of_misses(table: Table, targets: [Target], edit warnings: Warnings) {
+  for target in targets {
+    actual = table.forwards.get(target.number) else "nowhere"
+    if table.end_of(target.number) is none {
+      warnings.add("calls to {target.number} go round in a loop")
+    } else if actual != target.to {
+      warnings.add(
+        "number {target.number} should be forwarded to {target.to}, but goes to {actual}"
+      )
+    }
+  }
+}

@@ -1,0 +1,28 @@
+// The phone system's API, which README.md describes.
+import json { Json }
+import web
+import ./forwarding { Permit, Table }
+
+pub type Phones { api: web.Client }
+
+// Calls aren't retried here, since the next round starts again from what's true by then.
+pub fn from_env() -> Phones {
+  Phones {
+    api: web.Client { ..web.from_env(url: "PHONES_URL", bearer: "PHONES_TOKEN"), timeout: 5s },
+  }
+}
+
+data Handsets is Json { reachable: List<Text> }
+
+pub fn Phones.reachable(self) -> Set<Text> {
+  Set.of(@api.get_json<Handsets>("/handsets").reachable)
+}
+
+pub fn Phones.forwarding(self) -> Table { @api.get_json<Table>("/forwards") }
+
+data Change is Json { to: Text, if_revision: Int }
+
+pub fn Phones.forward(self, permit: Permit) {
+  body = json.encode(Change { to: permit.to, if_revision: permit.revision })
+  _ = @api.request("/forwards/{permit.number}", web.Request { method: "PUT", body: :json(body) })
+}

@@ -1,13 +1,24 @@
 // What the worker's jobs share. Each field is written by one job, and none waits for another.
-import ./handovers { Handovers }
+import ./handovers { Handovers, Reply }
 import ./roster { Roster }
 
 // The roster, and the answers that were settled against that same roster.
 pub data Desk { roster: Frozen<Roster>, handovers: Frozen<Handovers> }
 
-pub type Whiteboard { latest_desk: Desk, handsets: Set<Text>? = none }
+pub type Whiteboard {
+  latest_desk: Desk,
+  handsets: Set<Text>? = none,
+  latest_replies: List<Reply> = [],
+}
 
-pub shared port Board = Whiteboard { desk, set_desk, reachable, set_reachable }
+pub shared port Board = Whiteboard {
+  desk,
+  set_desk,
+  reachable,
+  set_reachable,
+  replies,
+  set_replies,
+}
 
 pub fn Whiteboard.new(take desk: Desk) -> Whiteboard { Whiteboard { latest_desk: desk } }
 
@@ -17,3 +28,6 @@ fn Whiteboard.set_desk(edit self, take desk: Desk) { @latest_desk = desk }
 // Returns none until the handsets have been polled.
 fn Whiteboard.reachable(self) -> Set<Text>? { @handsets }
 fn Whiteboard.set_reachable(edit self, take handsets: Set<Text>) { @handsets = handsets }
+
+fn Whiteboard.replies(self) -> List<Reply> { @latest_replies }
+fn Whiteboard.set_replies(edit self, take replies: List<Reply>) { @latest_replies = replies }

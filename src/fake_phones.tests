@@ -2,10 +2,14 @@
 import json
 import server/scenarios { FakeResponse, PeerRequest, Peers }
 
+pub data Prompt { handset: Text, text: Text, answer: Text = "pending" }
+
 pub shared type FakePhones {
   pub reachable: List<Text> = ["201", "202", "203", "204", "205"],
   pub forwards: Map<Text, Text> = Map(),
   pub revision: Int = 0,
+  pub prompts: Map<Text, Prompt> = Map(),
+  pub accepting: List<Text> = [],  // These handsets accept each prompt as it arrives.
   pub changes: List<Text> = [],
   pub ignored_number: Text = "",  // Changes to this one are acknowledged, and not made.
 }
@@ -23,6 +27,22 @@ pub FakePhones is Peers {
       ["PUT", "forwards", number] => {
         if request.int_at("if_revision") != @revision { return FakeResponse { status: 409 } }
         if number != @ignored_number { @change(number, request.text_at("to")) }
+        FakeResponse {}
+      }
+      ["GET", "prompts"] => {
+        listed = @prompts.map(
+          (id, prompt) => json.object().put("id", id).put("answer", prompt.answer).finish()
+        )
+        FakeResponse { body: json.object().raw_list("prompts", listed).finish() }
+      }
+      ["PUT", "prompts", id] => {
+        handset = request.text_at("handset")
+        answer = if @accepting.has(handset) { "accepted" } else { "pending" }
+        _ = @prompts.get_or_insert(id, Prompt { handset, text: request.text_at("text"), answer })
+        FakeResponse {}
+      }
+      ["DELETE", "prompts", id] => {
+        @prompts.swap_remove(id)
         FakeResponse {}
       }
       else => FakeResponse { status: 404 }
@@ -55,4 +75,20 @@ pub fn FakePhones.switch_off(edit self, handset: Text) {
 // Returns where the porter's number and the pharmacist's are forwarded.
 pub fn FakePhones.duty_lines(self) -> Text {
   "{@forwards.get("400") else "-"} {@forwards.get("401") else "-"}"
+}
+
+// Returns the question that a handset is showing, or "" if there's none.
+pub fn FakePhones.question_on(self, handset: Text) -> Text {
+  for _, prompt in @prompts {
+    if prompt.handset == handset and prompt.answer == "pending" { return prompt.text }
+  }
+
+  ""
+}
+
+pub fn FakePhones.answer(edit self, handset: Text, answer: Text) {
+  expect @question_on(handset) != ""
+  for _, edit prompt in @prompts {
+    if prompt.handset == handset { prompt.answer = answer }
+  }
 }

@@ -13,6 +13,7 @@ pub type Answer = pending | accepted | declined
 pub data Ask { id: Text, turn: Turn, answer: Answer = :pending }
 
 pub data Reply { id: Text, answer: Answer }
+pub Reply is Json
 
 pub type Handovers { pub readonly asks: List<Ask> = [] }
 pub Handovers is Json { is_saved = true }

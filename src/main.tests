@@ -1,12 +1,13 @@
 // These tests run the real main on a simulated disk, network and clock.
 import json
+import server/scenarios { Behavior, move_clock, set_peer_behavior }
 import server/scenarios {
   HostProcess, Peers, becomes_true, consistently, peer_address, run_command, set_peer,
   start_command, wait, write_file,
 }
 import ./fake_phones { FakePhones }
 import ./roster { Roster }
-import ./samples { hospital }
+import ./samples { at, hospital, period, swap_to }
 
 with scenarios
 with Peers = FakePhones {}
@@ -105,5 +106,136 @@ test "an outage of the phone system moves nothing" {
     set_peer("phones", :ok)
     expect stays("203 100") and Peers.changes.size == 2
     expect worker.stderr().contains("warning: can't poll the handsets")
+  })
+}
+
+fn is_asked(handset: Text) -> Bool { becomes_true(10s, () => Peers.question_on(handset) != "") }
+
+fn skip_to(clock: Str) { move_clock(at(clock) - Clock.now()) }
+
+fn write_roster(change: fn(edit Roster)) {
+  var changed = hospital()
+  change(edit changed)
+  write_file("roster.json", json.encode(changed))
+}
+
+// Starts the worker, and has Ann and Dee accept their shifts.
+fn start_morning() -> HostProcess {
+  Peers.accepting = ["201", "204"]
+  worker = start_worker()
+  expect soon("201 204")
+  worker
+}
+
+test "a handover waits for the incoming person to accept" {
+  in_hospital(() => {
+    _ = start_morning()
+    skip_to("11:55")
+    expect is_asked("202")
+    expect Peers.question_on("202") == "Take Porter (400) for your shift, from Mon 12:00?"
+
+    skip_to("12:01")
+    expect stays("201 204")
+    Peers.answer("202", "accepted")
+    expect soon("202 204") and becomes_true(10s, () => Peers.prompts.is_empty())
+  })
+}
+
+test "a shift that's declined goes to cover" {
+  in_hospital(() => {
+    _ = start_morning()
+    skip_to("12:09")
+    expect is_asked("202")
+    Peers.answer("202", "declined")
+    skip_to("12:10")
+    expect soon("203 204") and stays("203 204")
+  })
+}
+
+test "a prompt that the phone system loses is shown again" {
+  in_hospital(() => {
+    _ = start_worker()
+    expect is_asked("201")
+    Peers.prompts.clear()
+    expect is_asked("201")
+  })
+}
+
+test "a break that's added to the roster is covered" {
+  in_hospital(() => {
+    _ = start_morning()
+    write_roster(changed => changed.staff[0].breaks = [period("09:00", "09:30")])
+    expect soon("203 204")
+    skip_to("09:30")
+    expect soon("201 204")
+  })
+}
+
+fn offer_swap_to_bob() {
+  write_roster(changed => changed.roles[0].swaps = [swap_to("Bob", "09:00", "10:00")])
+  expect is_asked("202")
+}
+
+test "a swap moves the number when it's accepted, and back when it's canceled" {
+  in_hospital(() => {
+    _ = start_morning()
+    offer_swap_to_bob()
+    expect Peers.question_on("202") == "Take Porter (400) as a swap, from Mon 09:00?"
+    Peers.answer("202", "accepted")
+    expect soon("202 204")
+    write_roster(_ => {})
+    expect soon("201 204")
+  })
+}
+
+test "a swap that's accepted just after it was canceled changes nothing" {
+  in_hospital(() => {
+    _ = start_morning()
+    offer_swap_to_bob()
+    simulate(only: [], () => {
+      wait(each(0ms, 500ms, 1500ms))
+      write_roster(_ => {})
+      Peers.answer("202", "accepted")
+      wait(10s)
+    })
+
+    expect not Peers.changes.has("400>202")
+    expect becomes_true(20s, () => Peers.prompts.is_empty()) and Peers.duty_lines() == "201 204"
+  })
+}
+
+test "while the roster is broken the last good one is used, but no swap is accepted" {
+  in_hospital(() => {
+    worker = start_morning()
+    offer_swap_to_bob()
+    write_file("roster.json", "half a roster")
+    Peers.answer("202", "accepted")
+    expect stays("201 204")
+      and worker.stderr().contains("warning: still using the last good roster")
+
+    Peers.accepting.push("202")
+    skip_to("12:00")
+    expect soon("202 204")
+  })
+}
+
+test "a swap that was accepted while the roster was broken goes ahead if it's still wanted" {
+  in_hospital(() => {
+    _ = start_morning()
+    offer_swap_to_bob()
+    write_file("roster.json", "")
+    Peers.answer("202", "accepted")
+    wait(10s)
+    write_roster(changed => changed.roles[0].swaps = [swap_to("Bob", "09:00", "10:00")])
+    expect soon("202 204")
+  })
+}
+
+test "prompts that hang don't hold up cover" {
+  in_hospital(() => {
+    _ = start_morning()
+    set_peer_behavior("phones", Behavior { path: "/prompts", response: :stall })
+    Peers.switch_off("201")
+    expect becomes_true(13s, () => Peers.duty_lines() == "203 204")
   })
 }

@@ -2,6 +2,7 @@
 import json { Json }
 import web
 import ./forwarding { Permit, Table }
+import ./handovers { Reply }
 
 pub type Phones { api: web.Client }
 
@@ -25,4 +26,20 @@ data Change is Json { to: Text, if_revision: Int }
 pub fn Phones.forward(self, permit: Permit) {
   body = json.encode(Change { to: permit.to, if_revision: permit.revision })
   _ = @api.request("/forwards/{permit.number}", web.Request { method: "PUT", body: :json(body) })
+}
+
+data Prompts is Json { prompts: List<Reply> }
+
+// Returns each prompt that hasn't been withdrawn, whether or not it has been answered.
+pub fn Phones.prompts(self) -> List<Reply> { @api.get_json<Prompts>("/prompts").prompts }
+
+data Message is Json { handset: Text, text: Text }
+
+pub fn Phones.show_prompt(self, id: Str, handset: Str, text: Str) {
+  body = json.encode(Message { handset, text })
+  _ = @api.request("/prompts/{id}", web.Request { method: "PUT", body: :json(body) })
+}
+
+pub fn Phones.withdraw_prompt(self, id: Str) {
+  _ = @api.request("/prompts/{id}", web.Request { method: "DELETE" })
 }

@@ -1,22 +1,26 @@
 // Runs the jobs side by side, so that a slow service or a slow disk holds up only its own.
+import system
 import tasks
-import ./board { Board, Desk, Whiteboard }
+import zone
+import ./board { Board, Whiteboard }
+import ./clerk { Clerk }
 import ./forwarder
-import ./handovers { Handovers }
 import ./phones { Phones }
+import ./prompter
 import ./reachability { Reachability }
-import ./roster
 import ./rounds
 
 // Runs until the task is canceled.
 pub fn run(phones: Phones, roster_path: Path) {
-  desk = Desk {
-    roster: Frozen.of(roster.parse(roster.read_file(roster_path))),
-    handovers: Frozen.of(Handovers.new()),
-  }
-
-  with Board = Whiteboard.new(desk) {
-    _ = tasks.all(() => forwarder.run(phones), () => poll_handsets(phones))
+  local_zone = zone.local(system.time_zone())
+  var clerk = Clerk.open(roster_path)
+  with Board = Whiteboard.new(clerk.desk()) {
+    _ = tasks.all(
+      () => clerk.run(),
+      () => forwarder.run(phones),
+      () => prompter.run(phones, local_zone),
+      () => poll_handsets(phones),
+    )
   }
 }
 

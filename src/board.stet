@@ -3,7 +3,7 @@ import ./handovers { Handovers, Reply }
 import ./roster { Roster }
 
 // The roster, and the answers that were settled against that same roster.
-pub data Desk { roster: Frozen<Roster>, handovers: Frozen<Handovers> }
+pub data Desk { roster: Frozen<Roster>, handovers: Frozen<Handovers>, is_saved: Bool }
 
 pub type Whiteboard {
   latest_desk: Desk,

@@ -1,7 +1,10 @@
-// The job that follows the roster file, and matches people's answers to it.
+// The job that follows the roster file, and matches people's answers to it, and saves them.
+import error
+import io
+import json
 import uuid
 import ./board { Board, Desk }
-import ./handovers { Ask, Handovers }
+import ./handovers { Ask, Handovers, Reply }
 import ./roster { Roster }
 import ./rounds { Warnings }
 
@@ -10,15 +13,34 @@ pub type Clerk {
   source: List<u8>,  // What `current` was parsed from.
   current: Frozen<Roster>,
   handovers: Handovers,
+  saved_path: Path,
+  saved: Handovers,
 }
 
-pub fn Clerk.open(take roster_path: Path) -> Clerk {
+// `replies` are those that were waiting when the worker started.
+pub fn Clerk.open(take roster_path: Path, state: Path, replies: [Reply]) -> Clerk {
   source = roster.read_file(roster_path)
   current = Frozen.of(roster.parse(source))
-  Clerk { roster_path, source, current, handovers: Handovers.new() }
+  saved_path: Path = "{state}/handovers.json"
+  saved = load(saved_path)
+
+  // The roster may have changed while the worker was stopped.
+  handovers = saved.settled(current.value, replies, Clock.now())
+  Clerk { roster_path, source, current, handovers, saved_path, saved }
 }
 
-pub fn Clerk.desk(self) -> Desk { Desk { roster: @current, handovers: Frozen.of(@handovers) } }
+fn load(path: Path) -> Handovers {
+  contents = io.read(path) catch io.Error { reason: :missing, .. } { return Handovers.new() }
+  json.decode_saved<Handovers>(contents) catch e {
+    fail error.other("{path.display()} is damaged, so remove it to ask everyone again: {e}")
+  }
+}
+
+pub fn Clerk.desk(self) -> Desk {
+  Desk { roster: @current, handovers: Frozen.of(@handovers), is_saved: @is_saved() }
+}
+
+fn Clerk.is_saved(self) -> Bool { @handovers.asks == @saved.asks }
 
 pub fn Clerk.run(edit self) { rounds.repeat((edit warnings) => @catch_up(edit warnings)) }
 
@@ -42,7 +64,19 @@ fn Clerk.catch_up(edit self, edit warnings: Warnings) {
   }
 
   @handovers = handovers
+
+  // Calls matter more than the file, so a failed save stops nothing.
+  @save() catch e {
+    warnings.add("can't save the answers, so a restart may ask again: {e}")
+  }
+
   Board.set_desk(@desk())
+}
+
+fn Clerk.save(edit self) {
+  if @is_saved() { return }
+  io.save(@saved_path, json.encode(@handovers))
+  @saved = @handovers
 }
 
 fn Clerk.reload_roster(edit self) {

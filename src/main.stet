@@ -11,16 +11,16 @@ import ./worker
 data Options { command: Command }
 
 type Command =
-  | run(roster: cli.File)    // keep the numbers forwarded, until stopped
-  | check(roster: cli.File)  // say whether a roster can be used
+  | run(roster: cli.File, state: cli.File)  // keep the numbers forwarded, until stopped
+  | check(roster: cli.File)                 // say whether a roster can be used
 
 Options is cli.Cli { command as "COMMAND" }
 
 // Stopping leaves every number forwarded as it is.
-fn run_worker(roster_path: Path) {
+fn run_worker(roster_path: Path, state: Path) {
   with Http = client.new_pool(quiet: true) {
-    system = phones.from_env()
-    _ = sockets.until_signal([:int, :term, :hup], 10s, () => worker.run(system, roster_path))
+    api = phones.from_env()
+    _ = sockets.until_signal([:int, :term, :hup], 10s, () => worker.run(api, roster_path, state))
   }
 }
 
@@ -34,7 +34,7 @@ fn check_roster(path: Path) {
 fn main() -> u8 {
   options = cli.read<Options>("dutyphone") catch e { return cli.report(e) }
   match options.command {
-    :run(file) => run_worker(file.path())
+    :run(file, state) => run_worker(file.path(), state.path())
     :check(file) => check_roster(file.path())
   } catch e {
     return io.report(1, "dutyphone: {e}")

@@ -1,6 +1,7 @@
 // These tests run the real main on a simulated disk, network and clock.
 import json
-import server/scenarios { Behavior, move_clock, set_peer_behavior }
+import random
+import server/scenarios { Behavior, move_clock, power_loss, set_disk_fault, set_peer_behavior }
 import server/scenarios {
   HostProcess, Peers, becomes_true, consistently, peer_address, run_command, set_peer,
   start_command, wait, write_file,
@@ -22,7 +23,7 @@ fn in_hospital(sample: Roster = hospital(), scene: fn()) {
   )
 }
 
-fn start_worker() -> HostProcess { start_command("run roster.json") }
+fn start_worker() -> HostProcess { start_command("run roster.json state") }
 
 // Says whether the porter's number and the pharmacist's soon go to these lines.
 fn soon(lines: Str) -> Bool { becomes_true(20s, () => Peers.duty_lines() == lines) }
@@ -237,5 +238,114 @@ test "prompts that hang don't hold up cover" {
     set_peer_behavior("phones", Behavior { path: "/prompts", response: :stall })
     Peers.switch_off("201")
     expect becomes_true(13s, () => Peers.duty_lines() == "203 204")
+  })
+}
+
+test "a restart moves no number, and asks nobody again" {
+  in_hospital(() => {
+    _ = start_morning()
+    offer_swap_to_bob()
+    wait(10s)
+    (changes, prompts) = (copy Peers.changes, Peers.prompts.keys())
+    Peers.accepting = []
+
+    power_loss()
+    _ = start_worker()
+    wait(20s)
+    expect Peers.changes == changes and Peers.prompts.keys() == prompts
+    Peers.answer("202", "accepted")
+    expect soon("202 204")
+  })
+}
+
+test "a swap that's canceled and then accepted while the worker is stopped changes nothing" {
+  in_hospital(() => {
+    worker = start_morning()
+    offer_swap_to_bob()
+    worker.signal(:kill)
+    write_roster(_ => {})
+    Peers.answer("202", "accepted")
+    _ = start_worker()
+    expect stays("201 204") and Peers.prompts.is_empty()
+  })
+}
+
+test "a full disk stops no handover" {
+  in_hospital(() => {
+    worker = start_morning()
+    set_disk_fault(:full)
+    Peers.accepting.push("202")
+    skip_to("12:00")
+    expect soon("202 204") and worker.stderr().contains("warning: can't save the answers")
+    set_disk_fault(:ok)
+    expect becomes_true(5s, () => worker.stderr().contains("cleared: can't save the answers"))
+  })
+}
+
+test "an answer that couldn't be saved is found again after a power cut" {
+  in_hospital(() => {
+    _ = start_morning()
+    offer_swap_to_bob()
+    set_disk_fault(:full)
+    Peers.answer("202", "accepted")
+    expect soon("202 204") and stays("202 204")
+
+    power_loss()
+    set_disk_fault(:ok)
+    _ = start_worker()
+    expect stays("202 204")
+  })
+}
+
+test "the worker won't start beside another, or with a damaged file" {
+  in_hospital(() => {
+    worker = start_morning()
+    second = run_command("run roster.json state")
+    expect second.exit_code == 1 and second.stderr.contains("another worker is using")
+
+    worker.signal(:kill)
+    write_file(each("roster.json", "state/handovers.json"), "[")
+    expect run_command("run roster.json state").exit_code == 1
+  })
+}
+
+// The fake phone system checks the rules at each change, including those that arrive late.
+test "whatever fails while two people trade roles, no rule is broken and the trade is made" {
+  in_hospital(() => {
+    worker = start_morning()
+    write_roster(changed => {
+      changed.roles[0].swaps = [swap_to("Dee", "09:00", "20:00")]
+      changed.roles[1].swaps = [swap_to("Ann", "09:00", "20:00")]
+    })
+
+    simulate(() => wait(12s))
+    if worker.exit_code() is not none { _ = start_worker() }
+
+    // If the disk failed before a crash, the questions were never saved, and are asked again.
+    wait(30s)
+    expect stays("204 201")
+  })
+}
+
+test "late changes break no rule while batteries fail and people forward their own handsets" (
+  seed: u8,
+) {
+  in_hospital(() => {
+    _ = start_morning()
+    set_peer("phones", :flaky(30))
+    var rng = random.new(seed)
+    for _ in 0..6 {
+      Peers.reachable = List<Text>.filled_by(5, i => "20{i + 1}").filter(_ => rng.below(3) > 0)
+      Peers.forward_by_hand("20{rng.below(4) + 1}", "40{rng.below(2)}")
+      wait(7s)
+      Peers.forwards.retain((line, _) => line.starts_with("4"))
+      Peers.revision += 1
+      wait(7s)
+    }
+
+    set_peer("phones", :ok)
+    Peers.reachable = ["201", "204"]
+    wait(30s)  // The worker may be in a call that hangs, and then needs five polls to catch up.
+    expect stays("201 204")
   })
 }

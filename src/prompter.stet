@@ -12,7 +12,7 @@ pub fn run(phones: Phones, local_zone: Zone) {
 }
 
 // It remembers nothing between rounds, so a lost call or a restart at either end mends itself. An
-// answered prompt stays until the clerk has taken its answer.
+// answered prompt stays until the clerk has saved its answer, as it's the only copy till then.
 fn update_prompts(phones: Phones, local_zone: Zone, edit warnings: Warnings) {
   prompts = phones.prompts() catch e { return warnings.add("can't read the prompts: {e}") }
   Board.set_replies(prompts)
@@ -20,7 +20,8 @@ fn update_prompts(phones: Phones, local_zone: Zone, edit warnings: Warnings) {
   desk = Board.desk()
   open = desk.handovers.unanswered()
   missing = open.filter(ask => not prompts.any(prompt => prompt.id == ask.id))
-  finished = prompts.filter(prompt => not open.any(ask => ask.id == prompt.id))
+  kept = if desk.is_saved { open } else { desk.handovers.asks }
+  finished = prompts.filter(prompt => not kept.any(ask => ask.id == prompt.id))
   (not_shown, not_withdrawn) = tasks.all(
     () => tasks.map(missing, max_tasks: 8, ask => show(phones, desk.roster.value, local_zone, ask)),
     () => tasks.map(finished, max_tasks: 8, prompt => withdraw(phones, prompt.id)),

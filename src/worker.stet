@@ -1,4 +1,6 @@
 // Runs the jobs side by side, so that a slow service or a slow disk holds up only its own.
+import error
+import io
 import system
 import tasks
 import zone
@@ -11,9 +13,18 @@ import ./reachability { Reachability }
 import ./rounds
 
 // Runs until the task is canceled.
-pub fn run(phones: Phones, roster_path: Path) {
+pub fn run(phones: Phones, roster_path: Path, state: Path) {
+  io.make_folders(state)
+  _lock = io.lock("{state}/lock", 0s) catch io.Error { reason: :busy, .. } {
+    fail error.other("another worker is using {state.display()}")
+  }
+
   local_zone = zone.local(system.time_zone())
-  var clerk = Clerk.open(roster_path)
+
+  // Answers that came while the worker was stopped belong in its first plan. If they can't be read
+  // now, the prompter says so and keeps trying.
+  replies = phones.prompts() catch _ { [] }
+  var clerk = Clerk.open(roster_path, state, replies)
   with Board = Whiteboard.new(clerk.desk()) {
     _ = tasks.all(
       () => clerk.run(),

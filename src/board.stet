@@ -1,6 +1,7 @@
-// What the worker's jobs share. Each field is written by one job, and none waits for another.
+// What the worker's jobs share. Each leaves what it has learned here, and none waits for another.
 import ./handovers { Handovers, Reply }
 import ./roster { Roster }
+import ./timeline { Entry }
 
 // The roster, and the answers that were settled against that same roster.
 pub data Desk { roster: Frozen<Roster>, handovers: Frozen<Handovers>, is_saved: Bool }
@@ -9,6 +10,7 @@ pub type Whiteboard {
   latest_desk: Desk,
   handsets: Set<Text>? = none,
   latest_replies: List<Reply> = [],
+  entries: List<Entry> = [],
 }
 
 pub shared port Board = Whiteboard {
@@ -18,6 +20,9 @@ pub shared port Board = Whiteboard {
   set_reachable,
   replies,
   set_replies,
+  record,
+  unwritten,
+  mark_written,
 }
 
 pub fn Whiteboard.new(take desk: Desk) -> Whiteboard { Whiteboard { latest_desk: desk } }
@@ -31,3 +36,7 @@ fn Whiteboard.set_reachable(edit self, take handsets: Set<Text>) { @handsets = h
 
 fn Whiteboard.replies(self) -> List<Reply> { @latest_replies }
 fn Whiteboard.set_replies(edit self, take replies: List<Reply>) { @latest_replies = replies }
+
+fn Whiteboard.record(edit self, take entries: List<Entry>) { @entries.append(entries) }
+fn Whiteboard.unwritten(self) -> List<Entry> { @entries }
+fn Whiteboard.mark_written(edit self, count: Size) { @entries.remove_range(0, count) }

@@ -4,35 +4,50 @@ import ./forwarding { Table, Tries }
 import ./phones { Phones }
 import ./plan { Situation, Target }
 import ./rounds { Warnings }
+import ./timeline { Entry, Observer }
 
 pub fn run(phones: Phones) {
-  rounds.repeat((edit warnings) => bring_into_line(phones, edit warnings))
+  var observer = Observer.new()
+  rounds.repeat((edit warnings) => bring_into_line(phones, edit observer, edit warnings))
+  record(observer.closing_entries())
 }
 
 // Makes one change at a time. A reply to a change proves nothing, so each is followed by reading
 // the table back, and by planning again from whatever has happened meanwhile.
-fn bring_into_line(phones: Phones, edit warnings: Warnings) {
+fn bring_into_line(phones: Phones, edit observer: Observer, edit warnings: Warnings) {
   var tries = Tries.new()
   loop {
     table = phones.forwarding() catch e { return warnings.add("can't read the forwarding: {e}") }
     reachable = Board.reachable() else return
     desk = Board.desk()
+    now = Clock.now()
     targets = Situation {
       roster: desk.roster.value,
       handovers: desk.handovers.value,
       reachable,
       forwards: table.forwards,
-      now: Clock.now(),
+      now,
     }.targets()
 
-    permit = table.next_change(desk.roster.value, targets, tries)
-      else return warn_of_misses(table, targets, edit warnings)
+    next = table.next_change(desk.roster.value, targets, tries)
+    record(observer.observe(desk.roster.value, table, targets, now, is_final: next is none))
+    permit = next else return warn_of_misses(table, targets, edit warnings)
 
     tries.add(permit)
     phones.forward(permit) catch e {
       warnings.add("can't forward {permit.number} to {permit.to}: {e}")
     }
   }
+}
+
+fn record(take entries: List<Entry>) {
+  for entry in entries {
+    if entry is :held(holding) {
+      Log.line("calls for {holding.role} on {holding.number}: {holding.holder.description()}")
+    }
+  }
+
+  Board.record(entries)
 }
 
 fn warn_of_misses(table: Table, targets: [Target], edit warnings: Warnings) {

@@ -1,7 +1,9 @@
 // These tests run the real main on a simulated disk, network and clock.
 import json
 import random
-import server/scenarios { Behavior, move_clock, power_loss, set_disk_fault, set_peer_behavior }
+import server/scenarios {
+  Behavior, move_clock, power_loss, read_file, set_disk_fault, set_peer_behavior,
+}
 import server/scenarios {
   HostProcess, Peers, becomes_true, consistently, peer_address, run_command, set_peer,
   start_command, wait, write_file,
@@ -347,5 +349,23 @@ test "late changes break no rule while batteries fail and people forward their o
     Peers.reachable = ["201", "204"]
     wait(30s)  // The worker may be in a call that hangs, and then needs five polls to catch up.
     expect stays("201 204")
+  })
+}
+
+test "the timeline is written as JSON lines, with nothing lost to a full disk or a stop" {
+  in_hospital(() => {
+    worker = start_morning()
+    set_disk_fault(:full)
+    Peers.switch_off("201")
+    expect soon("203 204") and stays("203 204")
+    set_disk_fault(:ok)
+    worker.signal(:term)
+    expect worker.wait_for_exit(1s) == 0
+
+    lines = (read_file("state/timeline.jsonl") else "").lines().map(line => json.parse(line))
+    expect lines.map(line => line.at("event").text()).join(" ")
+      == "resumed held held held held held held held checked"
+    expect lines[7].at("holder").json()
+      == `{"kind":"person","name":"Cy","handset":"203","reason":"cover"}`
   })
 }

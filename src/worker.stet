@@ -10,7 +10,9 @@ import ./forwarder
 import ./phones { Phones }
 import ./prompter
 import ./reachability { Reachability }
+import ./recorder
 import ./rounds
+import ./timeline
 
 // Runs until the task is canceled.
 pub fn run(phones: Phones, roster_path: Path, state: Path) {
@@ -31,7 +33,10 @@ pub fn run(phones: Phones, roster_path: Path, state: Path) {
       () => forwarder.run(phones),
       () => prompter.run(phones, local_zone),
       () => poll_handsets(phones),
+      () => recorder.run(timeline.file_in(state)),
     )
+
+    recorder.flush(timeline.file_in(state))
   }
 }
 

@@ -1,0 +1,142 @@
+// The record of who really held each number. It comes from what the phone system reads back, and
+// never from what it was asked to do.
+import json { Json }
+import ./forwarding { Table }
+import ./plan { Ground, Target }
+import ./roster { Roster }
+
+// Where a call to a duty number ends up, after all forwarding.
+pub type Holder = person(Held) | switchboard | other_line(Line) | not_forwarded | loop_of_forwards
+
+// A person who holds a number against the plan has no reason.
+pub data Held { name: Text, handset: Text, reason: Reason? = none }
+pub data Line { number: Text }
+pub type Reason = shift | swap | overrun | cover
+
+pub type Entry =
+  | held(Holding)
+  | dropped(Dropped)  // The number left the roster, and isn't watched any more.
+  | checked(Stamp)    // Everything above was still true.
+  | resumed(Stamp)    // Nothing is known of the time since the entry before this one.
+
+pub data Holding { at: Moment, number: Text, role: Text, holder: Holder }
+pub data Dropped { at: Moment, number: Text }
+pub data Stamp { at: Moment }
+
+pub Holder is Json { tag = :member("kind") }
+
+pub Entry is Json {
+  tag = :member("event")
+  is_saved = true
+}
+
+// Two readings that are further apart than this say nothing of the time between them.
+const longest_silence = 30s
+
+// This is how much of the record a crash can turn into "unknown".
+const time_between_checks = 1m
+
+pub fn file_in(state: Path) -> Path { "{state}/timeline.jsonl" }
+
+pub fn Holder.description(self) -> Text {
+  match self {
+    :person(held) => "{held.name} ({held.handset}), {held.reason?.name else "unplanned"}"
+    :switchboard => "switchboard"
+    :other_line(line) => "line {line.number}"
+    :not_forwarded => "not forwarded"
+    :loop_of_forwards => "forwarding loop"
+  }
+}
+
+table reason_for(ground: Ground) -> Reason {
+  :shift                      => :shift
+  :swap                       => :swap
+  :overrun                    => :overrun
+  :cover or :already_covering => :cover
+}
+
+fn holder_of(roster: Roster, table: Table, target: Target) -> Holder {
+  line = table.end_of(target.number) else return :loop_of_forwards
+  if line == target.number { return :not_forwarded }
+  if line == roster.switchboard { return :switchboard }
+  person = roster.owner_of(line) else return :other_line(Line { number: line })
+  reason = if line == target.to { target.ground.map(ground => reason_for(ground)) } else { none }
+  :person(Held { name: person.name, handset: line, reason })
+}
+
+// Turns readings of the forwarding table into entries.
+pub type Observer {
+  holdings: Map<Text, Holding> = Map(),
+  last_reading: Moment? = none,
+  last_check: Moment = Moment.epoch(),
+}
+
+pub fn Observer.new() -> Observer { Observer {} }
+
+// `is_final` says that the forwarder has no more changes to try. Until then, a person who's about
+// to hand over isn't recorded as holding the number against the plan.
+pub fn Observer.observe(
+  edit self,
+  roster: Roster,
+  table: Table,
+  targets: [Target],
+  now: Moment,
+  is_final: Bool,
+) -> List<Entry> {
+  var entries = List<Entry>(), holdings = Map<Text, Holding>()
+  is_resuming = not (@last_reading is some(last) and last <= now <= last + longest_silence)
+  if is_resuming {
+    entries = @closing_entries()
+    entries.push(:resumed(Stamp { at: now }))
+  }
+
+  for index, target in targets {
+    role = roster.roles[index]
+    holding = Holding {
+      at: now,
+      number: role.number,
+      role: role.name,
+      holder: holder_of(roster, table, target),
+    }
+
+    if not is_resuming
+        and @holdings.get(role.number) is some(was)
+        and not is_news(was, holding, is_final) {
+      holdings[role.number] = was
+    } else {
+      holdings[role.number] = holding
+      entries.push(:held(holding))
+    }
+  }
+
+  for number, _ in @holdings {
+    if not holdings.has(number) { entries.push(:dropped(Dropped { at: now, number })) }
+  }
+
+  if is_resuming {
+    @last_check = now
+  } else if now - @last_check >= time_between_checks {
+    entries.push(:checked(Stamp { at: now }))
+    @last_check = now
+  }
+
+  (@holdings, @last_reading) = (holdings, now)
+  entries
+}
+
+fn is_news(was: Holding, is_now: Holding, is_final: Bool) -> Bool {
+  if was.role != is_now.role { return true }
+  if not is_final
+      and was.holder is :person(held)
+      and is_now.holder == :person(Held { ..held, reason: none }) {
+    return false
+  }
+
+  was.holder != is_now.holder
+}
+
+// Returns what to record when the readings stop.
+pub fn Observer.closing_entries(self) -> List<Entry> {
+  at = @last_reading else return []
+  [:checked(Stamp { at })]
+}

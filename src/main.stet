@@ -3,16 +3,19 @@ import cli
 import client
 import io
 import sockets
+import ./history
 import ./phones
 import ./roster
+import ./timeline
 import ./worker
 
 // Keeps duty numbers forwarded to the right handsets.
 data Options { command: Command }
 
 type Command =
-  | run(roster: cli.File, state: cli.File)  // keep the numbers forwarded, until stopped
-  | check(roster: cli.File)                 // say whether a roster can be used
+  | run(roster: cli.File, state: cli.File)    // keep the numbers forwarded, until stopped
+  | check(roster: cli.File)                   // say whether a roster can be used
+  | timeline(state: cli.File, history.Query)  // show who held each number
 
 Options is cli.Cli { command as "COMMAND" }
 
@@ -31,11 +34,16 @@ fn check_roster(path: Path) {
   Console.print("The roster is valid, with {roles} and {staff}.")
 }
 
+fn print_timeline(state: Path, query: history.Query) {
+  io.write_stdout(history.report(timeline.file_in(state), query))
+}
+
 fn main() -> u8 {
   options = cli.read<Options>("dutyphone") catch e { return cli.report(e) }
   match options.command {
     :run(file, state) => run_worker(file.path(), state.path())
     :check(file) => check_roster(file.path())
+    :timeline(state, query) => print_timeline(state.path(), query)
   } catch e {
     return io.report(1, "dutyphone: {e}")
   }

@@ -369,3 +369,34 @@ test "the timeline is written as JSON lines, with nothing lost to a full disk or
       == `{"kind":"person","name":"Cy","handset":"203","reason":"cover"}`
   })
 }
+
+fn timeline_of_porter(options: Str = "") -> List<Text> {
+  shown = run_command("timeline state --number 400 {options}")
+  expect shown.exit_code == 0
+  shown.stdout.lines()[1..].map(row => (row.split_text("Z  ").last() else "") + "")
+}
+
+test "the timeline shows what the phone system did, and when nobody was watching" {
+  in_hospital(() => {
+    expect run_command("timeline state").exit_code == 1
+    worker = start_morning()
+    Peers.ignored_number = "400"
+    Peers.switch_off("201")
+    wait(20s)
+
+    worker.signal(:kill)
+    Peers.forward_by_hand("400", "205")
+    skip_to("10:00")
+    _ = start_worker()
+    wait(70s)
+    expect timeline_of_porter("--at 2027-03-01T10:30:00+01:00") == ["unknown"]
+    expect timeline_of_porter() == [
+      "not forwarded",
+      "Cy (203), cover",
+      "Ann (201), shift",
+      "Ann (201), unplanned",
+      "unknown",
+      "Eve (205), unplanned",
+    ]
+  })
+}

@@ -1,0 +1,106 @@
+// Reads the timeline back, as the spans for which each number stayed with one holder.
+import cli
+import io
+import json
+import time
+import unicode
+import ./timeline { Entry, Holder, Holding }
+
+// The holder is none for a time when the worker wasn't watching.
+data Span { number: Text, role: Text, start: Moment, end: Moment, holder: Holder? }
+
+pub data Query {
+  number: Text?,        // show only this duty number
+  at: time.Timestamp?,  // show only who held it then, as in 2027-03-01T09:30:00Z
+}
+
+pub Query is cli.Cli { number as "--number NUMBER", at as "--at TIME" }
+
+fn Query.matches(self, span: Span) -> Bool {
+  if @number is some(number) and number != span.number { return false }
+  at = @at else return true
+  span.start <= at.moment() < span.end
+}
+
+type History {
+  query: Query,
+  finished: List<Span> = [],
+  open: Map<Text, Span> = Map(),  // Their ends aren't filled in yet.
+  known_until: Moment = Moment.epoch(),
+}
+
+fn History.add(edit self, entry: Entry) {
+  @known_until = match entry {
+    :held(Holding { at, number, role, holder }) => {
+      @finish(number, at)
+      @open[number] = Span { number, role, start: at, end: at, holder }
+      at
+    }
+    :dropped(dropped) => {
+      @finish(dropped.number, dropped.at)
+      dropped.at
+    }
+    :checked(stamp) => stamp.at
+    :resumed(stamp) => {
+      // Each number that's still on the roster has a new entry after this one.
+      @lose_track()
+      @finish_all(stamp.at)
+      stamp.at
+    }
+  }
+}
+
+fn History.finish(edit self, number: Text, end: Moment) {
+  span = Span { ..(@open.swap_remove(number) else return), end }
+  is_empty_gap = span.holder is none and end <= span.start
+  if not is_empty_gap and @query.matches(span) { @finished.push(span) }
+}
+
+fn History.finish_all(edit self, end: Moment) {
+  for number in @open.keys() { @finish(number, end) }
+}
+
+fn History.lose_track(edit self) {
+  for span in @open.values() {
+    if span.holder is none { continue }
+    @finish(span.number, @known_until)
+    @open[span.number] = Span { ..span, start: @known_until, holder: none }
+  }
+}
+
+// A crash can leave part of a line. Whatever it said is lost, so that's a gap in the record.
+fn History.add_line(edit self, line: [u8]) -> Bool {
+  entry = json.decode<Entry>(line) catch _ {
+    @lose_track()
+    return false
+  }
+
+  @add(entry)
+  true
+}
+
+fn History.into_table(take self) -> Text {
+  @finish_all(@known_until)
+  if @finished.is_empty() { return "Nothing is recorded for that.\n" }
+
+  @finished.sort_by(span => (span.number[..], span.start))
+  var rows: List<List<Text>> = [["NUMBER", "ROLE", "FROM", "UNTIL", "HELD BY"]]
+  for span in @finished {
+    holder = span.holder.map(holder => holder.description()) else "unknown"
+    rows.push([span.number, span.role, to_the_second(span.start), to_the_second(span.end), holder])
+  }
+
+  unicode.format_table(rows, [])
+}
+
+fn to_the_second(moment: Moment) -> Text { time.Timestamp.of(moment).format_fixed(0) }
+
+pub fn report(path: Path, take query: Query) -> Text {
+  var history = History { query }, line_number = 0
+  io.reader(path).each_line(line => {
+    line_number += 1
+    if not history.add_line(line) { Log.line("line {line_number} of the timeline is damaged") }
+  })
+
+  history.into_table()
+}

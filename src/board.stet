@@ -1,7 +1,7 @@
 // What the worker's jobs share. Each leaves what it has learned here, and none waits for another.
 import ./handovers { Handovers, Reply }
 import ./roster { Roster }
-import ./timeline { Entry }
+import ./timeline { Entry, Holding }
 
 // The roster, and the answers that were settled against that same roster.
 pub data Desk { roster: Frozen<Roster>, handovers: Frozen<Handovers>, is_saved: Bool }
@@ -11,6 +11,7 @@ pub type Whiteboard {
   handsets: Set<Text>? = none,
   latest_replies: List<Reply> = [],
   entries: List<Entry> = [],
+  latest_holdings: List<Holding> = [],
 }
 
 pub shared port Board = Whiteboard {
@@ -23,6 +24,8 @@ pub shared port Board = Whiteboard {
   record,
   unwritten,
   mark_written,
+  holdings,
+  set_holdings,
 }
 
 pub fn Whiteboard.new(take desk: Desk) -> Whiteboard { Whiteboard { latest_desk: desk } }
@@ -40,3 +43,6 @@ fn Whiteboard.set_replies(edit self, take replies: List<Reply>) { @latest_replie
 fn Whiteboard.record(edit self, take entries: List<Entry>) { @entries.append(entries) }
 fn Whiteboard.unwritten(self) -> List<Entry> { @entries }
 fn Whiteboard.mark_written(edit self, count: Size) { @entries.remove_range(0, count) }
+
+fn Whiteboard.holdings(self) -> List<Holding> { @latest_holdings }
+fn Whiteboard.set_holdings(edit self, take holdings: List<Holding>) { @latest_holdings = holdings }

@@ -10,6 +10,7 @@ pub shared type FakePhones {
   pub revision: Int = 0,
   pub prompts: Map<Text, Prompt> = Map(),
   pub accepting: List<Text> = [],  // These handsets accept each prompt as it arrives.
+  pub messages: List<Text> = [],
   pub changes: List<Text> = [],
   pub ignored_number: Text = "",  // Changes to this one are acknowledged, and not made.
 }
@@ -43,6 +44,10 @@ pub FakePhones is Peers {
       }
       ["DELETE", "prompts", id] => {
         @prompts.swap_remove(id)
+        FakeResponse {}
+      }
+      ["POST", "messages"] => {
+        @messages.push("{request.text_at("handset")}: {request.text_at("text")}")
         FakeResponse {}
       }
       else => FakeResponse { status: 404 }

@@ -31,6 +31,7 @@ fn bring_into_line(phones: Phones, edit observer: Observer, edit warnings: Warni
 
     next = table.next_change(desk.roster.value, targets, tries)
     record(observer.observe(desk.roster.value, table, targets, now, is_final: next is none))
+    Board.set_holdings(observer.holdings.values())
     permit = next else return warn_of_misses(table, targets, edit warnings)
 
     tries.add(permit)

@@ -400,3 +400,32 @@ test "the timeline shows what the phone system did, and when nobody was watching
     ]
   })
 }
+
+test "people are told when they get a number and when it leaves them, even after an outage" {
+  in_hospital(() => {
+    _ = start_morning()
+    wait(5s)
+    expect Peers.messages.has("201: You have Porter (400) for your shift.")
+    Peers.messages.clear()
+
+    set_peer_behavior("phones", Behavior { path: "/messages", response: :status(503) })
+    write_roster(changed => changed.staff[0].breaks = [period("09:00", "09:30")])
+    expect soon("203 204") and stays("203 204")
+    set_peer("phones", :ok)
+    wait(20s)
+    expect Peers.messages.sorted()
+      == ["201: You no longer have Porter (400).", "203: You have Porter (400) as cover."]
+  })
+}
+
+test "nobody is told of a change that didn't read back" {
+  in_hospital(() => {
+    _ = start_morning()
+    wait(5s)
+    Peers.messages.clear()
+    Peers.ignored_number = "400"
+    write_roster(changed => changed.staff[0].breaks = [period("09:00", "09:30")])
+    wait(20s)
+    expect Peers.messages.is_empty()
+  })
+}

@@ -43,3 +43,7 @@ pub fn Phones.show_prompt(self, id: Str, handset: Str, text: Str) {
 pub fn Phones.withdraw_prompt(self, id: Str) {
   _ = @api.request("/prompts/{id}", web.Request { method: "DELETE" })
 }
+
+pub fn Phones.send_message(self, handset: Str, text: Str) {
+  _ = @api.post("/messages", :json(json.encode(Message { handset, text })))
+}

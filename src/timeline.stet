@@ -66,7 +66,7 @@ fn holder_of(roster: Roster, table: Table, target: Target) -> Holder {
 
 // Turns readings of the forwarding table into entries.
 pub type Observer {
-  holdings: Map<Text, Holding> = Map(),
+  pub readonly holdings: Map<Text, Holding> = Map(),
   last_reading: Moment? = none,
   last_check: Moment = Moment.epoch(),
 }

@@ -7,6 +7,7 @@ import zone
 import ./board { Board, Whiteboard }
 import ./clerk { Clerk }
 import ./forwarder
+import ./notifier
 import ./phones { Phones }
 import ./prompter
 import ./reachability { Reachability }
@@ -32,6 +33,7 @@ pub fn run(phones: Phones, roster_path: Path, state: Path) {
       () => clerk.run(),
       () => forwarder.run(phones),
       () => prompter.run(phones, local_zone),
+      () => notifier.run(phones),
       () => poll_handsets(phones),
       () => recorder.run(timeline.file_in(state)),
     )

@@ -10,7 +10,7 @@ pub type Answer = pending | accepted | declined
 
 // An id is never used again, so an answer to a question that was withdrawn matches nothing, even if
 // the same turn is back on the roster.
-pub data Ask { id: Text, turn: Turn, answer: Answer = :pending }
+pub data Ask { id: Text, turn: Turn, handset: Text, answer: Answer = :pending }
 
 pub data Reply { id: Text, answer: Answer }
 pub Reply is Json
@@ -133,6 +133,11 @@ fn is_current(turn: Turn, roster: Roster, now: Moment) -> Bool {
   role.swaps.any(swap => swap.end > horizon and not swap.canceled and swap_turn(role, swap) == turn)
 }
 
+// Whoever has the old handset mustn't answer for someone who has moved to a spare.
+fn is_still_open(ask: Ask, roster: Roster, due: Set<Turn>) -> Bool {
+  due.has(ask.turn) and roster.person(ask.turn.person)?.handset == ask.handset
+}
+
 // Only the first answer counts.
 fn Ask.after(self, replies: [Reply]) -> Ask {
   if @answer is not :pending { return self }
@@ -156,7 +161,8 @@ pub fn Handovers.settled(self, roster: Roster, replies: [Reply], now: Moment) ->
 
   due = @due(roster, now)
   standing = @asks.filter(ask => {
-    is_current(ask.turn, roster, now) and (ask.answer is not :pending or due.has(ask.turn))
+    is_current(ask.turn, roster, now)
+      and (ask.answer is not :pending or is_still_open(ask, roster, due))
   })
 
   Handovers { asks: standing.map(ask => ask.after(replies)) }
@@ -192,7 +198,9 @@ pub fn Handovers.ask_what_is_due(edit self, roster: Roster, now: Moment, new_id:
   claim every ask in @asks { ask.answer is :pending or (old @asks).has(ask) }
 
   for turn in @due(roster, now) {
-    if not @asks.any(ask => ask.turn == turn) { @asks.push(Ask { id: new_id(), turn }) }
+    if @asks.any(ask => ask.turn == turn) { continue }
+    person = roster.person(turn.person) else panic("only staff are rostered")
+    @asks.push(Ask { id: new_id(), turn, handset: person.handset })
   }
 }
 

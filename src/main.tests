@@ -429,3 +429,20 @@ test "nobody is told of a change that didn't read back" {
     expect Peers.messages.is_empty()
   })
 }
+
+test "someone who moves to a spare handset is asked there, and the old one can't answer" {
+  in_hospital(() => {
+    Peers.accepting = ["204"]
+    _ = start_worker()
+    expect is_asked("201")
+    write_roster(changed => {
+      changed.staff[0].handset = "202"
+      changed.staff[1].handset = "201"
+    })
+
+    Peers.answer("201", "accepted")
+    expect is_asked("202") and stays("203 204")
+    Peers.answer("202", "accepted")
+    expect soon("202 204")
+  })
+}

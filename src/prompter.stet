@@ -34,7 +34,6 @@ fn update_prompts(phones: Phones, local_zone: Zone, edit warnings: Warnings) {
 
 // Returns what went wrong, if anything did.
 fn show(phones: Phones, roster: Roster, local_zone: Zone, ask: Ask) -> LogLine? {
-  person = roster.person(ask.turn.person) else panic("an ask is for someone on its roster")
   role = roster.roles.first_where(role => role.name == ask.turn.role)
     else panic("an ask is for a role on its roster")
 
@@ -42,10 +41,10 @@ fn show(phones: Phones, roster: Roster, local_zone: Zone, ask: Ask) -> LogLine? 
   start = local_zone.format("%a %H:%M", ask.turn.start)
   phones.show_prompt(
     ask.id,
-    person.handset,
+    ask.handset,
     "Take {role.name} ({role.number}) {kind}, from {start}?",
   ) catch e {
-    return "can't ask {person.name} to take {role.name}: {e}"
+    return "can't ask {ask.turn.person} to take {role.name}: {e}"
   }
 
   none

@@ -8,14 +8,56 @@
   so, since a dead battery can't wait for an answer.
 - **What if the switchboard's own line is forwarded to a duty number that nobody can take?** Sending
   that number to the switchboard would make a loop, so it's left where it is, with a warning.
+- **Do calls that the switchboard forwards count as roles?** They don't. If its line is forwarded to
+  a person, that person gets whatever falls to the switchboard, and the timeline names them.
 
 ## Rules that must always hold
 1. A call to a duty number never goes round in a loop because of a change that the worker made.
 2. Nobody is given more roles at once than they're allowed, even halfway through a handover.
 3. A number goes only to someone who's listed as qualified for it, or else to the switchboard.
-4. Nobody gets a shift's or a swap's calls until they've accepted it, and accepting a swap after it
-   was canceled changes nothing.
+4. A shift or a swap takes effect only once it's accepted, and accepting a swap after it was
+   canceled changes nothing.
 5. A number doesn't stay with someone who's on a break or whose handset is lost, and it falls to the
    switchboard only when no qualified person at work has room for it.
 6. The timeline says where the phone system really sent each number, and says so when it doesn't
    know.
+
+## Other rules
+Handovers
+- The first answer stands, and a question stays open until its shift or swap ends. A swap that's
+  declined or ignored leaves the shift in force.
+- When a swap ends, the person with the shift is asked to take the role back. When one is canceled,
+  a shift that they had accepted resumes without a question.
+- Changing a shift's or a swap's person or start, or a role's name, asks again. Changing an end
+  doesn't. An open question follows a person to a new handset.
+- A swap that's canceled and put back is asked again, if the worker was running to see that.
+- Someone who's down for more roles than they may hold gets their shifts before their swaps, each in
+  the roster's order. The rest overrun, and then go to cover.
+- With no next shift there's no overrun.
+- On a first run everyone on shift is asked, and their numbers go to cover or the switchboard until
+  they accept.
+
+Cover
+- Cover has to be at work, which means on standby or in a shift or a swap that they've accepted.
+  That includes someone on standby who declined the same role.
+- Cover keeps a role until its rostered person can have it, or until they can't cover any more. Nobody
+  is moved off a role to make room for other cover.
+- A handset is lost after five more missed polls than good ones, about 10 s, and is back after five
+  more good than missed. While polls fail, what was last known stands. After a start, nothing is moved
+  or recorded until one succeeds.
+
+Forwarding
+- A duty number that's changed by hand is changed back. One that leaves the roster is left as it is,
+  and no longer counts toward anyone's limit. Stopping the worker leaves every number as it is.
+- A number waits at the switchboard while it can't go straight to its next holder, as during a trade,
+  or when the phone system won't make that change.
+- People get a message when they gain or lose a number, and a reminder of theirs after a restart.
+
+Files
+- A roster is refused whole if it has an unknown field, a name or a number that's used twice, an
+  unqualified person on a shift or a swap, or two shifts or two live swaps that overlap in one role.
+- The worker won't start on such a roster. If it's running, it warns and keeps the last good one, and
+  answers about swaps wait until the file is mended.
+- A failing disk stops no handover. If the worker then crashes, it asks unsaved questions again.
+- The timeline shows "unknown" while the worker was stopped or couldn't read the forwarding for over
+  30 s, and "unplanned" for a person who had a number against the plan. It may be a minute behind.

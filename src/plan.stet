@@ -48,6 +48,12 @@ spec fn is_filled(postings: [Posting], role: Int) -> Bool {
   any posting in postings { posting.role == role }
 }
 
+spec fn has_one_per_role(postings: [Posting]) -> Bool {
+  every later in 0..postings.size {
+    every earlier in 0..later { postings[earlier].role != postings[later].role }
+  }
+}
+
 spec fn load(postings: [Posting], person: Int) -> Int {
   postings.count(posting => posting.person == person)
 }
@@ -139,6 +145,7 @@ fn Situation.options_for(
 // Takes each option in turn, if its role is still open and its person has room.
 fn choose(options: [Posting], staff: [Person]) -> List<Posting> {
   claim every posting in result { options.has(posting) }
+  claim has_one_per_role(result)
   claim every position, person in staff { load(result, position) <= person.max_roles }
   claim every option in options {
     is_filled(result, option.role)
@@ -160,6 +167,7 @@ fn choose(options: [Posting], staff: [Person]) -> List<Posting> {
 // A role that has no posting goes to the switchboard.
 fn Situation.postings(self) -> List<Posting> {
   claim every posting in result { @is_sound(posting) }
+  claim has_one_per_role(result)
   claim every position, person in @roster.staff { load(result, position) <= person.max_roles }
 
   // A role is left open only if everyone who could cover it has no room.
@@ -208,7 +216,12 @@ pub fn Situation.targets(self) -> List<Target> {
     target = result[index]
     target.number == role.number
       and if is_filled(@postings(), index) {
-        any person in @roster.staff { target.to == person.handset and @can_answer(role, person) }
+        any posting in @postings() {
+          posting.role == index
+            and @is_sound(posting)
+            and target.to == @roster.staff[posting.person].handset
+            and target.ground == posting.ground
+        }
       } else {
         target.to == @roster.switchboard
       }

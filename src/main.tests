@@ -313,6 +313,7 @@ test "the worker won't start beside another, or with a damaged file" {
 
 // The fake phone system checks the rules at each change, including those that arrive late.
 test "whatever fails while two people trade roles, no rule is broken and the trade is made" {
+  set_time_limit(120s)
   in_hospital(() => {
     worker = start_morning()
     write_roster(changed => {

@@ -47,8 +47,10 @@ Cover
   or recorded until one succeeds.
 
 Forwarding
-- A duty number that's changed by hand is changed back. One that leaves the roster is left as it is,
-  and no longer counts toward anyone's limit. Stopping the worker leaves every number as it is.
+- A duty number that's changed by hand is changed back, even if that was done while the worker was
+  stopped. Cover that has a number when the worker first sees it keeps it.
+- A number that leaves the roster is left as it is, and no longer counts toward anyone's limit.
+  Stopping the worker leaves every number as it is.
 - A number waits at the switchboard while it can't go straight to its next holder, as during a trade,
   or when the phone system won't make that change.
 - People get a message when they gain or lose a number, and a reminder of theirs after a restart.
@@ -58,6 +60,7 @@ Files
   unqualified person on a shift or a swap, or two shifts or two live swaps that overlap in one role.
 - The worker won't start on such a roster. If it's running, it warns and keeps the last good one, and
   answers about swaps wait until the file is mended.
-- A failing disk stops no handover. If the worker then crashes, it asks unsaved questions again.
+- A failing disk stops no handover. If the worker then crashes, it asks unsaved questions again, and
+  may choose other cover. It starts, with a warning, if STATE/placements.json is damaged.
 - The timeline shows "unknown" while the worker was stopped or couldn't read the forwarding for over
   30 s, and "unplanned" for a person who had a number against the plan. It may be a minute behind.

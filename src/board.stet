@@ -1,5 +1,6 @@
 // What the worker's jobs share. Each leaves what it has learned here, and none waits for another.
 import ./handovers { Handovers, Reply }
+import ./placements { Placements }
 import ./roster { Roster }
 import ./timeline { Entry, Holding }
 
@@ -8,6 +9,7 @@ pub data Desk { roster: Frozen<Roster>, handovers: Frozen<Handovers>, is_saved: 
 
 pub type Whiteboard {
   latest_desk: Desk,
+  latest_placements: Placements,
   handsets: Set<Text>? = none,
   latest_replies: List<Reply> = [],
   entries: List<Entry> = [],
@@ -17,6 +19,8 @@ pub type Whiteboard {
 pub shared port Board = Whiteboard {
   desk,
   set_desk,
+  placements,
+  set_placements,
   reachable,
   set_reachable,
   replies,
@@ -28,10 +32,18 @@ pub shared port Board = Whiteboard {
   set_holdings,
 }
 
-pub fn Whiteboard.new(take desk: Desk) -> Whiteboard { Whiteboard { latest_desk: desk } }
+pub fn Whiteboard.new(take desk: Desk, take placements: Placements) -> Whiteboard {
+  Whiteboard { latest_desk: desk, latest_placements: placements }
+}
 
 fn Whiteboard.desk(self) -> Desk { @latest_desk }
 fn Whiteboard.set_desk(edit self, take desk: Desk) { @latest_desk = desk }
+
+fn Whiteboard.placements(self) -> Placements { @latest_placements }
+
+fn Whiteboard.set_placements(edit self, take placements: Placements) {
+  @latest_placements = placements
+}
 
 // Returns none until the handsets have been polled.
 fn Whiteboard.reachable(self) -> Set<Text>? { @handsets }

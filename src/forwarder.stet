@@ -7,25 +7,35 @@ import ./rounds { Warnings }
 import ./timeline { Entry, Observer }
 
 pub fn run(phones: Phones) {
-  var observer = Observer.new()
-  rounds.repeat((edit warnings) => bring_into_line(phones, edit observer, edit warnings))
+  var observer = Observer.new(), targets = List<Target>()
+  rounds.repeat(
+    (edit warnings) => bring_into_line(phones, edit observer, edit targets, edit warnings)
+  )
   record(observer.closing_entries())
 }
 
 // Makes one change at a time. A reply to a change proves nothing, so each is followed by reading
 // the table back, and by planning again from whatever has happened meanwhile.
-fn bring_into_line(phones: Phones, edit observer: Observer, edit warnings: Warnings) {
+fn bring_into_line(
+  phones: Phones,
+  edit observer: Observer,
+  edit targets: List<Target>,
+  edit warnings: Warnings,
+) {
   var tries = Tries.new()
   loop {
     table = phones.forwarding() catch e { return warnings.add("can't read the forwarding: {e}") }
     reachable = Board.reachable() else return
     desk = Board.desk()
     now = Clock.now()
+    placements = Board.placements().after_reading(desk.roster.value, table.forwards, targets)
+    Board.set_placements(placements)
     targets = Situation {
       roster: desk.roster.value,
       handovers: desk.handovers.value,
       reachable,
       forwards: table.forwards,
+      placed: placements.lines,
       now,
     }.targets()
 

@@ -174,6 +174,62 @@ test "a break that's added to the roster is covered" {
   })
 }
 
+// Bob and Cy are both on standby, and nobody has accepted a shift. Bob is tried first as cover.
+fn with_two_on_standby() -> Roster {
+  var roster = hospital()
+  roster.staff[1].standby = [period("08:00", "20:00")]
+  roster
+}
+
+test "cover that's changed by hand is changed back, whichever of the two is tried first" {
+  in_hospital(with_two_on_standby(), () => {
+    (cover, other) = each(("202", "203"), ("203", "202"))
+    Peers.forward_by_hand("400", cover)
+    _ = start_worker()
+    expect soon("{cover} 100") and stays("{cover} 100")
+    Peers.forward_by_hand("400", each(other, "205", "100"))
+    expect soon("{cover} 100") and stays("{cover} 100")
+  })
+}
+
+test "cover that's changed by hand while the worker is stopped is changed back" {
+  in_hospital(with_two_on_standby(), () => {
+    Peers.forward_by_hand("400", "203")
+    _ = start_worker()
+    expect soon("203 100") and stays("203 100")
+    power_loss()
+    Peers.forward_by_hand("400", "202")
+    _ = start_worker()
+    expect soon("203 100")
+  })
+}
+
+test "a change by hand neither ends an overrun nor begins one" {
+  in_hospital(() => {
+    _ = start_morning()
+    skip_to("12:01")
+    Peers.forward_by_hand("400", "203")
+    expect soon("201 204")
+
+    Peers.switch_off("201")
+    expect soon("203 204")
+    Peers.reachable.push("201")
+    expect stays("203 204")
+    Peers.forward_by_hand("400", "201")
+    expect soon("203 204")
+  })
+}
+
+test "the worker starts without its placements if they're damaged, and keeps the cover it finds" {
+  in_hospital(with_two_on_standby(), () => {
+    write_file("state/placements.json", "[")
+    Peers.forward_by_hand("400", "203")
+    worker = start_worker()
+    expect soon("203 100") and stays("203 100")
+    expect worker.stderr().contains("warning: starting without")
+  })
+}
+
 fn offer_swap_to_bob() {
   write_roster(changed => changed.roles[0].swaps = [swap_to("Bob", "09:00", "10:00")])
   expect is_asked("202")

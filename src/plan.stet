@@ -7,6 +7,7 @@ pub data Situation {
   handovers: read Handovers,
   reachable: read Set<Text>,
   forwards: read Map<Text, Text>,
+  placed: read Map<Text, Text>,  // Where the worker last put each duty number.
   now: Moment,
 }
 
@@ -121,7 +122,7 @@ fn Situation.options_for(
     person = @roster.staff[position]
     if not role.qualified.has(person.name) { continue }
 
-    holds_it = @forwards.get(role.number) == person.handset
+    holds_it = @placed.get(role.number) == person.handset
     ground: Ground = if on_duty is some(turn) and turn.person == person.name {
       if turn.swap is none { :shift } else { :swap }
     } else if holds_it and @may_overrun(role, person) {

@@ -28,6 +28,7 @@ fn Day.holders_at(edit self, clock: Str) -> Text {
     handovers: @handovers,
     reachable: @reachable,
     forwards: @forwards,
+    placed: @forwards,
     now,
   }.targets()
 

@@ -7,8 +7,10 @@ import zone
 import ./board { Board, Whiteboard }
 import ./clerk { Clerk }
 import ./forwarder
+import ./memo
 import ./notifier
 import ./phones { Phones }
+import ./placements { Placements }
 import ./prompter
 import ./reachability { Reachability }
 import ./recorder
@@ -28,14 +30,15 @@ pub fn run(phones: Phones, roster_path: Path, state: Path) {
   // now, the prompter says so and keeps trying.
   replies = phones.prompts() catch _ { [] }
   var clerk = Clerk.open(roster_path, state, replies)
-  with Board = Whiteboard.new(clerk.desk()) {
+  placements = memo.open("{state}/placements.json", Placements {})
+  with Board = Whiteboard.new(clerk.desk(), placements.saved) {
     _ = tasks.all(
       () => clerk.run(),
       () => forwarder.run(phones),
       () => prompter.run(phones, local_zone),
       () => notifier.run(phones),
       () => poll_handsets(phones),
-      () => recorder.run(timeline.file_in(state)),
+      () => recorder.run(timeline.file_in(state), placements),
     )
 
     recorder.flush(timeline.file_in(state))

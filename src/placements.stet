@@ -1,0 +1,30 @@
+// Where the worker last put each duty number. The forwarding can't say, as anyone may change that.
+import json { Json }
+import ./plan { Target }
+import ./roster { Roster }
+
+pub data Placements { lines: Map<Text, Text> = Map() }
+pub Placements is Json { is_saved = true }
+
+// A number has moved once the forwarding shows it where it was `wanted`. One that the worker hasn't
+// placed yet is taken as it's found, so that a first run doesn't replace cover for no reason.
+pub fn Placements.after_reading(
+  self,
+  roster: Roster,
+  forwards: Map<Text, Text>,
+  wanted: [Target],
+) -> Placements {
+  var lines = Map<Text, Text>()
+  for role in roster.roles {
+    line = @line_of(role.number, forwards, wanted) else continue
+    lines[role.number] = line
+  }
+
+  Placements { lines }
+}
+
+fn Placements.line_of(self, number: Text, forwards: Map<Text, Text>, wanted: [Target]) -> Text? {
+  found = forwards.get(number)
+  if wanted.any(target => target.number == number and found == target.to) { return found }
+  @lines.get(number) else found
+}

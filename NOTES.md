@@ -21,6 +21,7 @@
    switchboard only when no qualified person at work has room for it.
 6. The timeline says where the phone system really sent each number, and says so when it doesn't
    know.
+7. Each handset's last message about a duty number comes to agree with whether that number rings it.
 
 ## Other rules
 Handovers
@@ -53,7 +54,11 @@ Forwarding
   Stopping the worker leaves every number as it is.
 - A number waits at the switchboard while it can't go straight to its next holder, as during a trade,
   or when the phone system won't make that change.
+
+Messages
 - People get a message when they gain or lose a number, and a reminder of theirs after a restart.
+- Someone who gets a number against the plan is told so if it can't be moved at once.
+- Someone whose number leaves the roster is only told that it has gone once it stops ringing them.
 
 Files
 - A roster is refused whole if it has an unknown field, a name or a number that's used twice, an
@@ -61,6 +66,7 @@ Files
 - The worker won't start on such a roster. If it's running, it warns and keeps the last good one, and
   answers about swaps wait until the file is mended.
 - A failing disk stops no handover. If the worker then crashes, it asks unsaved questions again, and
-  may choose other cover. It starts, with a warning, if STATE/placements.json is damaged.
+  may choose other cover. It starts, with a warning, if STATE/placements.json or told.json is
+  damaged.
 - The timeline shows "unknown" while the worker was stopped or couldn't read the forwarding for over
   30 s, and "unplanned" for a person who had a number against the plan. It may be a minute behind.

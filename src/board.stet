@@ -1,5 +1,6 @@
 // What the worker's jobs share. Each leaves what it has learned here, and none waits for another.
 import ./handovers { Handovers, Reply }
+import ./messages { Reading }
 import ./placements { Placements }
 import ./roster { Roster }
 import ./timeline { Entry, Holding }
@@ -13,7 +14,8 @@ pub type Whiteboard {
   handsets: Set<Text>? = none,
   latest_replies: List<Reply> = [],
   entries: List<Entry> = [],
-  latest_holdings: List<Holding> = [],
+  latest_reading: Reading? = none,
+  first_holdings: Map<Text, Holding> = Map(),
 }
 
 pub shared port Board = Whiteboard {
@@ -28,8 +30,9 @@ pub shared port Board = Whiteboard {
   record,
   unwritten,
   mark_written,
-  holdings,
-  set_holdings,
+  reading,
+  set_reading,
+  take_first_holdings,
 }
 
 pub fn Whiteboard.new(take desk: Desk, take placements: Placements) -> Whiteboard {
@@ -56,5 +59,15 @@ fn Whiteboard.record(edit self, take entries: List<Entry>) { @entries.append(ent
 fn Whiteboard.unwritten(self) -> List<Entry> { @entries }
 fn Whiteboard.mark_written(edit self, count: Size) { @entries.remove_range(0, count) }
 
-fn Whiteboard.holdings(self) -> List<Holding> { @latest_holdings }
-fn Whiteboard.set_holdings(edit self, take holdings: List<Holding>) { @latest_holdings = holdings }
+// Returns none until the forwarding has been read.
+fn Whiteboard.reading(self) -> Reading? { @latest_reading }
+
+fn Whiteboard.set_reading(edit self, take reading: Reading) {
+  if @latest_reading is none { @first_holdings = reading.holdings }
+  @latest_reading = reading
+}
+
+// Returns who held each number before this run changed anything, and after that returns nothing.
+fn Whiteboard.take_first_holdings(edit self) -> Map<Text, Holding> {
+  replace(edit @first_holdings, Map())
+}

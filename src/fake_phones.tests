@@ -59,7 +59,11 @@ fn FakePhones.change(edit self, number: Text, to: Text) {
   @forward_by_hand(number, to)
   @changes.push("{number}>{to}")
 
-  allowed: List<Text> = if number == "400" { ["201", "202", "203", "204"] } else { ["201", "204"] }
+  allowed: List<Text> = match number {
+    "400" | "450" => ["201", "202", "203", "204"]  // One test renumbers the porter's role.
+    else => ["201", "204"]
+  }
+
   expect to == "100" or allowed.has(to)
   expect to == "100" or @forwards.get("400") != @forwards.get("401")
 

@@ -1,6 +1,7 @@
 // The job that keeps the phone system's forwarding in line with the plan.
 import ./board { Board }
 import ./forwarding { Table, Tries }
+import ./messages { Reading }
 import ./phones { Phones }
 import ./plan { Situation, Target }
 import ./rounds { Warnings }
@@ -40,8 +41,9 @@ fn bring_into_line(
     }.targets()
 
     next = table.next_change(desk.roster.value, targets, tries)
-    record(observer.observe(desk.roster.value, table, targets, now, is_final: next is none))
-    Board.set_holdings(observer.holdings.values())
+    is_final = next is none
+    record(observer.observe(desk.roster.value, table, targets, now, is_final))
+    Board.set_reading(Reading { table, holdings: observer.holdings, is_final })
     permit = next else return warn_of_misses(table, targets, edit warnings)
 
     tries.add(permit)

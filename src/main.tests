@@ -487,6 +487,95 @@ test "nobody is told of a change that didn't read back" {
   })
 }
 
+// Starts the morning, and forgets the messages that Ann and Dee get for it.
+fn start_quiet_morning() -> HostProcess {
+  worker = start_morning()
+  wait(5s)
+  Peers.messages.clear()
+  worker
+}
+
+fn are_sent(messages: [Text]) -> Bool {
+  wait(20s)
+  Peers.messages.sorted() == messages
+}
+
+test "someone whose break began while the worker was stopped is told that the number has gone" {
+  in_hospital(() => {
+    is_disk_full = each(false, true)
+    worker = start_worker()
+    expect is_asked("201") and is_asked("204")
+    if is_disk_full { set_disk_fault(:full) }
+    for handset in ["201", "204"] { Peers.answer(handset, "accepted") }
+    expect soon("201 204") and stays("201 204")
+
+    worker.signal(:kill)
+    set_disk_fault(:ok)
+    Peers.messages.clear()
+    write_roster(changed => changed.staff[0].breaks = [period("09:00", "09:30")])
+    _ = start_worker()
+    expect are_sent([
+      "201: You no longer have Porter (400).",
+      "203: You have Porter (400) as cover.",
+      "204: You have Pharmacist (401) for your shift.",
+    ])
+  })
+}
+
+test "a message that was still owed at a power cut is sent after it" {
+  in_hospital(() => {
+    _ = start_quiet_morning()
+    set_peer_behavior("phones", Behavior { path: "/messages", response: :status(503) })
+    Peers.switch_off("201")
+    expect soon("203 204") and stays("203 204")
+
+    power_loss()
+    set_peer("phones", :ok)
+    _ = start_worker()
+    wait(20s)
+    expect Peers.messages.has("201: You no longer have Porter (400).")
+  })
+}
+
+test "a number that leaves the roster is only said to have gone once it stops ringing there" {
+  in_hospital(() => {
+    _ = start_quiet_morning()
+    write_roster(changed => changed.roles[0].number = "450")
+    expect are_sent(["201: You have Porter (450) for your shift."])
+
+    Peers.messages.clear()
+    Peers.forward_by_hand("400", "450")
+    expect are_sent([])
+    Peers.forward_by_hand("400", "100")
+    expect are_sent(["201: You no longer have Porter (400)."])
+  })
+}
+
+test "someone who keeps a role that's renamed isn't told that it has gone" {
+  in_hospital(() => {
+    _ = start_worker()
+    expect are_sent(["203: You have Porter (400) as cover."])
+    Peers.messages.clear()
+    write_roster(changed => changed.roles[0].name = "Night porter")
+    expect are_sent(["203: You have Night porter (400) as cover."])
+  })
+}
+
+test "someone who's given a number by hand is told if it can't be changed back" {
+  in_hospital(() => {
+    _ = start_quiet_morning()
+    Peers.forward_by_hand("400", "205")
+    expect are_sent([])
+
+    Peers.ignored_number = "400"
+    Peers.forward_by_hand("400", "205")
+    expect are_sent([
+      "201: You no longer have Porter (400).",
+      "205: You have Porter (400) for now, as its calls are forwarded to you.",
+    ])
+  })
+}
+
 test "someone who moves to a spare handset is asked there, and the old one can't answer" {
   in_hospital(() => {
     Peers.accepting = ["204"]

@@ -2,70 +2,48 @@
 // find out.
 import tasks
 import ./board { Board }
+import ./memo { Memo }
+import ./messages { Believer, Believers, Message, Outbox }
 import ./phones { Phones }
 import ./rounds { Warnings }
-import ./timeline { Reason }
 
-data Recipient { handset: Text, role: Text, number: Text }
-
-type Status = has(Reason) | released | in_doubt
-
-table wording(reason: Reason) -> Str {
-  :shift   => "for your shift"
-  :swap    => "as a swap"
-  :overrun => "for a few more minutes, while the next person takes over"
-  :cover   => "as cover"
+pub fn run(phones: Phones, take file: Memo<Believers>) {
+  var outbox = Outbox.new()
+  for believer in file.saved.all { outbox.doubt(believer) }
+  rounds.repeat((edit warnings) => send_news(phones, edit outbox, edit file, edit warnings))
 }
 
-pub fn run(phones: Phones) {
-  var told = Map<Recipient, Status>()
-  rounds.repeat((edit warnings) => send_news(phones, edit told, edit warnings))
-}
+fn send_news(
+  phones: Phones,
+  edit outbox: Outbox,
+  edit file: Memo<Believers>,
+  edit warnings: Warnings,
+) {
+  reading = Board.reading() else return
 
-// Only the latest news is sent, so an outage leaves no backlog of messages that are out of date.
-fn send_news(phones: Phones, edit told: Map<Recipient, Status>, edit warnings: Warnings) {
-  news = statuses(told).entry_list().filter(item => told.get(item.key) != item.value)
-  problems = tasks.map(news, max_tasks: 8, item => send(phones, item.key, item.value))
-  for index, item in news {
-    if problems[index] is some(problem) {
-      warnings.add(problem)
-      told[item.key] = :in_doubt
-    } else {
-      told[item.key] = item.value
-    }
+  // The file may lack these people, if the disk was failing when the last run told them.
+  for holder in messages.holders_in(Board.take_first_holdings()) { outbox.doubt(holder) }
+
+  news = outbox.news(reading)
+  for message in news {
+    outbox.doubt(Believer { to: message.to, role: message.role })
   }
 
-  told.retain((_, status) => status is not :released)
-}
-
-fn statuses(told: Map<Recipient, Status>) -> Map<Recipient, Status> {
-  var current = Map<Recipient, Status>()
-  for recipient, _ in told { current[recipient] = :released }
-  for holding in Board.holdings() {
-    :person(held) = holding.holder else continue
-    recipient = Recipient { handset: held.handset, role: holding.role, number: holding.number }
-    if held.reason is some(reason) {
-      current[recipient] = :has(reason)
-    } else {
-      // They're stuck with it against the plan, so they mustn't be told that it has gone.
-      current.swap_remove(recipient)
-    }
+  // Save before sending, so that a crash can't forget someone who has been told.
+  file.save(Believers { all: outbox.believers() }) catch e {
+    warnings.add("can't save who has been told, so a restart may leave them misinformed: {e}")
   }
 
-  current
+  problems = tasks.map(news, max_tasks: 8, message => send(phones, message))
+  for index, message in news {
+    if problems[index] is some(problem) { warnings.add(problem) } else { outbox.mark_sent(message) }
+  }
 }
 
 // Returns what went wrong, if anything did.
-fn send(phones: Phones, recipient: Recipient, status: Status) -> LogLine? {
-  duty = "{recipient.role} ({recipient.number})"
-  text = if status is :has(reason) {
-    "You have {duty} {wording(reason)}."
-  } else {
-    "You no longer have {duty}."
-  }
-
-  phones.send_message(recipient.handset, text) catch e {
-    return "can't send a message to {recipient.handset}: {e}"
+fn send(phones: Phones, message: Message) -> LogLine? {
+  phones.send_message(message.to.handset, message.text()) catch e {
+    return "can't send a message to {message.to.handset}: {e}"
   }
 
   none

@@ -8,6 +8,7 @@ import ./board { Board, Whiteboard }
 import ./clerk { Clerk }
 import ./forwarder
 import ./memo
+import ./messages { Believers }
 import ./notifier
 import ./phones { Phones }
 import ./placements { Placements }
@@ -31,12 +32,13 @@ pub fn run(phones: Phones, roster_path: Path, state: Path) {
   replies = phones.prompts() catch _ { [] }
   var clerk = Clerk.open(roster_path, state, replies)
   placements = memo.open("{state}/placements.json", Placements {})
+  believers = memo.open("{state}/told.json", Believers {})
   with Board = Whiteboard.new(clerk.desk(), placements.saved) {
     _ = tasks.all(
       () => clerk.run(),
       () => forwarder.run(phones),
       () => prompter.run(phones, local_zone),
-      () => notifier.run(phones),
+      () => notifier.run(phones, believers),
       () => poll_handsets(phones),
       () => recorder.run(timeline.file_in(state), placements),
     )

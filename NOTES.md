@@ -59,6 +59,8 @@ Messages
 - People get a message when they gain or lose a number, and a reminder of theirs after a restart.
 - Someone who gets a number against the plan is told so if it can't be moved at once.
 - Someone whose number leaves the roster is only told that it has gone once it stops ringing them.
+- A message that seemed to fail may be shown late. So if the news has changed since, the latest is
+  repeated a minute after the failure.
 
 Files
 - A roster is refused whole if it has an unknown field, a name or a number that's used twice, an

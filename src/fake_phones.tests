@@ -101,3 +101,13 @@ pub fn FakePhones.answer(edit self, handset: Text, answer: Text) {
     if prompt.handset == handset { prompt.answer = answer }
   }
 }
+
+// Returns the last thing that a handset was told about a number, or "" if there's nothing.
+pub fn FakePhones.last_message(self, handset: Text, number: Text) -> Text {
+  for message in reverse @messages {
+    text = message.strip_prefix("{handset}: ") else continue
+    if text.contains("({number})") { return text }
+  }
+
+  ""
+}

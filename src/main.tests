@@ -576,6 +576,35 @@ test "someone who's given a number by hand is told if it can't be changed back" 
   })
 }
 
+test "a message that arrives after a newer one isn't left as the last word" {
+  in_hospital(() => {
+    _ = start_quiet_morning()
+    set_peer_behavior("phones", Behavior { path: "/messages", response: :late(25s) })
+    write_roster(changed => changed.staff[0].breaks = [period("09:00", "09:30")])
+    expect soon("203 204")
+    wait(3s)
+    set_peer("phones", :ok)
+    write_roster(_ => {})
+    wait(40s)
+    expect Peers.last_message("203", "400") == "You have Porter (400) as cover."
+
+    wait(30s)
+    expect Peers.last_message("201", "400") == "You have Porter (400) for your shift."
+    expect Peers.last_message("203", "400") == "You no longer have Porter (400)."
+  })
+}
+
+test "a message that got through at a second try isn't repeated" {
+  in_hospital(() => {
+    set_peer_behavior("phones", Behavior { path: "/messages", response: :status(503) })
+    _ = start_worker()
+    wait(10s)
+    set_peer("phones", :ok)
+    wait(70s)
+    expect are_sent(["203: You have Porter (400) as cover."])
+  })
+}
+
 test "someone who moves to a spare handset is asked there, and the old one can't answer" {
   in_hospital(() => {
     Peers.accepting = ["204"]

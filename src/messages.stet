@@ -32,6 +32,8 @@ pub fn Message.text(self) -> Text {
 // Someone who may believe that they have a number.
 pub data Believer { to: Recipient, role: Text }
 
+pub fn Message.believer(self) -> Believer { Believer { to: @to, role: @role } }
+
 pub data Believers { all: List<Believer> = [] }
 pub Believers is Json { is_saved = true }
 
@@ -45,13 +47,23 @@ pub fn holders_in(holdings: Map<Text, Holding>) -> List<Believer> {
 // The status is none if it isn't known what they last saw.
 data Told { role: Text, status: Status? }
 
-// What each person was last told. Someone who knows that a number has left them isn't listed.
-pub type Outbox { told: Map<Recipient, Told> = Map() }
+// A message that seemed to fail may still be shown for up to this long afterward.
+const longest_delay = 1m
+
+pub type Outbox {
+  told: Map<Recipient, Told> = Map(),  // Someone who knows that a number has gone isn't listed.
+  strays: Map<Message, MonotonicTime> = Map(),  // When each of these last failed.
+}
 
 pub fn Outbox.new() -> Outbox { Outbox {} }
 
-pub fn Outbox.believers(self) -> List<Believer> {
+fn Outbox.listed(self) -> List<Believer> {
   @told.map((to, told) => Believer { to, role: told.role })
+}
+
+// Returns everyone whom the next run would have to tell where they stand.
+pub fn Outbox.believers(self) -> List<Believer> {
+  @strays.map((message, _) => message.believer()) + @listed()
 }
 
 // They'll be told where they stand, whatever they were told before.
@@ -67,12 +79,36 @@ pub fn Outbox.mark_sent(edit self, message: Message) {
   }
 }
 
+pub fn Outbox.mark_failed(edit self, message: Message, now: MonotonicTime) {
+  @doubt(message.believer())
+  @strays[message] = now
+}
+
+// A stray may have been shown after a newer message, so that one is repeated once it's safe to.
+pub fn Outbox.outwait_strays(edit self, now: MonotonicTime) {
+  for message, failed_at in copy @strays {
+    if now - failed_at < longest_delay { continue }
+    @strays.swap_remove(message)
+    latest = @told.get(message.to) else Told { role: message.role, status: :released }
+    if latest != Told { role: message.role, status: message.status } {
+      @doubt(Believer { to: message.to, role: latest.role })
+    }
+  }
+}
+
 // Only the latest news is sent, so an outage leaves no backlog of messages that are out of date.
 pub fn Outbox.news(self, reading: Reading) -> List<Message> {
   claim every message in result { is_true(message, reading.table) }
 
+  // When there's nothing left to send, everyone who holds a number has been told so, and everyone
+  // who was last told that they have one does.
+  claim if result.is_empty() and reading.is_final {
+    (every holder in holders_in(reading.holdings) { @told.get(holder.to)?.status is not none })
+      and every to, _ in @told { reading.table.end_of(to.number) == to.handset }
+  }
+
   newcomers = holders_in(reading.holdings).filter(holder => not @told.has(holder.to))
-  (@believers() + newcomers).filter_map(believer => @news_for(believer, reading))
+  (@listed() + newcomers).filter_map(believer => @news_for(believer, reading))
 }
 
 fn Outbox.news_for(self, believer: Believer, reading: Reading) -> Message? {

@@ -3,7 +3,7 @@
 import tasks
 import ./board { Board }
 import ./memo { Memo }
-import ./messages { Believer, Believers, Message, Outbox }
+import ./messages { Believers, Message, Outbox }
 import ./phones { Phones }
 import ./rounds { Warnings }
 
@@ -24,10 +24,9 @@ fn send_news(
   // The file may lack these people, if the disk was failing when the last run told them.
   for holder in messages.holders_in(Board.take_first_holdings()) { outbox.doubt(holder) }
 
+  outbox.outwait_strays(Clock.monotonic())
   news = outbox.news(reading)
-  for message in news {
-    outbox.doubt(Believer { to: message.to, role: message.role })
-  }
+  for message in news { outbox.doubt(message.believer()) }
 
   // Save before sending, so that a crash can't forget someone who has been told.
   file.save(Believers { all: outbox.believers() }) catch e {
@@ -36,7 +35,12 @@ fn send_news(
 
   problems = tasks.map(news, max_tasks: 8, message => send(phones, message))
   for index, message in news {
-    if problems[index] is some(problem) { warnings.add(problem) } else { outbox.mark_sent(message) }
+    if problems[index] is some(problem) {
+      warnings.add(problem)
+      outbox.mark_failed(message, Clock.monotonic())
+    } else {
+      outbox.mark_sent(message)
+    }
   }
 }
 

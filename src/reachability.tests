@@ -18,3 +18,22 @@ expect smoothed("-+-+-++-+") == "---------"
 
 // A handset that mostly fails is lost, though it never misses five polls in a row.
 expect smoothed("+---+---+") == "+++++++--"
+
+test "a handset changes sides just when some run of polls since it last did is five ahead" (
+  first: Bool,
+  later: List<Bool>,
+) {
+  signs = (List<Bool>.filled(1, first) + later).map(is_found => if is_found { "+" } else { "-" })
+  shown = smoothed(signs.join(""))
+  var is_reachable = first, since = 0
+  for index in 0..later.size {
+    for start in since..=index {
+      if later[start..=index].sum(is_found => if is_found == is_reachable { -1 } else { 1 }) == 5 {
+        (is_reachable, since) = (not is_reachable, index + 1)
+        break
+      }
+    }
+
+    expect (shown[index + 1] == '+') == is_reachable
+  }
+}

@@ -1,3 +1,5 @@
+import random
+import ./drawn
 import ./samples { at, hospital, period, shift, swap_to }
 
 // Returns what's wrong with the sample roster after a change, or "" if nothing is.
@@ -58,4 +60,17 @@ test "a break includes its start and not its end" {
   ann = Person { name: "Ann", handset: "201", breaks: [period("10:00", "10:30")] }
   expect ["09:59", "10:00", "10:29", "10:30"].map(clock => ann.is_on_break(at(clock)))
     == [false, true, true, false]
+}
+
+test "an edited roster is accepted, and read as it was written, just if it's valid" (seed: u32) {
+  var rng = random.new(seed)
+  roster = drawn.roster_near(edit rng, at("09:00"))
+  for _ in 0..20 {
+    edited = drawn.carelessly_edited(roster, edit rng, at("09:30"))
+    if drawn.is_valid(edited) {
+      expect parse(json.encode(edited)) == edited
+    } else {
+      expect parse(json.encode(edited)) fails Invalid { .. }
+    }
+  }
 }

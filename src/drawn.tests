@@ -1,0 +1,163 @@
+// Random rosters, and random edits to them. They're small and crowded, so that things collide.
+import random { Rng }
+import ./roster { Name, Period, Person, Role, Roster, Shift, Swap }
+
+// Every time and length on a drawn roster is a multiple of this.
+pub const tick = 10m
+
+const names: List<Text> = ["Ann", "Bob", "Cy", "Dee", "Eve"]
+pub const handsets: List<Text> = ["201", "202", "203", "204", "205", "206"]
+pub const numbers: List<Text> = ["400", "401", "402", "403", "404"]
+
+pub fn pick(edit rng: Rng, choices: [Text]) -> Text { choices[rng.below(choices.size)] }
+
+fn period_near(edit rng: Rng, now: Moment) -> Period {
+  start = now.round_down(tick) + tick * (rng.below(6) - 3)
+  Period { start, end: start + tick * (rng.below(6) + 1) }
+}
+
+// Returns a valid roster of five people and four roles.
+pub fn roster_near(edit rng: Rng, now: Moment) -> Roster {
+  var roster = Roster { switchboard: "100", staff: [], roles: [] }
+  for index, name in names {
+    standby = Period { start: now.round_down(tick), end: period_near(edit rng, now + 2h).end }
+    roster.staff.push(Person {
+      name,
+      handset: handsets[index],
+      max_roles: rng.below(2) + 1,
+      standby: if rng.below(2) == 0 { [standby] } else { [] },
+    })
+  }
+
+  for number in numbers[..4] {
+    var role = Role { name: "Role {number}", number, qualified: names.map(name => Name(name)) }
+    rng.shuffle(edit role.qualified)
+    role.qualified.truncate(rng.below(4) + 2)
+    var start = now.round_down(tick) - tick
+    for _ in 0..5 {
+      end = start + tick * (rng.below(5) + 1)
+      if rng.below(5) > 0 {
+        role.shifts.push(Shift { person: pick(edit rng, role.qualified), start, end })
+      }
+
+      start = end
+    }
+
+    rng.shuffle(edit role.shifts)
+    roster.roles.push(role)
+  }
+
+  for _ in 0..10 { roster = edited(roster, edit rng, now) }
+  roster
+}
+
+// Returns the roster after one edit that leaves it valid.
+pub fn edited(roster: Roster, edit rng: Rng, now: Moment) -> Roster {
+  loop {
+    changed = carelessly_edited(roster, edit rng, now)
+    if changed != roster and is_valid(changed) { return changed }
+  }
+}
+
+pub fn carelessly_edited(take roster: Roster, edit rng: Rng, now: Moment) -> Roster {
+  period = period_near(edit rng, now)
+  (role, person) = (rng.below(roster.roles.size), rng.below(roster.staff.size))
+  match rng.below(12) {
+    0..=4 => edit_swaps(edit roster.roles[role].swaps, edit rng, period)
+    5 | 6 => edit_shifts(edit roster.roles[role].shifts, edit rng, period)
+    7 => edit_role(edit roster.roles[role], edit rng)
+    8..=10 => edit_person(edit roster.staff[person], edit rng, period)
+    else => match rng.below(3) {
+      0 => rng.shuffle(edit roster.roles)
+      1 => roster.ask_ahead_minutes = 10 * rng.below(3)
+      else => roster.overrun_minutes = 10 * rng.below(3)
+    }
+  }
+
+  roster
+}
+
+fn edit_swaps(edit swaps: List<Swap>, edit rng: Rng, period: Period) {
+  (person, Period { start, end }) = (pick(edit rng, names), period)
+  if swaps.is_empty() or rng.below(2) == 0 {
+    return swaps.push(Swap { id: "{rng.below(9)}", person, start, end })
+  }
+
+  index = rng.below(swaps.size)
+  match rng.below(7) {
+    0 => _ = swaps.remove(index)
+    1 => swaps[index].person = person
+    2 => if start < swaps[index].end { swaps[index].start = start }
+    3 => if swaps[index].start < end { swaps[index].end = end }
+    else => swaps[index].canceled = not swaps[index].canceled
+  }
+}
+
+fn edit_shifts(edit shifts: List<Shift>, edit rng: Rng, period: Period) {
+  (person, Period { start, end }) = (pick(edit rng, names), period)
+  if shifts.is_empty() or rng.below(3) == 0 { return shifts.push(Shift { person, start, end }) }
+
+  index = rng.below(shifts.size)
+  match rng.below(6) {
+    0 => _ = shifts.remove(index)
+    1 => shifts[index].person = person
+    2 | 3 => if start < shifts[index].end { shifts[index].start = start }
+    else => if shifts[index].start < end { shifts[index].end = end }
+  }
+}
+
+fn edit_role(edit role: Role, edit rng: Rng) {
+  match rng.below(5) {
+    0 => role.name = "Role {pick(edit rng, numbers)}"
+    1 => role.number = pick(edit rng, numbers + ["100", "201"])
+    2 => role.qualified.push(pick(edit rng, names + ["Zed"]))
+    3 => _ = role.qualified.pop()
+    else => rng.shuffle(edit role.qualified)
+  }
+}
+
+fn edit_person(edit person: Person, edit rng: Rng, period: Period) {
+  match rng.below(7) {
+    0 => person.handset = pick(edit rng, handsets)
+    1 => person.name = pick(edit rng, names)
+    2 => person.max_roles = rng.below(4)
+    3 | 4 => person.standby = [period] + person.standby.first_items(1)
+    else => person.breaks = [period] + person.breaks.first_items(1)
+  }
+}
+
+// These are the rules in NOTES.md, checked pair by pair.
+pub fn is_valid(roster: Roster) -> Bool {
+  staff = roster.staff.map(person => person.name + "")
+  lines = roster.staff.map(person => person.handset + "")
+    + roster.roles.map(role => role.number + "")
+    + [roster.switchboard + ""]
+
+  are_distinct(staff)
+    and are_distinct(lines)
+    and are_distinct(roster.roles.map(role => role.name))
+    and roster.roles.all(
+      role => role.qualified.all(name => staff.has(name)) and is_valid_role(role)
+    )
+}
+
+fn is_valid_role(role: Role) -> Bool {
+  swaps = role.swaps
+    .filter(swap => not swap.canceled)
+    .map(swap => Shift { person: swap.person, start: swap.start, end: swap.end })
+
+  are_distinct(role.swaps.map(swap => swap.id))
+    and are_apart(role.shifts)
+    and are_apart(swaps)
+    and (role.shifts + swaps).all(shift => role.qualified.has(shift.person))
+}
+
+fn are_distinct(values: [Text]) -> Bool {
+  values.all(value => values.count(other => other == value) == 1)
+}
+
+fn are_apart(shifts: [Shift]) -> Bool {
+  shifts.all(
+    shift => shifts.count(other => other.start < shift.end and shift.start < other.end) == 1
+  )
+}

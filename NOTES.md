@@ -26,7 +26,9 @@
 ## Other rules
 Handovers
 - The first answer stands, and a question stays open until its shift or swap ends. A swap that's
-  declined or ignored leaves the shift in force.
+  declined or ignored leaves the shift in force. While an accepted one lasts, the shift's question
+  is withdrawn.
+- An answer is forgotten `overrun_minutes` after its shift ends, so extending it later asks again.
 - When a swap ends, the person with the shift is asked to take the role back. When one is canceled,
   a shift that they had accepted resumes without a question.
 - Changing a shift's or a swap's person or start, or a role's name, asks again. Changing an end
@@ -40,7 +42,8 @@ Handovers
 
 Cover
 - Cover has to be at work, which means on standby or in a shift or a swap that they've accepted.
-  That includes someone on standby who declined the same role.
+  That includes someone on standby who declined the same role. A shift doesn't count while someone
+  else has it by a swap, or until it's taken back.
 - Cover keeps a role until its rostered person can have it, or until they can't cover any more. Nobody
   is moved off a role to make room for other cover.
 - A handset is lost after five more missed polls than good ones, about 10 s, and is back after five

@@ -42,6 +42,7 @@ fn Handovers.shift_turn_at(self, role: Role, time: Moment) -> Turn? {
   shift = try shift_at(role, time)
   var start = shift.start
   for swap in role.swaps {
+    if swap.canceled { continue }
     if start < swap.end <= time and @is_accepted(swap_turn(role, swap)) { start = swap.end }
   }
 

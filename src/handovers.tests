@@ -119,6 +119,15 @@ test "canceling a swap that has begun gives the role back to the shift" {
   expect desk.on_duty_at("09:30") == "Ann" and desk.on_duty_at("10:30") == "Ann"
 }
 
+test "canceling a swap withdraws the question about taking the role back, at once" {
+  var desk = desk_with([swap_to("Cy", "09:00", "10:00")])
+  desk.answer("Ann", "08:00")
+  desk.answer("Cy", "09:00")
+  expect desk.asked_at("09:55") == "Ann"
+  desk.roster.roles[0].swaps[0].canceled = true
+  expect desk.asked_at("09:55") == ""
+}
+
 test "a shift keeps its acceptance if its end moves, but not if it goes to someone else" {
   var desk = desk_with([])
   desk.answer("Ann", "08:00")

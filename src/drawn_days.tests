@@ -1,0 +1,136 @@
+// Compares the handovers, the plan and the changes with the model, over days on which anything may
+// happen in any order.
+import random { Rng }
+import ./drawn { pick, tick }
+import ./forwarding { Table, Tries }
+import ./handovers { Handovers, Reply }
+import ./model { Answer, Model }
+import ./placements { Placements }
+import ./plan { Situation, Target }
+import ./samples { at }
+
+// The roster, the time and the reachable handsets are the model's.
+type Day {
+  model: Model,
+  handovers: Handovers = Handovers.new(),
+  table: Table = Table { revision: 0, forwards: Map() },
+  placements: Placements = Placements {},
+  targets: List<Target> = [],
+  ids: List<Text> = [],  // The real id of each question, by its serial number in the model.
+  ids_used: Int = 0,
+}
+
+fn Day.let_something_happen(edit self, edit rng: Rng, edit answers: List<Answer>) {
+  handset = pick(edit rng, drawn.handsets)
+  any_line = pick(edit rng, drawn.handsets + drawn.numbers + ["100", "555"])
+  match rng.below(20) {
+    0..=6 => if rng.choice(@model.questions) is some(question) {
+      answers.push(Answer { serial: question.serial, is_yes: rng.below(5) > 0 })
+    }
+    // This question has most likely been answered or withdrawn.
+    7 | 8 => answers.push(Answer { serial: @ids.size - 1 - rng.below(6), is_yes: rng.below(5) > 0 })
+    9..=13 => @model.roster = drawn.edited(@model.roster, edit rng, @model.now)
+    14 | 15 =>
+      @model.now = @model.now.round_down(tick) + tick * (rng.below(2) + 1) - 1ms * rng.below(2)
+    16 => @model.reachable = drawn.handsets.filter(_ => rng.below(6) > 0)
+    17 | 18 => @table.forwards[pick(edit rng, drawn.numbers)] = any_line
+    else => {
+      @table.forwards.retain((line, _) => not drawn.handsets.has(line) or rng.below(3) == 0)
+      if rng.below(2) == 0 { @table.forwards[handset] = any_line }
+    }
+  }
+}
+
+fn Day.settle(edit self, replies: [Reply]) {
+  var handovers = @handovers.settled(@model.roster, replies, @model.now), ids_used = @ids_used
+  handovers.ask_what_is_due(@model.roster, @model.now, () => {
+    ids_used += 1
+    "{ids_used}"
+  })
+
+  (@handovers, @ids_used) = (handovers, ids_used)
+}
+
+fn Day.compare_questions(edit self, answers: [Answer]) {
+  replies = answers.filter_map(answer => {
+    Reply {
+      id: try @ids.get(answer.serial),
+      answer: if answer.is_yes { :accepted } else { :declined },
+    }
+  })
+
+  // An answer can make another question needless, and that's withdrawn in the next round.
+  @settle(replies)
+  @settle([])
+  @model.hear(answers)
+
+  open = @handovers.unanswered()
+  expect open.size == @model.questions.size
+  for question in @model.questions {
+    stint = question.stint
+    ask = open.first_where(ask => {
+      ask.turn.role == stint.role
+        and ask.turn.start == stint.start
+        and ask.turn.swap == stint.swap
+        and ask.turn.person == stint.person
+    }) else panic("the model asks {question}")
+
+    expect ask.handset == question.handset
+    if question.serial == @ids.size {
+      expect not @ids.has(ask.id)
+      @ids.push(ask.id)
+    }
+
+    expect ask.id == @ids[question.serial]
+  }
+}
+
+// Plans again after each change, as the forwarder does.
+fn Day.forward(edit self) {
+  roster = @model.roster
+  loop {
+    @placements = @placements.after_reading(roster, @table.forwards, @targets)
+    @targets = Situation {
+      roster,
+      handovers: @handovers,
+      reachable: Set.of(@model.reachable),
+      forwards: @table.forwards,
+      placed: @placements.lines,
+      now: @model.now,
+    }.targets()
+
+    permit = @table.next_change(roster, @targets, Tries.new()) else break
+    expect permit.to == "100" or permit.to == @model.places[permit.number].line
+    @table.forwards[permit.number] = permit.to
+    model.expect_safe_change(roster, @table.forwards, permit.number)
+  }
+}
+
+fn Day.compare_forwarding(edit self) {
+  @model.move_numbers(@table.forwards)
+  @forward()
+  for number, place in @model.places { expect @table.forwards.get(number) == place.line }
+
+  // A number that was already where it's wanted only counts as placed in the next round.
+  @forward()
+  for target in @targets {
+    expect (target.ground?.name else "switchboard") == @model.places[target.number].why
+  }
+}
+
+fn compare_a_day(edit rng: Rng) {
+  roster = drawn.roster_near(edit rng, at("09:00"))
+  var day = Day { model: Model { roster, now: at("09:00"), reachable: drawn.handsets } }
+  for _ in 0..100 {
+    var answers = List<Answer>()
+    for _ in 0..=rng.below(3) { day.let_something_happen(edit rng, edit answers) }
+    day.compare_questions(answers)
+    day.compare_forwarding()
+  }
+}
+
+test "on any day, the right people are asked and the right people hold the numbers" (seed: u32) {
+  set_time_limit(120s)
+  var rng = random.new(seed)
+  for _ in 0..20 { compare_a_day(edit rng) }
+}

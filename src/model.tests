@@ -1,0 +1,215 @@
+// A slow, plain hospital, written from NOTES.md for the tests to compare with. It mustn't call the
+// code that it checks. It looks at time a tick at a time, so it only suits drawn rosters.
+import ./drawn { tick }
+import ./roster { Period, Person, Role, Roster }
+
+// A role from some time on, by a shift or by the swap with this id.
+pub data Stint { role: Text, person: Text, start: Moment, swap: Text? }
+
+// No two questions ever have the same serial number.
+pub data Question { serial: Int, stint: Stint, handset: Text }
+
+pub data Answer { serial: Int, is_yes: Bool }
+
+// Where a number should go, and why.
+pub data Place { line: Text, why: Text }
+
+pub type Model {
+  pub roster: Roster,
+  pub now: Moment,
+  pub reachable: List<Text>,
+  pub questions: List<Question> = [],
+  pub questions_asked: Int = 0,
+  pub answers: Map<Stint, Bool> = Map(),
+  pub places: Map<Text, Place> = Map(),
+}
+
+fn Model.said_yes(self, stint: Stint) -> Bool { @answers.get(stint) == true }
+
+fn live_swaps(role: Role) -> List<(Stint, Moment)> {
+  role.swaps.filter(swap => not swap.canceled).map(swap => {
+    (Stint { role: role.name, person: swap.person, start: swap.start, swap: swap.id }, swap.end)
+  })
+}
+
+fn offered(role: Role, time: Moment) -> Stint? {
+  for (stint, end) in live_swaps(role) {
+    if stint.start <= time < end { return stint }
+  }
+
+  none
+}
+
+fn Model.is_swapped(self, role: Role, time: Moment) -> Bool {
+  offered(role, time) is some(stint) and @said_yes(stint)
+}
+
+// Returns who should have the role, whether or not they've accepted.
+fn Model.rostered(self, role: Role, time: Moment) -> Stint? {
+  if @is_swapped(role, time) { return offered(role, time) }
+  shift = try role.shifts.first_where(shift => shift.start <= time < shift.end)
+  var start = time.round_down(tick)
+  while start > shift.start and not @is_swapped(role, start - tick) { start = start - tick }
+  Stint { role: role.name, person: shift.person, start, swap: none }
+}
+
+fn Model.on_duty(self, role: Role, person: Person, time: Moment) -> Stint? {
+  stint = try @rostered(role, time)
+  if stint.person == person.name and @said_yes(stint) { stint } else { none }
+}
+
+// An answer is kept while what it's about is on the roster, until an overrun after that ends. One
+// about a swap is also kept while the shift that took over from it is.
+fn Model.is_remembered(self, stint: Stint) -> Bool {
+  role = @roster.roles.first_where(role => role.name == stint.role) else return false
+  recently = @now - 1m * @roster.overrun_minutes
+  shifts = role.shifts.filter(shift => shift.end > recently)
+  if stint.swap is none {
+    return shifts.any(
+      shift => shift.person == stint.person and shift.start <= stint.start < shift.end
+    )
+  }
+
+  live_swaps(role).any(((swap, end)) => {
+    swap == stint and (end > recently or shifts.any(shift => shift.start < end))
+  })
+}
+
+fn Model.unanswered(self) -> List<Stint> {
+  var stints = List<Stint>()
+  for role in @roster.roles {
+    for minutes in 0..=@roster.ask_ahead_minutes by 10 {
+      for found in [offered(role, @now + 1m * minutes), @rostered(role, @now + 1m * minutes)] {
+        if found is some(stint) and not @answers.has(stint) { stints.push_unique(stint) }
+      }
+    }
+  }
+
+  stints
+}
+
+fn Model.handset_of(self, name: Text) -> Text {
+  @roster.staff.first_where(person => person.name == name)?.handset else ""
+}
+
+fn Model.standing_questions(self) -> List<Question> {
+  unanswered = @unanswered()
+  @questions.filter(question => {
+    unanswered.has(question.stint) and question.handset == @handset_of(question.stint.person)
+  })
+}
+
+// Takes in these answers, which may be to any question that was ever asked, and asks what's due.
+pub fn Model.hear(edit self, answers: [Answer]) {
+  for question in @standing_questions() {
+    answer = answers.first_where(answer => answer.serial == question.serial) else continue
+    @answers[question.stint] = answer.is_yes
+  }
+
+  @answers = Map.of_pairs(@answers.filter_map((stint, is_yes) => {
+    if @is_remembered(stint) { (stint, is_yes) } else { none }
+  }))
+
+  @questions = @standing_questions()
+  for stint in @unanswered() {
+    if @questions.any(question => question.stint == stint) { continue }
+    @questions.push(Question {
+      serial: @questions_asked,
+      stint,
+      handset: @handset_of(stint.person),
+    })
+
+    @questions_asked += 1
+  }
+}
+
+fn Model.is_within(self, periods: [Period]) -> Bool {
+  periods.any(period => period.start <= @now < period.end)
+}
+
+fn Model.is_at_work(self, person: Person) -> Bool {
+  @is_within(person.standby) or @roster.roles.any(role => @on_duty(role, person, @now) is not none)
+}
+
+fn Model.has_just_left(self, role: Role, person: Person) -> Bool {
+  for minutes in 0..=@roster.overrun_minutes by 10 {
+    if @on_duty(role, person, @now - 1m * minutes) is not none { return true }
+  }
+
+  false
+}
+
+fn Model.has_ground(self, ground: Str, role: Role, person: Person) -> Bool {
+  has_it = @places.get(role.number)?.line == person.handset
+  match ground {
+    "shift" => @on_duty(role, person, @now) is some(stint) and stint.swap is none
+    "swap" => @on_duty(role, person, @now) is some(stint) and stint.swap is not none
+    "overrun" => has_it and @rostered(role, @now) is not none and @has_just_left(role, person)
+    "already_covering" => has_it and @is_at_work(person)
+    else => @is_at_work(person)
+  }
+}
+
+fn Model.planned(self, forwards: Map<Text, Text>) -> Map<Text, Place> {
+  var places = Map<Text, Place>()
+  for ground in ["shift", "swap", "overrun", "already_covering", "cover"] {
+    for role in @roster.roles {
+      for name in role.qualified {
+        person = @roster.staff.first_where(person => person.name == name) else continue
+        if not places.has(role.number)
+            and @reachable.has(person.handset)
+            and not forwards.has(person.handset)
+            and not @is_within(person.breaks)
+            and places.count((_, place) => place.line == person.handset) < person.max_roles
+            and @has_ground(ground, role, person) {
+          places[role.number] = Place { line: person.handset, why: ground }
+        }
+      }
+    }
+  }
+
+  for role in @roster.roles {
+    _ = places.get_or_insert(role.number, Place { line: @roster.switchboard, why: "switchboard" })
+  }
+
+  places
+}
+
+// Moves every number at once. Where it's forwarded now only matters if it's new to the roster.
+pub fn Model.move_numbers(edit self, forwards: Map<Text, Text>) {
+  for role in @roster.roles {
+    line = forwards.get(role.number) else continue
+    _ = @places.get_or_insert(role.number, Place { line, why: "" })
+  }
+
+  @places = @planned(forwards)
+
+  // This moves nothing, but new cover is by now already covering.
+  @places = @planned(forwards)
+}
+
+// Returns the line that rings when `number` is dialed, or none for a loop.
+pub fn line_that_rings(forwards: Map<Text, Text>, number: Text) -> Text? {
+  var passed = List<Text>(), line = number
+  while forwards.get(line) is some(next) {
+    if passed.has(line) { return none }
+    passed.push(line)
+    line = next
+  }
+
+  line
+}
+
+// Checks rules 1 to 3 on the forwarding just after the worker has changed `number`.
+pub fn expect_safe_change(roster: Roster, forwards: Map<Text, Text>, number: Text) {
+  expect line_that_rings(forwards, number) is not none
+  role = roster.roles.first_where(role => role.number == number) else panic("it's a duty number")
+  if forwards[number] == roster.switchboard { return }
+
+  person = roster.staff.first_where(person => person.handset == forwards[number])
+    else panic("a number only goes to staff or the switchboard")
+
+  expect role.qualified.has(person.name)
+  expect roster.roles.count(other => forwards.get(other.number) == person.handset)
+    <= person.max_roles
+}

@@ -39,9 +39,25 @@ fn shift_at(role: Role, time: Moment) -> read Shift? {
 
 // Taking the role back after a swap is a handover too, so it starts a new turn.
 fn Handovers.shift_turn_at(self, role: Role, time: Moment) -> Turn? {
+  claim match shift_at(role, time) {
+    none => result is none
+    some(shift) => result is some(turn)
+      and turn.role == role.name
+      and turn.person == shift.person
+      and turn.swap is none
+      and shift.start <= turn.start <= time
+      and @is_handover(role, shift, turn.start)
+      and @has_no_swap_ending(role, turn.start, time)
+  }
+
   shift = try shift_at(role, time)
   var start = shift.start
-  for swap in role.swaps {
+  for done, swap in role.swaps {
+    invariant shift.start <= start <= time and @is_handover(role, shift, start)
+    invariant every earlier in role.swaps[..done] {
+      if start < earlier.end <= time { not @is_agreed(role, earlier) }
+    }
+
     if swap.canceled { continue }
     if start < swap.end <= time and @is_accepted(swap_turn(role, swap)) { start = swap.end }
   }
@@ -55,31 +71,99 @@ pub fn Handovers.turn_at(self, role: Role, time: Moment) -> Turn? {
   @shift_turn_at(role, time)
 }
 
-// The person has said yes to this role, and the roster has them down for it at this time, by a
-// shift or else by this swap, which isn't canceled.
-pub spec fn Handovers.has_taken_on(self, role: Role, name: Text, id: Text?, time: Moment) -> Bool {
-  has_said_yes = any ask in @asks {
+// The swap has been accepted as it now stands, and isn't canceled.
+spec fn Handovers.is_agreed(self, role: Role, swap: Swap) -> Bool {
+  not swap.canceled and any ask in @asks {
     ask.answer is :accepted
       and ask.turn.role == role.name
-      and ask.turn.person == name
-      and ask.turn.swap == id
+      and ask.turn.person == swap.person
+      and ask.turn.swap == swap.id
+      and ask.turn.start == swap.start
+  }
+}
+
+spec fn Handovers.is_in_force(self, role: Role, swap: Swap, time: Moment) -> Bool {
+  swap.start <= time < swap.end and @is_agreed(role, swap)
+}
+
+// The role is handed to the shift's person at this time, as the shift begins or a swap ends.
+spec fn Handovers.is_handover(self, role: Role, shift: Shift, time: Moment) -> Bool {
+  time == shift.start or any swap in role.swaps { swap.end == time and @is_agreed(role, swap) }
+}
+
+spec fn Handovers.has_no_swap_ending(self, role: Role, after: Moment, until: Moment) -> Bool {
+  every swap in role.swaps {
+    if after < swap.end <= until { not @is_agreed(role, swap) }
+  }
+}
+
+// The time is within the shift, and its person said yes to the latest handover, which was at
+// `start`.
+spec fn Handovers.is_working(self, role: Role, shift: Shift, start: Moment, time: Moment) -> Bool {
+  said_yes = any ask in @asks {
+    ask.answer is :accepted
+      and ask.turn.role == role.name
+      and ask.turn.person == shift.person
+      and ask.turn.swap is none
+      and ask.turn.start == start
   }
 
-  has_said_yes
-    and if id is none {
-      any shift in role.shifts { shift.person == name and shift.start <= time < shift.end }
-    } else {
-      any swap in role.swaps {
-        id == swap.id
-          and not swap.canceled
-          and swap.person == name
-          and swap.start <= time < swap.end
+  said_yes
+    and shift.start <= start <= time < shift.end
+    and @is_handover(role, shift, start)
+    and @has_no_swap_ending(role, start, time)
+}
+
+// The roster has the turn's person down for the role at this time, and they said yes to that very
+// shift or swap.
+pub spec fn Handovers.has_taken_on(self, role: Role, turn: Turn, time: Moment) -> Bool {
+  if turn.swap is some(id) {
+    any swap in role.swaps {
+      swap.id == id and swap.person == turn.person and @is_in_force(role, swap, time)
+    }
+  } else {
+    any shift in role.shifts {
+      shift.person == turn.person and @is_working(role, shift, turn.start, time)
+    }
+  }
+}
+
+// At most one shift and one live swap include this time, as on any roster that's accepted.
+spec fn has_no_overlap(role: Role, time: Moment) -> Bool {
+  (every first in role.shifts {
+    every second in role.shifts {
+      if first.start <= time < first.end and second.start <= time < second.end { first == second }
+    }
+  })
+    and every first in role.swaps {
+      every second in role.swaps {
+        if first.start <= time < first.end and second.start <= time < second.end {
+          first.canceled or second.canceled or first == second
+        }
       }
     }
 }
 
 pub fn Handovers.accepted_turn_at(self, role: Role, time: Moment) -> Turn? {
-  claim if result is some(turn) { @has_taken_on(role, turn.person, turn.swap, time) }
+  claim if result is some(turn) { @has_taken_on(role, turn, time) }
+
+  // Whoever has accepted a swap is on duty throughout it.
+  claim every swap in role.swaps {
+    if has_no_overlap(role, time) and @is_in_force(role, swap, time) {
+      result is some(turn) and turn.person == swap.person and turn.swap == swap.id
+    }
+  }
+
+  // Otherwise it's whoever has the shift, if they have accepted it.
+  claim every shift in role.shifts {
+    every start: Moment {
+      if has_no_overlap(role, time)
+          and (every swap in role.swaps { not @is_in_force(role, swap, time) })
+          and @is_working(role, shift, start, time) {
+        result is some(turn) and turn.person == shift.person and turn.swap is none
+      }
+    }
+  }
 
   turn = try @turn_at(role, time)
   if @is_accepted(turn) { turn } else { none }
@@ -87,6 +171,8 @@ pub fn Handovers.accepted_turn_at(self, role: Role, time: Moment) -> Turn? {
 
 // Returns `first`, and each later time up to `last` at which a turn may begin.
 fn turning_points(role: Role, first: Moment, last: Moment) -> List<Moment> {
+  claim every time in result { time == first or first < time <= last }
+
   var times: List<Moment> = [first]
   for shift in role.shifts {
     if first < shift.start <= last { times.push(shift.start) }
@@ -101,6 +187,12 @@ fn turning_points(role: Role, first: Moment, last: Moment) -> List<Moment> {
 }
 
 pub fn Handovers.was_on_duty(self, role: Role, name: Str, first: Moment, last: Moment) -> Bool {
+  claim if result and first <= last {
+    any time: Moment {
+      first <= time <= last and @accepted_turn_at(role, time) is some(turn) and turn.person == name
+    }
+  }
+
   turning_points(role, first, last).any(time => {
     @accepted_turn_at(role, time) is some(turn) and turn.person == name
   })
@@ -197,6 +289,7 @@ pub proof fn late_reply_changes_nothing(
 
 pub fn Handovers.ask_what_is_due(edit self, roster: Roster, now: Moment, new_id: fn() -> Text) {
   claim every ask in @asks { ask.answer is :pending or (old @asks).has(ask) }
+  claim every ask in old @asks { @asks.has(ask) }
 
   for turn in @due(roster, now) {
     if @asks.any(ask => ask.turn == turn) { continue }

@@ -82,8 +82,35 @@ pub fn Table.next_change(self, roster: Roster, targets: [Target], tries: Tries) 
     }
   }
 
+  // A number only moves to its target, or else to the switchboard if it isn't at its target.
+  claim if result is some(permit) {
+    any index in 0..targets.size {
+      target = targets[index]
+      index < roster.roles.size
+        and roster.roles[index].number == permit.number
+        and @forwards.get(target.number) != target.to
+        and (permit.to == target.to or permit.to == roster.switchboard)
+    }
+  }
+
+  // No number is left away from its target while there's a permitted change that hasn't been tried.
+  claim every index, target in targets {
+    if result is none and @forwards.get(target.number) != target.to {
+      not @is_worth_trying(roster, index, target.number, target.to, tries)
+        and not @is_worth_trying(roster, index, target.number, roster.switchboard, tries)
+    }
+  }
+
   for earlier_tries in 0..max_tries {
+    invariant earlier_tries == 0 or every index, target in targets {
+      not @is_worth_trying(roster, index, target.number, target.to, tries)
+    }
+
     for index, target in targets {
+      invariant earlier_tries > 0 or every done, other in targets[..index] {
+        not @is_worth_trying(roster, done, other.number, other.to, tries)
+      }
+
       if @forwards.get(target.number) == target.to { continue }
       if tries.count(target.number, target.to) != earlier_tries { continue }
       if @permit(roster, roster.roles[index], target.to) is some(permit) { return permit }
@@ -100,6 +127,20 @@ pub fn Table.next_change(self, roster: Roster, targets: [Target], tries: Tries) 
   }
 
   none
+}
+
+spec fn Table.is_worth_trying(
+  self,
+  roster: Roster,
+  role: Int,
+  number: Text,
+  to: Text,
+  tries: Tries,
+) -> Bool {
+  0 <= role < roster.roles.size
+    and @forwards.get(number) != to
+    and tries.count(number, to) == 0
+    and @permit(roster, roster.roles[role], to) is not none
 }
 
 // ## What makes a change safe

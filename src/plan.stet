@@ -26,23 +26,61 @@ spec fn Situation.can_answer(self, role: Role, person: Person) -> Bool {
     and every pause in person.breaks { @now < pause.start or pause.end <= @now }
 }
 
-spec fn Situation.is_at_work(self, person: Person) -> Bool {
-  (any period in person.standby { period.start <= @now < period.end })
-    or any role in @roster.roles {
-      @handovers.accepted_turn_at(role, @now) is some(turn) and turn.person == person.name
-    }
+spec fn Situation.is_at_work(self, name: Text) -> Bool {
+  is_on_standby = any person in @roster.staff {
+    person.name == name and any period in person.standby { period.start <= @now < period.end }
+  }
+
+  is_on_standby or any role in @roster.roles {
+    @handovers.accepted_turn_at(role, @now) is some(turn) and turn.person == name
+  }
+}
+
+// The person has accepted the role for this time, and `ground` says whether by a shift or a swap.
+spec fn Situation.is_on_duty(self, role: Role, person: Person, ground: Ground) -> Bool {
+  @handovers.accepted_turn_at(role, @now) is some(turn)
+    and turn.person == person.name
+    and if turn.swap is none { ground is :shift } else { ground is :swap }
+}
+
+// Someone is due to have the role, and this person was on duty no longer ago than an overrun.
+spec fn Situation.has_just_left(self, role: Role, person: Person) -> Bool {
+  @handovers.turn_at(role, @now) is not none and any time: Moment {
+    @now - 1m * @roster.overrun_minutes <= time <= @now
+      and @handovers.accepted_turn_at(role, time) is some(turn)
+      and turn.person == person.name
+  }
+}
+
+spec fn Situation.has_number(self, role: Role, person: Person) -> Bool {
+  @placed.get(role.number) == person.handset
+}
+
+// Returns the strongest ground that's owed to someone who can answer. Nobody is owed an overrun.
+spec fn Situation.due_ground(self, role: Role, person: Person) -> Ground {
+  if @is_on_duty(role, person, :shift) { return :shift }
+  if @is_on_duty(role, person, :swap) { return :swap }
+  if @has_number(role, person) { :already_covering } else { :cover }
 }
 
 spec fn Situation.is_sound(self, posting: Posting) -> Bool {
   if posting.role >= @roster.roles.size or posting.person >= @roster.staff.size { return false }
   role = @roster.roles[posting.role]
   person = @roster.staff[posting.person]
-  @can_answer(role, person)
-    and if posting.ground is :shift | :swap {
-      @handovers.accepted_turn_at(role, @now) is some(turn) and turn.person == person.name
-    } else {
-      true
-    }
+  @can_answer(role, person) and match posting.ground {
+    :shift | :swap => @is_on_duty(role, person, posting.ground)
+    :overrun => @has_number(role, person) and @has_just_left(role, person)
+    :already_covering => @has_number(role, person) and @is_at_work(person.name)
+    :cover => @is_at_work(person.name)
+  }
+}
+
+spec fn Situation.is_offered(self, options: [Posting], role: Int, person: Int) -> Bool {
+  0 <= role < @roster.roles.size and 0 <= person < @roster.staff.size and any option in options {
+    option.role == role
+      and option.person == person
+      and Int(option.ground) <= Int(@due_ground(@roster.roles[role], @roster.staff[person]))
+  }
 }
 
 spec fn is_filled(postings: [Posting], role: Int) -> Bool {
@@ -59,6 +97,19 @@ spec fn load(postings: [Posting], person: Int) -> Int {
   postings.count(posting => posting.person == person)
 }
 
+// Nothing weaker than this ground has taken the role, or any of the room of a person without it.
+spec fn is_honored(
+  postings: [Posting],
+  role: Int,
+  person: Int,
+  ground: Ground,
+  limit: Int,
+) -> Bool {
+  (any posting in postings { posting.role == role and Int(posting.ground) <= Int(ground) })
+    or postings.count(posting => posting.person == person and Int(posting.ground) <= Int(ground))
+      == limit
+}
+
 // Calls to a handset that's itself forwarded would ring somewhere else, so it doesn't count.
 fn Situation.is_available(self, person: Person) -> Bool {
   @reachable.has(person.handset)
@@ -69,9 +120,7 @@ fn Situation.is_available(self, person: Person) -> Bool {
 // A handset that's switched on may be lying in its charger, so the roster has to say that its owner
 // is here.
 fn Situation.at_work(self) -> Set<Text> {
-  claim every person in @roster.staff {
-    if @is_at_work(person) { result.has(person.name) }
-  }
+  claim every name: Text { result.has(name) == @is_at_work(name) }
 
   var names = Set<Text>()
   for done, role in @roster.roles {
@@ -107,18 +156,25 @@ fn Situation.options_for(
     position < @roster.staff.size and @is_available(@roster.staff[position])
   }
 
+  proved require every name: Text { at_work.has(name) == @is_at_work(name) }
   claim every option in result { @is_sound(option) }
   claim every position in available {
-    name = @roster.staff[position].name
-    if @roster.roles[index].qualified.has(name) and at_work.has(name) {
-      any option in result { option.role == index and option.person == position }
+    person = @roster.staff[position]
+    if @roster.roles[index].qualified.has(person.name) and at_work.has(person.name) {
+      @is_offered(result, index, position)
     }
   }
 
   role = @roster.roles[index]
   on_duty = @handovers.accepted_turn_at(role, @now)
   var options = List<Posting>()
-  for position in available {
+  for done, position in available {
+    // This makes the proof quicker.
+    invariant every earlier in available[..done] {
+      name = @roster.staff[earlier].name
+      if role.qualified.has(name) and at_work.has(name) { @is_offered(options, index, earlier) }
+    }
+
     person = @roster.staff[position]
     if not role.qualified.has(person.name) { continue }
 
@@ -145,6 +201,10 @@ fn Situation.options_for(
 
 // Takes each option in turn, if its role is still open and its person has room.
 fn choose(options: [Posting], staff: [Person]) -> List<Posting> {
+  proved require every later in 0..options.size {
+    every earlier in 0..later { Int(options[earlier].ground) <= Int(options[later].ground) }
+  }
+
   claim every posting in result { options.has(posting) }
   claim has_one_per_role(result)
   claim every position, person in staff { load(result, position) <= person.max_roles }
@@ -152,6 +212,17 @@ fn choose(options: [Posting], staff: [Person]) -> List<Posting> {
     is_filled(result, option.role)
       or (option.person < staff.size
         and load(result, option.person) == staff[option.person].max_roles)
+  }
+
+  claim every option in options {
+    option.person >= staff.size
+      or is_honored(
+        result,
+        option.role,
+        option.person,
+        option.ground,
+        staff[option.person].max_roles,
+      )
   }
 
   var chosen = List<Posting>()
@@ -174,8 +245,18 @@ fn Situation.postings(self) -> List<Posting> {
   // A role is left open only if everyone who could cover it has no room.
   claim every index, role in @roster.roles {
     every position, person in @roster.staff {
-      if @can_answer(role, person) and @is_at_work(person) {
+      if @can_answer(role, person) and @is_at_work(person.name) {
         is_filled(result, index) or load(result, position) == person.max_roles
+      }
+    }
+  }
+
+  // Someone who's on duty and can answer gets their role, unless their own shifts or swaps leave
+  // them no room. Cover keeps a number unless it, or their room, is needed on as strong a ground.
+  claim every index, role in @roster.roles {
+    every position, person in @roster.staff {
+      if @can_answer(role, person) and @is_at_work(person.name) {
+        is_honored(result, index, position, @due_ground(role, person), person.max_roles)
       }
     }
   }
@@ -194,8 +275,8 @@ fn Situation.postings(self) -> List<Posting> {
   for index in 0..@roster.roles.size {
     invariant every earlier in 0..index {
       every position, person in @roster.staff {
-        if @can_answer(@roster.roles[earlier], person) and @is_at_work(person) {
-          any option in options { option.role == earlier and option.person == position }
+        if @can_answer(@roster.roles[earlier], person) and @is_at_work(person.name) {
+          @is_offered(options, earlier, position)
         }
       }
     }
@@ -224,7 +305,7 @@ pub fn Situation.targets(self) -> List<Target> {
             and target.ground == posting.ground
         }
       } else {
-        target.to == @roster.switchboard
+        target.to == @roster.switchboard and target.ground is none
       }
   }
 

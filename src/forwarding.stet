@@ -15,11 +15,23 @@ pub check Permit { pub number: Text, pub to: Text, pub revision: Int }
 // passes through `avoiding`.
 pub fn Table.end_of(self, number: Text, avoiding: Text? = none) -> Text? {
   claim (result is not none) == rings(SpecMap.of(@forwards), number, @forwards.size, avoiding)
+  claim if result is some(end) {
+    end == line_after(SpecMap.of(@forwards), number, @forwards.size) and not @forwards.has(end)
+  }
+
+  // It never gives up on a call that would have rung after more hops.
+  claim every hops: Int {
+    if result is none and avoiding is none { not rings(SpecMap.of(@forwards), number, hops, none) }
+  } by {
+    needs_one_hop_per_line(SpecMap.of(@forwards), number, hops)
+  }
 
   var line = number
   for hops in 0..=@forwards.size {
     invariant rings(SpecMap.of(@forwards), number, @forwards.size, avoiding)
       == rings(SpecMap.of(@forwards), line, @forwards.size - hops, avoiding)
+    invariant line_after(SpecMap.of(@forwards), number, @forwards.size)
+      == line_after(SpecMap.of(@forwards), line, @forwards.size - hops)
 
     if line == avoiding { return none }
     line = @forwards.get(line) else return line
@@ -178,6 +190,13 @@ spec fn rings(forwards: SpecMap<Text, Text>, line: Text, hops: Int, avoiding: Te
   rings(forwards, next, hops - 1, avoiding)
 }
 
+// Where a call to the line has got to after this many hops.
+spec fn line_after(forwards: SpecMap<Text, Text>, line: Text, hops: Int) -> Text {
+  if hops <= 0 { return line }
+  next = forwards.get(line) else return line
+  line_after(forwards, next, hops - 1)
+}
+
 proof fn no_new_loops(forwards: SpecMap<Text, Text>, number: Text, to: Text, size: Int) {
   require rings(forwards, to, size, number)
   claim rings(forwards.with_entry(number, to), number, size + 1, none)
@@ -227,5 +246,65 @@ proof fn still_rings(
   is_unaffected(forwards, number, to, to, size, hops + size)
   if hops >= 0 and forwards.get(line) is some(next) {
     still_rings(forwards, number, to, size, next, hops - 1)
+  }
+}
+
+// A call that rings never comes back to its first line, so the rest of it can do without that one.
+proof fn needs_one_hop_per_line(forwards: SpecMap<Text, Text>, line: Text, hops: Int) {
+  claim if rings(forwards, line, hops, none) { rings(forwards, line, forwards.size(), none) }
+  decreases hops
+
+  if hops > 0 and rings(forwards, line, hops, none) and forwards.get(line) is some(next) {
+    if rings(forwards, line, hops - 1, none) {
+      needs_one_hop_per_line(forwards, line, hops - 1)
+    } else {
+      avoids_slower_line(forwards, line, next, hops - 1, hops - 1)
+      does_without(forwards, line, next, hops - 1, hops - 1)
+      needs_one_hop_per_line(forwards.without(line), next, hops - 1)
+      does_without(forwards, line, next, hops - 1, forwards.size() - 1)
+    }
+  }
+}
+
+// A call doesn't pass through a line that would take longer to ring than it does.
+proof fn avoids_slower_line(
+  forwards: SpecMap<Text, Text>,
+  slower: Text,
+  line: Text,
+  hops: Int,
+  more: Int,
+) {
+  require hops <= more and not rings(forwards, slower, more, none)
+  claim if rings(forwards, line, hops, none) { rings(forwards, line, hops, slower) }
+
+  can_spare_hops(forwards, line, hops, more)
+  if hops >= 0 and forwards.get(line) is some(next) {
+    avoids_slower_line(forwards, slower, next, hops - 1, more)
+  }
+}
+
+proof fn can_spare_hops(forwards: SpecMap<Text, Text>, line: Text, hops: Int, more: Int) {
+  claim if rings(forwards, line, hops, none) and hops <= more { rings(forwards, line, more, none) }
+
+  if hops >= 0 and forwards.get(line) is some(next) {
+    can_spare_hops(forwards, next, hops - 1, more - 1)
+  }
+}
+
+// A call takes just as many hops without a line that it doesn't pass through.
+proof fn does_without(
+  forwards: SpecMap<Text, Text>,
+  unused: Text,
+  line: Text,
+  hops: Int,
+  limit: Int,
+) {
+  claim if rings(forwards, line, hops, unused) {
+    rings(forwards.without(unused), line, limit, none) == rings(forwards, line, limit, none)
+      and rings(forwards, line, hops, none)
+  }
+
+  if hops >= 0 and forwards.get(line) is some(next) {
+    does_without(forwards, unused, next, hops - 1, limit - 1)
   }
 }

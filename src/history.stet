@@ -28,8 +28,64 @@ type History {
   open: Map<Text, Span> = Map(),  // Their ends aren't filled in yet.
   known_until: Moment = Moment.epoch(),
 }
+  claim every number, span in @open { span.number == number }
+
+spec fn time_of(entry: Entry) -> Moment {
+  match entry {
+    :held(holding) => holding.at
+    :dropped(dropped) => dropped.at
+    :checked(stamp) | :resumed(stamp) => stamp.at
+  }
+}
+
+spec fn is_ended_by(entry: Entry, number: Text) -> Bool {
+  match entry {
+    :held(holding) => holding.number == number
+    :dropped(dropped) => dropped.number == number
+    :checked(_) => false
+    :resumed(_) => true
+  }
+}
+
+// The span names nobody, or else it was listed already, or it's an open one that ends at this time.
+spec fn History.accounts_for(self, span: Span, end: Moment) -> Bool {
+  span.holder is none
+    or @finished.has(span)
+    or any _, open in @open { span == Span { ..open, end } }
+}
+
+spec fn History.has_listed(self, open: Span, end: Moment) -> Bool {
+  span = Span { ..open, end }
+  span.holder is none or not @query.matches(span) or @finished.has(span)
+}
 
 fn History.add(edit self, entry: Entry) {
+  claim @known_until == time_of(entry)
+
+  // A number's span lasts until the next entry about it, and only a holding begins one.
+  claim every number: Text {
+    if entry is :held(holding) and holding.number == number {
+      @open.get(number) is some(span)
+        and span.number == number
+        and span.start == holding.at
+        and span.holder == holding.holder
+    } else if is_ended_by(entry, number) {
+      not @open.has(number)
+    } else {
+      @open.get(number) == (old @open).get(number)
+    }
+  }
+
+  // Nobody is credited with the time for which the worker wasn't watching.
+  spec end = if entry is :resumed(_) { (old @known_until) } else { time_of(entry) }
+  claim every span in @finished { (old self).accounts_for(span, end) }
+
+  // No holder whom the query asks about is left out.
+  claim every span in old @finished { @finished.has(span) }
+  claim every number, span in old @open {
+    if is_ended_by(entry, number) { @has_listed(span, end) }
+  }
+
   @known_until = match entry {
     :held(Holding { at, number, role, holder }) => {
       @finish(number, at)
@@ -57,11 +113,36 @@ fn History.finish(edit self, number: Text, end: Moment) {
 }
 
 fn History.finish_all(edit self, end: Moment) {
-  for number in @open.keys() { @finish(number, end) }
+  claim @open.is_empty() and identical(@query, old @query)
+  claim every span in old @finished { @finished.has(span) }
+  claim every span in @finished { (old self).accounts_for(span, end) }
+
+  numbers = @open.keys()
+  for done, number in numbers {
+    invariant every other, span in @open {
+      (old @open).get(other) == span and numbers[done..].has(other)
+    }
+
+    invariant every span in @finished { (old self).accounts_for(span, end) }
+
+    @finish(number, end)
+  }
 }
 
 fn History.lose_track(edit self) {
-  for span in @open.values() {
+  claim every _, span in @open { span.holder is none }
+  claim @known_until == old @known_until and identical(@query, old @query)
+  claim every span in old @finished { @finished.has(span) }
+  claim every span in @finished { (old self).accounts_for(span, @known_until) }
+  claim every _, span in old @open { @has_listed(span, @known_until) }
+
+  spans = @open.values()
+  for done, span in spans {
+    invariant every _, open in @open { open.holder is none or spans[done..].has(open) }
+    invariant every later in spans[done..] { @open.get(later.number) == later }
+    invariant every listed in @finished { (old self).accounts_for(listed, @known_until) }
+    invariant every earlier in spans[..done] { @has_listed(earlier, @known_until) }
+
     if span.holder is none { continue }
     @finish(span.number, @known_until)
     @open[span.number] = Span { ..span, start: @known_until, holder: none }

@@ -55,9 +55,26 @@ table reason_for(ground: Ground) -> Reason {
   :cover or :already_covering => :cover
 }
 
-fn holder_of(roster: Roster, table: Table, target: Target) -> Holder {
-  line = table.end_of(target.number) else return :loop_of_forwards
-  if line == target.number { return :not_forwarded }
+// The holder is where this table sends a call to the number, whatever was planned.
+spec fn is_true(holder: Holder, roster: Roster, table: Table, number: Text) -> Bool {
+  line = table.end_of(number) else return holder is :loop_of_forwards
+  if not table.forwards.has(number) { return holder is :not_forwarded }
+  match holder {
+    :person(held) => held.handset == line
+      and any person in roster.staff { person.name == held.name and person.handset == line }
+    :switchboard => line == roster.switchboard
+    :other_line(other) => other.number == line
+      and line != roster.switchboard
+      and every person in roster.staff { person.handset != line }
+    :not_forwarded | :loop_of_forwards => false
+  }
+}
+
+fn holder_of(roster: Roster, table: Table, number: Text, target: Target) -> Holder {
+  claim is_true(result, roster, table, number)
+
+  line = table.end_of(number) else return :loop_of_forwards
+  if line == number { return :not_forwarded }
   if line == roster.switchboard { return :switchboard }
   person = roster.owner_of(line) else return :other_line(Line { number: line })
   reason = if line == target.to { target.ground.map(ground => reason_for(ground)) } else { none }
@@ -73,6 +90,19 @@ pub type Observer {
 
 pub fn Observer.new() -> Observer { Observer {} }
 
+spec fn Observer.has_watched(self, now: Moment) -> Bool {
+  @last_reading is some(last) and 0s <= now - last <= 30s
+}
+
+spec fn Observer.may_record(self, entry: Entry, roster: Roster, table: Table, now: Moment) -> Bool {
+  match entry {
+    :held(holding) => holding.at == now and is_true(holding.holder, roster, table, holding.number)
+    :checked(stamp) => if @has_watched(now) { stamp.at == now } else { @last_reading == stamp.at }
+    :resumed(stamp) => stamp.at == now and not @has_watched(now)
+    :dropped(dropped) => dropped.at == now
+  }
+}
+
 // `is_final` says that the forwarder has no more changes to try. Until then, a person who's about
 // to hand over isn't recorded as holding the number against the plan.
 pub fn Observer.observe(
@@ -83,6 +113,35 @@ pub fn Observer.observe(
   now: Moment,
   is_final: Bool,
 ) -> List<Entry> {
+  // Nothing untrue is recorded, and nothing is vouched for across a silence.
+  claim every entry in result { (old self).may_record(entry, roster, table, now) }
+
+  // A silence is marked before anything new is said.
+  claim if not (old self).has_watched(now) {
+    result.get(if old @last_reading is none { 0 } else { 1 }) is some(:resumed(_))
+  }
+
+  // Each number gets an entry, unless it was watched and its last one is still true.
+  claim every role in roster.roles[..targets.size] {
+    @holdings.get(role.number) is some(holding)
+      and is_true(holding.holder, roster, table, role.number)
+  }
+
+  claim every number, holding in @holdings {
+    result.has(:held(holding)) and holding.number == number
+      or ((old self).has_watched(now) and (old @holdings).get(number) == holding)
+  }
+
+  claim every number, _ in old @holdings {
+    @holdings.has(number) or result.has(:dropped(Dropped { at: now, number }))
+  }
+
+  claim every entry in result {
+    if entry is :dropped(dropped) { not @holdings.has(dropped.number) }
+  }
+
+  claim @last_reading == now
+
   var entries = List<Entry>(), holdings = Map<Text, Holding>()
   is_resuming = not (@last_reading is some(last) and last <= now <= last + longest_silence)
   if is_resuming {
@@ -91,12 +150,15 @@ pub fn Observer.observe(
   }
 
   for index, target in targets {
+    invariant every entry in entries { entry is not :dropped(_) }
+    invariant every entry in entries { @may_record(entry, roster, table, now) }
+
     role = roster.roles[index]
     holding = Holding {
       at: now,
       number: role.number,
       role: role.name,
-      holder: holder_of(roster, table, target),
+      holder: holder_of(roster, table, role.number, target),
     }
 
     if not is_resuming
@@ -110,6 +172,12 @@ pub fn Observer.observe(
   }
 
   for number, _ in @holdings {
+    invariant every entry in entries {
+      if entry is :dropped(dropped) { not holdings.has(dropped.number) }
+    }
+
+    invariant every entry in entries { @may_record(entry, roster, table, now) }
+
     if not holdings.has(number) { entries.push(:dropped(Dropped { at: now, number })) }
   }
 

@@ -1,10 +1,14 @@
-// A phone system for the sample hospital. It fails the test at any change that breaks a rule.
+// A phone system that fails the test at any change that breaks a rule, by the roster that it has.
 import json
 import server/scenarios { FakeResponse, PeerRequest, Peers }
+import ./model
+import ./roster { Roster }
+import ./samples { hospital }
 
 pub data Prompt { handset: Text, text: Text, answer: Text = "pending" }
 
 pub shared type FakePhones {
+  pub roster: Roster = hospital(),
   pub reachable: List<Text> = ["201", "202", "203", "204", "205"],
   pub forwards: Map<Text, Text> = Map(),
   pub revision: Int = 0,
@@ -58,18 +62,7 @@ pub FakePhones is Peers {
 fn FakePhones.change(edit self, number: Text, to: Text) {
   @forward_by_hand(number, to)
   @changes.push("{number}>{to}")
-
-  allowed: List<Text> = match number {
-    "400" | "450" => ["201", "202", "203", "204"]  // One test renumbers the porter's role.
-    else => ["201", "204"]
-  }
-
-  expect to == "100" or allowed.has(to)
-  expect to == "100" or @forwards.get("400") != @forwards.get("401")
-
-  var line = number
-  for _ in 0..10 { line = @forwards.get(line) else break }
-  expect not @forwards.has(line)
+  model.expect_safe_change(@roster, @forwards, number)
 }
 
 pub fn FakePhones.forward_by_hand(edit self, number: Text, to: Text) {

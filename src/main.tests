@@ -16,6 +16,7 @@ with scenarios
 with Peers = FakePhones {}
 
 fn in_hospital(sample: Roster = hospital(), scene: fn()) {
+  Peers.roster = sample
   scenarios.run(
     main,
     autostart: false,
@@ -120,6 +121,7 @@ fn write_roster(change: fn(edit Roster)) {
   var changed = hospital()
   change(edit changed)
   write_file("roster.json", json.encode(changed))
+  Peers.roster = changed
 }
 
 // Starts the worker, and has Ann and Dee accept their shifts.

@@ -92,7 +92,7 @@ fn Model.handset_of(self, name: Text) -> Text {
   @roster.staff.first_where(person => person.name == name)?.handset else ""
 }
 
-fn Model.standing_questions(self) -> List<Question> {
+pub fn Model.standing_questions(self) -> List<Question> {
   unanswered = @unanswered()
   @questions.filter(question => {
     unanswered.has(question.stint) and question.handset == @handset_of(question.stint.person)

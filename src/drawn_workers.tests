@@ -1,0 +1,212 @@
+// Runs the real main through drawn days, and compares what people see with the model: the prompts,
+// the forwarding, the messages and the timeline.
+import json
+import random { Rng }
+import server/scenarios {
+  Behavior, HostProcess, Peers, move_clock, peer_address, power_loss, run_command, set_peer,
+  set_peer_behavior, start_command, wait, write_file,
+}
+import time
+import ./drawn { pick, tick }
+import ./fake_phones { FakePhones }
+import ./main
+import ./model { Answer, Model, Question }
+
+with scenarios
+with Peers = FakePhones {}
+
+// What `timeline` has to say of one time. A crash may have turned it into "unknown".
+data Sample { at: Moment, holders: Map<Text, Text>, may_be_lost: Bool = false }
+
+type Day {
+  model: Model,
+  worker: HostProcess,
+  answers: List<Answer> = [],  // The model hasn't heard these yet.
+  samples: List<Sample> = [],
+}
+
+fn start_worker() -> HostProcess { start_command("run roster.json state") }
+
+// A prompt that's already showing keeps its text if the role's number changes, so this omits that.
+fn shows(question: Question, handset: Text, text: Text) -> Bool {
+  stint = question.stint
+  kind = if stint.swap is none { "for your shift" } else { "as a swap" }
+  handset == question.handset
+    and text.starts_with("Take {stint.role} (")
+    and text.ends_with(") {kind}, from Mon {time.format(stint.start)[11..16]}?")
+}
+
+fn Day.answer(edit self, question: Question, is_yes: Bool) {
+  for id, prompt in copy Peers.prompts {
+    if prompt.answer == "pending" and shows(question, prompt.handset, prompt.text) {
+      Peers.prompts[id].answer = if is_yes { "accepted" } else { "declined" }
+    }
+  }
+
+  @answers.push(Answer { serial: question.serial, is_yes })
+}
+
+// Anyone whose question this withdraws accepts it, just too late.
+fn Day.edit_roster(edit self, edit rng: Rng) {
+  @model.roster = drawn.edited(@model.roster, edit rng, @model.now)
+  write_file("roster.json", json.encode(@model.roster))
+  Peers.roster = @model.roster
+  standing = @model.standing_questions()
+  for question in @model.questions.filter(question => not standing.has(question)) {
+    @answer(question, is_yes: true)
+  }
+}
+
+fn Day.skip_ahead(edit self) {
+  move_clock(Clock.now().round_down(tick) + tick + 1s - Clock.now())
+  @model.now = Clock.now()
+}
+
+fn Day.let_something_happen(edit self, edit rng: Rng) {
+  any_line = pick(edit rng, drawn.handsets + drawn.numbers + ["100", "555"])
+  match rng.below(12) {
+    0..=2 => for question in copy @model.questions {
+      if rng.below(3) > 0 { @answer(question, is_yes: rng.below(5) > 0) }
+    }
+    3..=6 => @edit_roster(edit rng)
+    7 | 8 => @skip_ahead()
+    9 => {
+      @model.reachable = drawn.handsets.filter(_ => rng.below(4) > 0)
+      Peers.reachable = @model.reachable
+    }
+    10 => Peers.forward_by_hand(pick(edit rng, drawn.numbers), any_line)
+    else => {
+      Peers.forwards.retain((line, _) => not drawn.handsets.has(line))
+      Peers.forward_by_hand(pick(edit rng, drawn.handsets), any_line)
+    }
+  }
+}
+
+fn Day.stop_worker(edit self, edit rng: Rng) {
+  if rng.below(2) == 0 {
+    @worker.signal(:term)
+    expect @worker.wait_for_exit(1s) == 0
+  } else {
+    power_loss()
+    for edit sample in @samples {
+      if Clock.now() - sample.at < 65s { sample.may_be_lost = true }
+    }
+  }
+
+  wait(1s)
+  @samples.push(Sample { at: Clock.now(), holders: Map() })
+  wait(1s)
+}
+
+fn Day.take_step(edit self, edit rng: Rng) {
+  // The model's time doesn't pass by itself, so no step may run on into the next tick.
+  if Clock.now() - @model.now.round_down(tick) > tick - 4m { return @skip_ahead() }
+
+  match rng.below(12) {
+    0 | 1 => {
+      @stop_worker(edit rng)
+      for _ in 0..3 { @let_something_happen(edit rng) }
+      @worker = start_worker()
+    }
+    2 => {
+      set_peer_behavior("phones", Behavior { path: "/messages", response: :flaky(50) })
+      @let_something_happen(edit rng)
+      wait(15s)
+      set_peer("phones", :ok)
+      wait(60s)
+    }
+    else => @let_something_happen(edit rng)
+  }
+}
+
+fn Day.holder_of(self, number: Text) -> Text {
+  place = @model.places[number]
+  person = @model.roster.staff.first_where(person => person.handset == place.line)
+    else return "switchboard"
+
+  "{person.name} ({place.line}), {place.why.replace("already_covering", "cover")}"
+}
+
+table wording(why: Str) -> Str {
+  "shift"   => "for your shift"
+  "swap"    => "as a swap"
+  "overrun" => "for a few more minutes, while the next person takes over"
+  else      => "as cover"
+}
+
+fn Day.compare_messages(self) {
+  for handset in drawn.handsets {
+    for role in @model.roster.roles {
+      place = @model.places[role.number]
+      if place.line == handset {
+        expect Peers.last_message(handset, role.number)
+          == "You have {role.name} ({role.number}) {wording(place.why)}."
+      }
+    }
+
+    for number in drawn.numbers {
+      if Peers.last_message(handset, number).starts_with("You have") {
+        expect model.line_that_rings(Peers.forwards, number) == handset
+      }
+    }
+  }
+}
+
+// Gives the worker time to catch up with the last step, and compares the two.
+fn Day.compare(edit self) {
+  @model.hear(replace(edit @answers, []))
+  @model.move_numbers(Peers.forwards)
+  wait(16s)
+
+  for number, place in @model.places { expect Peers.forwards.get(number) == place.line }
+  prompts = Peers.prompts.values()
+  expect prompts.size == @model.questions.size
+  for question in @model.questions {
+    expect prompts.any(prompt => shows(question, prompt.handset, prompt.text))
+  }
+
+  @compare_messages()
+  holders = Map.of(@model.places.keys(), number => (number, @holder_of(number)))
+  @samples.push(Sample { at: Clock.now(), holders })
+  wait(3s)
+}
+
+fn compare_timeline(sample: Sample) {
+  shown = run_command("timeline state --at {sample.at}")
+  expect shown.exit_code == 0
+  var holders = Map<Text, Text>()
+  for row in shown.stdout.lines()[1..] {
+    holder = row.split_text("Z  ").last() else ""
+    if holder != "unknown" { holders[row.cut(' ').0] = holder }
+  }
+
+  if sample.may_be_lost and holders.is_empty() { return }
+  expect holders == sample.holders
+}
+
+test "on any day, the worker asks, forwards, tells and records what the model does" (seed: u32) {
+  set_time_limit(120s)
+  var rng = random.new(seed)
+  settings = ["PHONES_URL={peer_address("phones")}", "PHONES_TOKEN=secret"]
+  scenarios.run(main.main, autostart: false, settings: settings, () => {
+    roster = drawn.roster_near(edit rng, Clock.now())
+    write_file("roster.json", json.encode(roster))
+    Peers.roster = roster
+    Peers.reachable = drawn.handsets
+
+    var day = Day {
+      model: Model { roster, now: Clock.now(), reachable: drawn.handsets },
+      worker: start_worker(),
+    }
+
+    day.compare()
+    for _ in 0..20 {
+      day.take_step(edit rng)
+      day.compare()
+    }
+
+    day.worker.signal(:term)
+    expect day.worker.wait_for_exit(1s) == 0
+    for sample in day.samples { compare_timeline(sample) }
+  })
+}

@@ -75,3 +75,5 @@ Files
   damaged.
 - The timeline shows "unknown" while the worker was stopped or couldn't read the forwarding for over
   30 s, and "unplanned" for a person who had a number against the plan. It may be a minute behind.
+  A change is dated from when it was first read back. If the clock is put back, a time that came
+  twice has a row for each.

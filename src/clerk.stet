@@ -45,8 +45,11 @@ fn Clerk.is_saved(self) -> Bool { @handovers.asks == @saved.asks }
 pub fn Clerk.run(edit self) { rounds.repeat((edit warnings) => @catch_up(edit warnings)) }
 
 fn Clerk.catch_up(edit self, edit warnings: Warnings) {
-  // Keep this order. If a swap was canceled before it was accepted, a roster that's read after the
-  // acceptance has the cancellation in it.
+  // If a swap was canceled before it was accepted, a roster that's read after the acceptance has
+  // the cancellation in it.
+  claim before Board.replies() { roster.read_file never called }
+  claim before Handovers.settled(_, _, _, _) { roster.read_file called }
+
   var replies = Board.replies()
   @reload_roster() catch e {
     warnings.add("still using the last good roster: {e}")

@@ -623,3 +623,31 @@ test "someone who moves to a spare handset is asked there, and the old one can't
     expect soon("202 204")
   })
 }
+
+test "whatever fails as a break begins, people are told and the timeline has one holder at a time" {
+  set_time_limit(120s)
+  in_hospital(() => {
+    worker = start_morning()
+    wait(5s)
+    write_roster(changed => changed.staff[0].breaks = [period("09:00", "20:00")])
+    (date, steady) = (Clock.now(), Clock.monotonic())
+    simulate(() => wait(6s))
+    if worker.exit_code() is not none { _ = start_worker() }
+
+    wait(30s)
+    expect Peers.duty_lines() == "203 204"
+    expect Peers.last_message("201", "400") == "You no longer have Porter (400)."
+    expect Peers.last_message("203", "400") == "You have Porter (400) as cover."
+
+    table = run_command("timeline state --number 400").stdout
+    holders = table.lines().map(row => (row.split_text("Z  ").last() else "") + "")
+    expect holders.has("Ann (201), shift")
+      and holders.count(holder => holder == "Cy (203), cover") >= 2
+
+    // If the clock was put back, some times came twice, and have a row for each.
+    if Clock.now() - date > Clock.monotonic() - steady - 1ms {
+      expect table.words().filter(word => word.ends_with("Z")).is_sorted()
+      expect holders.last() == "Cy (203), cover"
+    }
+  })
+}

@@ -19,6 +19,9 @@ fn send_news(
   edit file: Memo<Believers>,
   edit warnings: Warnings,
 ) {
+  // Saving comes first, so that a crash can't forget someone who has been told.
+  claim before Phones.send_message(_, _, _) { Memo.save called }
+
   reading = Board.reading() else return
 
   // The file may lack these people, if the disk was failing when the last run told them.
@@ -28,7 +31,6 @@ fn send_news(
   news = outbox.news(reading)
   for message in news { outbox.doubt(message.believer()) }
 
-  // Save before sending, so that a crash can't forget someone who has been told.
   file.save(Believers { all: outbox.believers() }) catch e {
     warnings.add("can't save who has been told, so a restart may leave them misinformed: {e}")
   }

@@ -88,6 +88,7 @@ fn Day.compare_questions(edit self, answers: [Answer]) {
 // Plans again after each change, as the forwarder does.
 fn Day.forward(edit self) {
   roster = @model.roster
+  var moves = Map<Text, Int>()
   loop {
     @placements = @placements.after_reading(roster, @table.forwards, @targets)
     @targets = Situation {
@@ -101,6 +102,10 @@ fn Day.forward(edit self) {
 
     permit = @table.next_change(roster, @targets, Tries.new()) else break
     expect permit.to == "100" or permit.to == @model.places[permit.number].line
+
+    // A number moves once, or twice if it has to wait at the switchboard.
+    moves.increment(permit.number)
+    expect moves[permit.number] <= 2
     @table.forwards[permit.number] = permit.to
     model.expect_safe_change(roster, @table.forwards, permit.number)
   }

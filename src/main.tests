@@ -206,6 +206,22 @@ test "cover that's changed by hand while the worker is stopped is changed back" 
   })
 }
 
+test "cover that was chosen just before a stop is still kept after it" {
+  in_hospital(with_two_on_standby(), () => {
+    worker = start_worker()
+    expect soon("202 100")
+    Peers.switch_off("202")
+    expect soon("203 100")
+    wait(100ms)
+    worker.signal(:term)
+    expect worker.wait_for_exit(1s) == 0
+
+    Peers.reachable.push("202")
+    _ = start_worker()
+    expect stays("203 100")
+  })
+}
+
 test "a change by hand neither ends an overrun nor begins one" {
   in_hospital(() => {
     _ = start_morning()
@@ -578,20 +594,35 @@ test "someone who's given a number by hand is told if it can't be changed back" 
   })
 }
 
+// Cy covers for a moment, and only hears that he has the number after hearing that it has gone.
+fn cover_for_ann_with_late_messages() {
+  set_peer_behavior("phones", Behavior { path: "/messages", response: :late(25s) })
+  write_roster(changed => changed.staff[0].breaks = [period("09:00", "09:30")])
+  expect soon("203 204")
+  wait(3s)
+  set_peer("phones", :ok)
+  write_roster(_ => {})
+  wait(40s)
+  expect Peers.last_message("203", "400") == "You have Porter (400) as cover."
+}
+
 test "a message that arrives after a newer one isn't left as the last word" {
   in_hospital(() => {
     _ = start_quiet_morning()
-    set_peer_behavior("phones", Behavior { path: "/messages", response: :late(25s) })
-    write_roster(changed => changed.staff[0].breaks = [period("09:00", "09:30")])
-    expect soon("203 204")
-    wait(3s)
-    set_peer("phones", :ok)
-    write_roster(_ => {})
-    wait(40s)
-    expect Peers.last_message("203", "400") == "You have Porter (400) as cover."
-
+    cover_for_ann_with_late_messages()
     wait(30s)
     expect Peers.last_message("201", "400") == "You have Porter (400) for your shift."
+    expect Peers.last_message("203", "400") == "You no longer have Porter (400)."
+  })
+}
+
+test "a restart doesn't forget someone whose last message came late" {
+  in_hospital(() => {
+    _ = start_quiet_morning()
+    cover_for_ann_with_late_messages()
+    power_loss()
+    _ = start_worker()
+    wait(10s)
     expect Peers.last_message("203", "400") == "You no longer have Porter (400)."
   })
 }

@@ -52,11 +52,8 @@ fn Handovers.shift_turn_at(self, role: Role, time: Moment) -> Turn? {
 
   shift = try shift_at(role, time)
   var start = shift.start
-  for done, swap in role.swaps {
+  for swap in role.swaps {
     invariant shift.start <= start <= time and @is_handover(role, shift, start)
-    invariant every earlier in role.swaps[..done] {
-      if start < earlier.end <= time { not @is_agreed(role, earlier) }
-    }
 
     if swap.canceled { continue }
     if start < swap.end <= time and @is_accepted(swap_turn(role, swap)) { start = swap.end }

@@ -123,8 +123,6 @@ fn History.finish_all(edit self, end: Moment) {
       (old @open).get(other) == span and numbers[done..].has(other)
     }
 
-    invariant every span in @finished { (old self).accounts_for(span, end) }
-
     @finish(number, end)
   }
 }

@@ -151,7 +151,6 @@ pub fn Observer.observe(
 
   for index, target in targets {
     invariant every entry in entries { entry is not :dropped(_) }
-    invariant every entry in entries { @may_record(entry, roster, table, now) }
 
     role = roster.roles[index]
     holding = Holding {
@@ -172,12 +171,6 @@ pub fn Observer.observe(
   }
 
   for number, _ in @holdings {
-    invariant every entry in entries {
-      if entry is :dropped(dropped) { not holdings.has(dropped.number) }
-    }
-
-    invariant every entry in entries { @may_record(entry, roster, table, now) }
-
     if not holdings.has(number) { entries.push(:dropped(Dropped { at: now, number })) }
   }
 

@@ -206,13 +206,15 @@ test "cover that's changed by hand while the worker is stopped is changed back" 
   })
 }
 
-test "cover that was chosen just before a stop is still kept after it" {
+test "a stop saves where the numbers are, so the same cover is kept after it" {
   in_hospital(with_two_on_standby(), () => {
     worker = start_worker()
-    expect soon("202 100")
+    expect soon("202 100") and stays("202 100")
+    set_disk_fault(:full)
     Peers.switch_off("202")
     expect soon("203 100")
-    wait(100ms)
+    wait(3s)
+    set_disk_fault(:ok)
     worker.signal(:term)
     expect worker.wait_for_exit(1s) == 0
 

@@ -103,8 +103,13 @@ pub fn Outbox.news(self, reading: Reading) -> List<Message> {
   // When there's nothing left to send, everyone who holds a number has been told so, and everyone
   // who was last told that they have one does.
   claim if result.is_empty() and reading.is_final {
-    (every holder in holders_in(reading.holdings) { @told.get(holder.to)?.status is not none })
-      and every to, _ in @told { reading.table.end_of(to.number) == to.handset }
+    are_holders_told = every number, holding in reading.holdings {
+      if holding.holder is :person(held) {
+        @told.get(Recipient { handset: held.handset, number })?.status is not none
+      }
+    }
+
+    are_holders_told and every to, _ in @told { reading.table.end_of(to.number) == to.handset }
   }
 
   newcomers = holders_in(reading.holdings).filter(holder => not @told.has(holder.to))

@@ -45,7 +45,10 @@ spec fn Situation.is_on_duty(self, role: Role, person: Person, ground: Ground) -
 
 // Someone is due to have the role, and this person was on duty no longer ago than an overrun.
 spec fn Situation.has_just_left(self, role: Role, person: Person) -> Bool {
-  @handovers.turn_at(role, @now) is not none and any time: Moment {
+  is_wanted = @handovers.accepted_turn_at(role, @now) is not none
+    or any shift in role.shifts { shift.start <= @now < shift.end }
+
+  is_wanted and any time: Moment {
     @now - 1m * @roster.overrun_minutes <= time <= @now
       and @handovers.accepted_turn_at(role, time) is some(turn)
       and turn.person == person.name

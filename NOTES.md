@@ -10,6 +10,11 @@
   that number to the switchboard would make a loop, so it's left where it is, with a warning.
 - **Do calls that the switchboard forwards count as roles?** They don't. If its line is forwarded to
   a person, that person gets whatever falls to the switchboard, and the timeline names them.
+- **Can the phone system show messages in order?** The API doesn't promise to. Rule 7 assumes that a
+  message is shown within a minute or never. It can also fail if one that's on its way when the
+  worker stops is shown after the next run's, or if the worker crashes while the disk is failing.
+- **Should a change by hand ever stand?** None does, even one to qualified cover while the worker was
+  stopped. To move a number, edit the roster.
 
 ## Rules that must always hold
 1. A call to a duty number never goes round in a loop because of a change that the worker made.
@@ -70,9 +75,9 @@ Files
   unqualified person on a shift or a swap, or two shifts or two live swaps that overlap in one role.
 - The worker won't start on such a roster. If it's running, it warns and keeps the last good one, and
   answers about swaps wait until the file is mended.
-- A failing disk stops no handover. If the worker then crashes, it asks unsaved questions again, and
-  may choose other cover. It starts, with a warning, if STATE/placements.json or told.json is
-  damaged.
+- A failing disk stops no handover. If the worker then crashes, it asks unsaved questions again.
+  After that, or a crash within 2 s of a change, it may choose other cover.
+- The worker starts, with a warning, if STATE/placements.json or told.json is damaged.
 - The timeline shows "unknown" while the worker was stopped or couldn't read the forwarding for over
   30 s, and "unplanned" for a person who had a number against the plan. It may be a minute behind.
   A change is dated from when it was first read back. If the clock is put back, a time that came

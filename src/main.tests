@@ -9,7 +9,7 @@ import server/scenarios {
   start_command, wait, write_file,
 }
 import ./fake_phones { FakePhones }
-import ./roster { Roster }
+import ./roster { Roster, Swap }
 import ./samples { at, hospital, period, swap_to }
 
 with scenarios
@@ -264,6 +264,36 @@ test "a swap moves the number when it's accepted, and back when it's canceled" {
     expect soon("202 204")
     write_roster(_ => {})
     expect soon("201 204")
+  })
+}
+
+test "tidying up a swap that's over doesn't undo the answer about taking the role back" {
+  in_hospital(() => {
+    (at_first, afterward, lines) =
+      each(("accepted", "declined", "203 204"), ("declined", "accepted", "201 204"))
+
+    Peers.accepting = ["202", "204"]
+    _ = start_worker()
+    expect is_asked("201")
+    Peers.answer("201", at_first)
+    swap = swap_to("Bob", "09:00", "10:00")
+    write_roster(changed => changed.roles[0].swaps = [swap])
+    expect soon("202 204")
+    skip_to("10:15")
+    expect is_asked("201")
+    Peers.answer("201", afterward)
+    expect soon(lines) and stays(lines)
+
+    write_roster(
+      changed => changed.roles[0].swaps = each(
+        [],
+        [Swap { ..swap, canceled: true }],
+        [Swap { ..swap, end: at("09:50") }],
+        [Swap { ..swap, end: at("10:10") }],
+      )
+    )
+
+    expect stays(lines) and Peers.prompts.is_empty()
   })
 }
 

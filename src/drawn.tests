@@ -11,7 +11,7 @@ pub const numbers: List<Text> = ["400", "401", "402", "403", "404"]
 
 pub fn pick(edit rng: Rng, choices: [Text]) -> Text { choices[rng.below(choices.size)] }
 
-fn period_near(edit rng: Rng, now: Moment) -> Period {
+pub fn period_near(edit rng: Rng, now: Moment) -> Period {
   start = now.round_down(tick) + tick * (rng.below(6) - 3)
   Period { start, end: start + tick * (rng.below(6) + 1) }
 }
@@ -77,7 +77,7 @@ pub fn carelessly_edited(take roster: Roster, edit rng: Rng, now: Moment) -> Ros
   roster
 }
 
-fn edit_swaps(edit swaps: List<Swap>, edit rng: Rng, period: Period) {
+pub fn edit_swaps(edit swaps: List<Swap>, edit rng: Rng, period: Period) {
   (person, Period { start, end }) = (pick(edit rng, names), period)
   if swaps.is_empty() or rng.below(2) == 0 {
     return swaps.push(Swap { id: "{rng.below(9)}", person, start, end })

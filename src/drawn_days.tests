@@ -3,10 +3,11 @@
 import random { Rng }
 import ./drawn { pick, tick }
 import ./forwarding { Table, Tries }
-import ./handovers { Handovers, Reply }
+import ./handovers { Handovers, Reply, Turn }
 import ./model { Answer, Model }
 import ./placements { Placements }
 import ./plan { Situation, Target }
+import ./roster { Roster, Swap }
 import ./samples { at }
 
 // The roster, the time and the reachable handsets are the model's.
@@ -123,13 +124,21 @@ fn Day.compare_forwarding(edit self) {
   }
 }
 
-fn compare_a_day(edit rng: Rng) {
+fn Day.new(edit rng: Rng) -> Day {
   roster = drawn.roster_near(edit rng, at("09:00"))
-  var day = Day { model: Model { roster, now: at("09:00"), reachable: drawn.handsets } }
+  Day { model: Model { roster, now: at("09:00"), reachable: drawn.handsets } }
+}
+
+fn Day.take_step(edit self, edit rng: Rng) {
+  var answers = List<Answer>()
+  for _ in 0..=rng.below(3) { @let_something_happen(edit rng, edit answers) }
+  @compare_questions(answers)
+}
+
+fn compare_a_day(edit rng: Rng) {
+  var day = Day.new(edit rng)
   for _ in 0..100 {
-    var answers = List<Answer>()
-    for _ in 0..=rng.below(3) { day.let_something_happen(edit rng, edit answers) }
-    day.compare_questions(answers)
+    day.take_step(edit rng)
     day.compare_forwarding()
   }
 }
@@ -138,4 +147,45 @@ test "on any day, the right people are asked and the right people hold the numbe
   set_time_limit(120s)
   var rng = random.new(seed)
   for _ in 0..20 { compare_a_day(edit rng) }
+}
+
+// Returns who is on duty in each role, and which questions are open.
+fn Day.duties(edit self) -> (List<Turn?>, Set<Turn>) {
+  @settle([])
+  on_duty = @model.roster.roles.map(role => @handovers.accepted_turn_at(role, @model.now))
+  (on_duty, Set.of(@handovers.unanswered().map(ask => ask.turn)))
+}
+
+fn swaps_to_come(roster: Roster, now: Moment) -> List<List<Swap>> {
+  roster.roles.map(role => role.swaps.filter(swap => swap.end > now))
+}
+
+// Makes any edits at all to swaps, so long as they're over both before and after.
+fn with_past_rewritten(take roster: Roster, edit rng: Rng, now: Moment) -> Roster {
+  for _ in 0..30 {
+    var changed = copy roster
+    period = drawn.period_near(edit rng, now - 2 * tick)
+    drawn.edit_swaps(edit changed.roles[rng.below(roster.roles.size)].swaps, edit rng, period)
+    if swaps_to_come(changed, now) == swaps_to_come(roster, now) and drawn.is_valid(changed) {
+      roster = changed
+    }
+  }
+
+  roster
+}
+
+// This doesn't ask the model, which could share a mistake in the rules.
+test "no edit to swaps that are over changes who is on duty, or who is asked" (seed: u32) {
+  set_time_limit(120s)
+  var rng = random.new(seed), day = Day.new(edit rng)
+  for _ in 0..100 {
+    day.take_step(edit rng)
+
+    // A swap may be edited before the worker has seen that it's over.
+    var untouched = copy day
+    untouched.model.now = day.model.now + tick * rng.below(3)
+    var rewritten = copy untouched
+    rewritten.model.roster = with_past_rewritten(day.model.roster, edit rng, untouched.model.now)
+    expect rewritten.duties() == untouched.duties()
+  }
 }

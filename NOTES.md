@@ -36,6 +36,8 @@ Handovers
 - An answer is forgotten `overrun_minutes` after its shift ends, so extending it later asks again.
 - When a swap ends, the person with the shift is asked to take the role back. When one is canceled,
   a shift that they had accepted resumes without a question.
+- Once a swap's end has passed, deleting, canceling or correcting it doesn't undo that hand-back.
+  Only extending it beyond now does. Deleting a finished shift or swap does end its overrun.
 - Changing a shift's or a swap's person or start, or a role's name, asks again. Changing an end
   doesn't. An open question follows a person to a new handset.
 - A swap that's canceled and put back is asked again, if the worker was running to see that.

@@ -40,7 +40,7 @@ pub fn Clerk.desk(self) -> Desk {
   Desk { roster: @current, handovers: Frozen.of(@handovers), is_saved: @is_saved() }
 }
 
-fn Clerk.is_saved(self) -> Bool { @handovers.asks == @saved.asks }
+fn Clerk.is_saved(self) -> Bool { @handovers == @saved }
 
 pub fn Clerk.run(edit self) { rounds.repeat((edit warnings) => @catch_up(edit warnings)) }
 

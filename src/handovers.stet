@@ -15,7 +15,11 @@ pub data Ask { id: Text, turn: Turn, handset: Text, answer: Answer = :pending }
 pub data Reply { id: Text, answer: Answer }
 pub Reply is Json
 
-pub type Handovers { pub readonly asks: List<Ask> = [] }
+// When an accepted swap ends. That's kept here because the roster's past may be tidied or
+// corrected.
+pub data Handback { swap: Turn, at: Moment }
+
+pub type Handovers { pub readonly asks: List<Ask> = [], handbacks: List<Handback> = [] }
 pub Handovers is Json { is_saved = true }
 
 pub fn Handovers.new() -> Handovers { Handovers {} }
@@ -52,11 +56,10 @@ fn Handovers.shift_turn_at(self, role: Role, time: Moment) -> Turn? {
 
   shift = try shift_at(role, time)
   var start = shift.start
-  for swap in role.swaps {
+  for handback in @handbacks {
     invariant shift.start <= start <= time and @is_handover(role, shift, start)
 
-    if swap.canceled { continue }
-    if start < swap.end <= time and @is_accepted(swap_turn(role, swap)) { start = swap.end }
+    if handback.swap.role == role.name and start < handback.at <= time { start = handback.at }
   }
 
   Turn { role: role.name, person: shift.person, start }
@@ -85,12 +88,13 @@ spec fn Handovers.is_in_force(self, role: Role, swap: Swap, time: Moment) -> Boo
 
 // The role is handed to the shift's person at this time, as the shift begins or a swap ends.
 spec fn Handovers.is_handover(self, role: Role, shift: Shift, time: Moment) -> Bool {
-  time == shift.start or any swap in role.swaps { swap.end == time and @is_agreed(role, swap) }
+  time == shift.start
+    or any handback in @handbacks { handback.swap.role == role.name and handback.at == time }
 }
 
 spec fn Handovers.has_no_swap_ending(self, role: Role, after: Moment, until: Moment) -> Bool {
-  every swap in role.swaps {
-    if after < swap.end <= until { not @is_agreed(role, swap) }
+  every handback in @handbacks {
+    if after < handback.at <= until { handback.swap.role != role.name }
   }
 }
 
@@ -208,24 +212,75 @@ fn Handovers.due(self, roster: Roster, now: Moment) -> Set<Turn> {
   turns
 }
 
-// Says whether a turn is still on the roster, and recent enough to matter. A swap matters for as
-// long as the shift that it interrupted does.
-fn is_current(turn: Turn, roster: Roster, now: Moment) -> Bool {
-  role = roster.roles.first_where(role => role.name == turn.role) else return false
+// Whatever has ended by this time no longer matters. So a swap matters for as long as the shift
+// that it interrupted does.
+fn horizon(role: Role, roster: Roster, now: Moment) -> Moment {
   recently = now - roster.overrun()
-  horizon = shift_at(role, recently)?.start else recently
-  if turn.swap is none {
-    return role.shifts.any(shift => {
-      shift.end > horizon and shift.person == turn.person and shift.start <= turn.start < shift.end
-    })
+  shift_at(role, recently)?.start else recently
+}
+
+// Returns none if the turn isn't for a live swap on the roster.
+fn end_of_swap(turn: Turn, roster: Roster) -> Moment? {
+  claim if roster.role(turn.role) is some(role) {
+    match result {
+      some(end) => any swap in role.swaps {
+        not swap.canceled and swap.id == turn.swap and swap.end == end
+      }
+      none => every swap in role.swaps { swap.canceled or swap_turn(role, swap) != turn }
+    }
   }
 
-  role.swaps.any(swap => swap.end > horizon and not swap.canceled and swap_turn(role, swap) == turn)
+  role = try roster.role(turn.role)
+  role.swaps.first_where(swap => not swap.canceled and swap_turn(role, swap) == turn)?.end
+}
+
+// Says whether a turn is still on the roster, and recent enough to matter.
+fn is_current(turn: Turn, roster: Roster, now: Moment) -> Bool {
+  role = roster.role(turn.role) else return false
+  since = horizon(role, roster, now)
+  if turn.swap is not none {
+    return end_of_swap(turn, roster) is some(end) and end > since
+  }
+
+  role.shifts.any(shift => {
+    shift.end > since and shift.person == turn.person and shift.start <= turn.start < shift.end
+  })
+}
+
+// Once its time has come, a hand-back stands unless its swap is extended beyond now.
+fn Handovers.still_stands(self, handback: Handback, roster: Roster, now: Moment) -> Bool {
+  if handback.at > now { return false }
+  if @is_accepted(handback.swap) and end_of_swap(handback.swap, roster) is some(end) {
+    return end <= now
+  }
+
+  roster.role(handback.swap.role) is some(role) and handback.at > horizon(role, roster, now)
+}
+
+// Brings the hand-backs up to date. Those that are still to come follow the roster.
+fn Handovers.with_handbacks(self, roster: Roster, now: Moment) -> Handovers {
+  past = @handbacks.filter(handback => @still_stands(handback, roster, now))
+  coming = @asks.filter_map(ask => {
+    if ask.answer is not :accepted or past.any(other => other.swap == ask.turn) { return none }
+    Handback { swap: ask.turn, at: try end_of_swap(ask.turn, roster) }
+  })
+
+  Handovers { asks: @asks, handbacks: past + coming }
 }
 
 // Whoever has the old handset mustn't answer for someone who has moved to a spare.
 fn is_still_open(ask: Ask, roster: Roster, due: Set<Turn>) -> Bool {
   due.has(ask.turn) and roster.person(ask.turn.person)?.handset == ask.handset
+}
+
+fn Handovers.standing_asks(self, roster: Roster, now: Moment) -> List<Ask> {
+  claim every ask in result { @asks.has(ask) and not is_called_off(ask.turn, roster) }
+
+  due = @with_handbacks(roster, now).due(roster, now)
+  @asks.filter(ask => {
+    is_current(ask.turn, roster, now)
+      and (ask.answer is not :pending or is_still_open(ask, roster, due))
+  })
 }
 
 // Only the first answer counts.
@@ -235,8 +290,9 @@ fn Ask.after(self, replies: [Reply]) -> Ask {
   Ask { ..self, answer: reply.answer }
 }
 
-// Drops the questions that no longer stand, and records the answers to the rest. The roster has to
-// have been read after the replies were, so that a cancellation that came first is seen first.
+// Drops the questions that no longer stand, records the answers to the rest, and notes when each
+// accepted swap ends. The roster has to have been read after the replies were, so that a
+// cancellation that came first is seen first.
 pub fn Handovers.settled(self, roster: Roster, replies: [Reply], now: Moment) -> Handovers {
   // Nothing counts as accepted unless a reply to that very question said so.
   claim every ask in result.asks {
@@ -249,13 +305,30 @@ pub fn Handovers.settled(self, roster: Roster, replies: [Reply], now: Moment) ->
     }
   }
 
-  due = @due(roster, now)
-  standing = @asks.filter(ask => {
-    is_current(ask.turn, roster, now)
-      and (ask.answer is not :pending or is_still_open(ask, roster, due))
-  })
+  // An accepted swap that hasn't ended will be handed back when the roster says.
+  claim every ask in result.asks {
+    if ask.answer is :accepted and end_of_swap(ask.turn, roster) is some(end) and now < end {
+      result.handbacks.has(Handback { swap: ask.turn, at: end })
+    }
+  }
 
-  Handovers { asks: standing.map(ask => ask.after(replies)) }
+  // No role has to be handed back for any other reason.
+  claim every handback in result.handbacks {
+    (@handbacks.has(handback) and handback.at <= now)
+      or (result.is_accepted(handback.swap) and end_of_swap(handback.swap, roster) == handback.at)
+  }
+
+  // A hand-back during the current shift is only undone by extending its swap.
+  claim every handback in @handbacks {
+    if roster.role(handback.swap.role) is some(role)
+        and horizon(role, roster, now) < handback.at <= now {
+      result.handbacks.has(handback)
+        or end_of_swap(handback.swap, roster) is some(end) and now < end
+    }
+  }
+
+  asks = @standing_asks(roster, now).map(ask => ask.after(replies))
+  Handovers { ..self, asks }.with_handbacks(roster, now)
 }
 
 // The turn is for a swap that has been canceled, or taken off the roster.
@@ -282,6 +355,10 @@ pub proof fn late_reply_changes_nothing(
 
   require others == with_late.filter(reply => reply.id != late.id)
   claim before.settled(roster, with_late, now) == before.settled(roster, others, now)
+
+  standing = before.standing_asks(roster, now)
+  prove every ask in standing { ask.after(with_late) == ask.after(others) }
+  prove standing.map(ask => ask.after(with_late)) == standing.map(ask => ask.after(others))
 }
 
 pub fn Handovers.ask_what_is_due(edit self, roster: Roster, now: Moment, new_id: fn() -> Text) {

@@ -21,6 +21,7 @@ pub type Model {
   pub questions: List<Question> = [],
   pub questions_asked: Int = 0,
   pub answers: Map<Stint, Bool> = Map(),
+  pub swap_ends: Map<Stint, Moment> = Map(),  // Of the accepted swaps, as they were last heard.
   pub places: Map<Text, Place> = Map(),
 }
 
@@ -44,12 +45,30 @@ fn Model.is_swapped(self, role: Role, time: Moment) -> Bool {
   offered(role, time) is some(stint) and @said_yes(stint)
 }
 
+// An end that has passed stays as it was, unless that swap is running again.
+fn Model.latest_swap_ends(self) -> Map<Stint, Moment> {
+  var ends = copy @swap_ends
+  ends.retain((_, end) => end <= @now)
+  for role in @roster.roles {
+    for (stint, end) in live_swaps(role) {
+      if @said_yes(stint) and (end > @now or not ends.has(stint)) { ends[stint] = end }
+    }
+  }
+
+  ends
+}
+
 // Returns who should have the role, whether or not they've accepted.
 fn Model.rostered(self, role: Role, time: Moment) -> Stint? {
   if @is_swapped(role, time) { return offered(role, time) }
   shift = try role.shifts.first_where(shift => shift.start <= time < shift.end)
   var start = time.round_down(tick)
-  while start > shift.start and not @is_swapped(role, start - tick) { start = start - tick }
+  ends = @latest_swap_ends()
+  while start > shift.start
+      and not ends.any((swap, end) => swap.role == role.name and end == start) {
+    start = start - tick
+  }
+
   Stint { role: role.name, person: shift.person, start, swap: none }
 }
 
@@ -58,21 +77,25 @@ fn Model.on_duty(self, role: Role, person: Person, time: Moment) -> Stint? {
   if stint.person == person.name and @said_yes(stint) { stint } else { none }
 }
 
-// An answer is kept while what it's about is on the roster, until an overrun after that ends. One
-// about a swap is also kept while the shift that took over from it is.
+fn Model.recently(self) -> Moment { @now - 1m * @roster.overrun_minutes }
+
+// A swap's end matters for an overrun, and also while the shift that took over from it does.
+fn Model.still_matters(self, role: Role, end: Moment) -> Bool {
+  end > @recently() or role.shifts.any(shift => shift.end > @recently() and shift.start < end)
+}
+
+// An answer is kept while what it's about is on the roster, until an overrun after that ends.
 fn Model.is_remembered(self, stint: Stint) -> Bool {
   role = @roster.roles.first_where(role => role.name == stint.role) else return false
-  recently = @now - 1m * @roster.overrun_minutes
-  shifts = role.shifts.filter(shift => shift.end > recently)
   if stint.swap is none {
-    return shifts.any(
-      shift => shift.person == stint.person and shift.start <= stint.start < shift.end
-    )
+    return role.shifts.any(shift => {
+      shift.end > @recently()
+        and shift.person == stint.person
+        and shift.start <= stint.start < shift.end
+    })
   }
 
-  live_swaps(role).any(((swap, end)) => {
-    swap == stint and (end > recently or shifts.any(shift => shift.start < end))
-  })
+  live_swaps(role).any(((swap, end)) => swap == stint and @still_matters(role, end))
 }
 
 fn Model.unanswered(self) -> List<Stint> {
@@ -108,6 +131,11 @@ pub fn Model.hear(edit self, answers: [Answer]) {
 
   @answers = Map.of_pairs(@answers.filter_map((stint, is_yes) => {
     if @is_remembered(stint) { (stint, is_yes) } else { none }
+  }))
+
+  @swap_ends = Map.of_pairs(@latest_swap_ends().filter_map((stint, end) => {
+    matters = @roster.roles.any(role => role.name == stint.role and @still_matters(role, end))
+    if matters or @said_yes(stint) { (stint, end) } else { none }
   }))
 
   @questions = @standing_questions()

@@ -34,9 +34,7 @@ fn update_prompts(phones: Phones, local_zone: Zone, edit warnings: Warnings) {
 
 // Returns what went wrong, if anything did.
 fn show(phones: Phones, roster: Roster, local_zone: Zone, ask: Ask) -> LogLine? {
-  role = roster.roles.first_where(role => role.name == ask.turn.role)
-    else panic("an ask is for a role on its roster")
-
+  role = roster.role(ask.turn.role) else panic("an ask is for a role on its roster")
   kind = if ask.turn.swap is none { "for your shift" } else { "as a swap" }
   start = local_zone.format("%a %H:%M", ask.turn.start)
   phones.show_prompt(

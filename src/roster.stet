@@ -65,6 +65,8 @@ pub fn Roster.person(self, name: Str) -> read Person? {
   @staff.first_where(person => person.name == name)
 }
 
+pub fn Roster.role(self, name: Str) -> read Role? { @roles.first_where(role => role.name == name) }
+
 pub fn Roster.owner_of(self, handset: Str) -> read Person? {
   @staff.first_where(person => person.handset == handset)
 }

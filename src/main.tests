@@ -390,6 +390,31 @@ test "a full disk stops no handover" {
   })
 }
 
+test "a disk that's slow or has hung stops no handover, cover or message" {
+  in_hospital(() => {
+    worker = start_morning()
+    wait(5s)
+    set_disk_fault(each(:slow(2m), :stalled("state"), :stalled("roster.json")))
+    Peers.accepting.push("202")
+    skip_to("12:00")
+    expect soon("202 204")
+    Peers.switch_off("202")
+    expect soon("203 204") and stays("203 204")
+    expect Peers.last_message("203", "400") == "You have Porter (400) as cover."
+    expect worker.stderr().contains("the disk hasn't answered")
+
+    // What was held up is written in the end, so a restart doesn't ask Bob again.
+    set_disk_fault(:ok)
+    wait(5m)
+    expect timeline_of_porter().last_items(2) == ["Bob (202), shift", "Cy (203), cover"]
+    power_loss()
+    Peers.accepting = []
+    Peers.reachable.push("202")
+    _ = start_worker()
+    expect soon("202 204")
+  })
+}
+
 test "an answer that couldn't be saved is found again after a power cut" {
   in_hospital(() => {
     _ = start_morning()

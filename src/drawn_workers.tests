@@ -3,8 +3,8 @@
 import json
 import random { Rng }
 import server/scenarios {
-  Behavior, HostProcess, Peers, move_clock, peer_address, power_loss, run_command, set_peer,
-  set_peer_behavior, start_command, wait, write_file,
+  Behavior, DiskFault, HostProcess, Peers, move_clock, peer_address, power_loss, run_command,
+  set_disk_fault, set_peer, set_peer_behavior, start_command, wait, write_file,
 }
 import time
 import ./drawn { pick, tick }
@@ -98,6 +98,19 @@ fn Day.stop_worker(edit self, edit rng: Rng) {
   wait(1s)
 }
 
+// The model has no disk, so the worker has to keep up with it whatever is wrong with the real one.
+fn Day.carry_on_with_bad_disk(edit self, edit rng: Rng) {
+  faults: List<DiskFault> = [:error, :slow(20s), :stalled("state")]
+  set_disk_fault(faults[rng.below(faults.size)], optional: true)
+  for _ in 0..3 {
+    @let_something_happen(edit rng)
+    @compare(can_save: false)
+  }
+
+  set_disk_fault(:ok)
+  wait(45s)
+}
+
 fn Day.take_step(edit self, edit rng: Rng) {
   // The model's time doesn't pass by itself, so no step may run on into the next tick.
   if Clock.now() - @model.now.round_down(tick) > tick - 4m { return @skip_ahead() }
@@ -115,6 +128,7 @@ fn Day.take_step(edit self, edit rng: Rng) {
       set_peer("phones", :ok)
       wait(60s)
     }
+    3 => @carry_on_with_bad_disk(edit rng)
     else => @let_something_happen(edit rng)
   }
 }
@@ -153,13 +167,15 @@ fn Day.compare_messages(self) {
 }
 
 // Gives the worker time to catch up with the last step, and compares the two.
-fn Day.compare(edit self) {
+fn Day.compare(edit self, can_save: Bool = true) {
   @model.hear(replace(edit @answers, []))
   @model.move_numbers(Peers.forwards)
   wait(16s)
 
   for number, place in @model.places { expect Peers.forwards.get(number) == place.line }
-  prompts = Peers.prompts.values()
+
+  // An answered prompt stays until its answer has been saved.
+  prompts = Peers.prompts.values().filter(prompt => can_save or prompt.answer == "pending")
   expect prompts.size == @model.questions.size
   for question in @model.questions {
     expect prompts.any(prompt => shows(question, prompt.handset, prompt.text))

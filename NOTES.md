@@ -77,8 +77,10 @@ Files
   unqualified person on a shift or a swap, or two shifts or two live swaps that overlap in one role.
 - The worker won't start on such a roster. If it's running, it warns and keeps the last good one, and
   answers about swaps wait until the file is mended.
-- A failing disk stops no handover. If the worker then crashes, it asks unsaved questions again.
-  After that, or a crash within 2 s of a change, it may choose other cover.
+- A disk that's failing, slow or hung stops no handover. If the worker then crashes, it asks unsaved
+  questions again. After that, or a crash just after a change, it may choose other cover.
+- A roster that takes over 5 s to read counts as broken, and is tried again 30 s later.
+- The worker won't start unless it can sync and lock STATE.
 - The worker starts, with a warning, if STATE/placements.json or told.json is damaged.
 - The timeline shows "unknown" while the worker was stopped or couldn't read the forwarding for over
   30 s, and "unplanned" for a person who had a number against the plan. It may be a minute behind.

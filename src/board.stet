@@ -1,6 +1,7 @@
 // What the worker's jobs share. Each leaves what it has learned here, and none waits for another.
 import ./handovers { Handovers, Reply }
-import ./messages { Reading }
+import ./memo { Memo }
+import ./messages { Believers, Reading }
 import ./placements { Placements }
 import ./roster { Roster }
 import ./timeline { Entry, Holding }
@@ -10,7 +11,6 @@ pub data Desk { roster: Frozen<Roster>, handovers: Frozen<Handovers>, is_saved: 
 
 pub type Whiteboard {
   latest_desk: Desk,
-  latest_placements: Placements,
   handsets: Set<Text>? = none,
   latest_replies: List<Reply> = [],
   entries: List<Entry> = [],
@@ -21,8 +21,6 @@ pub type Whiteboard {
 pub shared port Board = Whiteboard {
   desk,
   set_desk,
-  placements,
-  set_placements,
   reachable,
   set_reachable,
   replies,
@@ -35,18 +33,15 @@ pub shared port Board = Whiteboard {
   take_first_holdings,
 }
 
-pub fn Whiteboard.new(take desk: Desk, take placements: Placements) -> Whiteboard {
-  Whiteboard { latest_desk: desk, latest_placements: placements }
-}
+// What the next run has to know.
+pub shared port Answers = Memo<Handovers>
+pub shared port Placed = Memo<Placements>
+pub shared port Informed = Memo<Believers>
+
+pub fn Whiteboard.new(take desk: Desk) -> Whiteboard { Whiteboard { latest_desk: desk } }
 
 fn Whiteboard.desk(self) -> Desk { @latest_desk }
 fn Whiteboard.set_desk(edit self, take desk: Desk) { @latest_desk = desk }
-
-fn Whiteboard.placements(self) -> Placements { @latest_placements }
-
-fn Whiteboard.set_placements(edit self, take placements: Placements) {
-  @latest_placements = placements
-}
 
 // Returns none until the handsets have been polled.
 fn Whiteboard.reachable(self) -> Set<Text>? { @handsets }

@@ -1,54 +1,50 @@
-// The job that follows the roster file, and matches people's answers to it, and saves them.
+// The job that follows the roster file, and matches people's answers to it.
 import error
 import io
 import json
 import uuid
-import ./board { Board, Desk }
+import ./board { Answers, Board, Desk }
+import ./disk { Rereader }
 import ./handovers { Ask, Handovers, Reply }
+import ./memo
 import ./roster { Roster }
 import ./rounds { Warnings }
 
 pub type Clerk {
-  roster_path: Path,
+  roster_file: Rereader,
   source: List<u8>,  // What `current` was parsed from.
   current: Frozen<Roster>,
   handovers: Handovers,
-  saved_path: Path,
-  saved: Handovers,
 }
 
 // `replies` are those that were waiting when the worker started.
-pub fn Clerk.open(take roster_path: Path, state: Path, replies: [Reply]) -> Clerk {
-  source = roster.read_file(roster_path)
+pub fn Clerk.open(take roster_path: Path, saved: Handovers, replies: [Reply]) -> Clerk {
+  source = io.read(roster_path)
   current = Frozen.of(roster.parse(source))
-  saved_path: Path = "{state}/handovers.json"
-  saved = load(saved_path)
 
   // The roster may have changed while the worker was stopped.
   handovers = saved.settled(current.value, replies, Clock.now())
-  Clerk { roster_path, source, current, handovers, saved_path, saved }
+  Clerk { roster_file: Rereader.new(roster_path), source, current, handovers }
 }
 
-fn load(path: Path) -> Handovers {
+pub fn load_answers(path: Path) -> Handovers {
   contents = io.read(path) catch io.Error { reason: :missing, .. } { return Handovers.new() }
   json.decode_saved<Handovers>(contents) catch e {
     fail error.other("{path.display()} is damaged, so remove it to ask everyone again: {e}")
   }
 }
 
-pub fn Clerk.desk(self) -> Desk {
-  Desk { roster: @current, handovers: Frozen.of(@handovers), is_saved: @is_saved() }
+pub fn Clerk.desk(self, is_saved: Bool) -> Desk {
+  Desk { roster: @current, handovers: Frozen.of(@handovers), is_saved }
 }
-
-fn Clerk.is_saved(self) -> Bool { @handovers == @saved }
 
 pub fn Clerk.run(edit self) { rounds.repeat((edit warnings) => @catch_up(edit warnings)) }
 
 fn Clerk.catch_up(edit self, edit warnings: Warnings) {
   // If a swap was canceled before it was accepted, a roster that's read after the acceptance has
   // the cancellation in it.
-  claim before Board.replies() { roster.read_file never called }
-  claim before Handovers.settled(_, _, _, _) { roster.read_file called }
+  claim before Board.replies() { Rereader.read never called }
+  claim before Handovers.settled(_, _, _, _) { Rereader.read called }
 
   var replies = Board.replies()
   @reload_roster() catch e {
@@ -67,23 +63,12 @@ fn Clerk.catch_up(edit self, edit warnings: Warnings) {
   }
 
   @handovers = handovers
-
-  // Calls matter more than the file, so a failed save stops nothing.
-  @save() catch e {
-    warnings.add("can't save the answers, so a restart may ask again: {e}")
-  }
-
-  Board.set_desk(@desk())
-}
-
-fn Clerk.save(edit self) {
-  if @is_saved() { return }
-  io.save(@saved_path, json.encode(@handovers))
-  @saved = @handovers
+  memo.save(Answers, @handovers)
+  Board.set_desk(@desk(Answers.is_saved()))
 }
 
 fn Clerk.reload_roster(edit self) {
-  source = roster.read_file(@roster_path)
+  source = @roster_file.read()
   if source == @source { return }
   @current = Frozen.of(roster.parse(source))
   @source = source

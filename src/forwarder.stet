@@ -1,5 +1,5 @@
 // The job that keeps the phone system's forwarding in line with the plan.
-import ./board { Board }
+import ./board { Board, Placed }
 import ./forwarding { Table, Tries }
 import ./messages { Reading }
 import ./phones { Phones }
@@ -29,8 +29,8 @@ fn bring_into_line(
     reachable = Board.reachable() else return
     desk = Board.desk()
     now = Clock.now()
-    placements = Board.placements().after_reading(desk.roster.value, table.forwards, targets)
-    Board.set_placements(placements)
+    placements = Placed.get().after_reading(desk.roster.value, table.forwards, targets)
+    Placed.set(placements)
     targets = Situation {
       roster: desk.roster.value,
       handovers: desk.handovers.value,

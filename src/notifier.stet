@@ -1,26 +1,21 @@
 // The job that tells people which numbers they have. Cover isn't asked first, so this is how they
 // find out.
 import tasks
-import ./board { Board }
-import ./memo { Memo }
+import ./board { Board, Informed }
+import ./memo
 import ./messages { Believers, Message, Outbox }
 import ./phones { Phones }
 import ./rounds { Warnings }
 
-pub fn run(phones: Phones, take file: Memo<Believers>) {
+pub fn run(phones: Phones) {
   var outbox = Outbox.new()
-  for believer in file.saved.all { outbox.doubt(believer) }
-  rounds.repeat((edit warnings) => send_news(phones, edit outbox, edit file, edit warnings))
+  for believer in Informed.get().all { outbox.doubt(believer) }
+  rounds.repeat((edit warnings) => send_news(phones, edit outbox, edit warnings))
 }
 
-fn send_news(
-  phones: Phones,
-  edit outbox: Outbox,
-  edit file: Memo<Believers>,
-  edit warnings: Warnings,
-) {
-  // Saving comes first, so that a crash can't forget someone who has been told.
-  claim before Phones.send_message(_, _, _) { Memo.save called }
+fn send_news(phones: Phones, edit outbox: Outbox, edit warnings: Warnings) {
+  // Saving comes first, so that while the disk works a crash can't forget someone who was told.
+  claim before Phones.send_message(_, _, _) { memo.save called }
 
   reading = Board.reading() else return
 
@@ -31,9 +26,7 @@ fn send_news(
   news = outbox.news(reading)
   for message in news { outbox.doubt(message.believer()) }
 
-  file.save(Believers { all: outbox.believers() }) catch e {
-    warnings.add("can't save who has been told, so a restart may leave them misinformed: {e}")
-  }
+  memo.save(Informed, Believers { all: outbox.believers() })
 
   problems = tasks.map(news, max_tasks: 8, message => send(phones, message))
   for index, message in news {

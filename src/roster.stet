@@ -1,5 +1,4 @@
 // The roster: who works here, which roles there are, and who is down for each role when.
-import io
 import json { Json }
 import system
 
@@ -77,10 +76,6 @@ pub fn Person.is_on_break(self, now: Moment) -> Bool {
 
 pub fn Person.is_on_standby(self, now: Moment) -> Bool {
   @standby.any(period => period.start <= now < period.end)
-}
-
-pub fn read_file(path: Path) -> List<u8> {
-  io.read(path) catch e { fail Invalid { problem: "{e}" } }
 }
 
 // A misspelled field is refused, since ignoring "cancelled" would leave a swap in force.

@@ -15,7 +15,10 @@ fn Warnings.has(self, line: LogLine) -> Bool {
 }
 
 // Runs rounds until the task is canceled. A warning is logged when it begins and when it ends.
-pub fn repeat(round: fn(edit Warnings)) {
+pub fn repeat(round: fn(edit Warnings)) { repeat_with(time => tasks.sleep(time) is :woke, round) }
+
+// `rest` waits between two rounds, for at most the time that it's given.
+pub fn repeat_with(rest: fn(Duration) -> Bool, round: fn(edit Warnings)) {
   var standing = Warnings {}
   loop {
     var warnings = Warnings {}
@@ -31,6 +34,7 @@ pub fn repeat(round: fn(edit Warnings)) {
     }
 
     standing = warnings
-    if tasks.sleep(pause) is not :woke { return }
+    _ = rest(pause)
+    if tasks.is_canceled() { return }
   }
 }

@@ -4,8 +4,8 @@ import io
 import system
 import tasks
 import zone
-import ./board { Board, Whiteboard }
-import ./clerk { Clerk }
+import ./board { Answers, Board, Informed, Placed, Whiteboard }
+import ./clerk { Clerk, load_answers }
 import ./forwarder
 import ./memo
 import ./messages { Believers }
@@ -26,21 +26,29 @@ pub fn run(phones: Phones, roster_path: Path, state: Path) {
   }
 
   local_zone = zone.local(system.time_zone())
+  answers_path: Path = "{state}/handovers.json"
+  placed_path: Path = "{state}/placements.json"
+  informed_path: Path = "{state}/told.json"
 
   // Answers that came while the worker was stopped belong in its first plan. If they can't be read
   // now, the prompter says so and keeps trying.
   replies = phones.prompts() catch _ { [] }
-  var clerk = Clerk.open(roster_path, state, replies)
-  placements = memo.open("{state}/placements.json", Placements {})
-  believers = memo.open("{state}/told.json", Believers {})
-  with Board = Whiteboard.new(clerk.desk(), placements.saved) {
+  answers = load_answers(answers_path)
+  var clerk = Clerk.open(roster_path, answers, replies)
+  with Board = Whiteboard.new(clerk.desk(is_saved: false)),
+      Answers = memo.new(answers),
+      Placed = memo.open(placed_path, Placements {}),
+      Informed = memo.open(informed_path, Believers {}) {
     _ = tasks.all(
       () => clerk.run(),
       () => forwarder.run(phones),
       () => prompter.run(phones, local_zone),
-      () => notifier.run(phones, believers),
+      () => notifier.run(phones),
       () => poll_handsets(phones),
-      () => recorder.run(timeline.file_in(state), placements),
+      () => recorder.run(timeline.file_in(state)),
+      () => memo.run(Answers, answers_path, "the answers, so a restart may ask again"),
+      () => memo.run(Placed, placed_path, "the placements, so a restart may choose other cover"),
+      () => memo.run(Informed, informed_path, "who has been told, so a restart may misinform them"),
     )
 
     recorder.flush(timeline.file_in(state))

@@ -684,6 +684,25 @@ test "a restart doesn't forget someone whose last message came late" {
   })
 }
 
+test "a message that's on its way at a stop isn't left as the last word" {
+  in_hospital(() => {
+    worker = start_quiet_morning()
+    set_peer_behavior("phones", Behavior { path: "/messages", response: :late(25s) })
+    write_roster(changed => changed.staff[0].breaks = [period("09:00", "09:30")])
+    expect soon("203 204")
+    wait(each(3s, 10s))
+    worker.signal(each(:term, :kill))
+    wait(1s)
+
+    set_peer("phones", :ok)
+    write_roster(_ => {})
+    _ = start_worker()
+    wait(70s)
+    expect Peers.last_message("201", "400") == "You have Porter (400) for your shift."
+    expect Peers.last_message("203", "400") == "You no longer have Porter (400)."
+  })
+}
+
 test "a message that got through at a second try isn't repeated" {
   in_hospital(() => {
     set_peer_behavior("phones", Behavior { path: "/messages", response: :status(503) })

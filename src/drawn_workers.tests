@@ -111,6 +111,20 @@ fn Day.carry_on_with_bad_disk(edit self, edit rng: Rng) {
   wait(45s)
 }
 
+fn Day.restart_with_messages_on_their_way(edit self, edit rng: Rng) {
+  set_peer_behavior("phones", Behavior { path: "/messages", response: :late(40s) })
+  for _ in 0..2 {
+    @let_something_happen(edit rng)
+    @catch_up()
+  }
+
+  @stop_worker(edit rng)
+  set_peer("phones", :ok)
+  for _ in 0..3 { @let_something_happen(edit rng) }
+  @worker = start_worker()
+  wait(60s)
+}
+
 fn Day.take_step(edit self, edit rng: Rng) {
   // The model's time doesn't pass by itself, so no step may run on into the next tick.
   if Clock.now() - @model.now.round_down(tick) > tick - 4m { return @skip_ahead() }
@@ -129,6 +143,7 @@ fn Day.take_step(edit self, edit rng: Rng) {
       wait(60s)
     }
     3 => @carry_on_with_bad_disk(edit rng)
+    4 => @restart_with_messages_on_their_way(edit rng)
     else => @let_something_happen(edit rng)
   }
 }
@@ -166,12 +181,15 @@ fn Day.compare_messages(self) {
   }
 }
 
-// Gives the worker time to catch up with the last step, and compares the two.
-fn Day.compare(edit self, can_save: Bool = true) {
+// Has the model and the worker both act on the last step.
+fn Day.catch_up(edit self) {
   @model.hear(replace(edit @answers, []))
   @model.move_numbers(Peers.forwards)
   wait(16s)
+}
 
+fn Day.compare(edit self, can_save: Bool = true) {
+  @catch_up()
   for number, place in @model.places { expect Peers.forwards.get(number) == place.line }
 
   // An answered prompt stays until its answer has been saved.

@@ -11,8 +11,8 @@
 - **Do calls that the switchboard forwards count as roles?** They don't. If its line is forwarded to
   a person, that person gets whatever falls to the switchboard, and the timeline names them.
 - **Can the phone system show messages in order?** The API doesn't promise to. Rule 7 assumes that a
-  message is shown within a minute or never. It can also fail if one that's on its way when the
-  worker stops is shown after the next run's, or if the worker crashes while the disk is failing.
+  message is shown within a minute or never. It can also fail if the worker crashes while the disk
+  is failing.
 - **Should a change by hand ever stand?** None does, even one to qualified cover while the worker was
   stopped. To move a number, edit the roster.
 
@@ -69,8 +69,8 @@ Messages
 - People get a message when they gain or lose a number, and a reminder of theirs after a restart.
 - Someone who gets a number against the plan is told so if it can't be moved at once.
 - Someone whose number leaves the roster is only told that it has gone once it stops ringing them.
-- A message that seemed to fail may be shown late. So if the news has changed since, the latest is
-  repeated a minute after the failure.
+- A message that seemed to fail, or was on its way at a stop, may be shown late. So if the news has
+  changed since, the latest is repeated a minute after the failure or the restart.
 
 Files
 - A roster is refused whole if it has an unknown field, a name or a number that's used twice, an

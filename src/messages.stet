@@ -32,9 +32,10 @@ pub fn Message.text(self) -> Text {
 // Someone who may believe that they have a number.
 pub data Believer { to: Recipient, role: Text }
 
-pub fn Message.believer(self) -> Believer { Believer { to: @to, role: @role } }
+fn Message.believer(self) -> Believer { Believer { to: @to, role: @role } }
 
-pub data Believers { all: List<Believer> = [] }
+// `unconfirmed` are the messages that may still be on their way.
+pub data Believers { all: List<Believer> = [], unconfirmed: List<Message> = [] }
 pub Believers is Json { is_saved = true }
 
 pub fn holders_in(holdings: Map<Text, Holding>) -> List<Believer> {
@@ -55,15 +56,23 @@ pub type Outbox {
   strays: Map<Message, MonotonicTime> = Map(),  // When each of these last failed.
 }
 
-pub fn Outbox.new() -> Outbox { Outbox {} }
+// Carries on from what the last run saved.
+pub fn Outbox.new(saved: Believers, now: MonotonicTime) -> Outbox {
+  var outbox = Outbox {}
+  for message in saved.unconfirmed { outbox.mark_failed(message, now) }
+  for believer in saved.all { outbox.doubt(believer) }
+  outbox
+}
 
 fn Outbox.listed(self) -> List<Believer> {
   @told.map((to, told) => Believer { to, role: told.role })
 }
 
-// Returns everyone whom the next run would have to tell where they stand.
-pub fn Outbox.believers(self) -> List<Believer> {
-  @strays.map((message, _) => message.believer()) + @listed()
+// Returns what the next run has to know, if this one stops while it's sending these.
+pub fn Outbox.believers(self, sending: [Message]) -> Believers {
+  var unconfirmed = @strays.keys()
+  for message in sending { unconfirmed.push_unique(message) }
+  Believers { all: @listed(), unconfirmed }
 }
 
 // They'll be told where they stand, whatever they were told before.

@@ -3,13 +3,12 @@
 import tasks
 import ./board { Board, Informed }
 import ./memo
-import ./messages { Believers, Message, Outbox }
+import ./messages { Message, Outbox }
 import ./phones { Phones }
 import ./rounds { Warnings }
 
 pub fn run(phones: Phones) {
-  var outbox = Outbox.new()
-  for believer in Informed.get().all { outbox.doubt(believer) }
+  var outbox = Outbox.new(Informed.get(), Clock.monotonic())
   rounds.repeat((edit warnings) => send_news(phones, edit outbox, edit warnings))
 }
 
@@ -24,9 +23,7 @@ fn send_news(phones: Phones, edit outbox: Outbox, edit warnings: Warnings) {
 
   outbox.outwait_strays(Clock.monotonic())
   news = outbox.news(reading)
-  for message in news { outbox.doubt(message.believer()) }
-
-  memo.save(Informed, Believers { all: outbox.believers() })
+  memo.save(Informed, outbox.believers(sending: news))
 
   problems = tasks.map(news, max_tasks: 8, message => send(phones, message))
   for index, message in news {

@@ -1,0 +1,36 @@
+#!/usr/bin/env python3
+"""200 roles, with all 2,000 staff qualified for each. Every shift has to be taken up promptly."""
+import json
+
+from harness import PhoneSystem, wait_until, worker
+
+ROLES, STAFF = 200, 2000
+ALWAYS = {"start": "2025-01-01T00:00:00Z", "end": "2099-01-01T00:00:00Z"}
+names = [f"Person {person}" for person in range(STAFF)]
+handsets = [str(20000 + person) for person in range(STAFF)]
+numbers = [str(4000 + index) for index in range(ROLES)]
+
+roster = {
+    "switchboard": "100",
+    "staff": [{"name": name, "handset": handset} for name, handset in zip(names, handsets)],
+    "roles": [
+        {"name": f"Role {number}", "number": number, "qualified": names[::-1], "shifts": [{"person": name, **ALWAYS}]}
+        for number, name in zip(numbers, names)
+    ],
+}
+
+with open("roster.json", "w") as file:
+    json.dump(roster, file)
+
+phones = PhoneSystem(handsets, show=lambda _: None)
+
+
+def is_every_shift_taken():
+    with phones.lock:
+        for prompt in phones.prompts.values():
+            prompt["answer"] = "accepted"
+        return [phones.forwards.get(number) for number in numbers] == handsets[:ROLES]
+
+
+with worker(phones, "roster.json"):
+    wait_until("every shift is taken", is_every_shift_taken, 90)

@@ -1,5 +1,9 @@
 #!/usr/bin/env python3
-"""200 roles, with all 2,000 staff qualified for each. Every shift has to be taken up promptly."""
+"""Every list that a plan looks through is long at once, and every shift has to be taken up promptly.
+
+All 2,000 staff are qualified for all 200 roles. 500 are on standby, and 500 forward their handsets.
+large_hospital.py has the long lists of shifts, swaps and breaks.
+"""
 import json
 
 from harness import PhoneSystem, wait_until, worker
@@ -19,10 +23,14 @@ roster = {
     ],
 }
 
+for person in roster["staff"][-500:]:
+    person["standby"] = [ALWAYS]
+
 with open("roster.json", "w") as file:
     json.dump(roster, file)
 
 phones = PhoneSystem(handsets, show=lambda _: None)
+phones.forwards = {handset: "100" for handset in handsets[500:1000]}
 
 
 def is_every_shift_taken():

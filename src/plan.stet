@@ -1,6 +1,6 @@
 // Decides who should hold each duty number right now.
 import ./handovers { Handovers }
-import ./roster { Person, Role, Roster }
+import ./roster { Name, Person, Role, Roster }
 
 pub data Situation {
   roster: read Roster,
@@ -147,6 +147,15 @@ fn Situation.may_overrun(self, role: Role, person: Person) -> Bool {
     and @handovers.was_on_duty(role, person.name, @now - @roster.overrun(), @now)
 }
 
+// Returns each name's first position in the list.
+fn ranks_in(names: [Name]) -> Map<Text, Int> {
+  claim every name: Name { result.has(name) == names.has(name) }
+
+  var ranks = Map<Text, Int>()
+  for rank, name in names { _ = ranks.get_or_insert(name, rank) }
+  ranks
+}
+
 // Lists every way in which this role could be filled, in the order of its qualified list.
 fn Situation.options_for(
   self,
@@ -169,6 +178,7 @@ fn Situation.options_for(
   }
 
   role = @roster.roles[index]
+  ranks = ranks_in(role.qualified)
   on_duty = @handovers.accepted_turn_at(role, @now)
   var options = List<Posting>()
   for done, position in available {
@@ -179,7 +189,7 @@ fn Situation.options_for(
     }
 
     person = @roster.staff[position]
-    if not role.qualified.has(person.name) { continue }
+    if not ranks.has(person.name) { continue }
 
     holds_it = @placed.get(role.number) == person.handset
     ground: Ground = if on_duty is some(turn) and turn.person == person.name {
@@ -195,10 +205,7 @@ fn Situation.options_for(
     options.push(Posting { role: index, person: position, ground })
   }
 
-  options.sort_by(option => {
-    role.qualified.find(@roster.staff[option.person].name) else panic("they're qualified")
-  })
-
+  options.sort_by(option => ranks[@roster.staff[option.person].name])
   options
 }
 

@@ -61,6 +61,15 @@ pub fn Table.permit(self, roster: Roster, role: Role, to: Text) -> Permit? {
     result is not none or to == role.number
   }
 
+  // A qualified person with room is never refused, if their own handset would ring.
+  claim if roster.owner_of(to) is not none and not @forwards.has(to) and to != role.number {
+    result is not none or any person in roster.staff {
+      person.handset == to
+        and not (role.qualified.has(person.name)
+          and roles_held(roster, SpecMap.of(@forwards), person) < person.max_roles)
+    }
+  }
+
   if to != roster.switchboard and roster.owner_of(to) is none { return none }
   for person in roster.staff {
     if person.handset != to { continue }
@@ -94,14 +103,17 @@ pub fn Table.next_change(self, roster: Roster, targets: [Target], tries: Tries) 
     }
   }
 
-  // A number only moves to its target, or else to the switchboard if it isn't at its target.
+  // A number only moves to its target, or to the switchboard if that isn't permitted or has failed.
   claim if result is some(permit) {
     any index in 0..targets.size {
       target = targets[index]
       index < roster.roles.size
         and roster.roles[index].number == permit.number
         and @forwards.get(target.number) != target.to
-        and (permit.to == target.to or permit.to == roster.switchboard)
+        and if permit.to != target.to {
+          permit.to == roster.switchboard
+            and not @is_worth_trying(roster, index, target.number, target.to, tries)
+        }
     }
   }
 

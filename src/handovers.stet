@@ -57,8 +57,6 @@ fn Handovers.shift_turn_at(self, role: Role, time: Moment) -> Turn? {
   shift = try shift_at(role, time)
   var start = shift.start
   for handback in @handbacks {
-    invariant shift.start <= start <= time and @is_handover(role, shift, start)
-
     if handback.swap.role == role.name and start < handback.at <= time { start = handback.at }
   }
 

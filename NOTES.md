@@ -4,12 +4,30 @@
 - **Which phone system is it?** The spec names none, so the worker speaks a small HTTP API of its
   own, and a real system needs an adapter. That API must refuse a change if any forwarding has
   changed since the worker read it. Rules 1 and 2 rest on that when calls are late or race.
+- **Should a swap count if its person has no room for it?** It does. The shift's person loses the
+  number after the overrun and doesn't count as at work, so half a trade can leave a number at the
+  switchboard with no warning. The shift could stay in force instead.
+- **Should a more important role take a lesser one's cover?** It doesn't, so it can go to the
+  switchboard while the only person who could take it covers something else.
+- **Should canceling a running swap ask the shift's person?** It doesn't. Their earlier yes gives
+  them the number at once, even if they've just declined to take it back at the swap's end.
+- **Should a past shift keep someone on the qualified list?** It does. Striking them off makes the
+  roster invalid until their old shifts and swaps are gone too, and meanwhile they can still cover.
+- **Should other cover be tried when the phone system refuses a handset?** It isn't. The number
+  waits at the switchboard, with a warning, for as long as the change is refused.
+- **Should numbers move after a start while the handsets can't be polled?** They don't, even for a
+  break. They could go to the switchboard instead.
+- **Should a number that leaves the roster go to the switchboard?** It keeps ringing its last
+  holder, through breaks and dead batteries, with no warning.
+- **Should a first run leave numbers where they are until people accept?** It moves them to cover or
+  the switchboard, even from the person whose shift it is.
 - **Should cover have to accept?** Shifts and swaps do. Cover gets the number at once and is told
   so, since a dead battery can't wait for an answer.
 - **What if the switchboard's own line is forwarded to a duty number that nobody can take?** Sending
   that number to the switchboard would make a loop, so it's left where it is, with a warning.
-- **Do calls that the switchboard forwards count as roles?** They don't. If its line is forwarded to
-  a person, that person gets whatever falls to the switchboard, and the timeline names them.
+- **Do calls that arrive by way of another line count as roles?** They don't. If the switchboard is
+  forwarded to a person, they get whatever falls to it, qualified or not, and the timeline names them.
+  So does the holder of a duty number that another was forwarded to by hand, until that's undone.
 - **Can the phone system show messages in order?** The API doesn't promise to. Rule 7 assumes that a
   message is shown within a minute or never. It can also fail if the worker crashes while the disk
   is failing.
@@ -44,8 +62,7 @@ Handovers
 - Someone who's down for more roles than they may hold gets their shifts before their swaps, each in
   the roster's order. The rest overrun, and then go to cover.
 - With no next shift there's no overrun.
-- On a first run everyone on shift is asked, and their numbers go to cover or the switchboard until
-  they accept.
+- On a first run everyone on shift is asked.
 
 Cover
 - Cover has to be at work, which means on standby or in a shift or a swap that they've accepted.
@@ -55,7 +72,7 @@ Cover
   is moved off a role to make room for other cover.
 - A handset is lost after five more missed polls than good ones, about 10 s, and is back after five
   more good than missed. While polls fail, what was last known stands. After a start, nothing is moved
-  or recorded until one succeeds.
+  or recorded until one succeeds, and that one is taken at its word.
 
 Forwarding
 - A duty number that's changed by hand is changed back, even if that was done while the worker was
@@ -86,3 +103,5 @@ Files
   30 s, and "unplanned" for a person who had a number against the plan. It may be a minute behind.
   A change is dated from when it was first read back. If the clock is put back, a time that came
   twice has a row for each.
+- If timeline.jsonl is moved away while the worker runs, the new one has nothing for a number until
+  that next changes or the worker restarts.

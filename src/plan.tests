@@ -122,3 +122,13 @@ test "two people trade roles once both have accepted" {
   expect day.holders_at("09:01") == "Dee swap, Ann swap"
   expect day.holders_at("10:00") == "Ann shift, Dee shift"
 }
+
+test "someone who took a role back just before their shift ended overruns, though the swap is gone" {
+  var day = Day { silent: ["Ann", "Bob"] }
+  day.roster.roles[0].swaps = [swap_to("Cy", "08:00", "11:58")]
+  expect day.holders_at("11:00") == "Cy swap, Dee shift"
+  day.silent = ["Bob"]
+  expect day.holders_at("11:59") == "Ann shift, Dee shift"
+  day.roster.roles[0].swaps = []
+  expect day.holders_at("12:01") == "Ann overrun, Dee shift"
+}

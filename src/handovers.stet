@@ -169,7 +169,7 @@ pub fn Handovers.accepted_turn_at(self, role: Role, time: Moment) -> Turn? {
 }
 
 // Returns `first`, and each later time up to `last` at which a turn may begin.
-fn turning_points(role: Role, first: Moment, last: Moment) -> List<Moment> {
+fn Handovers.turning_points(self, role: Role, first: Moment, last: Moment) -> List<Moment> {
   claim every time in result { time == first or first < time <= last }
 
   var times: List<Moment> = [first]
@@ -182,6 +182,10 @@ fn turning_points(role: Role, first: Moment, last: Moment) -> List<Moment> {
     if first < swap.end <= last { times.push(swap.end) }
   }
 
+  for handback in @handbacks {
+    if handback.swap.role == role.name and first < handback.at <= last { times.push(handback.at) }
+  }
+
   times
 }
 
@@ -192,7 +196,7 @@ pub fn Handovers.was_on_duty(self, role: Role, name: Str, first: Moment, last: M
     }
   }
 
-  turning_points(role, first, last).any(time => {
+  @turning_points(role, first, last).any(time => {
     @accepted_turn_at(role, time) is some(turn) and turn.person == name
   })
 }
@@ -201,7 +205,7 @@ pub fn Handovers.was_on_duty(self, role: Role, name: Str, first: Moment, last: M
 fn Handovers.due(self, roster: Roster, now: Moment) -> Set<Turn> {
   var turns = Set<Turn>()
   for role in roster.roles {
-    for time in turning_points(role, now, now + roster.ask_ahead()) {
+    for time in @turning_points(role, now, now + roster.ask_ahead()) {
       if swap_turn_at(role, time) is some(turn) { turns.add(turn) }
       if @turn_at(role, time) is some(turn) { turns.add(turn) }
     }

@@ -9,8 +9,8 @@ import server/scenarios {
   start_command, wait, write_file,
 }
 import ./fake_phones { FakePhones }
-import ./roster { Roster, Swap }
-import ./samples { at, hospital, period, swap_to }
+import ./roster { Name, Person, Role, Roster, Swap }
+import ./samples { at, hospital, period, shift, swap_to }
 
 with scenarios
 with Peers = FakePhones {}
@@ -264,6 +264,74 @@ test "a swap moves the number when it's accepted, and back when it's canceled" {
     expect soon("202 204")
     write_roster(_ => {})
     expect soon("201 204")
+  })
+}
+
+fn all_day_role(name: Str, number: Str, person: Str, qualified: [Text]) -> Role {
+  Role {
+    name,
+    number,
+    qualified: qualified.map(other => Name(other)),
+    shifts: [shift(person, "08:00", "20:00")],
+  }
+}
+
+// Ann and Bob are down to trade roles from 12:00 to 16:00.
+fn with_trade() -> Roster {
+  var porter = all_day_role("Porter", "400", "Ann", ["Ann", "Bob"])
+  var pharmacy = all_day_role("Pharmacy", "401", "Bob", ["Ann", "Bob"])
+  porter.swaps = [swap_to("Bob", "12:00", "16:00")]
+  pharmacy.swaps = [swap_to("Ann", "12:00", "16:00")]
+  Roster {
+    switchboard: "100",
+    staff: [
+      Person { name: "Ann", handset: "201" },
+      Person { name: "Bob", handset: "202", breaks: [period("13:00", "13:30")] },
+    ],
+    roles: [porter, pharmacy],
+  }
+}
+
+// Starts the worker, and has these two accept their shifts but nothing after that.
+fn start_shifts(porter: Text, other: Text) -> HostProcess {
+  Peers.accepting = [porter, other]
+  worker = start_worker()
+  expect soon("{porter} {other}")
+  Peers.accepting = []
+  worker
+}
+
+test "half a trade waits for the other half, and both shifts stay in force meanwhile" {
+  in_hospital(with_trade(), () => {
+    worker = start_shifts("201", "202")
+    skip_to("11:55")
+    expect is_asked("201")
+    Peers.answer("201", "accepted")
+    wait(10s)
+    skip_to("12:30")
+    expect stays("201 202")
+    wait(1m)
+    holders = run_command("timeline state --at {at("12:30") + 10s}").stdout
+    expect holders.contains("Ann (201), shift") and holders.contains("Bob (202), shift")
+    expect worker.stderr().count("warning: the swap of Pharmacy to Ann is waiting") == 1
+
+    skip_to("13:00")
+    expect soon("201 100")
+    skip_to("13:30")
+    expect soon("201 202")
+    expect Peers.prompts.values().map(prompt => prompt.text)
+      == ["Take Porter (400) as a swap, from Mon 12:00?"]
+
+    if each(true, false) {
+      skip_to("14:00")
+      Peers.answer("202", "accepted")
+      expect soon("202 201")
+    } else {
+      skip_to("15:55")
+      expect stays("201 202") and Peers.prompts.size == 1
+      skip_to("16:00")
+      expect stays("201 202") and Peers.prompts.is_empty()
+    }
   })
 }
 

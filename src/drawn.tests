@@ -51,6 +51,29 @@ pub fn roster_near(edit rng: Rng, now: Moment) -> Roster {
   roster
 }
 
+// Returns a valid roster on which all six roles have a shift and a swap, among four people who are
+// qualified for everything. So most swaps lack room, and there are trades, chains and rivals.
+pub fn crowded_roster(edit rng: Rng, now: Moment) -> Roster {
+  var roster = Roster { switchboard: "100", staff: [], roles: [] }
+  for index, name in names[..4] {
+    roster.staff.push(Person { name, handset: handsets[index], max_roles: rng.below(2) + 1 })
+  }
+
+  for index in 0..6 {
+    (shift_end, swap_end) = (now + tick * (rng.below(6) + 1), now + tick * (rng.below(4) + 2))
+    start = now + tick * (rng.below(4) / 3)
+    roster.roles.push(Role {
+      name: "Role 40{index}",
+      number: "40{index}",
+      qualified: names[..4].map(name => Name(name)),
+      shifts: [Shift { person: pick(edit rng, names[..4]), start: now - tick, end: shift_end }],
+      swaps: [Swap { id: "0", person: pick(edit rng, names[..4]), start, end: swap_end }],
+    })
+  }
+
+  roster
+}
+
 // Returns the roster after one edit that leaves it valid.
 pub fn edited(roster: Roster, edit rng: Rng, now: Moment) -> Roster {
   loop {

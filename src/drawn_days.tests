@@ -149,6 +149,50 @@ test "on any day, the right people are asked and the right people hold the numbe
   for _ in 0..20 { compare_a_day(edit rng) }
 }
 
+// Everyone is asked at 09:00, and most say yes at once.
+fn Day.crowded(edit rng: Rng) -> Day {
+  roster = drawn.crowded_roster(edit rng, at("09:00"))
+  var day = Day { model: Model { roster, now: at("09:00"), reachable: drawn.handsets } }
+  day.compare_questions([])
+  day
+}
+
+fn Day.most_say_yes(self, edit rng: Rng) -> List<Answer> {
+  @model.questions
+    .filter(_ => rng.below(6) > 0)
+    .map(question => Answer { serial: question.serial, is_yes: true })
+}
+
+test "among trades, chains and rivals, the right swaps begin" (seed: u32) {
+  set_time_limit(120s)
+  var rng = random.new(seed)
+  for _ in 0..20 {
+    var day = Day.crowded(edit rng)
+    for _ in 0..4 {
+      day.compare_questions(day.most_say_yes(edit rng))
+      day.compare_forwarding()
+      day.take_step(edit rng)
+      day.compare_forwarding()
+    }
+  }
+}
+
+// This doesn't ask the model, which could share a mistake in the rules.
+test "no swap takes a role from its shift for someone who can't hold it" (seed: u32) {
+  var rng = random.new(seed)
+  for _ in 0..20 {
+    var day = Day.crowded(edit rng)
+    day.settle(day.most_say_yes(edit rng)
+      .map(yes => Reply { id: day.ids[yes.serial], answer: :accepted }))
+
+    on_duty = day.duties().0.filter_map(turn => turn)
+    for turn in on_duty.filter(turn => turn.swap is not none) {
+      expect on_duty.count(other => other.person == turn.person)
+        <= (day.model.roster.person(turn.person)?.max_roles else 0)
+    }
+  }
+}
+
 // Returns who is on duty in each role, and which questions are open.
 fn Day.duties(edit self) -> (List<Turn?>, Set<Turn>) {
   @settle([])

@@ -14,6 +14,9 @@ pub data Answer { serial: Int, is_yes: Bool }
 // Where a number should go, and why.
 pub data Place { line: Text, why: Text }
 
+// A time for which a swap is in force. One that's `from` a later time is only foreseen.
+pub data Run { swap: Stint, from: Moment, end: Moment }
+
 pub type Model {
   pub roster: Roster,
   pub now: Moment,
@@ -21,7 +24,7 @@ pub type Model {
   pub questions: List<Question> = [],
   pub questions_asked: Int = 0,
   pub answers: Map<Stint, Bool> = Map(),
-  pub swap_ends: Map<Stint, Moment> = Map(),  // Of the accepted swaps, as they were last heard.
+  pub runs: List<Run> = [],
   pub places: Map<Text, Place> = Map(),
 }
 
@@ -41,34 +44,20 @@ fn offered(role: Role, time: Moment) -> Stint? {
   none
 }
 
+fn Model.begun(self) -> List<Run> { @runs.filter(run => run.from <= @now) }
+
 fn Model.is_swapped(self, role: Role, time: Moment) -> Bool {
-  offered(role, time) is some(stint) and @said_yes(stint)
-}
-
-// An end that has passed stays as it was, unless that swap is running again.
-fn Model.latest_swap_ends(self) -> Map<Stint, Moment> {
-  var ends = copy @swap_ends
-  ends.retain((_, end) => end <= @now)
-  for role in @roster.roles {
-    for (stint, end) in live_swaps(role) {
-      if @said_yes(stint) and (end > @now or not ends.has(stint)) { ends[stint] = end }
-    }
-  }
-
-  ends
+  offered(role, time) is some(stint)
+    and @said_yes(stint)
+    and @begun().any(run => run.swap == stint and time < run.end)
 }
 
 // Returns who should have the role, whether or not they've accepted.
 fn Model.rostered(self, role: Role, time: Moment) -> Stint? {
   if @is_swapped(role, time) { return offered(role, time) }
   shift = try role.shifts.first_where(shift => shift.start <= time < shift.end)
-  var start = time.round_down(tick)
-  ends = @latest_swap_ends()
-  while start > shift.start
-      and not ends.any((swap, end) => swap.role == role.name and end == start) {
-    start = start - tick
-  }
-
+  ends = @begun().filter(run => run.swap.role == role.name and run.end <= time).map(run => run.end)
+  start = max(shift.start, ends.max() else shift.start)
   Stint { role: role.name, person: shift.person, start, swap: none }
 }
 
@@ -115,8 +104,72 @@ fn Model.handset_of(self, name: Text) -> Text {
   @roster.staff.first_where(person => person.name == name)?.handset else ""
 }
 
+// An end that has passed stays as it was, and one that's still to come follows the roster.
+fn Model.follow_roster(edit self) {
+  var runs = List<Run>()
+  for run in @begun() {
+    role = @roster.roles.first_where(role => role.name == run.swap.role) else continue
+    listed = live_swaps(role).first_where(((swap, _)) => swap == run.swap)
+    end = if run.end <= @now { run.end } else { listed?.1 else continue }
+    if @still_matters(role, end) { runs.push(Run { ..run, end }) }
+  }
+
+  @runs = runs
+}
+
+// Returns the swaps that would be in force now, but that they haven't begun.
+fn Model.waiting(self) -> List<Run> {
+  @roster.roles.filter_map(role => {
+    (swap, end) = try live_swaps(role).first_where(((swap, end)) => swap.start <= @now < end)
+    if not @said_yes(swap) or @is_swapped(role, @now) { return none }
+    Run { swap, from: @now, end }
+  })
+}
+
+fn Model.has_room_for(self, group: [Run]) -> Bool {
+  after = Model { ..self, runs: @runs + group }
+  @roster.staff.all(person => {
+    not group.any(run => run.swap.person == person.name)
+      or @roster.roles.count(role => after.on_duty(role, person, @now) is not none)
+        <= person.max_roles
+  })
+}
+
+// Tries every combination of waiting swaps, and returns those that fit and have none to spare.
+fn Model.groups_that_fit(self) -> List<List<Run>> {
+  var groups: List<List<Run>> = [[]]
+  for run in @waiting() { groups = groups + groups.map(group => group + [run]) }
+  fitting = groups.filter(group => not group.is_empty() and @has_room_for(group))
+  fitting.filter(group => fitting.count(other => other.all(run => group.has(run))) == 1)
+}
+
+// A swap that fits by itself goes first. Otherwise it's a trade that passes over no rival.
+fn Model.next_to_begin(self) -> List<Run>? {
+  groups = @groups_that_fit()
+  if groups.first_where(group => group.size == 1) is some(single) { return single }
+  rivals = @waiting().filter(run => groups.any(group => group.has(run)))
+  groups.first_where(group => {
+    group.all(run => rivals.first_where(rival => rival.swap.person == run.swap.person) == run)
+  })
+}
+
+// Swaps begin on time whether or not anyone is listening, so this also looks as far ahead as they
+// go.
+fn Model.begin_swaps(edit self) {
+  last = @roster.roles.flat_map(role => role.swaps.map(swap => swap.end)).max() else return
+  var later = copy self
+  while later.now < last {
+    while later.next_to_begin() is some(group) { later.runs.append(group) }
+    later.now = later.now.round_down(tick) + tick
+  }
+
+  @runs = later.runs
+}
+
 pub fn Model.standing_questions(self) -> List<Question> {
-  unanswered = @unanswered()
+  var current = copy self
+  current.follow_roster()
+  unanswered = current.unanswered()
   @questions.filter(question => {
     unanswered.has(question.stint) and question.handset == @handset_of(question.stint.person)
   })
@@ -124,6 +177,7 @@ pub fn Model.standing_questions(self) -> List<Question> {
 
 // Takes in these answers, which may be to any question that was ever asked, and asks what's due.
 pub fn Model.hear(edit self, answers: [Answer]) {
+  @follow_roster()
   for question in @standing_questions() {
     answer = answers.first_where(answer => answer.serial == question.serial) else continue
     @answers[question.stint] = answer.is_yes
@@ -133,11 +187,7 @@ pub fn Model.hear(edit self, answers: [Answer]) {
     if @is_remembered(stint) { (stint, is_yes) } else { none }
   }))
 
-  @swap_ends = Map.of_pairs(@latest_swap_ends().filter_map((stint, end) => {
-    matters = @roster.roles.any(role => role.name == stint.role and @still_matters(role, end))
-    if matters or @said_yes(stint) { (stint, end) } else { none }
-  }))
-
+  @begin_swaps()
   @questions = @standing_questions()
   for stint in @unanswered() {
     if @questions.any(question => question.stint == stint) { continue }

@@ -4,9 +4,6 @@
 - **Which phone system is it?** The spec names none, so the worker speaks a small HTTP API of its
   own, and a real system needs an adapter. That API must refuse a change if any forwarding has
   changed since the worker read it. Rules 1 and 2 rest on that when calls are late or race.
-- **Should a swap count if its person has no room for it?** It does. The shift's person loses the
-  number after the overrun and doesn't count as at work, so half a trade can leave a number at the
-  switchboard with no warning. The shift could stay in force instead.
 - **Should a more important role take a lesser one's cover?** It doesn't, so it can go to the
   switchboard while the only person who could take it covers something else.
 - **Should canceling a running swap ask the shift's person?** It doesn't. Their earlier yes gives
@@ -49,13 +46,18 @@
 ## Other rules
 Handovers
 - The first answer stands, and a question stays open until its shift or swap ends. A swap that's
-  declined or ignored leaves the shift in force. While an accepted one lasts, the shift's question
-  is withdrawn.
+  declined or ignored leaves the shift in force. While one runs, the shift's question is withdrawn.
+- An accepted swap begins at the first moment that its person has room for it beside their accepted
+  shifts and running swaps. Cover and overruns use up no room. Swaps that make room for each other
+  begin together, and rivals for one place go in the roster's order. Until then the shift stays in
+  force as if the swap were unanswered, with a warning. Once begun, it runs whatever room is left.
+- A swap begins on time while the worker is stopped, if it had room by what the worker last knew.
 - An answer is forgotten `overrun_minutes` after its shift ends, so extending it later asks again.
 - When a swap ends, the person with the shift is asked to take the role back. When one is canceled,
   a shift that they had accepted resumes without a question.
 - Once a swap's end has passed, deleting, canceling or correcting it doesn't undo that hand-back.
-  Only extending it beyond now does. Deleting a finished shift or swap does end its overrun.
+  Extending it beyond now begins it again, when there's room. Deleting a finished shift or swap does
+  end its overrun.
 - Changing a shift's or a swap's person or start, or a role's name, asks again. Changing an end
   doesn't. An open question follows a person to a new handset.
 - A swap that's canceled and put back is asked again, if the worker was running to see that.

@@ -62,6 +62,11 @@ fn Clerk.catch_up(edit self, edit warnings: Warnings) {
     if not @handovers.asks.has(ask) { log(ask) }
   }
 
+  for role in @current.roles {
+    swap = handovers.waiting_swap(role, now) else continue
+    warnings.add("the swap of {role.name} to {swap.person} is waiting until they have room for it")
+  }
+
   @handovers = handovers
   memo.save(Answers, @handovers)
   Board.set_desk(@desk(Answers.is_saved()))

@@ -29,11 +29,12 @@ fn bring_into_line(
     reachable = Board.reachable() else return
     desk = Board.desk()
     now = Clock.now()
+    handovers = desk.handovers.as_of(now)
     placements = Placed.get().after_reading(desk.roster.value, table.forwards, targets)
     Placed.set(placements)
     targets = Situation {
       roster: desk.roster.value,
-      handovers: desk.handovers.value,
+      handovers,
       reachable,
       forwards: table.forwards,
       placed: placements.lines,

@@ -1,5 +1,6 @@
 // Who has been asked to take a role, what they answered, and so who is on duty.
 import json { Json }
+import ./room { Move }
 import ./roster { Name, Role, Roster, Shift, Swap }
 
 // What a person is asked to accept: a role from some time on, by a shift or by the swap with this
@@ -15,11 +16,21 @@ pub data Ask { id: Text, turn: Turn, handset: Text, answer: Answer = :pending }
 pub data Reply { id: Text, answer: Answer }
 pub Reply is Json
 
-// When an accepted swap ends. That's kept here because the roster's past may be tidied or
+// When a swap that has begun ends. That's kept here because the roster's past may be tidied or
 // corrected.
 pub data Handback { swap: Turn, at: Moment }
 
-pub type Handovers { pub readonly asks: List<Ask> = [], handbacks: List<Handback> = [] }
+// When an accepted swap will have room, and when it will end, if nothing changes first. That's
+// worked out ahead so that it begins on time, even between two rounds or while the worker is
+// stopped.
+pub data Beginning { swap: Turn, at: Moment, end: Moment }
+
+pub type Handovers {
+  pub readonly asks: List<Ask> = [],
+  handbacks: List<Handback> = [],
+  beginnings: List<Beginning> = [],
+}
+
 pub Handovers is Json { is_saved = true }
 
 pub fn Handovers.new() -> Handovers { Handovers {} }
@@ -30,6 +41,10 @@ fn swap_turn(role: Role, swap: Swap) -> Turn {
 
 pub fn Handovers.is_accepted(self, turn: Turn) -> Bool {
   @asks.any(ask => ask.turn == turn and ask.answer is :accepted)
+}
+
+fn Handovers.is_running(self, swap: Turn, time: Moment) -> Bool {
+  @handbacks.any(handback => handback.swap == swap and time < handback.at)
 }
 
 fn swap_turn_at(role: Role, time: Moment) -> Turn? {
@@ -63,9 +78,12 @@ fn Handovers.shift_turn_at(self, role: Role, time: Moment) -> Turn? {
   Turn { role: role.name, person: shift.person, start }
 }
 
-// Returns the turn of the person who ought to have the role. A swap only counts once it's accepted.
+// Returns the turn of the person who ought to have the role. A swap only counts once it has begun.
 pub fn Handovers.turn_at(self, role: Role, time: Moment) -> Turn? {
-  if swap_turn_at(role, time) is some(turn) and @is_accepted(turn) { return turn }
+  if swap_turn_at(role, time) is some(turn) and @is_accepted(turn) and @is_running(turn, time) {
+    return turn
+  }
+
   @shift_turn_at(role, time)
 }
 
@@ -81,7 +99,15 @@ spec fn Handovers.is_agreed(self, role: Role, swap: Swap) -> Bool {
 }
 
 spec fn Handovers.is_in_force(self, role: Role, swap: Swap, time: Moment) -> Bool {
-  swap.start <= time < swap.end and @is_agreed(role, swap)
+  has_begun = any handback in @handbacks {
+    time < handback.at
+      and handback.swap.role == role.name
+      and handback.swap.person == swap.person
+      and handback.swap.swap == swap.id
+      and handback.swap.start == swap.start
+  }
+
+  swap.start <= time < swap.end and @is_agreed(role, swap) and has_begun
 }
 
 // The role is handed to the shift's person at this time, as the shift begins or a swap ends.
@@ -146,7 +172,7 @@ spec fn has_no_overlap(role: Role, time: Moment) -> Bool {
 pub fn Handovers.accepted_turn_at(self, role: Role, time: Moment) -> Turn? {
   claim if result is some(turn) { @has_taken_on(role, turn, time) }
 
-  // Whoever has accepted a swap is on duty throughout it.
+  // Once a swap has begun, its person is on duty until it ends.
   claim every swap in role.swaps {
     if has_no_overlap(role, time) and @is_in_force(role, swap, time) {
       result is some(turn) and turn.person == swap.person and turn.swap == swap.id
@@ -249,25 +275,90 @@ fn is_current(turn: Turn, roster: Roster, now: Moment) -> Bool {
   })
 }
 
-// Once its time has come, a hand-back stands unless its swap is extended beyond now.
-fn Handovers.still_stands(self, handback: Handback, roster: Roster, now: Moment) -> Bool {
-  if handback.at > now { return false }
-  if @is_accepted(handback.swap) and end_of_swap(handback.swap, roster) is some(end) {
-    return end <= now
-  }
+// A hand-back follows the roster until its time has come. Returns none if it no longer matters.
+fn Handback.following(self, roster: Roster, now: Moment) -> Handback? {
+  role = try roster.role(@swap.role)
+  at = if @at <= now { @at } else { try end_of_swap(@swap, roster) }
 
-  roster.role(handback.swap.role) is some(role) and handback.at > horizon(role, roster, now)
+  // The clock may have been put back, and earlier releases saved swaps that were still to begin.
+  if now < @swap.start or at <= horizon(role, roster, now) { return none }
+  Handback { ..self, at }
 }
 
-// Brings the hand-backs up to date. Those that are still to come follow the roster.
-fn Handovers.with_handbacks(self, roster: Roster, now: Moment) -> Handovers {
-  past = @handbacks.filter(handback => @still_stands(handback, roster, now))
-  coming = @asks.filter_map(ask => {
-    if ask.answer is not :accepted or past.any(other => other.swap == ask.turn) { return none }
-    Handback { swap: ask.turn, at: try end_of_swap(ask.turn, roster) }
-  })
+// Brings the swaps that have begun up to date with the roster.
+fn Handovers.following(self, roster: Roster, now: Moment) -> Handovers {
+  Handovers {
+    ..self,
+    handbacks: @handbacks.filter_map(handback => handback.following(roster, now)),
+  }
+}
 
-  Handovers { asks: @asks, handbacks: past + coming }
+// Returns the role's swap for this time, if it has been accepted and hasn't begun.
+pub fn Handovers.waiting_swap(self, role: Role, time: Moment) -> Turn? {
+  turn = try swap_turn_at(role, time)
+  if @is_accepted(turn) and not @is_running(turn, time) { turn } else { none }
+}
+
+// Returns the waiting swaps that have room. Only being on duty uses up room, and cover doesn't.
+fn Handovers.ready_swaps(self, roster: Roster, time: Moment) -> List<Turn> {
+  var waiting = List<Move>(), spare = Map<Text, Int>()
+  for index, role in roster.roles {
+    giver = @accepted_turn_at(role, time)?.person
+    if giver is some(name) {
+      spare.get_or_insert_by(name, () => roster.max_roles_of(name)) -= 1
+    }
+
+    taker = @waiting_swap(role, time)?.person else continue
+    _ = spare.get_or_insert_by(taker, () => roster.max_roles_of(taker))
+    waiting.push(Move { role: index, giver, taker })
+  }
+
+  room.moves_that_fit(waiting, spare)
+    .filter_map(move => @waiting_swap(roster.roles[move.role], time))
+}
+
+// Returns, in order, each time from now on at which a swap may find room. That's when it starts, or
+// when its person comes off another turn.
+fn Handovers.chances_to_begin(self, roster: Roster, now: Moment) -> List<Moment> {
+  accepted = @asks.filter(ask => ask.answer is :accepted).map(ask => ask.turn)
+  unbegun = accepted.filter(turn => turn.swap is not none and not @is_running(turn, now))
+  var times = Set.of([now])
+  for turn in accepted {
+    if not unbegun.any(swap => swap.person == turn.person) { continue }
+    role = roster.role(turn.role) else continue
+    end = if turn.swap is none {
+      shift_at(role, turn.start)?.end
+    } else {
+      end_of_swap(turn, roster)
+    }
+
+    times.extend([turn.start, end else continue])
+  }
+
+  times.keys().filter(time => time >= now).sorted()
+}
+
+fn Handovers.foreseen_beginnings(self, roster: Roster, now: Moment) -> List<Beginning> {
+  var later = copy self, beginnings = List<Beginning>()
+  for at in @chances_to_begin(roster, now) {
+    for swap in later.ready_swaps(roster, at) {
+      end = end_of_swap(swap, roster) else panic("a waiting swap is on the roster")
+      later.handbacks.push(Handback { swap, at: end })
+      beginnings.push(Beginning { swap, at, end })
+    }
+  }
+
+  beginnings
+}
+
+// Begins each swap that was foreseen to begin by now.
+pub fn Handovers.as_of(self, now: Moment) -> Handovers {
+  begun = @beginnings.filter(beginning => beginning.at <= now)
+  Handovers {
+    ..self,
+    handbacks: @handbacks + begun.map(it => Handback { swap: it.swap, at: it.end }),
+    beginnings: @beginnings.filter(beginning => beginning.at > now),
+  }
 }
 
 // Whoever has the old handset mustn't answer for someone who has moved to a spare.
@@ -278,7 +369,7 @@ fn is_still_open(ask: Ask, roster: Roster, due: Set<Turn>) -> Bool {
 fn Handovers.standing_asks(self, roster: Roster, now: Moment) -> List<Ask> {
   claim every ask in result { @asks.has(ask) and not is_called_off(ask.turn, roster) }
 
-  due = @with_handbacks(roster, now).due(roster, now)
+  due = @due(roster, now)
   @asks.filter(ask => {
     is_current(ask.turn, roster, now)
       and (ask.answer is not :pending or is_still_open(ask, roster, due))
@@ -293,7 +384,7 @@ fn Ask.after(self, replies: [Reply]) -> Ask {
 }
 
 // Drops the questions that no longer stand, records the answers to the rest, and notes when each
-// accepted swap ends. The roster has to have been read after the replies were, so that a
+// accepted swap begins and ends. The roster has to have been read after the replies were, so that a
 // cancellation that came first is seen first.
 pub fn Handovers.settled(self, roster: Roster, replies: [Reply], now: Moment) -> Handovers {
   // Nothing counts as accepted unless a reply to that very question said so.
@@ -307,30 +398,34 @@ pub fn Handovers.settled(self, roster: Roster, replies: [Reply], now: Moment) ->
     }
   }
 
-  // An accepted swap that hasn't ended will be handed back when the roster says.
-  claim every ask in result.asks {
-    if ask.answer is :accepted and end_of_swap(ask.turn, roster) is some(end) and now < end {
-      result.handbacks.has(Handback { swap: ask.turn, at: end })
+  // A swap that has begun runs until the roster says, whatever room its person has by then.
+  claim every handback in @as_of(now).handbacks {
+    if handback.swap.start <= now < handback.at
+        and end_of_swap(handback.swap, roster) is some(end)
+        and now < end {
+      result.handbacks.has(Handback { ..handback, at: end })
     }
   }
 
   // No role has to be handed back for any other reason.
   claim every handback in result.handbacks {
-    (@handbacks.has(handback) and handback.at <= now)
-      or (result.is_accepted(handback.swap) and end_of_swap(handback.swap, roster) == handback.at)
+    (@as_of(now).handbacks.has(handback) and handback.at <= now)
+      or end_of_swap(handback.swap, roster) == handback.at
   }
 
-  // A hand-back during the current shift is only undone by extending its swap.
-  claim every handback in @handbacks {
+  // A hand-back during the current shift is never undone.
+  claim every handback in @as_of(now).handbacks {
     if roster.role(handback.swap.role) is some(role)
+        and handback.swap.start <= now
         and horizon(role, roster, now) < handback.at <= now {
       result.handbacks.has(handback)
-        or end_of_swap(handback.swap, roster) is some(end) and now < end
     }
   }
 
-  asks = @standing_asks(roster, now).map(ask => ask.after(replies))
-  Handovers { ..self, asks }.with_handbacks(roster, now)
+  var next = @as_of(now).following(roster, now)
+  next.asks = next.standing_asks(roster, now).map(ask => ask.after(replies))
+  next.beginnings = next.foreseen_beginnings(roster, now)
+  next.as_of(now)
 }
 
 // The turn is for a swap that has been canceled, or taken off the roster.
@@ -358,7 +453,7 @@ pub proof fn late_reply_changes_nothing(
   require others == with_late.filter(reply => reply.id != late.id)
   claim before.settled(roster, with_late, now) == before.settled(roster, others, now)
 
-  standing = before.standing_asks(roster, now)
+  standing = before.as_of(now).following(roster, now).standing_asks(roster, now)
   prove every ask in standing { ask.after(with_late) == ask.after(others) }
   prove standing.map(ask => ask.after(with_late)) == standing.map(ask => ask.after(others))
 }

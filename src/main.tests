@@ -335,6 +335,46 @@ test "half a trade waits for the other half, and both shifts stay in force meanw
   })
 }
 
+test "a swap that starts with its shift gets the number straight from the person before" {
+  in_hospital(() => {
+    _ = start_morning()
+    Peers.accepting = ["202", "203"]
+    write_roster(changed => changed.roles[0].swaps = [swap_to("Cy", "12:00", "13:00")])
+    skip_to("11:59")
+    wait(10s)
+    Peers.changes.clear()
+
+    // The forwarder may be the first job to see that it's time.
+    simulate(only: [], () => {
+      skip_to("12:00")
+      wait(10s)
+    })
+
+    expect Peers.changes == ["400>203"]
+  })
+}
+
+test "a swap that was running under an earlier release carries on" {
+  in_hospital(with_trade(), () => {
+    saved = `{"asks":[{"id":"1","turn":SHIFT,"handset":"201","answer":"accepted"},`
+      + `{"id":"2","turn":SWAP,"handset":"202","answer":"accepted"}],`
+      + `"handbacks":[{"swap":SWAP,"at":"2027-03-01T16:00:00Z"}]}`
+    ann = `{"role":"Porter","person":"Ann","start":"2027-03-01T08:00:00Z"}`
+    bob = `{"role":"Porter","person":"Bob","start":"2027-03-01T12:00:00Z","swap":"Bob at 12:00"}`
+    write_file("state/handovers.json", saved.replace("SHIFT", ann).replace("SWAP", bob))
+
+    skip_to("12:30")
+    Peers.forward_by_hand("400", "202")
+    _ = start_worker()
+    expect soon("202 100") and stays("202 100")
+    skip_to("15:55")
+    expect becomes_true(
+      10s,
+      () => Peers.prompts.any((_, prompt) => prompt.text.ends_with("16:00?")),
+    )
+  })
+}
+
 test "tidying up a swap that's over doesn't undo the answer about taking the role back" {
   in_hospital(() => {
     (at_first, afterward, lines) =

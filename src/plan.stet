@@ -11,8 +11,7 @@ pub data Situation {
   now: Moment,
 }
 
-// Why a person may have a role, strongest first. A shift comes before a swap so that someone who
-// trades roles keeps their own until the other half of the trade is accepted.
+// Why a person may have a role, strongest first.
 pub type Ground = shift | swap | overrun | already_covering | cover
 
 // The role and the person are positions in the roster's lists.

@@ -117,10 +117,33 @@ test "two people trade roles once both have accepted" {
   day.roster.roles[0].swaps = [swap_to("Dee", "09:00", "10:00")]
   day.roster.roles[1].swaps = [swap_to("Ann", "09:00", "10:00")]
   day.silent = ["Ann"]
-  expect day.holders_at("09:00") == "Ann overrun, Dee shift"
+  expect day.holders_at("09:00") == "Ann shift, Dee shift"
   day.silent = []
   expect day.holders_at("09:01") == "Dee swap, Ann swap"
   expect day.holders_at("10:00") == "Ann shift, Dee shift"
+}
+
+test "cover doesn't use up the room for a swap, and a swap runs on when its room has gone" {
+  var day = Day { silent: ["Ann"] }
+  day.roster.roles[1].qualified = ["Dee", "Bob"]
+  day.roster.roles[1].swaps = [swap_to("Bob", "10:00", "13:00")]
+  day.roster.staff[1].standby = [period("08:00", "12:00")]
+  expect day.holders_at("09:55") == "Bob cover, Dee shift"
+  expect day.holders_at("10:00") == "Cy cover, Bob swap"
+  expect day.holders_at("12:00") == "Bob shift, switchboard"
+}
+
+test "a swap that's extended after its end needs room again" {
+  var day = Day {}
+  day.roster.roles[0].swaps = [swap_to("Dee", "09:00", "10:00")]
+  day.roster.roles[1].swaps = [swap_to("Ann", "09:00", "10:00")]
+  _ = day.holders_at("08:00")
+  expect day.holders_at("09:00") == "Dee swap, Ann swap"
+  expect day.holders_at("10:00") == "Ann shift, Dee shift"
+  day.roster.roles[0].swaps[0].end = at("11:00")
+  expect day.holders_at("10:20") == "Ann shift, Dee shift"
+  day.roster.roles[1].swaps[0].end = at("11:00")
+  expect day.holders_at("10:30") == "Dee swap, Ann swap"
 }
 
 test "someone who took a role back just before their shift ended overruns, though the swap is gone" {

@@ -64,6 +64,9 @@ pub fn Roster.person(self, name: Str) -> read Person? {
   @staff.first_where(person => person.name == name)
 }
 
+// Someone who isn't on the staff may hold nothing.
+pub fn Roster.max_roles_of(self, name: Str) -> Int { @person(name)?.max_roles else 0 }
+
 pub fn Roster.role(self, name: Str) -> read Role? { @roles.first_where(role => role.name == name) }
 
 pub fn Roster.owner_of(self, handset: Str) -> read Person? {

@@ -335,6 +335,41 @@ test "half a trade waits for the other half, and both shifts stay in force meanw
   })
 }
 
+// Bob is the only cover for the more important role. Cy can only be a porter.
+fn with_scarce_cover() -> Roster {
+  all_day = period("08:00", "20:00")
+  Roster {
+    switchboard: "100",
+    staff: [
+      Person { name: "Ann", handset: "201" },
+      Person { name: "Bob", handset: "202", standby: [all_day] },
+      Person { name: "Cy", handset: "203", standby: [all_day] },
+      Person { name: "Di", handset: "204", breaks: [period("10:00", "11:00")] },
+    ],
+    roles: [
+      all_day_role("Cardiac arrest", "400", "Ann", ["Ann", "Bob"]),
+      all_day_role("Porter", "401", "Di", ["Di", "Bob", "Cy"]),
+    ],
+  }
+}
+
+test "a more important role takes its only cover from a lesser one" {
+  in_hospital(with_scarce_cover(), () => {
+    (other_cover, in_the_end) = each(("203", "203"), ("100", "202"))
+    if other_cover == "100" { Peers.switch_off("203") }
+    _ = start_shifts("201", "204")
+    skip_to("10:00")
+    expect soon("201 202")
+
+    Peers.changes.clear()
+    Peers.switch_off("201")
+    expect soon("202 {other_cover}") and stays("202 {other_cover}")
+    expect Peers.changes == ["401>{other_cover}", "400>202"]
+    Peers.reachable.push("201")
+    expect soon("201 {in_the_end}") and stays("201 {in_the_end}")
+  })
+}
+
 test "a swap that starts with its shift gets the number straight from the person before" {
   in_hospital(() => {
     _ = start_morning()

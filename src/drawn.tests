@@ -74,6 +74,28 @@ pub fn crowded_roster(edit rng: Rng, now: Moment) -> Roster {
   roster
 }
 
+// Returns a valid roster whose six roles have no shifts, so that they compete for five on standby.
+pub fn roster_of_cover(edit rng: Rng, now: Moment) -> Roster {
+  var roster = Roster { switchboard: "100", staff: [], roles: [] }
+  for index, name in names {
+    roster.staff.push(Person {
+      name,
+      handset: handsets[index],
+      max_roles: rng.below(4) / 3 + 1,
+      standby: [Period { start: now, end: now + tick }],
+    })
+  }
+
+  for index in 0..6 {
+    var qualified = names.map(name => Name(name))
+    rng.shuffle(edit qualified)
+    qualified.truncate(rng.below(3) + 1)
+    roster.roles.push(Role { name: "Role 40{index}", number: "40{index}", qualified })
+  }
+
+  roster
+}
+
 // Returns the roster after one edit that leaves it valid.
 pub fn edited(roster: Roster, edit rng: Rng, now: Moment) -> Roster {
   loop {

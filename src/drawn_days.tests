@@ -193,6 +193,17 @@ test "no swap takes a role from its shift for someone who can't hold it" (seed: 
   }
 }
 
+test "when cover is scarce, the right roles take it and give it up" (seed: u32) {
+  var rng = random.new(seed)
+  roster = drawn.roster_of_cover(edit rng, at("09:00"))
+  var day = Day { model: Model { roster, now: at("09:00"), reachable: [] } }
+  for _ in 0..100 {
+    if rng.below(3) == 0 { rng.shuffle(edit day.model.roster.roles) }
+    day.model.reachable = drawn.handsets.filter(_ => rng.below(5) > 0)
+    day.compare_forwarding()
+  }
+}
+
 // Returns who is on duty in each role, and which questions are open.
 fn Day.duties(edit self) -> (List<Turn?>, Set<Turn>) {
   @settle([])

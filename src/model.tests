@@ -228,20 +228,44 @@ fn Model.has_ground(self, ground: Str, role: Role, person: Person) -> Bool {
   }
 }
 
+// Returns who could answer the role's calls on this ground, in the order of its qualified list.
+fn Model.candidates(self, ground: Str, role: Role, forwards: Map<Text, Text>) -> List<Person> {
+  role.qualified.filter_map(name => {
+    person = try @roster.staff.first_where(person => person.name == name)
+    can_answer = @reachable.has(person.handset)
+      and not forwards.has(person.handset)
+      and not @is_within(person.breaks)
+
+    if can_answer and @has_ground(ground, role, person) { person } else { none }
+  })
+}
+
+// Takes one of these people off the least important role that any of them is covering.
+fn Model.take_cover(self, edit places: Map<Text, Place>, rank: Size, people: [Person]) {
+  for lesser in reverse @roster.roles[rank + 1..] {
+    place = places.get(lesser.number) else continue
+    if place.why == "already_covering" and people.any(person => person.handset == place.line) {
+      places[@roster.roles[rank].number] = Place { line: place.line, why: "cover" }
+      places.swap_remove(lesser.number)
+      return
+    }
+  }
+}
+
 fn Model.planned(self, forwards: Map<Text, Text>) -> Map<Text, Place> {
   var places = Map<Text, Place>()
   for ground in ["shift", "swap", "overrun", "already_covering", "cover"] {
-    for role in @roster.roles {
-      for name in role.qualified {
-        person = @roster.staff.first_where(person => person.name == name) else continue
-        if not places.has(role.number)
-            and @reachable.has(person.handset)
-            and not forwards.has(person.handset)
-            and not @is_within(person.breaks)
-            and places.count((_, place) => place.line == person.handset) < person.max_roles
-            and @has_ground(ground, role, person) {
-          places[role.number] = Place { line: person.handset, why: ground }
-        }
+    for rank, role in @roster.roles {
+      if places.has(role.number) { continue }
+      people = @candidates(ground, role, forwards)
+      with_room = people.first_where(person => {
+        places.count((_, place) => place.line == person.handset) < person.max_roles
+      })
+
+      if with_room is some(person) {
+        places[role.number] = Place { line: person.handset, why: ground }
+      } else if ground == "cover" {
+        @take_cover(edit places, rank, people)
       }
     }
   }

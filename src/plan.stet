@@ -99,6 +99,14 @@ spec fn load(postings: [Posting], person: Int) -> Int {
   postings.count(posting => posting.person == person)
 }
 
+spec fn covers_lesser_role(postings: [Posting], person: Int, role: Int) -> Bool {
+  any posting in postings {
+    posting.person == person
+      and posting.role > role
+      and posting.ground is :already_covering | :cover
+  }
+}
+
 // Nothing weaker than this ground has taken the role, or any of the room of a person without it.
 spec fn is_honored(
   postings: [Posting],
@@ -256,6 +264,15 @@ fn Situation.postings(self) -> List<Posting> {
     every position, person in @roster.staff {
       if @can_answer(role, person) and @is_at_work(person.name) {
         is_filled(result, index) or load(result, position) == person.max_roles
+      }
+    }
+  }
+
+  // Nor is it left open while any of them covers a less important one.
+  claim every index, role in @roster.roles {
+    every position, person in @roster.staff {
+      if @can_answer(role, person) and @is_at_work(person.name) {
+        is_filled(result, index) or not covers_lesser_role(result, position, index)
       }
     }
   }

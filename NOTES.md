@@ -4,8 +4,6 @@
 - **Which phone system is it?** The spec names none, so the worker speaks a small HTTP API of its
   own, and a real system needs an adapter. That API must refuse a change if any forwarding has
   changed since the worker read it. Rules 1 and 2 rest on that when calls are late or race.
-- **Should a more important role take a lesser one's cover?** It doesn't, so it can go to the
-  switchboard while the only person who could take it covers something else.
 - **Should canceling a running swap ask the shift's person?** It doesn't. Their earlier yes gives
   them the number at once, even if they've just declined to take it back at the swap's end.
 - **Should a past shift keep someone on the qualified list?** It does. Striking them off makes the
@@ -38,7 +36,8 @@
 4. A shift or a swap takes effect only once it's accepted, and accepting a swap after it was
    canceled changes nothing.
 5. A number doesn't stay with someone who's on a break or whose handset is lost, and it falls to the
-   switchboard only when no qualified person at work has room for it.
+   switchboard only when no qualified person at work has room for it or covers a less important role,
+   or the phone system refuses the change.
 6. The timeline says where the phone system really sent each number, and says so when it doesn't
    know.
 7. Each handset's last message about a duty number comes to agree with whether that number rings it.
@@ -70,8 +69,11 @@ Cover
 - Cover has to be at work, which means on standby or in a shift or a swap that they've accepted.
   That includes someone on standby who declined the same role. A shift doesn't count while someone
   else has it by a swap, or until it's taken back.
-- Cover keeps a role until its rostered person can have it, or until they can't cover any more. Nobody
-  is moved off a role to make room for other cover.
+- Cover keeps a role until its rostered person can have it, they can't cover any more, or a more
+  important role takes them. It isn't moved back just because someone comes free.
+- Roles look for cover in the roster's order. One that finds nobody with room takes the qualified
+  person who's covering the least important role below it, and that role then looks in its turn.
+  Nobody is taken off a shift, a swap or an overrun for this.
 - A handset is lost after five more missed polls than good ones, about 10 s, and is back after five
   more good than missed. While polls fail, what was last known stands. After a start, nothing is moved
   or recorded until one succeeds, and that one is taken at its word.

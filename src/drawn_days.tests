@@ -89,7 +89,7 @@ fn Day.compare_questions(edit self, answers: [Answer]) {
 // Plans again after each change, as the forwarder does.
 fn Day.forward(edit self) {
   roster = @model.roster
-  var moves = Map<Text, Int>()
+  var moves = Map<Text, Int>(), unfinished = List<Target>()
   loop {
     @placements = @placements.after_reading(roster, @table.forwards, @targets)
     @targets = Situation {
@@ -97,7 +97,7 @@ fn Day.forward(edit self) {
       handovers: @handovers,
       reachable: Set.of(@model.reachable),
       forwards: @table.forwards,
-      placed: @placements.lines,
+      placed: @placements.during(unfinished),
       now: @model.now,
     }.targets()
 
@@ -107,6 +107,7 @@ fn Day.forward(edit self) {
     // A number moves once, or twice if it has to wait at the switchboard.
     moves.increment(permit.number)
     expect moves[permit.number] <= 2
+    unfinished = @targets
     @table.forwards[permit.number] = permit.to
     model.expect_safe_change(roster, @table.forwards, permit.number)
   }

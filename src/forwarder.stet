@@ -23,7 +23,7 @@ fn bring_into_line(
   edit targets: List<Target>,
   edit warnings: Warnings,
 ) {
-  var tries = Tries.new()
+  var tries = Tries.new(), unfinished = List<Target>()
   loop {
     table = phones.forwarding() catch e { return warnings.add("can't read the forwarding: {e}") }
     reachable = Board.reachable() else return
@@ -37,7 +37,7 @@ fn bring_into_line(
       handovers,
       reachable,
       forwards: table.forwards,
-      placed: placements.lines,
+      placed: placements.during(unfinished),
       now,
     }.targets()
 
@@ -48,6 +48,7 @@ fn bring_into_line(
     permit = next else return warn_of_misses(table, targets, edit warnings)
 
     tries.add(permit)
+    unfinished = targets
     phones.forward(permit) catch e {
       warnings.add("can't forward {permit.number} to {permit.to}: {e}")
     }

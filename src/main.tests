@@ -370,6 +370,24 @@ test "a more important role takes its only cover from a lesser one" {
   })
 }
 
+test "when two roles take cover at once, each gets the person who was freed for it" {
+  var roster = with_scarce_cover()
+  roster.staff[0].breaks = roster.staff[3].breaks
+  roster.roles = [
+    all_day_role("Cardiac arrest", "400", "Ann", ["Ann", "Cy", "Bob"]),
+    all_day_role("Porter", "401", "Di", ["Di", "Cy"]),
+    Role { name: "Linen", number: "402", qualified: ["Cy"] },
+    Role { name: "Post", number: "403", qualified: ["Bob"] },
+  ]
+
+  in_hospital(roster, () => {
+    _ = start_shifts("201", "204")
+    expect stays("201 204") and Peers.forwards["402"] == "203" and Peers.forwards["403"] == "202"
+    skip_to("10:00")
+    expect soon("202 203") and stays("202 203")
+  })
+}
+
 test "a swap that starts with its shift gets the number straight from the person before" {
   in_hospital(() => {
     _ = start_morning()

@@ -23,6 +23,19 @@ pub fn Placements.after_reading(
   Placements { lines }
 }
 
+// Returns where each number counts as being while `unfinished` is carried out. Its cover counts as
+// placed already, or else someone who has just been freed for one role could be given to another.
+pub fn Placements.during(self, unfinished: [Target]) -> Map<Text, Text> {
+  var lines = copy @lines
+  for target in unfinished {
+    if target.ground == :cover or target.ground == :already_covering {
+      lines[target.number] = target.to
+    }
+  }
+
+  lines
+}
+
 fn Placements.line_of(self, number: Text, forwards: Map<Text, Text>, wanted: [Target]) -> Text? {
   found = forwards.get(number)
   if wanted.any(target => target.number == number and found == target.to) { return found }

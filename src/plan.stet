@@ -107,7 +107,17 @@ spec fn covers_lesser_role(postings: [Posting], person: Int, role: Int) -> Bool 
   }
 }
 
-// Nothing weaker than this ground has taken the role, or any of the room of a person without it.
+// The posting comes before this role and ground in a contest for one person. Between two kinds of
+// cover, that's the more important role, whichever had them first.
+spec fn outranks(posting: Posting, role: Int, ground: Ground) -> Bool {
+  if posting.ground is :already_covering | :cover and ground is :already_covering | :cover {
+    posting.role < role
+  } else {
+    Int(posting.ground) <= Int(ground)
+  }
+}
+
+// No weaker ground has taken the role, or else the person is full with postings that outrank it.
 spec fn is_honored(
   postings: [Posting],
   role: Int,
@@ -116,7 +126,7 @@ spec fn is_honored(
   limit: Int,
 ) -> Bool {
   (any posting in postings { posting.role == role and Int(posting.ground) <= Int(ground) })
-    or postings.count(posting => posting.person == person and Int(posting.ground) <= Int(ground))
+    or postings.count(posting => posting.person == person and outranks(posting, role, ground))
       == limit
 }
 
@@ -216,10 +226,45 @@ fn Situation.options_for(
   options
 }
 
+// The order in which options are taken. Cover is settled a role at a time, whoever has it now.
+fn Posting.priority(self) -> (Int, Int, Int) {
+  (min(Int(@ground), Int(Ground.already_covering)), @role, Int(@ground))
+}
+
+fn room_of(person: Size, chosen: [Posting], staff: [Person]) -> Int {
+  staff[person].max_roles - chosen.count(posting => posting.person == person)
+}
+
+// Returns new cover for the role of `options[0]`, who has room. That's the first person who has
+// room beside the lesser roles in `covered`, or else whoever would lose the least important one.
+fn new_cover(
+  options: [Posting],
+  covered: [Posting],
+  chosen: [Posting],
+  staff: [Person],
+) -> Posting {
+  var best = options[0], least_lost = 0
+  for option in options {
+    if option.role != best.role { break }
+    room = room_of(option.person, chosen, staff)
+    if room <= 0 { continue }
+    lesser = covered.filter(other => {
+      other.person == option.person
+        and other.role > option.role
+        and not chosen.any(posting => posting.role == other.role)
+    })
+
+    lost = lesser.get(room - 1) else return option
+    if lost.role > least_lost { (best, least_lost) = (option, lost.role) }
+  }
+
+  best
+}
+
 // Takes each option in turn, if its role is still open and its person has room.
 fn choose(options: [Posting], staff: [Person]) -> List<Posting> {
   proved require every later in 0..options.size {
-    every earlier in 0..later { Int(options[earlier].ground) <= Int(options[later].ground) }
+    every earlier in 0..later { options[earlier].priority() <= options[later].priority() }
   }
 
   claim every posting in result { options.has(posting) }
@@ -242,12 +287,18 @@ fn choose(options: [Posting], staff: [Person]) -> List<Posting> {
       )
   }
 
+  covered = options.filter(option => option.ground is :already_covering)
   var chosen = List<Posting>()
-  for option in options {
+  for index, option in options {
     if chosen.any(posting => posting.role == option.role) { continue }
-    if chosen.count(posting => posting.person == option.person) < staff[option.person].max_roles {
-      chosen.push(option)
-    }
+    if room_of(option.person, chosen, staff) <= 0 { continue }
+    chosen.push(
+      if option.ground is :cover {
+        new_cover(options[index..], covered, chosen, staff)
+      } else {
+        option
+      }
+    )
   }
 
   chosen
@@ -278,7 +329,8 @@ fn Situation.postings(self) -> List<Posting> {
   }
 
   // Someone who's on duty and can answer gets their role, unless their own shifts or swaps leave
-  // them no room. Cover keeps a number unless it, or their room, is needed on as strong a ground.
+  // them no room. Cover keeps a number unless it's needed on a stronger ground, or their room is
+  // needed on one or for a more important role.
   claim every index, role in @roster.roles {
     every position, person in @roster.staff {
       if @can_answer(role, person) and @is_at_work(person.name) {
@@ -310,7 +362,7 @@ fn Situation.postings(self) -> List<Posting> {
     options.append(@options_for(index, available, at_work))
   }
 
-  options.sort_by(option => Int(option.ground))
+  options.sort_by(option => option.priority())
   choose(options, @roster.staff)
 }
 

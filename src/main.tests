@@ -428,6 +428,42 @@ test "a swap that was running under an earlier release carries on" {
   })
 }
 
+test "canceling a running swap asks the shift's person afresh, even after a restart" {
+  in_hospital(() => {
+    _ = start_shifts("201", "204")
+    Peers.switch_off("203")
+    offer_swap_to_bob()
+    Peers.answer("202", "accepted")
+    expect soon("202 204")
+    skip_to("09:52")
+    expect is_asked("201")
+    Peers.answer("201", "declined")
+    wait(10s)
+
+    skip_to("09:55")
+    swap = swap_to("Bob", "09:00", "10:00")
+    write_roster(
+      changed => changed.roles[0].swaps = each(
+        [Swap { ..swap, canceled: true }],
+        [],
+        [Swap { ..swap, person: "Dee" }],
+        [Swap { ..swap, start: at("09:10") }],
+      )
+    )
+
+    expect soon("100 204") and stays("100 204")
+    expect Peers.question_on("201") == "Take Porter (400) for your shift, from Mon 09:55?"
+
+    prompts = Peers.prompts.keys()
+    power_loss()
+    skip_to("09:58")
+    _ = start_worker()
+    expect stays("100 204") and Peers.prompts.keys() == prompts
+    Peers.answer("201", "accepted")
+    expect soon("201 204")
+  })
+}
+
 test "tidying up a swap that's over doesn't undo the answer about taking the role back" {
   in_hospital(() => {
     (at_first, afterward, lines) =

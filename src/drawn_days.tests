@@ -212,6 +212,40 @@ fn Day.duties(edit self) -> (List<Turn?>, Set<Turn>) {
   (on_duty, Set.of(@handovers.unanswered().map(ask => ask.turn)))
 }
 
+fn Day.edit_swaps(edit self, edit rng: Rng) {
+  for _ in 0..10 {
+    var changed = copy @model.roster
+    period = drawn.period_near(edit rng, @model.now)
+    drawn.edit_swaps(edit changed.roles[rng.below(changed.roles.size)].swaps, edit rng, period)
+    if drawn.is_valid(changed) { @model.roster = changed }
+  }
+}
+
+// This doesn't ask the model either. A crowded roster's roles have one shift each.
+test "once a swap has begun, its shift's person is only on duty by a new question" (seed: u32) {
+  set_time_limit(120s)
+  var rng = random.new(seed)
+  for _ in 0..20 {
+    var day = Day.crowded(edit rng), were_on_duty = List<Turn?>(), stale_ids = Set<Text>()
+    for _ in 0..12 {
+      asks = copy day.handovers.asks
+      answering = day.handovers.unanswered().filter(_ => rng.below(3) > 0)
+      day.settle(answering.map(ask => Reply { id: ask.id, answer: :accepted }))
+      on_duty = day.duties().0
+      for turn in on_duty.filter_map(turn => turn) {
+        if turn.swap is none {
+          expect day.handovers.asks.all(ask => ask.turn != turn or not stale_ids.has(ask.id))
+        } else if not were_on_duty.has(turn) {
+          stale_ids.extend(asks.filter(ask => ask.turn.role == turn.role).map(ask => ask.id))
+        }
+      }
+
+      were_on_duty = on_duty
+      if rng.below(3) == 0 { day.model.now += tick } else { day.edit_swaps(edit rng) }
+    }
+  }
+}
+
 fn swaps_to_come(roster: Roster, now: Moment) -> List<List<Swap>> {
   roster.roles.map(role => role.swaps.filter(swap => swap.end > now))
 }

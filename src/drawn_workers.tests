@@ -46,8 +46,21 @@ fn Day.answer(edit self, question: Question, is_yes: Bool) {
   @answers.push(Answer { serial: question.serial, is_yes })
 }
 
+// A swap that's canceled ends when the worker sees that, and a prompt then shows the minute. So
+// this leaves the worker some time to see it in the same minute as the model.
+fn Day.set_model_clock(edit self) {
+  if Clock.now() - Clock.now().round_down(1m) > 50s { wait(10s) }
+  @model.now = Clock.now()
+}
+
+fn Day.restart_worker(edit self) {
+  @set_model_clock()
+  @worker = start_worker()
+}
+
 // Anyone whose question this withdraws accepts it, just too late.
 fn Day.edit_roster(edit self, edit rng: Rng) {
+  @set_model_clock()
   @model.roster = drawn.edited(@model.roster, edit rng, @model.now)
   write_file("roster.json", json.encode(@model.roster))
   Peers.roster = @model.roster
@@ -121,7 +134,7 @@ fn Day.restart_with_messages_on_their_way(edit self, edit rng: Rng) {
   @stop_worker(edit rng)
   set_peer("phones", :ok)
   for _ in 0..3 { @let_something_happen(edit rng) }
-  @worker = start_worker()
+  @restart_worker()
   wait(60s)
 }
 
@@ -133,7 +146,7 @@ fn Day.take_step(edit self, edit rng: Rng) {
     0 | 1 => {
       @stop_worker(edit rng)
       for _ in 0..3 { @let_something_happen(edit rng) }
-      @worker = start_worker()
+      @restart_worker()
     }
     2 => {
       set_peer_behavior("phones", Behavior { path: "/messages", response: :flaky(50) })

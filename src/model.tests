@@ -104,17 +104,44 @@ fn Model.handset_of(self, name: Text) -> Text {
   @roster.staff.first_where(person => person.name == name)?.handset else ""
 }
 
-// An end that has passed stays as it was, and one that's still to come follows the roster.
+// Nothing that was asked or said about the role's past counts any more, except for this very swap.
+fn Model.stop_early(edit self, role: Role, stopped: Stint) {
+  to_come = live_swaps(role).filter(((_, end)) => end > @now).map(((swap, _)) => swap)
+  past = (@answers.keys() + @questions.map(question => question.stint)).filter(stint => {
+    stint.role == role.name and stint.start <= @now and stint != stopped and not to_come.has(stint)
+  })
+
+  @answers.retain((stint, _) => not past.has(stint))
+  @questions.retain(question => not past.has(question.stint))
+}
+
+// Says whether the shift's person is to be handed the role at this time.
+fn Model.has_handover(self, name: Text, time: Moment) -> Bool {
+  @roster.roles.any(role => role.name == name and role.shifts.any(shift => shift.start == time))
+    or @runs.any(run => run.swap.role == name and run.end == time)
+}
+
+// An end that has passed stays as it was, and one that's still to come follows the roster. A swap
+// that has gone from the roster ends now.
 fn Model.follow_roster(edit self) {
   var runs = List<Run>()
   for run in @begun() {
     role = @roster.roles.first_where(role => role.name == run.swap.role) else continue
-    listed = live_swaps(role).first_where(((swap, _)) => swap == run.swap)
-    end = if run.end <= @now { run.end } else { listed?.1 else continue }
+    var end = run.end
+    if end > @now {
+      end = live_swaps(role).first_where(((swap, _)) => swap == run.swap)?.1 else @now
+      if end <= @now { @stop_early(role, run.swap) }
+    }
+
     if @still_matters(role, end) { runs.push(Run { ..run, end }) }
   }
 
   @runs = runs
+  for stint in @answers.keys() {
+    if stint.swap is none and stint.start > @now and not @has_handover(stint.role, stint.start) {
+      @answers.swap_remove(stint)
+    }
+  }
 }
 
 // Returns the swaps that would be in force now, but that they haven't begun.
@@ -170,7 +197,7 @@ pub fn Model.standing_questions(self) -> List<Question> {
   var current = copy self
   current.follow_roster()
   unanswered = current.unanswered()
-  @questions.filter(question => {
+  current.questions.filter(question => {
     unanswered.has(question.stint) and question.handset == @handset_of(question.stint.person)
   })
 }
@@ -210,11 +237,9 @@ fn Model.is_at_work(self, person: Person) -> Bool {
 }
 
 fn Model.has_just_left(self, role: Role, person: Person) -> Bool {
-  for minutes in 0..=@roster.overrun_minutes by 10 {
-    if @on_duty(role, person, @now - 1m * minutes) is not none { return true }
-  }
-
-  false
+  var times = @runs.map(run => run.end).filter(end => @recently() <= end <= @now)
+  for minutes in 0..=@roster.overrun_minutes by 10 { times.push(@now - 1m * minutes) }
+  times.any(time => @on_duty(role, person, time) is not none)
 }
 
 fn Model.has_ground(self, ground: Str, role: Role, person: Person) -> Bool {

@@ -4,8 +4,6 @@
 - **Which phone system is it?** The spec names none, so the worker speaks a small HTTP API of its
   own, and a real system needs an adapter. That API must refuse a change if any forwarding has
   changed since the worker read it. Rules 1 and 2 rest on that when calls are late or race.
-- **Should canceling a running swap ask the shift's person?** It doesn't. Their earlier yes gives
-  them the number at once, even if they've just declined to take it back at the swap's end.
 - **Should a past shift keep someone on the qualified list?** It does. Striking them off makes the
   roster invalid until their old shifts and swaps are gone too, and meanwhile they can still cover.
 - **Should other cover be tried when the phone system refuses a handset?** It isn't. The number
@@ -41,6 +39,7 @@
 6. The timeline says where the phone system really sent each number, and says so when it doesn't
    know.
 7. Each handset's last message about a duty number comes to agree with whether that number rings it.
+8. Once a swap has begun, its shift's person is only on duty again by accepting a new question.
 
 ## Other rules
 Handovers
@@ -52,8 +51,10 @@ Handovers
   force as if the swap were unanswered, with a warning. Once begun, it runs whatever room is left.
 - A swap begins on time while the worker is stopped, if it had room by what the worker last knew.
 - An answer is forgotten `overrun_minutes` after its shift ends, so extending it later asks again.
-- When a swap ends, the person with the shift is asked to take the role back. When one is canceled,
-  a shift that they had accepted resumes without a question.
+- When a swap ends, the person with the shift is asked to take the role back. If it's canceled or
+  deleted while it runs, or its person or start is changed, they're asked from the moment that the
+  worker sees that, and nobody overruns. Canceling one that hasn't begun changes nothing.
+- Moving a running swap's end asks afresh about taking the role back, even if the new end has passed.
 - Once a swap's end has passed, deleting, canceling or correcting it doesn't undo that hand-back.
   Extending it beyond now begins it again, when there's room. Deleting a finished shift or swap does
   end its overrun.

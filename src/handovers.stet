@@ -263,33 +263,50 @@ fn end_of_swap(turn: Turn, roster: Roster) -> Moment? {
 }
 
 // Says whether a turn is still on the roster, and recent enough to matter.
-fn is_current(turn: Turn, roster: Roster, now: Moment) -> Bool {
+fn Handovers.is_current(self, turn: Turn, roster: Roster, now: Moment) -> Bool {
   role = roster.role(turn.role) else return false
   since = horizon(role, roster, now)
   if turn.swap is not none {
     return end_of_swap(turn, roster) is some(end) and end > since
   }
 
+  // An answer about a hand-back that has been called off mustn't count for a later swap's.
+  if turn.start > now and @shift_turn_at(role, turn.start) != turn { return false }
   role.shifts.any(shift => {
     shift.end > since and shift.person == turn.person and shift.start <= turn.start < shift.end
   })
 }
 
-// A hand-back follows the roster until its time has come. Returns none if it no longer matters.
-fn Handback.following(self, roster: Roster, now: Moment) -> Handback? {
-  role = try roster.role(@swap.role)
-  at = if @at <= now { @at } else { try end_of_swap(@swap, roster) }
+// A hand-back follows the roster until its time has come. If its swap is called off, that's now.
+fn Handback.following(self, roster: Roster, now: Moment) -> Handback {
+  if @at <= now { return self }
+  Handback { ..self, at: end_of_swap(@swap, roster) else now }
+}
 
-  // The clock may have been put back, and earlier releases saved swaps that were still to begin.
-  if now < @swap.start or at <= horizon(role, roster, now) { return none }
-  Handback { ..self, at }
+fn Handback.matters(self, roster: Roster, now: Moment) -> Bool {
+  roster.role(@swap.role) is some(role) and @at > horizon(role, roster, now)
+}
+
+// When a swap stops early, the answers about its role's earlier turns are void. So they put nobody
+// back on duty, and earn nobody an overrun.
+fn is_voided_by(stopped: Turn, turn: Turn, roster: Roster, now: Moment) -> Bool {
+  turn.role == stopped.role
+    and turn != stopped
+    and turn.start <= now
+    and not (end_of_swap(turn, roster) is some(end) and now < end)
 }
 
 // Brings the swaps that have begun up to date with the roster.
 fn Handovers.following(self, roster: Roster, now: Moment) -> Handovers {
+  // The clock may have been put back, and earlier releases saved swaps that were still to begin.
+  begun = @handbacks.filter(handback => handback.swap.start <= now)
+  stopped = begun.filter(handback => handback.following(roster, now).at <= now < handback.at)
   Handovers {
     ..self,
-    handbacks: @handbacks.filter_map(handback => handback.following(roster, now)),
+    asks: @asks.filter(ask => not stopped.any(it => is_voided_by(it.swap, ask.turn, roster, now))),
+    handbacks: begun
+      .map(handback => handback.following(roster, now))
+      .filter(handback => handback.matters(roster, now)),
   }
 }
 
@@ -371,7 +388,7 @@ fn Handovers.standing_asks(self, roster: Roster, now: Moment) -> List<Ask> {
 
   due = @due(roster, now)
   @asks.filter(ask => {
-    is_current(ask.turn, roster, now)
+    @is_current(ask.turn, roster, now)
       and (ask.answer is not :pending or is_still_open(ask, roster, due))
   })
 }
@@ -410,7 +427,7 @@ pub fn Handovers.settled(self, roster: Roster, replies: [Reply], now: Moment) ->
   // No role has to be handed back for any other reason.
   claim every handback in result.handbacks {
     (@as_of(now).handbacks.has(handback) and handback.at <= now)
-      or end_of_swap(handback.swap, roster) == handback.at
+      or handback.at == (end_of_swap(handback.swap, roster) else now)
   }
 
   // A hand-back during the current shift is never undone.

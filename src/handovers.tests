@@ -111,21 +111,52 @@ test "a late acceptance of a canceled or deleted swap changes nothing, even if i
   expect desk.on_duty_at("09:02") == "Ann" and desk.asked_at("09:02") == "Cy"
 }
 
-test "canceling a swap that has begun gives the role back to the shift" {
+test "canceling a swap that has begun hands the role back with a new question" {
   var desk = desk_with([swap_to("Cy", "09:00", "10:00")])
   desk.answer("Ann", "08:00")
   desk.answer("Cy", "09:00")
   desk.roster.roles[0].swaps[0].canceled = true
-  expect desk.on_duty_at("09:30") == "Ann" and desk.on_duty_at("10:30") == "Ann"
+  expect desk.on_duty_at("09:30") == "nobody" and desk.on_duty_at("10:30") == "nobody"
+  desk.answer("Ann", "10:30")
+  expect desk.on_duty_at("10:30") == "Ann"
 }
 
-test "canceling a swap withdraws the question about taking the role back, at once" {
+test "canceling a swap replaces the question about taking the role back, at once" {
   var desk = desk_with([swap_to("Cy", "09:00", "10:00")])
   desk.answer("Ann", "08:00")
   desk.answer("Cy", "09:00")
   expect desk.asked_at("09:55") == "Ann"
   desk.roster.roles[0].swaps[0].canceled = true
-  expect desk.asked_at("09:55") == ""
+  desk.update("09:55")
+  expect desk.handovers.unanswered().map(ask => ask.turn.start) == [at("09:55")]
+}
+
+test "canceling a swap that's early, or is waiting for room, leaves the shift and its answer" {
+  var desk = desk_with([swap_to("Cy", "09:00", "10:00")])
+  (max_roles, clock) = each((1, "08:59"), (0, "09:30"))
+  desk.roster.staff[2].max_roles = Size(max_roles)
+  desk.answer("Ann", "08:00")
+  desk.answer("Cy", "08:55")
+  desk.roster.roles[0].swaps[0].canceled = true
+  expect desk.on_duty_at(clock) == "Ann" and desk.asked_at(clock) == ""
+  expect desk.on_duty_at("10:00") == "Ann" and desk.asked_at("10:00") == ""
+}
+
+test "moving a running swap's end to before the shift doesn't bring back the shift's answer" {
+  var desk = desk_with([swap_to("Cy", "07:00", "10:00")])
+  desk.answer("Ann", "08:00")
+  desk.answer("Cy", "09:00")
+  desk.roster.roles[0].swaps[0].end = at(each("07:30", "08:00"))
+  expect desk.on_duty_at("09:30") == "nobody" and desk.asked_at("09:30") == "Ann"
+}
+
+test "an answer about taking a role back from one swap doesn't count for its replacement" {
+  var desk = desk_with([swap_to("Cy", "09:00", "10:00")])
+  desk.answer("Cy", "09:00")
+  desk.answer("Ann", "09:52", each(:accepted, :declined))
+  desk.roster.roles[0].swaps[0].person = "Bob"
+  desk.answer("Bob", "09:55")
+  expect desk.on_duty_at("10:00") == "nobody" and desk.asked_at("10:00") == "Ann"
 }
 
 test "a shift keeps its acceptance if its end moves, but not if it goes to someone else" {

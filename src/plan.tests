@@ -133,6 +133,19 @@ test "cover doesn't use up the room for a swap, and a swap runs on when its room
   expect day.holders_at("12:00") == "Bob shift, switchboard"
 }
 
+test "nobody overruns once a running swap is canceled" {
+  var day = Day {}
+  day.roster.roles[0].swaps = [swap_to("Bob", "09:00", "10:00")]
+  if each(true, false) { day.reachable.swap_remove("202") }
+  _ = day.holders_at("08:59")
+  expect day.holders_at("09:01")
+    == if day.reachable.has("202") { "Bob swap, Dee shift" } else { "Ann overrun, Dee shift" }
+
+  day.silent = ["Ann"]
+  day.roster.roles[0].swaps = []
+  expect day.holders_at("09:02") == "Cy cover, Dee shift"
+}
+
 test "a swap that's extended after its end needs room again" {
   var day = Day {}
   day.roster.roles[0].swaps = [swap_to("Dee", "09:00", "10:00")]

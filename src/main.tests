@@ -5,11 +5,11 @@ import server/scenarios {
   Behavior, move_clock, power_loss, read_file, set_disk_fault, set_peer_behavior,
 }
 import server/scenarios {
-  HostProcess, Peers, becomes_true, consistently, peer_address, run_command, set_peer,
-  start_command, wait, write_file,
+  CommandResult, HostProcess, Peers, becomes_true, consistently, peer_address, run_command,
+  set_peer, start_command, wait, write_file,
 }
 import ./fake_phones { FakePhones }
-import ./roster { Name, Person, Role, Roster, Swap }
+import ./roster { Name, Person, Role, Roster, Shift, Swap }
 import ./samples { at, hospital, period, shift, swap_to }
 
 with scenarios
@@ -42,6 +42,33 @@ test "check says whether a roster can be used" {
     write_file("roster.json", json.encode(hospital()).replace("202", "201"))
     refused = run_command("check roster.json")
     expect refused.exit_code == 1 and refused.stderr == "dutyphone: the number 201 is used twice\n"
+  })
+}
+
+// Returns what `check` says of a porter's role with these shifts and swaps. Only Ann is qualified.
+fn check_porter(staff: Size, shifts: [Shift], swaps: [Swap] = []) -> CommandResult {
+  var roster = hospital()
+  roster.staff.truncate(staff)
+  roster.roles = [Role { name: "Porter", number: "400", qualified: ["Ann"], shifts, swaps }]
+  write_file("roster.json", json.encode(roster))
+  run_command("check roster.json")
+}
+
+test "check accepts a shift or a swap that has ended, whoever it names" {
+  in_hospital(() => {
+    today = shift("Ann", "08:00", "20:00")
+    expect check_porter(2, [shift("Bob", "01:00", "07:00"), today])
+      == CommandResult { stdout: "The roster is valid, with 1 role and 2 people.\n" }
+    expect check_porter(
+      1,
+      [shift("Zed", "01:00", "07:00"), today],
+      [swap_to("Zed", "08:10", "08:50")],
+    ) == CommandResult { stdout: "The roster is valid, with 1 role and 1 person.\n" }
+
+    running = check_porter(2, [today], [swap_to("Bob", "08:10", "19:00")])
+    expect running.exit_code == 1 and running.stdout == "" and running.stderr.contains("qualified")
+    doubled = check_porter(2, [shift("Bob", "01:00", "07:00"), shift("Ann", "06:00", "08:00")])
+    expect doubled.exit_code == 1 and doubled.stdout == "" and doubled.stderr.contains("overlap")
   })
 }
 
@@ -181,6 +208,23 @@ fn with_two_on_standby() -> Roster {
   var roster = hospital()
   roster.staff[1].standby = [period("08:00", "20:00")]
   roster
+}
+
+test "someone who's struck off doesn't cover, though they had a shift before" {
+  var roster = with_two_on_standby()
+  roster.roles[0].shifts[1] = shift("Bob", "01:00", "08:00")
+  in_hospital(roster, () => {
+    worker = start_morning()
+    is_restarted = each(false, true)
+    if is_restarted { worker.signal(:kill) }
+    Peers.roster.roles[0].qualified = ["Ann", "Cy"]
+    if each(false, true) { _ = Peers.roster.staff.remove(1) }
+    write_file("roster.json", json.encode(Peers.roster))
+    if is_restarted { _ = start_worker() }
+
+    Peers.switch_off("201")
+    expect soon("203 204") and stays("203 204")
+  })
 }
 
 test "cover that's changed by hand is changed back, whichever of the two is tried first" {

@@ -100,7 +100,7 @@ pub fn roster_of_cover(edit rng: Rng, now: Moment) -> Roster {
 pub fn edited(roster: Roster, edit rng: Rng, now: Moment) -> Roster {
   loop {
     changed = carelessly_edited(roster, edit rng, now)
-    if changed != roster and is_valid(changed) { return changed }
+    if changed != roster and is_valid(changed, now) { return changed }
   }
 }
 
@@ -112,14 +112,25 @@ pub fn carelessly_edited(take roster: Roster, edit rng: Rng, now: Moment) -> Ros
     5 | 6 => edit_shifts(edit roster.roles[role].shifts, edit rng, period)
     7 => edit_role(edit roster.roles[role], edit rng)
     8..=10 => edit_person(edit roster.staff[person], edit rng, period)
-    else => match rng.below(3) {
+    else => match rng.below(4) {
       0 => rng.shuffle(edit roster.roles)
       1 => roster.ask_ahead_minutes = 10 * rng.below(3)
+      2 => if roster.staff.size > 3 { dismiss(edit roster, person, now) }
       else => roster.overrun_minutes = 10 * rng.below(3)
     }
   }
 
   roster
+}
+
+// Takes someone off the staff, and off everything but the shifts and swaps that are over.
+fn dismiss(edit roster: Roster, person: Size, now: Moment) {
+  name = roster.staff.remove(person).name
+  for edit role in roster.roles {
+    role.qualified.retain(other => other != name)
+    role.shifts.retain(shift => shift.person != name or shift.end <= now)
+    role.swaps.retain(swap => swap.person != name or swap.end <= now)
+  }
 }
 
 pub fn edit_swaps(edit swaps: List<Swap>, edit rng: Rng, period: Period) {
@@ -172,7 +183,7 @@ fn edit_person(edit person: Person, edit rng: Rng, period: Period) {
 }
 
 // These are the rules in NOTES.md, checked pair by pair.
-pub fn is_valid(roster: Roster) -> Bool {
+pub fn is_valid(roster: Roster, now: Moment) -> Bool {
   staff = roster.staff.map(person => person.name + "")
   lines = roster.staff.map(person => person.handset + "")
     + roster.roles.map(role => role.number + "")
@@ -182,11 +193,11 @@ pub fn is_valid(roster: Roster) -> Bool {
     and are_distinct(lines)
     and are_distinct(roster.roles.map(role => role.name))
     and roster.roles.all(
-      role => role.qualified.all(name => staff.has(name)) and is_valid_role(role)
+      role => role.qualified.all(name => staff.has(name)) and is_valid_role(role, now)
     )
 }
 
-fn is_valid_role(role: Role) -> Bool {
+fn is_valid_role(role: Role, now: Moment) -> Bool {
   swaps = role.swaps
     .filter(swap => not swap.canceled)
     .map(swap => Shift { person: swap.person, start: swap.start, end: swap.end })
@@ -194,7 +205,7 @@ fn is_valid_role(role: Role) -> Bool {
   are_distinct(role.swaps.map(swap => swap.id))
     and are_apart(role.shifts)
     and are_apart(swaps)
-    and (role.shifts + swaps).all(shift => role.qualified.has(shift.person))
+    and (role.shifts + swaps).all(shift => shift.end <= now or role.qualified.has(shift.person))
 }
 
 fn are_distinct(values: [Text]) -> Bool {

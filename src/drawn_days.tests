@@ -217,7 +217,7 @@ fn Day.edit_swaps(edit self, edit rng: Rng) {
     var changed = copy @model.roster
     period = drawn.period_near(edit rng, @model.now)
     drawn.edit_swaps(edit changed.roles[rng.below(changed.roles.size)].swaps, edit rng, period)
-    if drawn.is_valid(changed) { @model.roster = changed }
+    if drawn.is_valid(changed, @model.now) { @model.roster = changed }
   }
 }
 
@@ -256,7 +256,7 @@ fn with_past_rewritten(take roster: Roster, edit rng: Rng, now: Moment) -> Roste
     var changed = copy roster
     period = drawn.period_near(edit rng, now - 2 * tick)
     drawn.edit_swaps(edit changed.roles[rng.below(roster.roles.size)].swaps, edit rng, period)
-    if swaps_to_come(changed, now) == swaps_to_come(roster, now) and drawn.is_valid(changed) {
+    if swaps_to_come(changed, now) == swaps_to_come(roster, now) and drawn.is_valid(changed, now) {
       roster = changed
     }
   }

@@ -67,7 +67,7 @@ test "an edited roster is accepted, and read as it was written, just if it's val
   roster = drawn.roster_near(edit rng, at("09:00"))
   for _ in 0..20 {
     edited = drawn.carelessly_edited(roster, edit rng, at("09:30"))
-    if drawn.is_valid(edited) {
+    if drawn.is_valid(edited, at("09:30")) {
       expect parse(json.encode(edited)) == edited
     } else {
       expect parse(json.encode(edited)) fails Invalid { .. }

@@ -4,8 +4,6 @@
 - **Which phone system is it?** The spec names none, so the worker speaks a small HTTP API of its
   own, and a real system needs an adapter. That API must refuse a change if any forwarding has
   changed since the worker read it. Rules 1 and 2 rest on that when calls are late or race.
-- **Should a past shift keep someone on the qualified list?** It does. Striking them off makes the
-  roster invalid until their old shifts and swaps are gone too, and meanwhile they can still cover.
 - **Should other cover be tried when the phone system refuses a handset?** It isn't. The number
   waits at the switchboard, with a warning, for as long as the change is refused.
 - **Should numbers move after a start while the handsets can't be polled?** They don't, even for a
@@ -30,7 +28,7 @@
 ## Rules that must always hold
 1. A call to a duty number never goes round in a loop because of a change that the worker made.
 2. Nobody is given more roles at once than they're allowed, even halfway through a handover.
-3. A number goes only to someone who's listed as qualified for it, or else to the switchboard.
+3. A number goes only to someone who's listed as qualified for it now, or else to the switchboard.
 4. A shift or a swap takes effect only once it's accepted, and accepting a swap after it was
    canceled changes nothing.
 5. A number doesn't stay with someone who's on a break or whose handset is lost, and it falls to the
@@ -96,7 +94,8 @@ Messages
 
 Files
 - A roster is refused whole if it has an unknown field, a name or a number that's used twice, an
-  unqualified person on a shift or a swap, or two shifts or two live swaps that overlap in one role.
+  unqualified person on a shift or a swap that hasn't ended, or two shifts or two live swaps that
+  overlap in one role, past or not. One that has ended may name anyone, even someone who has left.
 - The worker won't start on such a roster. If it's running, it warns and keeps the last good one, and
   answers about swaps wait until the file is mended.
 - A disk that's failing, slow or hung stops no handover. If the worker then crashes, it asks unsaved

@@ -20,7 +20,7 @@ pub type Clerk {
 // `replies` are those that were waiting when the worker started.
 pub fn Clerk.open(take roster_path: Path, saved: Handovers, replies: [Reply]) -> Clerk {
   source = io.read(roster_path)
-  current = Frozen.of(roster.parse(source))
+  current = Frozen.of(roster.parse(source, Clock.now()))
 
   // The roster may have changed while the worker was stopped.
   handovers = saved.settled(current.value, replies, Clock.now())
@@ -75,7 +75,7 @@ fn Clerk.catch_up(edit self, edit warnings: Warnings) {
 fn Clerk.reload_roster(edit self) {
   source = @roster_file.read()
   if source == @source { return }
-  @current = Frozen.of(roster.parse(source))
+  @current = Frozen.of(roster.parse(source, Clock.now()))
   @source = source
   Log.line("the roster has changed")
 }

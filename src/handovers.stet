@@ -481,7 +481,9 @@ pub fn Handovers.ask_what_is_due(edit self, roster: Roster, now: Moment, new_id:
 
   for turn in @due(roster, now) {
     if @asks.any(ask => ask.turn == turn) { continue }
-    person = roster.person(turn.person) else panic("only staff are rostered")
+
+    // If the clock is put back, a turn may be due again for someone who has since left.
+    person = roster.person(turn.person) else continue
     @asks.push(Ask { id: new_id(), turn, handset: person.handset })
   }
 }

@@ -167,3 +167,9 @@ test "a shift keeps its acceptance if its end moves, but not if it goes to someo
   desk.roster.roles[0].shifts[0].person = "Cy"
   expect desk.on_duty_at("09:00") == "nobody" and desk.asked_at("09:00") == "Cy"
 }
+
+test "nobody is asked if the clock is put back into the shift of someone who has left" {
+  var desk = desk_with([])
+  desk.roster.roles[0].shifts[0].person = "Zed"
+  expect desk.asked_at("12:00") == "Bob" and desk.asked_at("11:00") == ""
+}

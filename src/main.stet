@@ -28,7 +28,7 @@ fn run_worker(roster_path: Path, state: Path) {
 }
 
 fn check_roster(path: Path) {
-  checked = roster.parse(io.read(path))
+  checked = roster.parse(io.read(path), Clock.now())
   roles = checked.roles.size.with_noun("role", "roles")
   staff = checked.staff.size.with_noun("person", "people")
   Console.print("The roster is valid, with {roles} and {staff}.")

@@ -82,7 +82,7 @@ pub fn Person.is_on_standby(self, now: Moment) -> Bool {
 }
 
 // A misspelled field is refused, since ignoring "cancelled" would leave a swap in force.
-pub fn parse(source: [u8]) -> Roster {
+pub fn parse(source: [u8], now: Moment) -> Roster {
   roster = json.decode_strict<Roster>(source) catch e { fail Invalid { problem: "{e}" } }
   check_distinct("the name", roster.staff.map(person => person.name))
   check_distinct("the role", roster.roles.map(role => role.name))
@@ -93,7 +93,7 @@ pub fn parse(source: [u8]) -> Roster {
   check_distinct("the number", numbers)
 
   for role in roster.roles {
-    check_role(roster, role) catch e {
+    check_role(roster, role, now) catch e {
       fail Invalid { problem: "{system.unquoted_line(role.name)}: {e}" }
     }
   }
@@ -101,13 +101,18 @@ pub fn parse(source: [u8]) -> Roster {
   roster
 }
 
-fn check_role(roster: Roster, role: Role) {
+fn check_role(roster: Roster, role: Role, now: Moment) {
   for name in role.qualified {
     if roster.person(name) is none { fail Invalid { problem: "there's no {name} on the staff" } }
   }
 
   swaps = role.swaps.filter(swap => not swap.canceled)
-  for name in role.shifts.map(shift => shift.person) + swaps.map(swap => swap.person) {
+
+  // What's over may name anyone, so that it doesn't stop them from being struck off.
+  rostered = role.shifts.filter(shift => shift.end > now).map(shift => shift.person)
+    + swaps.filter(swap => swap.end > now).map(swap => swap.person)
+
+  for name in rostered {
     if not role.qualified.has(name) {
       fail Invalid { problem: "it's rostered to {name}, who isn't listed as qualified" }
     }

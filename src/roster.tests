@@ -10,11 +10,11 @@ fn problem_after(change: fn(edit Roster)) -> Text {
 }
 
 fn problem_in(source: Str) -> Text {
-  _ = parse(source) catch e { return "{e}" }
+  _ = parse(source, at("09:00")) catch e { return "{e}" }
   ""
 }
 
-expect parse(json.encode(hospital())) == hospital()
+expect parse(json.encode(hospital()), at("09:00")) == hospital()
 
 test "names and numbers are each used once" {
   expect problem_after(roster => roster.staff[1].name = "Ann") == "the name Ann is used twice"
@@ -32,6 +32,15 @@ test "only qualified staff can be rostered" {
   expect problem_after(roster => roster.roles[0].shifts[0].person = "Eve") == unqualified
   expect problem_after(roster => roster.roles[0].swaps.push(swap_to("Eve", "09:00", "10:00")))
     == unqualified
+}
+
+test "a shift or a swap may name anyone from the moment that it ends" {
+  (end, is_over) = each(("09:00", true), ("09:01", false))
+  name = each("Eve", "Zed")
+  expect (problem_after(roster => roster.roles[0].shifts = [shift(name, "08:00", end)]) == "")
+    == is_over
+  expect (problem_after(roster => roster.roles[0].swaps = [swap_to(name, "08:00", end)]) == "")
+    == is_over
 }
 
 test "a role has one shift and one swap at a time, in whatever order they're listed" {
@@ -68,9 +77,9 @@ test "an edited roster is accepted, and read as it was written, just if it's val
   for _ in 0..20 {
     edited = drawn.carelessly_edited(roster, edit rng, at("09:30"))
     if drawn.is_valid(edited, at("09:30")) {
-      expect parse(json.encode(edited)) == edited
+      expect parse(json.encode(edited), at("09:30")) == edited
     } else {
-      expect parse(json.encode(edited)) fails Invalid { .. }
+      expect parse(json.encode(edited), at("09:30")) fails Invalid { .. }
     }
   }
 }

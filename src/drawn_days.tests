@@ -116,7 +116,7 @@ fn Day.forward(edit self) {
 fn Day.compare_forwarding(edit self) {
   @model.move_numbers(@table.forwards)
   @forward()
-  for number, place in @model.places { expect @table.forwards.get(number) == place.line }
+  expect @table.forwards == @model.forwards
 
   // A number that was already where it's wanted only counts as placed in the next round.
   @forward()

@@ -203,7 +203,7 @@ fn Day.catch_up(edit self) {
 
 fn Day.compare(edit self, can_save: Bool = true) {
   @catch_up()
-  for number, place in @model.places { expect Peers.forwards.get(number) == place.line }
+  expect Peers.forwards == @model.forwards
 
   // An answered prompt stays until its answer has been saved.
   prompts = Peers.prompts.values().filter(prompt => can_save or prompt.answer == "pending")

@@ -26,6 +26,8 @@ pub type Model {
   pub answers: Map<Stint, Bool> = Map(),
   pub runs: List<Run> = [],
   pub places: Map<Text, Place> = Map(),
+  // How every line should be forwarded, after the last move.
+  pub forwards: Map<Text, Text> = Map(),
 }
 
 fn Model.said_yes(self, stint: Stint) -> Bool { @answers.get(stint) == true }
@@ -302,8 +304,20 @@ fn Model.planned(self, forwards: Map<Text, Text>) -> Map<Text, Place> {
   places
 }
 
-// Moves every number at once. Where it's forwarded now only matters if it's new to the roster.
+fn is_handset_or_switchboard(roster: Roster, line: Text) -> Bool {
+  line == roster.switchboard or roster.staff.any(person => person.handset == line)
+}
+
+// Moves every number at once. Where it's forwarded now only matters if it's new to the roster, or
+// has just left it.
 pub fn Model.move_numbers(edit self, forwards: Map<Text, Text>) {
+  @forwards = copy forwards
+  for number, place in @places {
+    if forwards.get(number) == place.line and not is_handset_or_switchboard(@roster, number) {
+      @forwards[number] = @roster.switchboard
+    }
+  }
+
   for role in @roster.roles {
     line = forwards.get(role.number) else continue
     _ = @places.get_or_insert(role.number, Place { line, why: "" })
@@ -313,6 +327,7 @@ pub fn Model.move_numbers(edit self, forwards: Map<Text, Text>) {
 
   // This moves nothing, but new cover is by now already covering.
   @places = @planned(forwards)
+  for number, place in @places { @forwards[number] = place.line }
 }
 
 // Returns the line that rings when `number` is dialed, or none for a loop.
@@ -330,8 +345,11 @@ pub fn line_that_rings(forwards: Map<Text, Text>, number: Text) -> Text? {
 // Checks rules 1 to 3 on the forwarding just after the worker has changed `number`.
 pub fn expect_safe_change(roster: Roster, forwards: Map<Text, Text>, number: Text) {
   expect line_that_rings(forwards, number) is not none
-  role = roster.roles.first_where(role => role.number == number) else panic("it's a duty number")
+  expect not is_handset_or_switchboard(roster, number)
   if forwards[number] == roster.switchboard { return }
+
+  role = roster.roles.first_where(role => role.number == number)
+    else panic("any other number only goes to the switchboard")
 
   person = roster.staff.first_where(person => person.handset == forwards[number])
     else panic("a number only goes to staff or the switchboard")

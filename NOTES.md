@@ -8,8 +8,6 @@
   waits at the switchboard, with a warning, for as long as the change is refused.
 - **Should numbers move after a start while the handsets can't be polled?** They don't, even for a
   break. They could go to the switchboard instead.
-- **Should a number that leaves the roster go to the switchboard?** It keeps ringing its last
-  holder, through breaks and dead batteries, with no warning.
 - **Should a first run leave numbers where they are until people accept?** It moves them to cover or
   the switchboard, even from the person whose shift it is.
 - **Should cover have to accept?** Shifts and swaps do. Cover gets the number at once and is told
@@ -80,8 +78,11 @@ Cover
 Forwarding
 - A duty number that's changed by hand is changed back, even if that was done while the worker was
   stopped. Cover that has a number when the worker first sees it keeps it.
-- A number that leaves the roster is left as it is, and no longer counts toward anyone's limit.
-  Stopping the worker leaves every number as it is.
+- A number that leaves the roster, even while the worker is stopped, goes to the switchboard if it's
+  still where the worker put it or first found it, and is then left alone. It stays as it is if it's
+  now a handset or the switchboard, and waits with a warning while the move would make a loop. It no
+  longer counts toward anyone's limit.
+- Stopping the worker leaves every number as it is.
 - A number waits at the switchboard while it can't go straight to its next holder, as during a trade,
   or when the phone system won't make that change.
 
@@ -102,7 +103,8 @@ Files
   questions again. After that, or a crash just after a change, it may choose other cover.
 - A roster that takes over 5 s to read counts as broken, and is tried again 30 s later.
 - The worker won't start unless it can sync and lock STATE.
-- The worker starts, with a warning, if STATE/placements.json or told.json is damaged.
+- The worker starts, with a warning, if STATE/placements.json or told.json is damaged. Without
+  the first, a number that left the roster while it was stopped stays as it is.
 - The timeline shows "unknown" while the worker was stopped or couldn't read the forwarding for over
   30 s, and "unplanned" for a person who had a number against the plan. It may be a minute behind.
   A change is dated from when it was first read back. If the clock is put back, a time that came

@@ -91,7 +91,7 @@ fn Day.forward(edit self) {
   roster = @model.roster
   var moves = Map<Text, Int>(), unfinished = List<Target>()
   loop {
-    @placements = @placements.after_reading(roster, @table.forwards, @targets)
+    @placements = @placements.after_reading(roster, @table.forwards)
     @targets = Situation {
       roster,
       handovers: @handovers,
@@ -101,7 +101,11 @@ fn Day.forward(edit self) {
       now: @model.now,
     }.targets()
 
-    permit = @table.next_change(roster, @targets, Tries.new()) else break
+    @placements.aim_for(@targets)
+    next = @table.next_release(roster, @placements.left_behind(roster), Tries.new())
+      else @table.next_change(roster, @targets, Tries.new())
+
+    permit = next else break
     expect permit.to == "100" or permit.to == @model.places[permit.number].line
 
     // A number moves once, or twice if it has to wait at the switchboard.

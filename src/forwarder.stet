@@ -8,21 +8,14 @@ import ./rounds { Warnings }
 import ./timeline { Entry, Observer }
 
 pub fn run(phones: Phones) {
-  var observer = Observer.new(), targets = List<Target>()
-  rounds.repeat(
-    (edit warnings) => bring_into_line(phones, edit observer, edit targets, edit warnings)
-  )
+  var observer = Observer.new()
+  rounds.repeat((edit warnings) => bring_into_line(phones, edit observer, edit warnings))
   record(observer.closing_entries())
 }
 
 // Makes one change at a time. A reply to a change proves nothing, so each is followed by reading
 // the table back, and by planning again from whatever has happened meanwhile.
-fn bring_into_line(
-  phones: Phones,
-  edit observer: Observer,
-  edit targets: List<Target>,
-  edit warnings: Warnings,
-) {
+fn bring_into_line(phones: Phones, edit observer: Observer, edit warnings: Warnings) {
   var tries = Tries.new(), unfinished = List<Target>()
   loop {
     table = phones.forwarding() catch e { return warnings.add("can't read the forwarding: {e}") }
@@ -30,8 +23,7 @@ fn bring_into_line(
     desk = Board.desk()
     now = Clock.now()
     handovers = desk.handovers.as_of(now)
-    placements = Placed.get().after_reading(desk.roster.value, table.forwards, targets)
-    Placed.set(placements)
+    var placements = Placed.get().after_reading(desk.roster.value, table.forwards)
     targets = Situation {
       roster: desk.roster.value,
       handovers,
@@ -41,11 +33,20 @@ fn bring_into_line(
       now,
     }.targets()
 
-    next = table.next_change(desk.roster.value, targets, tries)
+    placements.aim_for(targets)
+    Placed.set(placements)
+
+    // An old number goes first, so that its holder doesn't have it on top of a new one.
+    left_behind = placements.left_behind(desk.roster.value)
+    next = table.next_release(desk.roster.value, left_behind, tries)
+      else table.next_change(desk.roster.value, targets, tries)
     is_final = next is none
     record(observer.observe(desk.roster.value, table, targets, now, is_final))
     Board.set_reading(Reading { table, holdings: observer.holdings, is_final })
-    permit = next else return warn_of_misses(table, targets, edit warnings)
+    permit = next else {
+      warn_of_misses(table, targets, edit warnings)
+      return warn_of_leftovers(table, desk.roster.switchboard, left_behind, edit warnings)
+    }
 
     tries.add(permit)
     unfinished = targets
@@ -75,5 +76,19 @@ fn warn_of_misses(table: Table, targets: [Target], edit warnings: Warnings) {
         "number {target.number} should be forwarded to {target.to}, but goes to {actual}"
       )
     }
+  }
+}
+
+fn warn_of_leftovers(table: Table, switchboard: Text, numbers: [Text], edit warnings: Warnings) {
+  for number in numbers {
+    why: LogLine = if table.end_of(switchboard, avoiding: number) is none {
+      "sending it to the switchboard would make a loop"
+    } else {
+      "the phone system hasn't sent it to the switchboard"
+    }
+
+    warnings.add(
+      "number {number} has left the roster but still goes to {table.forwards[number]}, as {why}"
+    )
   }
 }

@@ -48,7 +48,7 @@ fn has_room(roster: Roster, forwards: Map<Text, Text>, person: Person) -> Bool {
   held < person.max_roles
 }
 
-// Every change has to pass this, whatever the plan says.
+// Every change to a role's number has to pass this, whatever the plan says.
 pub fn Table.permit(self, roster: Roster, role: Role, to: Text) -> Permit? {
   claim if result is some(permit) {
     permit.number == role.number and permit.to == to and permit.revision == @revision
@@ -153,6 +153,33 @@ pub fn Table.next_change(self, roster: Roster, targets: [Target], tries: Tries) 
   none
 }
 
+// Returns the next change that sends one of these numbers, which have left the roster, to the
+// switchboard. Each is tried once.
+pub fn Table.next_release(self, roster: Roster, numbers: [Text], tries: Tries) -> Permit? {
+  claim if result is some(permit) {
+    permit.revision == @revision
+      and numbers.has(permit.number)
+      and permit.to == roster.switchboard
+      and @makes_no_loop(permit.number, permit.to)
+  }
+
+  // A number is only passed over if it has been tried, or its calls would then ring nowhere.
+  claim every number in numbers {
+    if result is none and tries.count(number, roster.switchboard) == 0 {
+      not rings(SpecMap.of(@forwards), roster.switchboard, @forwards.size, number)
+    }
+  }
+
+  for number in numbers {
+    if tries.count(number, roster.switchboard) != 0 { continue }
+    if @end_of(roster.switchboard, avoiding: number) is none { continue }
+    proof no_new_loops(SpecMap.of(@forwards), number, roster.switchboard, @forwards.size)
+    return Permit { number, to: roster.switchboard, revision: @revision }
+  }
+
+  none
+}
+
 spec fn Table.is_worth_trying(
   self,
   roster: Roster,
@@ -180,13 +207,16 @@ spec fn Table.is_safe(self, roster: Roster, role: Role, to: Text) -> Bool {
     roles_held(roster, after, person) <= max(person.max_roles, roles_held(roster, before, person))
   }
 
-  // The number rings somewhere, and so does every line that did before.
-  makes_no_loop = rings(after, role.number, @forwards.size + 1, none)
-    and every line: Text, hops: Int {
-      if rings(before, line, hops, none) { rings(after, line, hops + @forwards.size + 1, none) }
-    }
+  is_qualified and overloads_nobody and @makes_no_loop(role.number, to)
+}
 
-  is_qualified and overloads_nobody and makes_no_loop
+// The number rings somewhere, and so does every line that did before.
+spec fn Table.makes_no_loop(self, number: Text, to: Text) -> Bool {
+  before = SpecMap.of(@forwards)
+  after = before.with_entry(number, to)
+  rings(after, number, @forwards.size + 1, none) and every line: Text, hops: Int {
+    if rings(before, line, hops, none) { rings(after, line, hops + @forwards.size + 1, none) }
+  }
 }
 
 spec fn roles_held(roster: Roster, forwards: SpecMap<Text, Text>, person: Person) -> Int {

@@ -929,7 +929,8 @@ test "a number that leaves the roster after a stop goes even if its last move wa
 test "a number that leaves the roster is only said to have gone once it stops ringing there" {
   in_hospital(() => {
     _ = start_quiet_morning()
-    write_roster(changed => changed.roles[0].number = "450")
+    Peers.ignored_number = "400"
+    renumber_porter()
     expect are_sent(["201: You have Porter (450) for your shift."])
 
     Peers.messages.clear()

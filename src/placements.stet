@@ -3,24 +3,42 @@ import json { Json }
 import ./plan { Target }
 import ./roster { Roster }
 
-pub data Placements { lines: Map<Text, Text> = Map() }
+// `wanted` is where the latest plan sends each number. It's saved too, as the worker may be stopped
+// between making a change and reading it back.
+pub data Placements { lines: Map<Text, Text> = Map(), wanted: Map<Text, Text> = Map() }
 pub Placements is Json { is_saved = true }
 
-// A number has moved once the forwarding shows it where it was `wanted`. One that the worker hasn't
-// placed yet is taken as it's found, so that a first run doesn't replace cover for no reason.
-pub fn Placements.after_reading(
-  self,
-  roster: Roster,
-  forwards: Map<Text, Text>,
-  wanted: [Target],
-) -> Placements {
+// A number that the worker hasn't placed yet is taken as it's found, so that a first run doesn't
+// replace cover for no reason. One that has left the roster is kept until it has been moved.
+pub fn Placements.after_reading(self, roster: Roster, forwards: Map<Text, Text>) -> Placements {
   var lines = Map<Text, Text>()
   for role in roster.roles {
-    line = @line_of(role.number, forwards, wanted) else continue
+    line = @line_of(role.number, forwards) else forwards.get(role.number) else continue
     lines[role.number] = line
   }
 
-  Placements { lines }
+  for number, to in forwards {
+    if @line_of(number, forwards) == to and to != roster.switchboard and not roster.lists(number) {
+      lines[number] = to
+    }
+  }
+
+  Placements { ..self, lines }
+}
+
+// A number has moved once the forwarding shows it where it was wanted.
+fn Placements.line_of(self, number: Text, forwards: Map<Text, Text>) -> Text? {
+  found = forwards.get(number)
+  if found is not none and found == @wanted.get(number) { found } else { @lines.get(number) }
+}
+
+pub fn Placements.aim_for(edit self, targets: [Target]) {
+  @wanted = Map.of(targets, target => (target.number, target.to))
+}
+
+// Returns the numbers that have left the roster, and are still where the worker put them.
+pub fn Placements.left_behind(self, roster: Roster) -> List<Text> {
+  @lines.keys().filter(number => not roster.lists(number))
 }
 
 // Returns where each number counts as being while `unfinished` is carried out. Its cover counts as
@@ -34,10 +52,4 @@ pub fn Placements.during(self, unfinished: [Target]) -> Map<Text, Text> {
   }
 
   lines
-}
-
-fn Placements.line_of(self, number: Text, forwards: Map<Text, Text>, wanted: [Target]) -> Text? {
-  found = forwards.get(number)
-  if wanted.any(target => target.number == number and found == target.to) { return found }
-  @lines.get(number) else found
 }

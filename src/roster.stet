@@ -73,6 +73,13 @@ pub fn Roster.owner_of(self, handset: Str) -> read Person? {
   @staff.first_where(person => person.handset == handset)
 }
 
+// Says whether the number is a role's, a handset or the switchboard.
+pub fn Roster.lists(self, number: Str) -> Bool {
+  @roles.any(role => role.number == number)
+    or number == @switchboard
+    or @owner_of(number) is not none
+}
+
 pub fn Person.is_on_break(self, now: Moment) -> Bool {
   @breaks.any(period => period.start <= now < period.end)
 }

@@ -193,6 +193,29 @@ test "a prompt that the phone system loses is shown again" {
   })
 }
 
+test "a prompt with an unknown answer counts as pending, and holds up no other" {
+  in_hospital(() => {
+    worker = start_worker()
+    expect is_asked("201") and is_asked("204")
+    Peers.answer("204", "expired")
+    Peers.answer("201", "accepted")
+    if each(false, true) {
+      expect soon("201 100") and stays("201 100")
+      expect worker.stderr().count("warning") == 1 and worker.stderr().contains("expired")
+    } else {
+      worker.signal(:kill)
+      Peers.forward_by_hand("400", "201")
+      Peers.changes.clear()
+      _ = start_worker()
+      expect stays("201 100") and Peers.changes.is_empty()
+    }
+
+    expect Peers.prompts.values().map(prompt => prompt.answer) == ["expired"]
+    for _, edit prompt in Peers.prompts { prompt.answer = "accepted" }
+    expect soon("201 204")
+  })
+}
+
 test "a break that's added to the roster is covered" {
   in_hospital(() => {
     _ = start_morning()

@@ -75,6 +75,15 @@ fn Day.skip_ahead(edit self) {
   @model.now = Clock.now()
 }
 
+// The model isn't told, since none of these is an answer.
+fn garble_pending_prompts(edit rng: Rng) {
+  odd: List<Text?> = [`"expired"`, `"ACCEPTED"`, `""`, "null", "true", `{"accepted":[]}`, none]
+  Peers.odd_answers.clear()
+  for handset in drawn.handsets {
+    if rng.below(3) == 0 { Peers.odd_answers[handset] = odd[rng.below(odd.size)] }
+  }
+}
+
 fn Day.let_something_happen(edit self, edit rng: Rng) {
   any_line = pick(edit rng, drawn.handsets + drawn.numbers + ["100", "555"])
   match rng.below(12) {
@@ -248,6 +257,7 @@ test "on any day, the worker asks, forwards, tells and records what the model do
 
     day.compare()
     for _ in 0..20 {
+      garble_pending_prompts(edit rng)
       day.take_step(edit rng)
       day.compare()
     }

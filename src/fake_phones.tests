@@ -17,6 +17,9 @@ pub shared type FakePhones {
   pub messages: List<Text> = [],
   pub changes: List<Text> = [],
   pub ignored_number: Text = "",  // Changes to this one are acknowledged, and not made.
+
+  // For each of these handsets, this JSON is listed in place of "pending", or else no answer is.
+  pub odd_answers: Map<Text, Text?> = Map(),
 }
 
 pub FakePhones is Peers {
@@ -35,9 +38,7 @@ pub FakePhones is Peers {
         FakeResponse {}
       }
       ["GET", "prompts"] => {
-        listed = @prompts.map(
-          (id, prompt) => json.object().put("id", id).put("answer", prompt.answer).finish()
-        )
+        listed = @prompts.map((id, prompt) => @listing(id, prompt))
         FakeResponse { body: json.object().raw_list("prompts", listed).finish() }
       }
       ["PUT", "prompts", id] => {
@@ -57,6 +58,15 @@ pub FakePhones is Peers {
       else => FakeResponse { status: 404 }
     }
   }
+}
+
+fn FakePhones.listing(self, id: Text, prompt: Prompt) -> Text {
+  if prompt.answer == "pending" and @odd_answers.get(prompt.handset) is some(odd) {
+    answer = odd else return json.object().put("id", id).finish()
+    return json.object().put("id", id).raw("answer", answer).finish()
+  }
+
+  json.object().put("id", id).put("answer", prompt.answer).finish()
 }
 
 fn FakePhones.change(edit self, number: Text, to: Text) {

@@ -14,7 +14,6 @@ pub type Answer = pending | accepted | declined
 pub data Ask { id: Text, turn: Turn, handset: Text, answer: Answer = :pending }
 
 pub data Reply { id: Text, answer: Answer }
-pub Reply is Json
 
 // When a swap that has begun ends. That's kept here because the roster's past may be tidied or
 // corrected.

@@ -2,7 +2,7 @@
 import json { Json }
 import web
 import ./forwarding { Permit, Table }
-import ./handovers { Reply }
+import ./handovers { Answer, Reply }
 
 pub type Phones { api: web.Client }
 
@@ -28,10 +28,20 @@ pub fn Phones.forward(self, permit: Permit) {
   _ = @api.request("/forwards/{permit.number}", web.Request { method: "PUT", body: :json(body) })
 }
 
-data Prompts is Json { prompts: List<Reply> }
+// The answer is read later, so that an unknown one doesn't spoil the whole list.
+pub data Prompt { id: Text, answer: json.RawJson? }
+
+// Returns none if it isn't one of the API's three.
+pub fn Prompt.known_answer(self) -> Answer? {
+  Answer.from_name(try json.try_decode<Text>(try @answer?.text()))
+}
+
+pub fn Prompt.reply(self) -> Reply { Reply { id: @id, answer: @known_answer() else :pending } }
+
+data Prompts is Json { prompts: List<Prompt> }
 
 // Returns each prompt that hasn't been withdrawn, whether or not it has been answered.
-pub fn Phones.prompts(self) -> List<Reply> { @api.get_json<Prompts>("/prompts").prompts }
+pub fn Phones.prompts(self) -> List<Prompt> { @api.get_json<Prompts>("/prompts").prompts }
 
 data Message is Json { handset: Text, text: Text }
 

@@ -15,7 +15,12 @@ pub fn run(phones: Phones, local_zone: Zone) {
 // answered prompt stays until the clerk has saved its answer, as it's the only copy till then.
 fn update_prompts(phones: Phones, local_zone: Zone, edit warnings: Warnings) {
   prompts = phones.prompts() catch e { return warnings.add("can't read the prompts: {e}") }
-  Board.set_replies(prompts)
+  Board.set_replies(prompts.map(prompt => prompt.reply()))
+  for prompt in prompts {
+    if prompt.known_answer() is not none { continue }
+    answer = prompt.answer?.text() else "nothing"
+    warnings.add("prompt {prompt.id} counts as pending, since its answer is unknown: {answer}")
+  }
 
   desk = Board.desk()
   open = desk.handovers.unanswered()

@@ -32,7 +32,7 @@ pub fn run(phones: Phones, roster_path: Path, state: Path) {
 
   // Answers that came while the worker was stopped belong in its first plan. If they can't be read
   // now, the prompter says so and keeps trying.
-  replies = phones.prompts() catch _ { [] }
+  replies = phones.prompts().map(prompt => prompt.reply()) catch _ { [] }
   answers = load_answers(answers_path)
   var clerk = Clerk.open(roster_path, answers, replies)
   with Board = Whiteboard.new(clerk.desk(is_saved: false)),

@@ -354,7 +354,12 @@ fn Handovers.chances_to_begin(self, roster: Roster, now: Moment) -> List<Moment>
   times.keys().filter(time => time >= now).sorted()
 }
 
-fn Handovers.foreseen_beginnings(self, roster: Roster, now: Moment) -> List<Beginning> {
+fn Handovers.with_beginnings(self, roster: Roster, now: Moment) -> Handovers {
+  claim result.asks == @asks and result.handbacks == @handbacks
+  claim every beginning in result.beginnings {
+    end_of_swap(beginning.swap, roster) == beginning.end
+  }
+
   var later = copy self, beginnings = List<Beginning>()
   for at in @chances_to_begin(roster, now) {
     for swap in later.ready_swaps(roster, at) {
@@ -364,7 +369,7 @@ fn Handovers.foreseen_beginnings(self, roster: Roster, now: Moment) -> List<Begi
     }
   }
 
-  beginnings
+  Handovers { ..self, beginnings }
 }
 
 // Begins each swap that was foreseen to begin by now.
@@ -399,6 +404,10 @@ fn Ask.after(self, replies: [Reply]) -> Ask {
   Ask { ..self, answer: reply.answer }
 }
 
+fn Handovers.answered(self, roster: Roster, replies: [Reply], now: Moment) -> Handovers {
+  Handovers { ..self, asks: @standing_asks(roster, now).map(ask => ask.after(replies)) }
+}
+
 // Drops the questions that no longer stand, records the answers to the rest, and notes when each
 // accepted swap begins and ends. The roster has to have been read after the replies were, so that a
 // cancellation that came first is seen first.
@@ -423,6 +432,17 @@ pub fn Handovers.settled(self, roster: Roster, replies: [Reply], now: Moment) ->
     }
   }
 
+  // If it's called off or cut short, no answer is left that could put a shift's person on duty now.
+  claim every handback in @as_of(now).handbacks {
+    if handback.swap.swap is not none
+        and handback.swap.start <= now < handback.at
+        and (end_of_swap(handback.swap, roster) else now) <= now {
+      every ask in result.asks {
+        if ask.turn.role == handback.swap.role and ask.turn.swap is none { now < ask.turn.start }
+      }
+    }
+  }
+
   // No role has to be handed back for any other reason.
   claim every handback in result.handbacks {
     (@as_of(now).handbacks.has(handback) and handback.at <= now)
@@ -438,10 +458,11 @@ pub fn Handovers.settled(self, roster: Roster, replies: [Reply], now: Moment) ->
     }
   }
 
-  var next = @as_of(now).following(roster, now)
-  next.asks = next.standing_asks(roster, now).map(ask => ask.after(replies))
-  next.beginnings = next.foreseen_beginnings(roster, now)
-  next.as_of(now)
+  @as_of(now)
+    .following(roster, now)
+    .answered(roster, replies, now)
+    .with_beginnings(roster, now)
+    .as_of(now)
 }
 
 // The turn is for a swap that has been canceled, or taken off the roster.
@@ -467,11 +488,20 @@ pub proof fn late_reply_changes_nothing(
   }
 
   require others == with_late.filter(reply => reply.id != late.id)
-  claim before.settled(roster, with_late, now) == before.settled(roster, others, now)
+  claim if before.settled(roster, with_late, now) returns first
+      and before.settled(roster, others, now) returns second {
+    first == second
+  }
 
-  standing = before.as_of(now).following(roster, now).standing_asks(roster, now)
-  prove every ask in standing { ask.after(with_late) == ask.after(others) }
-  prove standing.map(ask => ask.after(with_late)) == standing.map(ask => ask.after(others))
+  followed = before.as_of(now).following(roster, now)
+  standing = followed.standing_asks(roster, now)
+  prove if before.as_of(now) returns _ {
+    every ask in standing { before.asks.has(ask) and ask.id != late.id }
+  }
+
+  prove if before.as_of(now) returns _ {
+    identical(followed.answered(roster, with_late, now), followed.answered(roster, others, now))
+  }
 }
 
 pub fn Handovers.ask_what_is_due(edit self, roster: Roster, now: Moment, new_id: fn() -> Text) {

@@ -11,6 +11,15 @@ pub Placements is Json { is_saved = true }
 // A number that the worker hasn't placed yet is taken as it's found, so that a first run doesn't
 // replace cover for no reason. One that has left the roster is kept until it has been moved.
 pub fn Placements.after_reading(self, roster: Roster, forwards: Map<Text, Text>) -> Placements {
+  // Any other line is only kept if it's no handset or switchboard, and still goes where it was put.
+  claim every number, line in result.lines {
+    roster.roles.any(role => role.number == number)
+      or (number != roster.switchboard
+        and roster.staff.all(person => person.handset != number)
+        and forwards.get(number) == line
+        and (@lines.get(number) == line or @wanted.get(number) == line))
+  }
+
   var lines = Map<Text, Text>()
   for role in roster.roles {
     line = @line_of(role.number, forwards) else forwards.get(role.number) else continue

@@ -99,6 +99,8 @@ spec fn load(postings: [Posting], person: Int) -> Int {
   postings.count(posting => posting.person == person)
 }
 
+spec fn limit_of(staff: [Person], person: Int) -> Int { staff.get(person)?.max_roles else 0 }
+
 spec fn covers_lesser_role(postings: [Posting], person: Int, role: Int) -> Bool {
   any posting in postings {
     posting.person == person
@@ -128,6 +130,14 @@ spec fn is_honored(
   (any posting in postings { posting.role == role and Int(posting.ground) <= Int(ground) })
     or postings.count(posting => posting.person == person and outranks(posting, role, ground))
       == limit
+}
+
+proof fn honors_weaker_ground(postings: [Posting], option: Posting, weaker: Ground, limit: Int) {
+  require load(postings, option.person) <= limit
+  require is_honored(postings, option.role, option.person, option.ground, limit)
+  claim if Int(option.ground) <= Int(weaker) {
+    is_honored(postings, option.role, option.person, weaker, limit)
+  }
 }
 
 // Calls to a handset that's itself forwarded would ring somewhere else, so it doesn't count.
@@ -243,6 +253,11 @@ fn new_cover(
   chosen: [Posting],
   staff: [Person],
 ) -> Posting {
+  proved require not options.is_empty()
+    and load(chosen, options[0].person) < limit_of(staff, options[0].person)
+  claim options.has(result) and result.role == options[0].role
+  claim load(chosen, result.person) < limit_of(staff, result.person)
+
   var best = options[0], least_lost = 0
   for option in options {
     if option.role != best.role { break }
@@ -272,26 +287,59 @@ fn choose(options: [Posting], staff: [Person]) -> List<Posting> {
   claim every position, person in staff { load(result, position) <= person.max_roles }
   claim every option in options {
     is_filled(result, option.role)
-      or (option.person < staff.size
-        and load(result, option.person) == staff[option.person].max_roles)
+      or (load(result, option.person) == limit_of(staff, option.person)
+        and not covers_lesser_role(result, option.person, option.role))
   }
 
   claim every option in options {
-    option.person >= staff.size
-      or is_honored(
-        result,
-        option.role,
-        option.person,
-        option.ground,
-        staff[option.person].max_roles,
-      )
+    every weaker: Ground {
+      if Int(option.ground) <= Int(weaker) {
+        is_honored(result, option.role, option.person, weaker, limit_of(staff, option.person))
+      }
+    }
+  } by {
+    honors_weaker_ground(result, option, weaker, limit_of(staff, option.person))
   }
 
   covered = options.filter(option => option.ground is :already_covering)
   var chosen = List<Posting>()
   for index, option in options {
+    invariant every position, person in staff { load(chosen, position) <= person.max_roles }
+    invariant every posting in chosen {
+      every later in options[index..] { posting.priority() <= later.priority() }
+    }
+
+    invariant every earlier in options[..index] {
+      is_filled(chosen, earlier.role)
+        or (load(chosen, earlier.person) == limit_of(staff, earlier.person)
+          and not covers_lesser_role(chosen, earlier.person, earlier.role))
+    }
+
+    invariant every earlier in options[..index] {
+      is_honored(
+        chosen,
+        earlier.role,
+        earlier.person,
+        earlier.ground,
+        limit_of(staff, earlier.person),
+      )
+    }
+
     if chosen.any(posting => posting.role == option.role) { continue }
-    if room_of(option.person, chosen, staff) <= 0 { continue }
+    if room_of(option.person, chosen, staff) <= 0 {
+      prove every posting in chosen { outranks(posting, option.role, option.ground) }
+      prove load(chosen, option.person) == limit_of(staff, option.person)
+      prove not covers_lesser_role(chosen, option.person, option.role)
+      prove is_honored(
+        chosen,
+        option.role,
+        option.person,
+        option.ground,
+        limit_of(staff, option.person),
+      )
+      continue
+    }
+
     chosen.push(
       if option.ground is :cover {
         new_cover(options[index..], covered, chosen, staff)

@@ -45,7 +45,8 @@ Handovers
   shifts and running swaps. Cover and overruns use up no room. Swaps that make room for each other
   begin together, and rivals for one place go in the roster's order. Until then the shift stays in
   force as if the swap were unanswered, with a warning. Once begun, it runs whatever room is left.
-- A swap begins on time while the worker is stopped, if it had room by what the worker last knew.
+- A swap that comes due while the worker is stopped begins at the restart, if it still stands and has
+  room. If it's over by then, and would have had room, the role has to be taken back.
 - An answer is forgotten `overrun_minutes` after its shift ends, so extending it later asks again.
 - When a swap ends, the person with the shift is asked to take the role back. If it's canceled or
   deleted while it runs, or its person or start is changed, they're asked from the moment that the

@@ -2,6 +2,7 @@
 import error
 import io
 import json
+import tasks
 import uuid
 import ./board { Answers, Board, Desk }
 import ./disk { Rereader }
@@ -20,10 +21,11 @@ pub type Clerk {
 // `replies` are those that were waiting when the worker started.
 pub fn Clerk.open(take roster_path: Path, saved: Handovers, replies: [Reply]) -> Clerk {
   source = io.read(roster_path)
-  current = Frozen.of(roster.parse(source, Clock.now()))
+  now = Clock.now()
+  current = Frozen.of(roster.parse(source, now))
 
   // The roster may have changed while the worker was stopped.
-  handovers = saved.settled(current.value, replies, Clock.now())
+  handovers = saved.after_stop(now).settled(current.value, replies, now)
   Clerk { roster_file: Rereader.new(roster_path), source, current, handovers }
 }
 
@@ -38,7 +40,15 @@ pub fn Clerk.desk(self, is_saved: Bool) -> Desk {
   Desk { roster: @current, handovers: Frozen.of(@handovers), is_saved }
 }
 
-pub fn Clerk.run(edit self) { rounds.repeat((edit warnings) => @catch_up(edit warnings)) }
+pub fn Clerk.run(edit self) {
+  rounds.repeat_with(rest, (edit warnings) => @catch_up(edit warnings))
+}
+
+// Wakes as a swap begins, so that a crash just after its number has moved doesn't forget that.
+fn rest(pause: Duration) -> Bool {
+  until_next = Answers.get().next_beginning().map(at => at - Clock.now())
+  tasks.sleep(min(pause, until_next else pause)) is :woke
+}
 
 fn Clerk.catch_up(edit self, edit warnings: Warnings) {
   // If a swap was canceled before it was accepted, a roster that's read after the acceptance has

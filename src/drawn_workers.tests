@@ -23,6 +23,7 @@ type Day {
   worker: HostProcess,
   answers: List<Answer> = [],  // The model hasn't heard these yet.
   samples: List<Sample> = [],
+  stopped_at: Moment = Moment.epoch(),
 }
 
 fn start_worker() -> HostProcess { start_command("run roster.json state") }
@@ -55,6 +56,7 @@ fn Day.set_model_clock(edit self) {
 
 fn Day.restart_worker(edit self) {
   @set_model_clock()
+  @model.resume(@stopped_at)
   @worker = start_worker()
 }
 
@@ -105,6 +107,7 @@ fn Day.let_something_happen(edit self, edit rng: Rng) {
 }
 
 fn Day.stop_worker(edit self, edit rng: Rng) {
+  @stopped_at = Clock.now()
   if rng.below(2) == 0 {
     @worker.signal(:term)
     expect @worker.wait_for_exit(1s) == 0

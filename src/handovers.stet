@@ -20,8 +20,7 @@ pub data Reply { id: Text, answer: Answer }
 pub data Handback { swap: Turn, at: Moment }
 
 // When an accepted swap will have room, and when it will end, if nothing changes first. That's
-// worked out ahead so that it begins on time, even between two rounds or while the worker is
-// stopped.
+// worked out ahead so that the forwarder never sees the shift in force when the swap should be.
 pub data Beginning { swap: Turn, at: Moment, end: Moment }
 
 pub type Handovers {
@@ -380,6 +379,16 @@ pub fn Handovers.as_of(self, now: Moment) -> Handovers {
     handbacks: @handbacks + begun.map(it => Handback { swap: it.swap, at: it.end }),
     beginnings: @beginnings.filter(beginning => beginning.at > now),
   }
+}
+
+pub fn Handovers.next_beginning(self) -> Moment? {
+  @beginnings.map(beginning => beginning.at).min()
+}
+
+// A swap that was due during a stop has moved nothing, so it's judged again by how things are now.
+// One that has passed altogether still has to be handed back.
+pub fn Handovers.after_stop(self, now: Moment) -> Handovers {
+  Handovers { ..self, beginnings: @beginnings.filter(beginning => beginning.end <= now) }
 }
 
 // Whoever has the old handset mustn't answer for someone who has moved to a spare.

@@ -474,6 +474,50 @@ test "a swap that starts with its shift gets the number straight from the person
   })
 }
 
+test "a trade that's half canceled before it could begin, while the worker is stopped, waits" {
+  in_hospital(with_trade(), () => {
+    worker = start_shifts("201", "202")
+    Peers.accepting = ["201", "202"]
+    skip_to("11:55")
+    wait(10s)
+    worker.signal(:kill)
+    Peers.accepting = []
+    Peers.roster.roles[0].swaps = []
+    write_file("roster.json", json.encode(Peers.roster))
+
+    skip_to("12:30")
+    _ = start_worker()
+    expect stays("201 202") and Peers.prompts.is_empty()
+  })
+}
+
+test "a swap is known to have begun after a crash, however soon that comes" {
+  in_hospital(() => {
+    worker = start_morning()
+    Peers.accepting = ["202"]
+    write_roster(changed => changed.roles[0].swaps = [swap_to("Bob", "09:01", "10:00")])
+    move_clock(each(0ms, 500ms, 1s, 1500ms))
+    wait(at("09:01") + 100ms - Clock.now())
+    worker.signal(:kill)
+    write_roster(_ => {})
+    _ = start_worker()
+    expect is_asked("201") and soon("203 204")
+  })
+}
+
+test "the role has to be taken back after a swap that passed while the worker was stopped" {
+  in_hospital(() => {
+    worker = start_morning()
+    Peers.accepting = ["202"]
+    write_roster(changed => changed.roles[0].swaps = [swap_to("Bob", "09:05", "10:00")])
+    wait(10s)
+    worker.signal(:kill)
+    skip_to("10:30")
+    _ = start_worker()
+    expect is_asked("201") and soon("203 204")
+  })
+}
+
 test "a swap that was running under an earlier release carries on" {
   in_hospital(with_trade(), () => {
     saved = `{"asks":[{"id":"1","turn":SHIFT,"handset":"201","answer":"accepted"},`

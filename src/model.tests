@@ -182,8 +182,7 @@ fn Model.next_to_begin(self) -> List<Run>? {
   })
 }
 
-// Swaps begin on time whether or not anyone is listening, so this also looks as far ahead as they
-// go.
+// Swaps begin on time even if the next call comes later, so this looks as far ahead as they go.
 fn Model.begin_swaps(edit self) {
   last = @roster.roles.flat_map(role => role.swaps.map(swap => swap.end)).max() else return
   var later = copy self
@@ -193,6 +192,12 @@ fn Model.begin_swaps(edit self) {
   }
 
   @runs = later.runs
+}
+
+// Only a swap that's over by now can have begun while the worker was stopped.
+pub fn Model.resume(edit self, stopped_at: Moment) {
+  now = @now
+  @runs.retain(run => run.from <= stopped_at or run.end <= now)
 }
 
 pub fn Model.standing_questions(self) -> List<Question> {

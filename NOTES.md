@@ -1,27 +1,10 @@
 # Notes
 
 ## Open questions
-- **Which phone system is it?** The spec names none, so the worker speaks a small HTTP API of its
-  own, and a real system needs an adapter. That API must refuse a change if any forwarding has
-  changed since the worker read it. Rules 1 and 2 rest on that when calls are late or race.
-- **Should other cover be tried when the phone system refuses a handset?** It isn't. The number
-  waits at the switchboard, with a warning, for as long as the change is refused.
-- **Should numbers move after a start while the handsets can't be polled?** They don't, even for a
-  break. They could go to the switchboard instead.
-- **Should a first run leave numbers where they are until people accept?** It moves them to cover or
-  the switchboard, even from the person whose shift it is.
-- **Should cover have to accept?** Shifts and swaps do. Cover gets the number at once and is told
-  so, since a dead battery can't wait for an answer.
-- **What if the switchboard's own line is forwarded to a duty number that nobody can take?** Sending
-  that number to the switchboard would make a loop, so it's left where it is, with a warning.
-- **Do calls that arrive by way of another line count as roles?** They don't. If the switchboard is
-  forwarded to a person, they get whatever falls to it, qualified or not, and the timeline names them.
-  So does the holder of a duty number that another was forwarded to by hand, until that's undone.
-- **Can the phone system show messages in order?** The API doesn't promise to. Rule 7 assumes that a
-  message is shown within a minute or never. It can also fail if the worker crashes while the disk
-  is failing.
-- **Should a change by hand ever stand?** None does, even one to qualified cover while the worker was
-  stopped. To move a number, edit the roster.
+- **Should a shift that isn't accepted yet, or starts later, leave no room for a swap?** It leaves
+  room. So a swap can begin, and its person can then take a shift of their own. The shift comes
+  first, and the swap's number goes to cover or the switchboard with no warning, as a running swap's
+  always has. The swap could end then, and hand the role back.
 
 ## Rules that must always hold
 1. A call to a duty number never goes round in a loop because of a change that the worker made.
@@ -29,9 +12,9 @@
 3. A number goes only to someone who's listed as qualified for it now, or else to the switchboard.
 4. A shift or a swap takes effect only once it's accepted, and accepting a swap after it was
    canceled changes nothing.
-5. A number doesn't stay with someone who's on a break or whose handset is lost, and it falls to the
-   switchboard only when no qualified person at work has room for it or covers a less important role,
-   or the phone system refuses the change.
+5. A number doesn't stay with someone who's on a break or whose handset is lost. Unless the phone
+   system refuses the change, it falls to the switchboard only when no qualified person at work has
+   room for it or is covering a less important role.
 6. The timeline says where the phone system really sent each number, and says so when it doesn't
    know.
 7. Each handset's last message about a duty number comes to agree with whether that number rings it.
@@ -45,13 +28,14 @@ Handovers
   shifts and running swaps. Cover and overruns use up no room. Swaps that make room for each other
   begin together, and rivals for one place go in the roster's order. Until then the shift stays in
   force as if the swap were unanswered, with a warning. Once begun, it runs whatever room is left.
-- A swap that comes due while the worker is stopped begins at the restart, if it still stands and has
-  room. If it's over by then, and would have had room, the role has to be taken back.
+- A swap that comes due while the worker is stopped begins at the restart, if it still stands and
+  has room. If it's over by then, and would have had room, the role has to be taken back.
 - An answer is forgotten `overrun_minutes` after its shift ends, so extending it later asks again.
 - When a swap ends, the person with the shift is asked to take the role back. If it's canceled or
   deleted while it runs, or its person or start is changed, they're asked from the moment that the
   worker sees that, and nobody overruns. Canceling one that hasn't begun changes nothing.
-- Moving a running swap's end asks afresh about taking the role back, even if the new end has passed.
+- Moving a running swap's end asks afresh about taking the role back, even if the new end has
+  passed.
 - Once a swap's end has passed, deleting, canceling or correcting it doesn't undo that hand-back.
   Extending it beyond now begins it again, when there's room. Deleting a finished shift or swap does
   end its overrun.
@@ -64,6 +48,7 @@ Handovers
 - On a first run everyone on shift is asked.
 
 Cover
+- Cover isn't asked. It gets the number at once, and is told so.
 - Cover has to be at work, which means on standby or in a shift or a swap that they've accepted.
   That includes someone on standby who declined the same role. A shift doesn't count while someone
   else has it by a swap, or until it's taken back.
@@ -73,19 +58,27 @@ Cover
   person who's covering the least important role below it, and that role then looks in its turn.
   Nobody is taken off a shift, a swap or an overrun for this.
 - A handset is lost after five more missed polls than good ones, about 10 s, and is back after five
-  more good than missed. While polls fail, what was last known stands. After a start, nothing is moved
-  or recorded until one succeeds, and that one is taken at its word.
+  more good than missed. While polls fail, what was last known stands. After a start, nothing is
+  moved or recorded until one succeeds, even for a break, and that one is taken at its word.
 
 Forwarding
 - A duty number that's changed by hand is changed back, even if that was done while the worker was
-  stopped. Cover that has a number when the worker first sees it keeps it.
+  stopped, or to qualified cover. To move a number, edit the roster. Cover that has a number when
+  the worker first sees it keeps it.
 - A number that leaves the roster, even while the worker is stopped, goes to the switchboard if it's
   still where the worker put it or first found it, and is then left alone. It stays as it is if it's
   now a handset or the switchboard, and waits with a warning while the move would make a loop. It no
   longer counts toward anyone's limit.
 - Stopping the worker leaves every number as it is.
-- A number waits at the switchboard while it can't go straight to its next holder, as during a trade,
-  or when the phone system won't make that change.
+- A number waits at the switchboard while it can't go straight to its next holder, as during a
+  trade.
+- If the phone system refuses a handset, no other cover is tried. The number waits at the
+  switchboard, with a warning, and a lesser role that gave that person up doesn't get them back
+  meanwhile.
+- If the switchboard is forwarded to a duty number that nobody can take, that number is left where
+  it is, with a warning, since moving it would make a loop.
+- Calls that arrive by way of another line don't count as roles, though the timeline names whoever
+  gets them. That includes the holder of a duty number that another was forwarded to by hand.
 
 Messages
 - People get a message when they gain or lose a number, and a reminder of theirs after a restart.
@@ -93,15 +86,18 @@ Messages
 - Someone whose number leaves the roster is only told that it has gone once it stops ringing them.
 - A message that seemed to fail, or was on its way at a stop, may be shown late. So if the news has
   changed since, the latest is repeated a minute after the failure or the restart.
+- Rule 7 assumes that a message is shown within a minute or never. It can also fail if the worker
+  crashes while the disk is failing.
 
 Files
 - A roster is refused whole if it has an unknown field, a name or a number that's used twice, an
   unqualified person on a shift or a swap that hasn't ended, or two shifts or two live swaps that
   overlap in one role, past or not. One that has ended may name anyone, even someone who has left.
-- The worker won't start on such a roster. If it's running, it warns and keeps the last good one, and
-  answers about swaps wait until the file is mended.
+- The worker won't start on such a roster. If it's running, it warns and keeps the last good one,
+  and answers about swaps wait until the file is mended.
 - A disk that's failing, slow or hung stops no handover. If the worker then crashes, it asks unsaved
-  questions again. After that, or a crash just after a change, it may choose other cover.
+  questions again, and forgets that a swap began if that wasn't saved. After that, or a crash just
+  after a change, it may choose other cover.
 - A roster that takes over 5 s to read counts as broken, and is tried again 30 s later.
 - The worker won't start unless it can sync and lock STATE.
 - The worker starts, with a warning, if STATE/placements.json or told.json is damaged. Without

@@ -1,10 +1,8 @@
 # Notes
 
 ## Open questions
-- **Should a shift that isn't accepted yet, or starts later, leave no room for a swap?** It leaves
-  room. So a swap can begin, and its person can then take a shift of their own. The shift comes
-  first, and the swap's number goes to cover or the switchboard with no warning, as a running swap's
-  always has. The swap could end then, and hand the role back.
+- **Should the worker start on a broken roster, to tell the coordinator?** It won't, as it keeps no
+  copy of the last good one. So if it's restarted then, it exits with an error and alerts nobody.
 
 ## Rules that must always hold
 1. A call to a duty number never goes round in a loop because of a change that the worker made.
@@ -19,15 +17,22 @@
    know.
 7. Each handset's last message about a duty number comes to agree with whether that number rings it.
 8. Once a swap has begun, its shift's person is only on duty again by accepting a new question.
+9. Whoever is coordinator comes to be told of every trouble that lasts, and each handset's last word
+   on a trouble comes to be true, through handovers, outages and restarts.
+10. Nothing that a coordinator answers puts anyone on duty, or revives a canceled swap.
+11. Alerts, even failing ones, never delay or change the forwarding.
 
 ## Other rules
 Handovers
-- The first answer stands, and a question stays open until its shift or swap ends. A swap that's
-  declined or ignored leaves the shift in force. While one runs, the shift's question is withdrawn.
+- The first answer stands, unless the coordinator has a decline asked again. A question stays open
+  until its shift or swap ends. A swap that's declined or ignored leaves the shift in force. While
+  one runs, the shift's question is withdrawn.
 - An accepted swap begins at the first moment that its person has room for it beside their accepted
   shifts and running swaps. Cover and overruns use up no room. Swaps that make room for each other
   begin together, and rivals for one place go in the roster's order. Until then the shift stays in
   force as if the swap were unanswered, with a warning. Once begun, it runs whatever room is left.
+- A shift that isn't accepted yet, or starts later, leaves room for a swap. If the swap's person then
+  takes that shift, it comes first, and the swap's number goes to cover or the switchboard.
 - A swap that comes due while the worker is stopped begins at the restart, if it still stands and
   has room. If it's over by then, and would have had room, the role has to be taken back.
 - An answer is forgotten `overrun_minutes` after its shift ends, so extending it later asks again.
@@ -86,13 +91,48 @@ Messages
 - Someone whose number leaves the roster is only told that it has gone once it stops ringing them.
 - A message that seemed to fail, or was on its way at a stop, may be shown late. So if the news has
   changed since, the latest is repeated a minute after the failure or the restart.
-- Rule 7 assumes that a message is shown within a minute or never. It can also fail if the worker
-  crashes while the disk is failing.
+- Rules 7 and 9 assume that a message is shown within a minute or never. They can also fail if the
+  worker crashes while the disk is failing.
+
+Alerts
+- The coordinator is the staff handset that the `coordinator` role's number is forwarded straight
+  to, or else the switchboard's number.
+- There are six troubles:
+  - A role has a shift, accepted or not, or a running swap, but its number isn't forwarded straight
+    to a staff handset.
+  - A question was declined, for as long as it would have stayed open.
+  - A question is unanswered, and its start has come. That includes one about a swap whose answer
+    is waiting for the roster to be mended.
+  - An accepted swap is waiting for room.
+  - Someone is on duty and not on a break, but their handset is lost. Cover and overruns aren't duty.
+  - The roster file is refused or can't be read. The last good one names the coordinator.
+- A decline is alerted at once. The others are alerted once they've lasted a minute without a pause,
+  counted afresh after a restart. An alert that was open before a restart is still open after it.
+- Troubles are looked for every few seconds, so a shorter pause may go unnoticed. While the phone
+  system can't be read, what was last known stands. After a start, nothing is alerted or cleared
+  until the handsets and the forwarding have been read.
+- Whoever is coordinator gets each open alert once. When a trouble ends, everyone who was alerted,
+  or may have been by a message that seemed to fail, is told that it's cleared. The log has both.
+- A message that fails is tried again while it's still true, even to someone who has handed over.
+  After a restart, everyone who had an alert that's still open gets it again.
+- A trouble is known by its words. So renaming or renumbering a role clears its troubles, and they
+  begin again in the new words.
+- Without a `coordinator` nobody is alerted. If it's taken out of the roster, those who have had an
+  alert are still told when that trouble ends.
+
+Asking again
+- A decline also puts a prompt on the coordinator's handset. Accepting it clears the decline and asks
+  that person afresh, and a second decline is a new trouble. Declining it leaves the decline and its
+  alert standing, and it isn't offered again, even to the next coordinator or after a restart.
+- While it's unanswered it moves with the coordinator, and it's withdrawn when the trouble ends or
+  the roster names no coordinator. An answer that the worker only reads after that changes nothing.
+- If it's about a swap, accepting it waits while the roster is broken.
 
 Files
-- A roster is refused whole if it has an unknown field, a name or a number that's used twice, an
-  unqualified person on a shift or a swap that hasn't ended, or two shifts or two live swaps that
-  overlap in one role, past or not. One that has ended may name anyone, even someone who has left.
+- A roster is refused whole if it has an unknown field, a name or a number that's used twice, a
+  `coordinator` that isn't a role's name, an unqualified person on a shift or a swap that hasn't
+  ended, or two shifts or two live swaps that overlap in one role, past or not. One that has ended
+  may name anyone, even someone who has left.
 - The worker won't start on such a roster. If it's running, it warns and keeps the last good one,
   and answers about swaps wait until the file is mended.
 - A disk that's failing, slow or hung stops no handover. If the worker then crashes, it asks unsaved
@@ -100,8 +140,9 @@ Files
   after a change, it may choose other cover.
 - A roster that takes over 5 s to read counts as broken, and is tried again 30 s later.
 - The worker won't start unless it can sync and lock STATE.
-- The worker starts, with a warning, if STATE/placements.json or told.json is damaged. Without
-  the first, a number that left the roster while it was stopped stays as it is.
+- The worker starts, with a warning, if STATE/placements.json, told.json or alerts.json is damaged.
+  Without the first, a number that left the roster while it was stopped stays as it is. Without the
+  last, a trouble that ended while it was stopped isn't cleared.
 - The timeline shows "unknown" while the worker was stopped or couldn't read the forwarding for over
   30 s, and "unplanned" for a person who had a number against the plan. It may be a minute behind.
   A change is dated from when it was first read back. If the clock is put back, a time that came

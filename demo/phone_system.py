@@ -3,6 +3,7 @@
 It prints what each handset shows. Type `accept 201`, `decline 201`, `off 201` or `on 201` to play
 the handset's owner. It stops at the end of its input, and doesn't check the token.
 """
+import contextlib
 import json
 import sys
 import threading
@@ -64,6 +65,11 @@ class PhoneSystem:
         system = self
 
         class Handler(BaseHTTPRequestHandler):
+            def handle(self):
+                # A worker that's stopped hangs up in the middle of its calls.
+                with contextlib.suppress(ConnectionError):
+                    super().handle()
+
             def respond(self):
                 body = json.loads(self.rfile.read(int(self.headers["content-length"] or 0)) or "{}")
                 with system.lock:

@@ -16,6 +16,10 @@ pub fn period_near(edit rng: Rng, now: Moment) -> Period {
   Period { start, end: start + tick * (rng.below(6) + 1) }
 }
 
+fn coordinator(edit rng: Rng, choices: [Text]) -> Name? {
+  if rng.below(5) == 0 { none } else { Name("Role {pick(edit rng, choices)}") }
+}
+
 // Returns a valid roster of five people and four roles.
 pub fn roster_near(edit rng: Rng, now: Moment) -> Roster {
   var roster = Roster { switchboard: "100", staff: [], roles: [] }
@@ -47,6 +51,7 @@ pub fn roster_near(edit rng: Rng, now: Moment) -> Roster {
     roster.roles.push(role)
   }
 
+  roster.coordinator = coordinator(edit rng, numbers[..4])
   for _ in 0..10 { roster = edited(roster, edit rng, now) }
   roster
 }
@@ -112,10 +117,11 @@ pub fn carelessly_edited(take roster: Roster, edit rng: Rng, now: Moment) -> Ros
     5 | 6 => edit_shifts(edit roster.roles[role].shifts, edit rng, period)
     7 => edit_role(edit roster.roles[role], edit rng)
     8..=10 => edit_person(edit roster.staff[person], edit rng, period)
-    else => match rng.below(4) {
+    else => match rng.below(5) {
       0 => rng.shuffle(edit roster.roles)
       1 => roster.ask_ahead_minutes = 10 * rng.below(3)
       2 => if roster.staff.size > 3 { dismiss(edit roster, person, now) }
+      3 => roster.coordinator = coordinator(edit rng, numbers)
       else => roster.overrun_minutes = 10 * rng.below(3)
     }
   }
@@ -192,6 +198,7 @@ pub fn is_valid(roster: Roster, now: Moment) -> Bool {
   are_distinct(staff)
     and are_distinct(lines)
     and are_distinct(roster.roles.map(role => role.name))
+    and (roster.coordinator is none or roster.roles.any(role => role.name == roster.coordinator))
     and roster.roles.all(
       role => role.qualified.all(name => staff.has(name)) and is_valid_role(role, now)
     )

@@ -72,6 +72,31 @@ test "check accepts a shift or a swap that has ended, whoever it names" {
   })
 }
 
+test "check accepts a coordinator that's a role, even one that nobody can hold" {
+  in_hospital(() => {
+    var roster = hospital()
+    roster.staff = [roster.staff[0], roster.staff[2]]
+    roster.roles = [
+      all_day_role("Porter", "400", "Ann", ["Ann"]),
+      each(all_day_role("Site manager", "499", "Cy", ["Cy"]), Role {
+        name: "Site manager",
+        number: "499",
+        qualified: [],
+      }),
+    ]
+
+    write_file("roster.json", json.encode(Roster { ..roster, coordinator: "Site manager" }))
+    expect run_command("check roster.json")
+      == CommandResult { stdout: "The roster is valid, with 2 roles and 2 people.\n" }
+
+    write_file("roster.json", json.encode(Roster { ..roster, coordinator: each("Cy", "499") }))
+    refused = run_command("check roster.json")
+    expect refused.exit_code == 1
+      and refused.stdout == ""
+      and refused.stderr.contains("coordinator")
+  })
+}
+
 test "a dead battery moves a number on, and a short loss of signal doesn't" {
   in_hospital(() => {
     worker = start_worker()

@@ -40,6 +40,7 @@ pub data Role {
 
 pub data Roster {
   switchboard: Number,
+  coordinator: Name? = none,  // The role whose holder is alerted to troubles.
   ask_ahead_minutes: Minutes = 10,
   overrun_minutes: Minutes = 10,
   staff: List<Person>,
@@ -98,6 +99,10 @@ pub fn parse(source: [u8], now: Moment) -> Roster {
   for person in roster.staff { numbers.push(person.handset) }
   for role in roster.roles { numbers.push(role.number) }
   check_distinct("the number", numbers)
+
+  if roster.coordinator is some(name) and roster.role(name) is none {
+    fail Invalid { problem: "the coordinator has to be a role, and there's none called {name}" }
+  }
 
   for role in roster.roles {
     check_role(roster, role, now) catch e {

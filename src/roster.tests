@@ -24,6 +24,19 @@ test "names and numbers are each used once" {
     == "the number {number} is used twice"
 }
 
+test "the coordinator is named by a role, and not by a person or a number" {
+  expect problem_after(roster => roster.coordinator = "Pharmacist") == ""
+  name = each("Dee", "401", "pharmacist")
+  expect problem_after(roster => roster.coordinator = name)
+    == "the coordinator has to be a role, and there's none called {name}"
+}
+
+test "a coordinator that's no name at all is refused by that word" {
+  value = each(`""`, `" "`, "401", `["Porter"]`)
+  expect problem_in(`{"switchboard":"100","staff":[],"roles":[],"coordinator":` + value + "}")
+    .contains("coordinator")
+}
+
 test "only qualified staff can be rostered" {
   expect problem_after(roster => roster.roles[0].qualified.push("Zed"))
     == "Porter: there's no Zed on the staff"

@@ -1,6 +1,7 @@
-// Compares the handovers, the plan and the changes with the model, over days on which anything may
-// happen in any order.
+// Compares the handovers, the plan, the changes and the troubles with the model, over days on which
+// anything may happen in any order.
 import random { Rng }
+import zone { Zone }
 import ./drawn { pick, tick }
 import ./forwarding { Table, Tries }
 import ./handovers { Handovers, Reply, Turn }
@@ -9,6 +10,7 @@ import ./placements { Placements }
 import ./plan { Situation, Target }
 import ./roster { Roster, Swap }
 import ./samples { at }
+import ./troubles { Survey }
 
 // The roster, the time and the reachable handsets are the model's.
 type Day {
@@ -127,6 +129,22 @@ fn Day.compare_forwarding(edit self) {
   for target in @targets {
     expect (target.ground?.name else "switchboard") == @model.places[target.number].why
   }
+
+  @compare_troubles()
+}
+
+fn Day.compare_troubles(self) {
+  found = Survey {
+    roster: @model.roster,
+    is_roster_broken: false,
+    handovers: @handovers,
+    reachable: Set.of(@model.reachable),
+    forwards: @table.forwards,
+    now: @model.now,
+  }.troubles(Zone.new_utc())
+
+  expect Set.of(found.map(trouble => trouble.words)) == @model.troubles()
+  expect troubles.coordinator(@model.roster, @table.forwards) == @model.coordinator()
 }
 
 fn Day.new(edit rng: Rng) -> Day {

@@ -1,11 +1,14 @@
 // Who has been asked to take a role, what they answered, and so who is on duty.
 import json { Json }
+import zone { Zone }
 import ./room { Move }
 import ./roster { Name, Role, Roster, Shift, Swap }
 
 // What a person is asked to accept: a role from some time on, by a shift or by the swap with this
 // id. It has no end, so a shift can be made longer or shorter without asking again.
 pub data Turn { role: Name, person: Name, start: Moment, swap: Name? = none }
+
+pub fn Turn.shown_start(self, local_zone: Zone) -> Text { local_zone.format("%a %H:%M", @start) }
 
 pub type Answer = pending | accepted | declined
 
@@ -527,3 +530,19 @@ pub fn Handovers.ask_what_is_due(edit self, roster: Roster, now: Moment, new_id:
 }
 
 pub fn Handovers.unanswered(self) -> List<Ask> { @asks.filter(ask => ask.answer is :pending) }
+
+// Returns the questions that were declined, and would otherwise still be open.
+pub fn Handovers.declines(self, roster: Roster, now: Moment) -> List<Ask> {
+  due = @due(roster, now)
+  @asks.filter(ask => ask.answer is :declined and due.has(ask.turn))
+}
+
+// Returns the turns that have started with no answer. It doesn't go by the open questions, as one
+// that's following its person to a new handset is missing for a moment after a restart.
+pub fn Handovers.overdue(self, roster: Roster, now: Moment) -> List<Turn> {
+  @due(roster, now).keys().filter(turn => {
+    turn.start <= now
+      and not @asks.any(ask => ask.turn == turn and ask.answer is not :pending)
+      and roster.person(turn.person) is not none
+  })
+}

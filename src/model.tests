@@ -1,5 +1,6 @@
 // A slow, plain hospital, written from NOTES.md for the tests to compare with. It mustn't call the
 // code that it checks. It looks at time a tick at a time, so it only suits drawn rosters.
+import time
 import ./drawn { tick }
 import ./roster { Period, Person, Role, Roster }
 
@@ -89,17 +90,24 @@ fn Model.is_remembered(self, stint: Stint) -> Bool {
   live_swaps(role).any(((swap, end)) => swap == stint and @still_matters(role, end))
 }
 
-fn Model.unanswered(self) -> List<Stint> {
+// Returns the stints that have an open question, or would have if it hadn't been answered.
+fn Model.in_question(self) -> List<Stint> {
   var stints = List<Stint>()
   for role in @roster.roles {
     for minutes in 0..=@roster.ask_ahead_minutes by 10 {
       for found in [offered(role, @now + 1m * minutes), @rostered(role, @now + 1m * minutes)] {
-        if found is some(stint) and not @answers.has(stint) { stints.push_unique(stint) }
+        if found is some(stint) { stints.push_unique(stint) }
       }
     }
   }
 
   stints
+}
+
+fn Model.unanswered(self) -> List<Stint> { @in_question().filter(stint => not @answers.has(stint)) }
+
+fn Model.declined(self) -> List<Stint> {
+  @in_question().filter(stint => @answers.get(stint) == false)
 }
 
 fn Model.handset_of(self, name: Text) -> Text {
@@ -333,6 +341,50 @@ pub fn Model.move_numbers(edit self, forwards: Map<Text, Text>) {
   // This moves nothing, but new cover is by now already covering.
   @places = @planned(forwards)
   for number, place in @places { @forwards[number] = place.line }
+}
+
+fn Model.is_with_staff(self, role: Role) -> Bool {
+  @roster.staff.any(person => @forwards.get(role.number) == person.handset)
+}
+
+pub fn Model.coordinator(self) -> Text? {
+  role = try @roster.roles.first_where(role => role.name == @roster.coordinator)
+  if @is_with_staff(role) { @forwards[role.number] } else { @roster.switchboard }
+}
+
+fn Model.duty(self, stint: Stint) -> Text {
+  number = @roster.roles.first_where(role => role.name == stint.role)?.number else "?"
+  "{stint.role} ({number}) from Mon {time.format(stint.start)[11..16]}"
+}
+
+// Returns the words of each trouble. The model's roster is never broken.
+pub fn Model.troubles(self) -> Set<Text> {
+  var found = Set<Text>()
+  for role in @roster.roles {
+    has_shift = role.shifts.any(shift => shift.start <= @now < shift.end)
+    if (has_shift or @is_swapped(role, @now)) and not @is_with_staff(role) {
+      found.add("nobody has {role.name} ({role.number})")
+    }
+
+    for person in @roster.staff {
+      if @on_duty(role, person, @now) is none or @is_within(person.breaks) { continue }
+      if @reachable.has(person.handset) { continue }
+      found.add("{person.name}'s handset ({person.handset}) is lost")
+    }
+  }
+
+  for stint in @declined() { found.add("{stint.person} declined {@duty(stint)}") }
+  for run in @waiting() {
+    found.add("{run.swap.person} has no room for {@duty(run.swap)}")
+  }
+
+  for stint in @questions.map(question => question.stint) {
+    if stint.start <= @now {
+      found.add("{stint.person} hasn't answered for {@duty(stint)}")
+    }
+  }
+
+  found
 }
 
 // Returns the line that rings when `number` is dialed, or none for a loop.

@@ -41,7 +41,7 @@ fn update_prompts(phones: Phones, local_zone: Zone, edit warnings: Warnings) {
 fn show(phones: Phones, roster: Roster, local_zone: Zone, ask: Ask) -> LogLine? {
   role = roster.role(ask.turn.role) else panic("an ask is for a role on its roster")
   kind = if ask.turn.swap is none { "for your shift" } else { "as a swap" }
-  start = local_zone.format("%a %H:%M", ask.turn.start)
+  start = ask.turn.shown_start(local_zone)
   phones.show_prompt(
     ask.id,
     ask.handset,

@@ -49,7 +49,7 @@ pub fn holders_in(holdings: Map<Text, Holding>) -> List<Believer> {
 data Told { role: Text, status: Status? }
 
 // A message that seemed to fail may still be shown for up to this long afterward.
-const longest_delay = 1m
+pub const longest_delay = 1m
 
 pub type Outbox {
   told: Map<Recipient, Told> = Map(),  // Someone who knows that a number has gone isn't listed.

@@ -1,4 +1,5 @@
 // What the worker's jobs share. Each leaves what it has learned here, and none waits for another.
+import ./alerts { SavedAlerts }
 import ./handovers { Handovers, Reply }
 import ./memo { Memo }
 import ./messages { Believers, Reading }
@@ -6,8 +7,13 @@ import ./placements { Placements }
 import ./roster { Roster }
 import ./timeline { Entry, Holding }
 
-// The roster, and the answers that were settled against that same roster.
-pub data Desk { roster: Frozen<Roster>, handovers: Frozen<Handovers>, is_saved: Bool }
+// The last good roster, and the answers that were settled against that same roster.
+pub data Desk {
+  roster: Frozen<Roster>,
+  is_roster_broken: Bool,
+  handovers: Frozen<Handovers>,
+  is_saved: Bool,
+}
 
 pub type Whiteboard {
   latest_desk: Desk,
@@ -37,6 +43,7 @@ pub shared port Board = Whiteboard {
 pub shared port Answers = Memo<Handovers>
 pub shared port Placed = Memo<Placements>
 pub shared port Informed = Memo<Believers>
+pub shared port Alerted = Memo<SavedAlerts>
 
 pub fn Whiteboard.new(take desk: Desk) -> Whiteboard { Whiteboard { latest_desk: desk } }
 

@@ -16,6 +16,7 @@ pub type Clerk {
   source: List<u8>,  // What `current` was parsed from.
   current: Frozen<Roster>,
   handovers: Handovers,
+  is_roster_broken: Bool = false,
 }
 
 // `replies` are those that were waiting when the worker started.
@@ -37,7 +38,12 @@ pub fn load_answers(path: Path) -> Handovers {
 }
 
 pub fn Clerk.desk(self, is_saved: Bool) -> Desk {
-  Desk { roster: @current, handovers: Frozen.of(@handovers), is_saved }
+  Desk {
+    roster: @current,
+    is_roster_broken: @is_roster_broken,
+    handovers: Frozen.of(@handovers),
+    is_saved,
+  }
 }
 
 pub fn Clerk.run(edit self) {
@@ -57,7 +63,9 @@ fn Clerk.catch_up(edit self, edit warnings: Warnings) {
   claim before Handovers.settled(_, _, _, _) { Rereader.read called }
 
   var replies = Board.replies()
+  @is_roster_broken = false
   @reload_roster() catch e {
+    @is_roster_broken = true
     warnings.add("still using the last good roster: {e}")
 
     // The broken file may cancel a swap, so those answers wait until it's mended.

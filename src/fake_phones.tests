@@ -15,6 +15,7 @@ pub shared type FakePhones {
   pub prompts: Map<Text, Prompt> = Map(),
   pub accepting: List<Text> = [],  // These handsets accept each prompt as it arrives.
   pub messages: List<Text> = [],
+  pub alerts: List<Text> = [],  // These, and their clearings, aren't among the messages.
   pub changes: List<Text> = [],
   pub ignored_number: Text = "",  // Changes to this one are acknowledged, and not made.
 
@@ -52,7 +53,10 @@ pub FakePhones is Peers {
         FakeResponse {}
       }
       ["POST", "messages"] => {
-        @messages.push("{request.text_at("handset")}: {request.text_at("text")}")
+        text = request.text_at("text")
+        is_alert = text.starts_with("Alert: ") or text.starts_with("Cleared: ")
+        edit shown = if is_alert { @alerts } else { @messages }
+        shown.push("{request.text_at("handset")}: {text}")
         FakeResponse {}
       }
       else => FakeResponse { status: 404 }
@@ -113,4 +117,15 @@ pub fn FakePhones.last_message(self, handset: Text, number: Text) -> Text {
   }
 
   ""
+}
+
+// Returns the troubles on which a handset's last word is an alert.
+pub fn FakePhones.open_alerts(self, handset: Text) -> List<Text> {
+  var open = Set<Text>()
+  for message in @alerts {
+    if message.strip_prefix("{handset}: Alert: ") is some(words) { open.add(words) }
+    if message.strip_prefix("{handset}: Cleared: ") is some(words) { open.swap_remove(words) }
+  }
+
+  open.keys().sorted()
 }

@@ -173,3 +173,12 @@ test "nobody is asked if the clock is put back into the shift of someone who has
   desk.roster.roles[0].shifts[0].person = "Zed"
   expect desk.asked_at("12:00") == "Bob" and desk.asked_at("11:00") == ""
 }
+
+test "a question is still overdue between leaving one handset and reaching the next" {
+  var desk = desk_with([])
+  desk.update("08:00")
+  desk.roster.staff[0].handset = "206"
+  moving = desk.handovers.settled(desk.roster, [], at("08:05"))
+  expect moving.asks.is_empty()
+  expect moving.overdue(desk.roster, at("08:05")).map(turn => turn.person) == ["Ann"]
+}

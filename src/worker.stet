@@ -4,7 +4,9 @@ import io
 import system
 import tasks
 import zone
-import ./board { Answers, Board, Informed, Placed, Whiteboard }
+import ./alerter
+import ./alerts { SavedAlerts }
+import ./board { Alerted, Answers, Board, Informed, Placed, Whiteboard }
 import ./clerk { Clerk, load_answers }
 import ./forwarder
 import ./memo
@@ -29,6 +31,7 @@ pub fn run(phones: Phones, roster_path: Path, state: Path) {
   answers_path: Path = "{state}/handovers.json"
   placed_path: Path = "{state}/placements.json"
   informed_path: Path = "{state}/told.json"
+  alerted_path: Path = "{state}/alerts.json"
 
   // Answers that came while the worker was stopped belong in its first plan. If they can't be read
   // now, the prompter says so and keeps trying.
@@ -38,17 +41,20 @@ pub fn run(phones: Phones, roster_path: Path, state: Path) {
   with Board = Whiteboard.new(clerk.desk(is_saved: false)),
       Answers = memo.new(answers),
       Placed = memo.open(placed_path, Placements {}),
-      Informed = memo.open(informed_path, Believers {}) {
+      Informed = memo.open(informed_path, Believers {}),
+      Alerted = memo.open(alerted_path, SavedAlerts {}) {
     _ = tasks.all(
       () => clerk.run(),
       () => forwarder.run(phones),
       () => prompter.run(phones, local_zone),
       () => notifier.run(phones),
+      () => alerter.run(phones, local_zone),
       () => poll_handsets(phones),
       () => recorder.run(timeline.file_in(state)),
       () => memo.run(Answers, answers_path, "the answers, so a restart may ask again"),
       () => memo.run(Placed, placed_path, "the placements, so a restart may choose other cover"),
       () => memo.run(Informed, informed_path, "who has been told, so a restart may misinform them"),
+      () => memo.run(Alerted, alerted_path, "the alerts, so a restart may not clear them"),
     )
 
     recorder.flush(timeline.file_in(state))

@@ -1,0 +1,76 @@
+// The job that watches for troubles, and tells the coordinator. No other job waits for it.
+import system
+import tasks
+import zone { Zone }
+import ./alerts { Alerts, Notice }
+import ./board { Alerted, Board }
+import ./memo
+import ./phones { Phones }
+import ./rounds { Warnings }
+import ./troubles { Survey }
+
+const batch_size = 8
+
+pub fn run(phones: Phones, local_zone: Zone) {
+  var state = Alerts.new(Alerted.get(), Clock.monotonic())
+  rounds.repeat((edit warnings) => send_alerts(phones, local_zone, edit state, edit warnings))
+}
+
+// Tries each notice once. It looks again before each batch, so that a long or slow backlog neither
+// goes out of date nor keeps a new alert waiting.
+fn send_alerts(phones: Phones, local_zone: Zone, edit state: Alerts, edit warnings: Warnings) {
+  var tried = Set<Notice>()
+  while not tasks.is_canceled() {
+    untried = look(local_zone, edit state).filter(notice => not tried.has(notice))
+    batch = untried.first_items(batch_size)
+
+    // Saving comes first, so that while the disk works a crash can't forget someone who was told.
+    memo.save(Alerted, state.saved(sending: batch))
+    if batch.is_empty() { return }
+
+    tried.extend(batch)
+    problems = tasks.map(batch, notice => send(phones, notice))
+    for index, notice in batch {
+      if problems[index] is some(problem) {
+        warnings.add(problem)
+        state.mark_failed(notice, Clock.monotonic())
+      } else {
+        state.mark_sent(notice)
+      }
+    }
+  }
+}
+
+// Takes in the latest troubles, and returns what there is to send. Until this run has read the
+// phone system, it can't tell which have ended.
+fn look(local_zone: Zone, edit state: Alerts) -> List<Notice> {
+  reading = Board.reading() else return []
+  reachable = Board.reachable() else return []
+  (desk, now) = (Board.desk(), Clock.now())
+  handovers = desk.handovers.as_of(now)
+  present = Survey {
+    roster: desk.roster.value,
+    is_roster_broken: desk.is_roster_broken,
+    handovers,
+    reachable,
+    forwards: reading.table.forwards,
+    now,
+  }.troubles(local_zone)
+
+  coordinator = troubles.coordinator(desk.roster.value, reading.table.forwards)
+  for line in state.observe(Set.of(present), coordinator is not none, Clock.monotonic()) {
+    Log.line(system.unquoted_line(line))
+  }
+
+  state.outwait_strays(Clock.monotonic())
+  state.news(coordinator)
+}
+
+// Returns what went wrong, if anything did.
+fn send(phones: Phones, notice: Notice) -> LogLine? {
+  phones.send_message(notice.to.handset, notice.text()) catch e {
+    return "can't send an alert to {notice.to.handset}: {e}"
+  }
+
+  none
+}

@@ -1,0 +1,306 @@
+// These tests run the real main on a Thursday, in a hospital that has a coordinator.
+import json
+import server/scenarios {
+  Behavior, HostProcess, Peers, becomes_true, move_clock, peer_address, power_loss, read_file,
+  set_disk_fault, set_peer, set_peer_behavior, start_command, wait, write_file,
+}
+import ./fake_phones { FakePhones }
+import ./main
+import ./roster { Period, Person, Role, Roster, Shift, Swap }
+import ./samples
+
+with scenarios
+with Peers = FakePhones {}
+
+fn at(clock: Str) -> Moment { samples.at(clock) + 3 * 24h }
+
+fn period(start: Str, end: Str) -> Period { Period { start: at(start), end: at(end) } }
+
+fn shift(person: Str, start: Str, end: Str) -> Shift {
+  Shift { person, start: at(start), end: at(end) }
+}
+
+// Ann hands the porter's number to Bob at 08:00, and it has no cover. Cy is the coordinator, and
+// Di can cover for him.
+fn site() -> Roster {
+  Roster {
+    switchboard: "100",
+    coordinator: "Site manager",
+    staff: [
+      Person { name: "Ann", handset: "201" },
+      Person { name: "Bob", handset: "202" },
+      Person { name: "Cy", handset: "203" },
+      Person { name: "Di", handset: "204", standby: [period("00:00", "23:59")] },
+    ],
+    roles: [
+      Role {
+        name: "Porter",
+        number: "400",
+        qualified: ["Ann", "Bob"],
+        shifts: [shift("Ann", "00:00", "08:00"), shift("Bob", "08:00", "20:00")],
+      },
+      Role {
+        name: "Site manager",
+        number: "499",
+        qualified: ["Cy", "Di"],
+        shifts: [shift("Cy", "00:00", "23:59")],
+      },
+    ],
+  }
+}
+
+fn site_with_ann_all_day() -> Roster {
+  var roster = site()
+  roster.roles[0].shifts = [shift("Ann", "00:00", "20:00")]
+  roster
+}
+
+fn start_worker() -> HostProcess { start_command("run roster.json state") }
+
+fn skip_to(clock: Str) { move_clock(at(clock) - Clock.now()) }
+
+fn edit_roster(change: fn(edit Roster)) {
+  var changed = copy Peers.roster
+  change(edit changed)
+  write_file("roster.json", json.encode(changed))
+  Peers.roster = changed
+}
+
+fn soon_rings(number: Text, line: Text) -> Bool {
+  becomes_true(20s, () => Peers.forwards.get(number) == line)
+}
+
+// Starts the worker at this time, and has Ann and Cy accept their shifts but nothing after that.
+fn on_site(clock: Str, sample: Roster, scene: fn(HostProcess)) {
+  Peers.roster = sample
+  scenarios.run(
+    main.main,
+    autostart: false,
+    settings: ["PHONES_URL={peer_address("phones")}", "PHONES_TOKEN=secret"],
+    files: [("roster.json", json.encode(sample))],
+    () => {
+      skip_to(clock)
+      Peers.accepting = ["201", "203"]
+      worker = start_worker()
+      expect soon_rings("400", "201") and soon_rings("499", "203")
+      Peers.accepting = []
+      scene(worker)
+    },
+  )
+}
+
+// Waits, and returns the alerts and clearings that have been shown since the last call.
+fn sent_within(time: Duration) -> List<Text> {
+  wait(time)
+  sent = Peers.alerts.sorted()
+  Peers.alerts.clear()
+  sent
+}
+
+fn is_asked(handset: Text) -> Bool { becomes_true(10s, () => Peers.question_on(handset) != "") }
+
+const nobody = "nobody has Porter (400)."
+const unanswered = "Bob hasn't answered for Porter (400) from Thu 08:00."
+const lost = "Ann's handset (201) is lost."
+
+test "a handover that's ignored is alerted, and then so is the role that it leaves with nobody" {
+  on_site("07:55", site(), worker => {
+    expect sent_within(2m).is_empty()
+    skip_to("08:00")
+    expect sent_within(59s).is_empty() and sent_within(7s) == ["203: Alert: {unanswered}"]
+    skip_to("08:10")
+    expect sent_within(59s).is_empty() and sent_within(7s) == ["203: Alert: {nobody}"]
+
+    skip_to("08:15")
+    Peers.answer("202", "accepted")
+    expect sent_within(10s) == ["203: Cleared: {unanswered}", "203: Cleared: {nobody}"]
+    expect Peers.forwards["400"] == "202" and sent_within(2m).is_empty()
+    for words in [unanswered, nobody] {
+      expect worker.stderr().count("Alert: {words}") == 1
+      expect worker.stderr().count("Cleared: {words}") == 1
+    }
+  })
+}
+
+test "a handover that's accepted half a minute late isn't alerted" {
+  on_site("07:59", site(), _ => {
+    wait(at("08:00") + 30s - Clock.now())
+    Peers.answer("202", "accepted")
+    expect sent_within(2m).is_empty() and Peers.forwards["400"] == "202"
+  })
+}
+
+test "without a coordinator, nothing is alerted, logged or saved" {
+  on_site("07:55", Roster { ..site(), coordinator: none }, worker => {
+    expect is_asked("202")
+    Peers.answer("202", "declined")
+    Peers.switch_off("201")
+    expect sent_within(2m).is_empty() and Peers.prompts.is_empty()
+    expect not worker.stderr().contains("Alert") and read_file("state/alerts.json") is none
+  })
+}
+
+fn lose_anns_handset() {
+  Peers.switch_off("201")
+  expect soon_rings("400", "100") and sent_within(55s).is_empty()
+  expect sent_within(10s) == ["203: Alert: {lost}", "203: Alert: {nobody}"]
+}
+
+fn send_cy_on_a_break() {
+  edit_roster(roster => roster.staff[2].breaks = [period("00:00", "23:00")])
+}
+
+test "alerts follow the coordinator, outlast a restart, and are cleared for all who had them" {
+  on_site("10:00", site_with_ann_all_day(), worker => {
+    lose_anns_handset()
+    send_cy_on_a_break()
+    expect sent_within(8s) == ["204: Alert: {lost}", "204: Alert: {nobody}"]
+
+    worker.signal(each(:term, :kill))
+    wait(1s)
+    restarted = start_worker()
+    expect sent_within(2m).all(message => message.contains("Alert"))
+
+    restarted.signal(each(:term, :kill))
+    Peers.reachable.push("201")
+    wait(1s)
+    _ = start_worker()
+    expect sent_within(2m) == [
+      "203: Cleared: {lost}",
+      "203: Cleared: {nobody}",
+      "204: Cleared: {lost}",
+      "204: Cleared: {nobody}",
+    ]
+
+    expect Peers.forwards["400"] == "201"
+  })
+}
+
+test "the switchboard gets the alerts while nobody has the coordinator's role" {
+  on_site("10:00", site_with_ann_all_day(), _ => {
+    Peers.switch_off("204")
+    lose_anns_handset()
+    send_cy_on_a_break()
+    expect sent_within(8s) == ["100: Alert: {lost}", "100: Alert: {nobody}"]
+    expect sent_within(50s).is_empty()
+    expect sent_within(10s) == ["100: Alert: nobody has Site manager (499)."]
+  })
+}
+
+test "a role with no shift is no trouble, and a roster that can't be used is" {
+  on_site("19:59", site_with_ann_all_day(), _ => {
+    expect sent_within(3m).is_empty() and Peers.forwards["400"] == "100"
+    skip_to("21:00")
+    if each(true, false) {
+      write_file("roster.json", "half a roster")
+    } else {
+      set_disk_fault(:stalled("roster.json"))
+    }
+
+    expect sent_within(59s).is_empty()
+    expect sent_within(12s) == ["203: Alert: the roster can't be used."]
+    set_disk_fault(:ok)
+    edit_roster(_ => {})
+    expect sent_within(35s) == ["203: Cleared: the roster can't be used."]
+  })
+}
+
+test "a swap that's waiting for room is alerted" {
+  var roster = site_with_ann_all_day()
+  roster.roles[0].qualified.push("Cy")
+  roster.roles[0].swaps = [Swap { id: "1", person: "Cy", start: at("08:00"), end: at("12:00") }]
+  on_site("07:55", roster, _ => {
+    words = "Cy has no room for Porter (400) from Thu 08:00."
+    skip_to("08:00")
+    expect sent_within(59s).is_empty() and sent_within(7s) == ["203: Alert: {words}"]
+    edit_roster(changed => changed.staff[2].max_roles = 2)
+    expect sent_within(8s) == ["203: Cleared: {words}"] and Peers.forwards["400"] == "203"
+  })
+}
+
+test "nothing is cleared while the phone system can't be read, even after a restart" {
+  on_site("10:00", site_with_ann_all_day(), _ => {
+    lose_anns_handset()
+    path = each("/forwards", "/handsets")
+    set_peer_behavior("phones", Behavior { path, response: :status(500) })
+    if each(false, true) {
+      power_loss()
+      _ = start_worker()
+    }
+
+    expect sent_within(2m).is_empty()
+    set_peer("phones", :ok)
+    expect sent_within(20s).all(message => message.contains("Alert"))
+  })
+}
+
+test "a restart doesn't clear a question that followed its person to a new handset meanwhile" {
+  on_site("07:59", site(), worker => {
+    expect sent_within(130s) == ["203: Alert: {unanswered}"]
+    worker.signal(:kill)
+    edit_roster(roster => roster.staff[1].handset = "205")
+    _ = start_worker()
+    expect sent_within(20s) == ["203: Alert: {unanswered}"]
+  })
+}
+
+test "an alert that fails is tried again while it's true, and delays no change" {
+  on_site("10:00", site_with_ann_all_day(), _ => {
+    set_peer_behavior("phones", Behavior {
+      path: "/messages",
+      response: each(:stall, :status(503)),
+    })
+
+    Peers.switch_off("201")
+    expect sent_within(90s).is_empty()
+    edit_roster(roster => roster.staff[1].standby = [period("00:00", "20:00")])
+    expect becomes_true(4100ms, () => Peers.forwards["400"] == "202")
+
+    wait(10s)
+    set_peer("phones", :ok)
+    expect sent_within(20s) == ["203: Alert: {lost}", "203: Cleared: {nobody}"]
+  })
+}
+
+test "an alert that's shown after its clearing isn't left as the last word" {
+  on_site("10:00", site_with_ann_all_day(), worker => {
+    Peers.switch_off("201")
+    wait(60s)
+    set_peer_behavior("phones", Behavior { path: "/messages", response: :late(40s) })
+    wait(15s)
+    is_restarted = each(false, true)
+    if is_restarted { worker.signal(:kill) }
+    set_peer("phones", :ok)
+    Peers.reachable.push("201")
+    if is_restarted { _ = start_worker() }
+
+    wait(45s)
+    expect Peers.open_alerts("203") == [lost, nobody]
+    wait(25s)
+    expect Peers.open_alerts("203").is_empty()
+  })
+}
+
+test "a disk that fails or hangs stops no alert" {
+  on_site("10:00", site_with_ann_all_day(), _ => {
+    set_disk_fault(each(:full, :stalled("state")))
+    lose_anns_handset()
+    Peers.reachable.push("201")
+    expect sent_within(20s) == ["203: Cleared: {lost}", "203: Cleared: {nobody}"]
+  })
+}
+
+test "whatever fails as the coordinator changes and a trouble ends, the last words come true" {
+  set_time_limit(120s)
+  on_site("10:00", site_with_ann_all_day(), worker => {
+    lose_anns_handset()
+    send_cy_on_a_break()
+    edit_roster(roster => roster.staff[1].standby = [period("00:00", "20:00")])
+    simulate(() => wait(6s))
+    if worker.exit_code() is not none { _ = start_worker() }
+
+    wait(80s)
+    expect Peers.open_alerts("204") == [lost]
+    expect Peers.alerts.has("203: Cleared: {nobody}") and not Peers.open_alerts("203").has(nobody)
+  })
+}

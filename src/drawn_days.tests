@@ -5,7 +5,7 @@ import zone { Zone }
 import ./drawn { pick, tick }
 import ./forwarding { Table, Tries }
 import ./handovers { Handovers, Reply, Turn }
-import ./model { Answer, Model }
+import ./model { Answer, Model, Stint }
 import ./placements { Placements }
 import ./plan { Situation, Target }
 import ./roster { Roster, Swap }
@@ -19,7 +19,8 @@ type Day {
   table: Table = Table { revision: 0, forwards: Map() },
   placements: Placements = Placements {},
   targets: List<Target> = [],
-  ids: List<Text> = [],  // The real id of each question, by its serial number in the model.
+  ids: List<Text> = [],        // The real id of each question, by its serial number in the model.
+  offer_ids: List<Text> = [],  // The same for each offer.
   ids_used: Int = 0,
 }
 
@@ -45,7 +46,10 @@ fn Day.let_something_happen(edit self, edit rng: Rng, edit answers: List<Answer>
 }
 
 fn Day.settle(edit self, replies: [Reply]) {
-  var handovers = @handovers.settled(@model.roster, replies, @model.now), ids_used = @ids_used
+  var ids_used = @ids_used
+  var handovers = @handovers.settled(@model.roster, replies, @model.now)
+    .reconsidered(@model.roster, replies, @model.now)
+
   handovers.ask_what_is_due(@model.roster, @model.now, () => {
     ids_used += 1
     "{ids_used}"
@@ -54,29 +58,33 @@ fn Day.settle(edit self, replies: [Reply]) {
   (@handovers, @ids_used) = (handovers, ids_used)
 }
 
-fn Day.compare_questions(edit self, answers: [Answer]) {
-  replies = answers.filter_map(answer => {
+fn is_same(turn: Turn, stint: Stint) -> Bool {
+  turn.role == stint.role
+    and turn.start == stint.start
+    and turn.swap == stint.swap
+    and turn.person == stint.person
+}
+
+fn replies_for(answers: [Answer], ids: [Text]) -> List<Reply> {
+  answers.filter_map(answer => {
     Reply {
-      id: try @ids.get(answer.serial),
+      id: try ids.get(answer.serial),
       answer: if answer.is_yes { :accepted } else { :declined },
     }
   })
+}
 
+fn Day.compare_questions(edit self, answers: [Answer], to_offers: [Answer] = []) {
   // An answer can make another question needless, and that's withdrawn in the next round.
-  @settle(replies)
+  @settle(replies_for(answers, @ids) + replies_for(to_offers, @offer_ids))
   @settle([])
-  @model.hear(answers)
+  @model.hear(answers, to_offers)
 
   open = @handovers.unanswered()
   expect open.size == @model.questions.size
   for question in @model.questions {
-    stint = question.stint
-    ask = open.first_where(ask => {
-      ask.turn.role == stint.role
-        and ask.turn.start == stint.start
-        and ask.turn.swap == stint.swap
-        and ask.turn.person == stint.person
-    }) else panic("the model asks {question}")
+    ask = open.first_where(ask => is_same(ask.turn, question.stint))
+      else panic("the model asks {question}")
 
     expect ask.handset == question.handset
     if question.serial == @ids.size {
@@ -131,6 +139,33 @@ fn Day.compare_forwarding(edit self) {
   }
 
   @compare_troubles()
+  @compare_offers()
+}
+
+fn Day.compare_offers(edit self) {
+  var ids_used = @ids_used
+  if troubles.coordinator(@model.roster, @table.forwards) is some(handset) {
+    @handovers.offer_to(handset, @model.roster, @model.now, () => {
+      ids_used += 1
+      "{ids_used}"
+    })
+  }
+
+  @ids_used = ids_used
+  @model.make_offers()
+  open = @handovers.open_offers()
+  expect open.size == @model.offers.size
+  for expected in @model.offers {
+    (offer, _) = open.first_where(((_, turn)) => is_same(turn, expected.stint))
+      else panic("the model offers {expected}")
+
+    if expected.serial == @offer_ids.size {
+      expect not @offer_ids.has(offer.id)
+      @offer_ids.push(offer.id)
+    }
+
+    expect offer.id == @offer_ids[expected.serial] and offer.handset == expected.handset
+  }
 }
 
 fn Day.compare_troubles(self) {
@@ -155,7 +190,10 @@ fn Day.new(edit rng: Rng) -> Day {
 fn Day.take_step(edit self, edit rng: Rng) {
   var answers = List<Answer>()
   for _ in 0..=rng.below(3) { @let_something_happen(edit rng, edit answers) }
-  @compare_questions(answers)
+
+  // This offer may have been answered, moved or withdrawn.
+  to_offer = Answer { serial: @offer_ids.size - 1 - rng.below(4), is_yes: rng.below(3) > 0 }
+  @compare_questions(answers, if rng.below(3) == 0 { [to_offer] } else { [] })
 }
 
 fn compare_a_day(edit rng: Rng) {

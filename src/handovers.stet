@@ -14,7 +14,17 @@ pub type Answer = pending | accepted | declined
 
 // An id is never used again, so an answer to a question that was withdrawn matches nothing, even if
 // the same turn is back on the roster.
-pub data Ask { id: Text, turn: Turn, handset: Text, answer: Answer = :pending }
+pub data Ask {
+  id: Text,
+  turn: Turn,
+  handset: Text,
+  answer: Answer = :pending,
+  offer: Offer? = none,
+}
+
+// A prompt that lets the coordinator have a declined question asked again. It gets a new id when it
+// moves, so that an answer on the old handset matches nothing.
+pub data Offer { id: Text, handset: Text, is_declined: Bool = false }
 
 pub data Reply { id: Text, answer: Answer }
 
@@ -544,5 +554,55 @@ pub fn Handovers.overdue(self, roster: Roster, now: Moment) -> List<Turn> {
     turn.start <= now
       and not @asks.any(ask => ask.turn == turn and ask.answer is not :pending)
       and roster.person(turn.person) is not none
+  })
+}
+
+// ## Asking again
+
+// Returns none if the coordinator wants it asked again. `may_ask_again` says whether its offer
+// still stands.
+fn Ask.after_offer(self, may_ask_again: Bool, replies: [Reply]) -> Ask? {
+  offer = @offer else return self
+  if offer.is_declined { return self }
+  if not may_ask_again { return Ask { ..self, offer: none } }
+  match replies.first_where(reply => reply.id == offer.id)?.answer else :pending {
+    :pending => self
+    :accepted => none
+    :declined => Ask { ..self, offer: Offer { ..offer, is_declined: true } }
+  }
+}
+
+// Withdraws the offers that no longer stand, and takes in the answers to the rest. Accepting one
+// only forgets the decline, so that its turn is due to be asked about like any other.
+pub fn Handovers.reconsidered(self, roster: Roster, replies: [Reply], now: Moment) -> Handovers {
+  declines = @declines(roster, now)
+  asks = @asks.filter_map(ask => {
+    ask.after_offer(roster.coordinator is not none and declines.has(ask), replies)
+  })
+
+  Handovers { ..self, asks }
+}
+
+// Makes an offer about each decline, or moves it to this handset if it's unanswered.
+pub fn Handovers.offer_to(
+  edit self,
+  handset: Text,
+  roster: Roster,
+  now: Moment,
+  new_id: fn() -> Text,
+) {
+  declines = @declines(roster, now)
+  for edit ask in @asks {
+    if not declines.has(ask) { continue }
+    if ask.offer is some(offer) and (offer.is_declined or offer.handset == handset) { continue }
+    ask.offer = Offer { id: new_id(), handset }
+  }
+}
+
+// Returns each unanswered offer, with the turn that was declined.
+pub fn Handovers.open_offers(self) -> List<(Offer, Turn)> {
+  @asks.filter_map(ask => {
+    offer = try ask.offer
+    if offer.is_declined { none } else { (offer, ask.turn) }
   })
 }

@@ -11,7 +11,8 @@ fn desk_with(swaps: [Swap]) -> Desk {
 }
 
 fn Desk.update(edit self, clock: Str, replies: [Reply] = []) {
-  var handovers = @handovers.settled(@roster, replies, at(clock)), ids_used = @ids_used
+  settled = @handovers.settled(@roster, replies, at(clock))
+  var handovers = settled.reconsidered(@roster, replies, at(clock)), ids_used = @ids_used
   handovers.ask_what_is_due(@roster, at(clock), () => {
     ids_used += 1
     "{ids_used}"
@@ -181,4 +182,39 @@ test "a question is still overdue between leaving one handset and reaching the n
   moving = desk.handovers.settled(desk.roster, [], at("08:05"))
   expect moving.asks.is_empty()
   expect moving.overdue(desk.roster, at("08:05")).map(turn => turn.person) == ["Ann"]
+}
+
+// Ann is on duty, Cy has declined this swap, and the coordinator has been offered to ask him again.
+fn desk_with_offer(swap: Swap) -> Desk {
+  var desk = desk_with([swap])
+  desk.roster.coordinator = "Porter"
+  desk.answer("Ann", "08:00")
+  desk.answer("Cy", "09:00", :declined)
+  desk.handovers.offer_to("201", desk.roster, at("09:00"), () => "offer")
+  desk
+}
+
+const yes_to_offer = Reply { id: "offer", answer: :accepted }
+
+test "accepting an offer only asks again, and the old question can't answer for the new one" {
+  var desk = desk_with_offer(swap_to("Cy", "09:00", "10:00"))
+  old_ids = desk.handovers.asks.map(ask => ask.id)
+  desk.update("09:01", [yes_to_offer])
+  desk.update("09:01", old_ids.map(id => Reply { id, answer: :accepted }) + [yes_to_offer])
+  expect desk.on_duty_at("09:01") == "Ann" and desk.asked_at("09:01") == "Cy"
+  desk.answer("Cy", "09:02")
+  expect desk.on_duty_at("09:02") == "Cy"
+}
+
+test "an offer that was declined, moved or withdrawn asks nobody again" {
+  var desk = desk_with_offer(swap_to("Cy", "09:00", "10:00"))
+  match each(0..4) {
+    0 => desk.update("09:00", [Reply { id: "offer", answer: :declined }])
+    1 => desk.handovers.offer_to("202", desk.roster, at("09:00"), () => "moved")
+    2 => desk.roster.roles[0].swaps[0].canceled = true
+    else => desk.roster.coordinator = none
+  }
+
+  desk.update("09:01", [yes_to_offer])
+  expect desk.on_duty_at("09:01") == "Ann" and desk.asked_at("09:01") == ""
 }

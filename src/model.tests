@@ -12,6 +12,10 @@ pub data Question { serial: Int, stint: Stint, handset: Text }
 
 pub data Answer { serial: Int, is_yes: Bool }
 
+// The coordinator's prompt to ask again about this stint. Its serial is counted apart from those of
+// the other questions.
+pub data Offer { serial: Int, stint: Stint, handset: Text }
+
 // Where a number should go, and why.
 pub data Place { line: Text, why: Text }
 
@@ -25,6 +29,9 @@ pub type Model {
   pub questions: List<Question> = [],
   pub questions_asked: Int = 0,
   pub answers: Map<Stint, Bool> = Map(),
+  pub offers: List<Offer> = [],
+  pub offers_made: Int = 0,
+  pub left_standing: List<Stint> = [],  // The coordinator has said not to ask these again.
   pub runs: List<Run> = [],
   pub places: Map<Text, Place> = Map(),
   // How every line should be forwarded, after the last move.
@@ -217,8 +224,32 @@ pub fn Model.standing_questions(self) -> List<Question> {
   })
 }
 
-// Takes in these answers, which may be to any question that was ever asked, and asks what's due.
-pub fn Model.hear(edit self, answers: [Answer]) {
+fn Model.hear_coordinator(edit self, answers: [Answer]) {
+  declined = @declined()
+  @offers = @offers.filter(offer => @roster.coordinator is not none and declined.has(offer.stint))
+  for offer in copy @offers {
+    answer = answers.first_where(answer => answer.serial == offer.serial) else continue
+    @offers.retain(other => other != offer)
+    if answer.is_yes { @answers.swap_remove(offer.stint) } else { @left_standing.push(offer.stint) }
+  }
+
+  @left_standing = @left_standing.filter(stint => @answers.has(stint))
+}
+
+// Call this once the numbers have moved.
+pub fn Model.make_offers(edit self) {
+  handset = @coordinator() else return
+  @offers.retain(offer => offer.handset == handset)
+  for stint in @declined() {
+    if @left_standing.has(stint) or @offers.any(offer => offer.stint == stint) { continue }
+    @offers.push(Offer { serial: @offers_made, stint, handset })
+    @offers_made += 1
+  }
+}
+
+// Takes in these answers, which may be to any question or offer that there ever was, and asks
+// what's due.
+pub fn Model.hear(edit self, answers: [Answer], to_offers: [Answer] = []) {
   @follow_roster()
   for question in @standing_questions() {
     answer = answers.first_where(answer => answer.serial == question.serial) else continue
@@ -230,6 +261,7 @@ pub fn Model.hear(edit self, answers: [Answer]) {
   }))
 
   @begin_swaps()
+  @hear_coordinator(to_offers)
   @questions = @standing_questions()
   for stint in @unanswered() {
     if @questions.any(question => question.stint == stint) { continue }

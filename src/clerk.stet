@@ -8,8 +8,10 @@ import ./board { Answers, Board, Desk }
 import ./disk { Rereader }
 import ./handovers { Ask, Handovers, Reply }
 import ./memo
+import ./prompter
 import ./roster { Roster }
 import ./rounds { Warnings }
+import ./troubles
 
 pub type Clerk {
   roster_file: Rereader,
@@ -26,7 +28,10 @@ pub fn Clerk.open(take roster_path: Path, saved: Handovers, replies: [Reply]) ->
   current = Frozen.of(roster.parse(source, now))
 
   // The roster may have changed while the worker was stopped.
-  handovers = saved.after_stop(now).settled(current.value, replies, now)
+  handovers = saved.after_stop(now)
+    .settled(current.value, replies, now)
+    .reconsidered(current.value, replies, now)
+
   Clerk { roster_file: Rereader.new(roster_path), source, current, handovers }
 }
 
@@ -61,6 +66,7 @@ fn Clerk.catch_up(edit self, edit warnings: Warnings) {
   // the cancellation in it.
   claim before Board.replies() { Rereader.read never called }
   claim before Handovers.settled(_, _, _, _) { Rereader.read called }
+  claim before Handovers.reconsidered(_, _, _, _) { Rereader.read called }
 
   var replies = Board.replies()
   @is_roster_broken = false
@@ -70,14 +76,25 @@ fn Clerk.catch_up(edit self, edit warnings: Warnings) {
 
     // The broken file may cancel a swap, so those answers wait until it's mended.
     swaps = @handovers.asks.filter(ask => ask.turn.swap is not none)
-    replies.retain(reply => not swaps.any(ask => ask.id == reply.id))
+    replies.retain(reply => {
+      not swaps.any(ask => {
+        ask.id == reply.id or (ask.offer?.id == reply.id and reply.answer is :accepted)
+      })
+    })
   }
 
   now = Clock.now()
-  var handovers = @handovers.settled(@current.value, replies, now)
-  handovers.ask_what_is_due(@current.value, now, () => "{uuid.v4(Random.bytes(16))}")
+  var handovers =
+    @handovers.settled(@current.value, replies, now).reconsidered(@current.value, replies, now)
+
+  handovers.ask_what_is_due(@current.value, now, new_id)
+  if Board.reading() is some(reading)
+      and troubles.coordinator(@current.value, reading.table.forwards) is some(handset) {
+    handovers.offer_to(handset, @current.value, now, () => "{prompter.offer_prefix}{new_id()}")
+  }
+
   for ask in handovers.asks {
-    if not @handovers.asks.has(ask) { log(ask) }
+    if not @handovers.asks.any(was => was.id == ask.id and was.answer == ask.answer) { log(ask) }
   }
 
   for role in @current.roles {
@@ -97,6 +114,8 @@ fn Clerk.reload_roster(edit self) {
   @source = source
   Log.line("the roster has changed")
 }
+
+fn new_id() -> Text { "{uuid.v4(Random.bytes(16))}" }
 
 fn log(ask: Ask) {
   Log.line("handover of {ask.turn.role} to {ask.turn.person} at {ask.turn.start}: {ask.answer}")

@@ -304,3 +304,160 @@ test "whatever fails as the coordinator changes and a trouble ends, the last wor
     expect Peers.alerts.has("203: Cleared: {nobody}") and not Peers.open_alerts("203").has(nobody)
   })
 }
+
+const declined = "Bob declined Porter (400) from Thu 08:00."
+const offer = "Ask Bob again to take Porter (400) from Thu 08:00?"
+
+fn bob_declines() {
+  expect is_asked("202")
+  Peers.answer("202", "declined")
+  expect sent_within(7s) == ["203: Alert: {declined}"]
+  expect Peers.question_on("203") == offer and Peers.question_on("202") == ""
+}
+
+fn site_with_swap() -> Roster {
+  var roster = site_with_ann_all_day()
+  roster.roles[0].swaps = [Swap { id: "1", person: "Bob", start: at("08:00"), end: at("12:00") }]
+  roster
+}
+
+test "a decline is alerted at once, and the coordinator can have it asked again" {
+  on_site("07:52", each(site(), site_with_swap()), worker => {
+    for _ in 0..2 {
+      bob_declines()
+      Peers.answer("203", "accepted")
+      expect sent_within(7s) == ["203: Cleared: {declined}"]
+      expect Peers.prompts.size == 1 and Peers.question_on("202").starts_with("Take Porter (400)")
+    }
+
+    Peers.answer("202", "accepted")
+    expect sent_within(10s).is_empty() and Peers.forwards["400"] == "201"
+    skip_to("08:00")
+    expect soon_rings("400", "202") and sent_within(2m).is_empty() and Peers.prompts.is_empty()
+    expect worker.stderr().count(": declined") == 2 and not worker.stderr().contains("warning")
+  })
+}
+
+test "if a swap is canceled just before the coordinator accepts, nobody is asked again" {
+  on_site("07:52", site_with_swap(), worker => {
+    bob_declines()
+    shown = Peers.prompts_shown
+    is_stopped = each(false, true)
+    if is_stopped { worker.signal(:kill) }
+    simulate(only: [], () => {
+      wait(each(0ms, 500ms, 1500ms))
+      edit_roster(roster => roster.roles[0].swaps[0].canceled = true)
+      Peers.answer("203", "accepted")
+      if is_stopped { _ = start_worker() }
+      wait(10s)
+    })
+
+    expect sent_within(10s) == ["203: Cleared: {declined}"] and Peers.prompts.is_empty()
+    expect Peers.prompts_shown == shown
+    skip_to("08:00")
+    expect sent_within(2m).is_empty() and Peers.forwards["400"] == "201"
+  })
+}
+
+test "asking again about a swap waits while the roster is broken" {
+  on_site("07:52", site_with_swap(), _ => {
+    bob_declines()
+    write_file("roster.json", "half a roster")
+    Peers.answer("203", "accepted")
+    expect sent_within(20s).is_empty() and Peers.question_on("202") == ""
+
+    is_canceled = each(false, true)
+    edit_roster(roster => roster.roles[0].swaps[0].canceled = is_canceled)
+    expect sent_within(7s) == ["203: Cleared: {declined}"]
+    expect (Peers.question_on("202") == "") == is_canceled
+  })
+}
+
+test "an offer that's declined isn't made again, and the alert stands until the shift ends" {
+  on_site("07:52", site(), _ => {
+    bob_declines()
+    if each(false, true) { set_disk_fault(:full) }
+    Peers.answer("203", "declined")
+    expect sent_within(10s).is_empty()
+    send_cy_on_a_break()
+    expect sent_within(10s) == ["204: Alert: {declined}"] and Peers.question_on("204") == ""
+
+    power_loss()
+    set_disk_fault(:ok)
+    _ = start_worker()
+    wait(20s)
+    expect Peers.prompts.is_empty()
+    expect Peers.open_alerts("203") == [declined] and Peers.open_alerts("204") == [declined]
+
+    Peers.alerts.clear()
+    skip_to("20:00")
+    expect sent_within(5s) == ["203: Cleared: {declined}", "204: Cleared: {declined}"]
+  })
+}
+
+test "an offer moves with the coordinator, and the one that's left behind can't be answered" {
+  on_site("07:52", site(), _ => {
+    bob_declines()
+    before = copy Peers.prompts
+    send_cy_on_a_break()
+    expect sent_within(10s) == ["204: Alert: {declined}"]
+    expect Peers.prompts.size == 1 and Peers.question_on("204") == offer
+
+    for id, prompt in before { Peers.prompts[id] = prompt }
+    Peers.answer("203", each("accepted", "declined"))
+    expect sent_within(10s).is_empty()
+    expect Peers.prompts.size == 1 and Peers.question_on("204") == offer
+
+    Peers.answer("204", "accepted")
+    expect sent_within(7s) == ["203: Cleared: {declined}", "204: Cleared: {declined}"]
+    expect Peers.question_on("202") != ""
+  })
+}
+
+test "an offer outlasts a restart, and an answer that comes during one counts" {
+  on_site("07:52", site(), _ => {
+    bob_declines()
+    ids = Peers.prompts.keys()
+    power_loss()
+    _ = start_worker()
+    expect sent_within(10s) == ["203: Alert: {declined}"] and Peers.prompts.keys() == ids
+
+    power_loss()
+    Peers.answer("203", "accepted")
+    _ = start_worker()
+    expect sent_within(10s) == ["203: Cleared: {declined}"] and Peers.question_on("202") != ""
+  })
+}
+
+test "an offer that hangs doesn't hold up the answer to a handover" {
+  on_site("08:00", site_with_swap(), _ => {
+    Peers.slow_handset = "203"
+    expect is_asked("202")
+    Peers.answer("202", "declined")
+    wait(10s + 1s * each(0..7))
+
+    Peers.accepting = ["202"]
+    edit_roster(roster => roster.roles[0].shifts[0].person = "Bob")
+    expect becomes_true(4100ms, () => Peers.prompts.size == 1)
+    expect becomes_true(6100ms, () => Peers.forwards["400"] == "202")
+  })
+}
+
+test "whatever fails as the coordinator accepts an offer, Bob is only on duty by his own answer" {
+  set_time_limit(120s)
+  on_site("08:00", site_with_swap(), worker => {
+    bob_declines()
+    Peers.answer("203", "accepted")
+    simulate(() => wait(6s))
+    if worker.exit_code() is not none { _ = start_worker() }
+
+    // If the disk failed before a crash, the coordinator's answer was lost and is asked for again.
+    wait(20s)
+    if Peers.question_on("203") == offer { Peers.answer("203", "accepted") }
+    wait(20s)
+    expect Peers.prompts.size == 1 and not Peers.changes.has("400>202")
+    Peers.answer("202", "accepted")
+    wait(80s)
+    expect Peers.forwards["400"] == "202" and Peers.open_alerts("203").is_empty()
+  })
+}

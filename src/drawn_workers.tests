@@ -1,5 +1,5 @@
 // Runs the real main through drawn days, and compares what people see with the model: the prompts,
-// the forwarding, the messages and the timeline.
+// the forwarding, the messages, the alerts and the timeline.
 import json
 import random { Rng }
 import server/scenarios {
@@ -10,7 +10,7 @@ import time
 import ./drawn { pick, tick }
 import ./fake_phones { FakePhones }
 import ./main
-import ./model { Answer, Model, Question }
+import ./model { Answer, Model, Offer, Question }
 
 with scenarios
 with Peers = FakePhones {}
@@ -22,6 +22,7 @@ type Day {
   model: Model,
   worker: HostProcess,
   answers: List<Answer> = [],  // The model hasn't heard these yet.
+  to_offers: List<Answer> = [],
   samples: List<Sample> = [],
   stopped_at: Moment = Moment.epoch(),
 }
@@ -45,6 +46,23 @@ fn Day.answer(edit self, question: Question, is_yes: Bool) {
   }
 
   @answers.push(Answer { serial: question.serial, is_yes })
+}
+
+fn shows_offer(offer: Offer, handset: Text, text: Text) -> Bool {
+  stint = offer.stint
+  handset == offer.handset
+    and text.starts_with("Ask {stint.person} again to take {stint.role} (")
+    and text.ends_with(") from Mon {time.format(stint.start)[11..16]}?")
+}
+
+fn Day.answer_offer(edit self, offer: Offer, is_yes: Bool) {
+  for id, prompt in copy Peers.prompts {
+    if prompt.answer == "pending" and shows_offer(offer, prompt.handset, prompt.text) {
+      Peers.prompts[id].answer = if is_yes { "accepted" } else { "declined" }
+    }
+  }
+
+  @to_offers.push(Answer { serial: offer.serial, is_yes })
 }
 
 // A swap that's canceled ends when the worker sees that, and a prompt then shows the minute. So
@@ -89,8 +107,14 @@ fn garble_pending_prompts(edit rng: Rng) {
 fn Day.let_something_happen(edit self, edit rng: Rng) {
   any_line = pick(edit rng, drawn.handsets + drawn.numbers + ["100", "555"])
   match rng.below(12) {
-    0..=2 => for question in copy @model.questions {
-      if rng.below(3) > 0 { @answer(question, is_yes: rng.below(5) > 0) }
+    0..=2 => {
+      for question in copy @model.questions {
+        if rng.below(3) > 0 { @answer(question, is_yes: rng.below(5) > 0) }
+      }
+
+      for offer in copy @model.offers {
+        if rng.below(3) > 0 { @answer_offer(offer, is_yes: rng.below(3) > 0) }
+      }
     }
     3..=6 => @edit_roster(edit rng)
     7 | 8 => @skip_ahead()
@@ -169,6 +193,11 @@ fn Day.take_step(edit self, edit rng: Rng) {
     }
     3 => @carry_on_with_bad_disk(edit rng)
     4 => @restart_with_messages_on_their_way(edit rng)
+    5 | 6 => {
+      wait(60s)
+      @compare_alerts(has_minute_passed: true)
+      @let_something_happen(edit rng)
+    }
     else => @let_something_happen(edit rng)
   }
 }
@@ -206,10 +235,24 @@ fn Day.compare_messages(self) {
   }
 }
 
+// Until a minute has passed, the coordinator need only have heard of the declines.
+fn Day.compare_alerts(self, has_minute_passed: Bool = false) {
+  troubles = @model.troubles().keys().map(words => "{words}.")
+  for handset in drawn.handsets + ["100"] {
+    expect Peers.open_alerts(handset).all(words => troubles.has(words))
+  }
+
+  told = Peers.open_alerts(@model.coordinator() else return)
+  for words in troubles {
+    if has_minute_passed or words.contains(" declined ") { expect told.has(words) }
+  }
+}
+
 // Has the model and the worker both act on the last step.
 fn Day.catch_up(edit self) {
-  @model.hear(replace(edit @answers, []))
+  @model.hear(replace(edit @answers, []), replace(edit @to_offers, []))
   @model.move_numbers(Peers.forwards)
+  @model.make_offers()
   wait(16s)
 }
 
@@ -219,12 +262,17 @@ fn Day.compare(edit self, can_save: Bool = true) {
 
   // An answered prompt stays until its answer has been saved.
   prompts = Peers.prompts.values().filter(prompt => can_save or prompt.answer == "pending")
-  expect prompts.size == @model.questions.size
+  expect prompts.size == @model.questions.size + @model.offers.size
   for question in @model.questions {
     expect prompts.any(prompt => shows(question, prompt.handset, prompt.text))
   }
 
+  for offer in @model.offers {
+    expect prompts.any(prompt => shows_offer(offer, prompt.handset, prompt.text))
+  }
+
   @compare_messages()
+  @compare_alerts()
   holders = Map.of(@model.places.keys(), number => (number, @holder_of(number)))
   @samples.push(Sample { at: Clock.now(), holders })
   wait(3s)

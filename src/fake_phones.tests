@@ -13,11 +13,13 @@ pub shared type FakePhones {
   pub forwards: Map<Text, Text> = Map(),
   pub revision: Int = 0,
   pub prompts: Map<Text, Prompt> = Map(),
+  pub prompts_shown: Int = 0,
   pub accepting: List<Text> = [],  // These handsets accept each prompt as it arrives.
   pub messages: List<Text> = [],
   pub alerts: List<Text> = [],  // These, and their clearings, aren't among the messages.
   pub changes: List<Text> = [],
   pub ignored_number: Text = "",  // Changes to this one are acknowledged, and not made.
+  pub slow_handset: Text = "",    // Prompts to this one hang, and aren't shown.
 
   // For each of these handsets, this JSON is listed in place of "pending", or else no answer is.
   pub odd_answers: Map<Text, Text?> = Map(),
@@ -44,7 +46,9 @@ pub FakePhones is Peers {
       }
       ["PUT", "prompts", id] => {
         handset = request.text_at("handset")
+        if handset == @slow_handset { return FakeResponse { status: 504, delay_ms: 60_000 } }
         answer = if @accepting.has(handset) { "accepted" } else { "pending" }
+        if not @prompts.has(id) { @prompts_shown += 1 }
         _ = @prompts.get_or_insert(id, Prompt { handset, text: request.text_at("text"), answer })
         FakeResponse {}
       }

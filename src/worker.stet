@@ -47,6 +47,7 @@ pub fn run(phones: Phones, roster_path: Path, state: Path) {
       () => clerk.run(),
       () => forwarder.run(phones),
       () => prompter.run(phones, local_zone),
+      () => prompter.run_offers(phones, local_zone),
       () => notifier.run(phones),
       () => alerter.run(phones, local_zone),
       () => poll_handsets(phones),

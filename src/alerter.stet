@@ -12,6 +12,8 @@ import ./troubles { Survey }
 const batch_size = 8
 
 pub fn run(phones: Phones, local_zone: Zone) {
+  claim Phones.forward never called
+
   var state = Alerts.new(Alerted.get(), Clock.monotonic())
   rounds.repeat((edit warnings) => send_alerts(phones, local_zone, edit state, edit warnings))
 }
@@ -19,12 +21,13 @@ pub fn run(phones: Phones, local_zone: Zone) {
 // Tries each notice once. It looks again before each batch, so that a long or slow backlog neither
 // goes out of date nor keeps a new alert waiting.
 fn send_alerts(phones: Phones, local_zone: Zone, edit state: Alerts, edit warnings: Warnings) {
+  // Saving comes first, so that while the disk works a crash can't forget someone who was told.
+  claim before Phones.send_message(_, _, _) { memo.save called }
+
   var tried = Set<Notice>()
   while not tasks.is_canceled() {
     untried = look(local_zone, edit state).filter(notice => not tried.has(notice))
     batch = untried.first_items(batch_size)
-
-    // Saving comes first, so that while the disk works a crash can't forget someone who was told.
     memo.save(Alerted, state.saved(sending: batch))
     if batch.is_empty() { return }
 

@@ -60,6 +60,10 @@ pub fn Alerts.saved(self, sending: [Notice]) -> SavedAlerts {
   SavedAlerts { open: @open.values(), listeners: @seen.keys(), unconfirmed }
 }
 
+spec fn Alerts.has_lasted(self, trouble: Trouble, now: MonotonicTime) -> Bool {
+  trouble.declined is not none or (@since.get(trouble.words) is some(first) and now - first >= 60s)
+}
+
 // Takes in all of the troubles that there are now. Returns a line for the log about each alert that
 // this clears or opens.
 pub fn Alerts.observe(
@@ -68,6 +72,36 @@ pub fn Alerts.observe(
   has_coordinator: Bool,
   now: MonotonicTime,
 ) -> List<Text> {
+  // An alert stays open for just as long as its trouble is there.
+  claim every _, trouble in @open { present.has(trouble) }
+  claim every words, trouble in old @open {
+    if present.has(trouble) { @open.get(words) == trouble }
+  }
+
+  // A decline is alerted at once, and anything else when it has been there for a minute.
+  claim every trouble in present {
+    if has_coordinator and (old self).has_lasted(trouble, now) { @open.has(trouble.words) }
+  }
+
+  claim every words, trouble in @open {
+    (old @open).get(words) == trouble or (has_coordinator and (old self).has_lasted(trouble, now))
+  }
+
+  // A pause starts the minute again.
+  claim every trouble in present {
+    @since.get(trouble.words) == ((old @since).get(trouble.words) else now)
+  }
+
+  claim every words, _ in @since {
+    any trouble in present { trouble.words == words }
+  }
+
+  // Everyone who may have had an alert that has ended is owed its clearing.
+  claim every to, seen in old @seen {
+    has_ended = (old @open).get(to.words) is some(trouble) and not present.has(trouble)
+    @seen.get(to) == if has_ended { :ended_alert } else { seen }
+  }
+
   ended = @open.filter((_, trouble) => not present.has(trouble))
   @open.retain((_, trouble) => present.has(trouble))
   for listener, edit seen in @seen {
@@ -92,20 +126,43 @@ pub fn Alerts.observe(
 // Only what's true now is sent, so an outage leaves no backlog of alerts that are out of date. The
 // coordinator's come first.
 pub fn Alerts.news(self, coordinator: Text?) -> List<Notice> {
-  var notices = List<Notice>()
-  if coordinator is some(handset) {
-    for words, _ in @open {
-      to = Listener { handset, words }
-      if not @seen.has(to) { notices.push(Notice { to, status: :open }) }
+  // An alert is only sent while it's open, and not to someone who's known to have it. A clearing
+  // only goes to someone who may have had the alert, once its trouble has ended.
+  claim every notice in result {
+    seen = @seen.get(notice.to)
+    match notice.status {
+      :open => @open.has(notice.to.words)
+        and coordinator is not none
+        and (seen == :unknown or (seen is none and coordinator == notice.to.handset))
+      :cleared => seen == :ended_alert or (seen == :unknown and not @since.has(notice.to.words))
     }
   }
 
-  for to, seen in @seen {
-    status = @news_for(to.words, seen, coordinator is not none) else continue
-    notices.push(Notice { to, status })
+  // When there's nothing left to send, the coordinator has each open alert, and everyone who may
+  // have had an alert knows if its trouble has gone.
+  claim if result.is_empty() and coordinator is some(handset) {
+    every words, _ in @open { @seen.get(Listener { handset, words }) == :alert }
   }
 
-  notices.sorted_by(notice => coordinator != notice.to.handset)
+  claim every to, seen in @seen {
+    if result.is_empty() {
+      seen is :alert or (seen is :unknown and @since.has(to.words))
+    }
+  }
+
+  updates = @seen.filter_map((to, seen) => {
+    Notice { to, status: try @news_for(to.words, seen, coordinator is not none) }
+  })
+
+  handset = coordinator else return updates
+  (@unheard_by(handset) + updates).sorted_by(notice => notice.to.handset != handset)
+}
+
+fn Alerts.unheard_by(self, handset: Text) -> List<Notice> {
+  @open.filter_map((words, _) => {
+    to = Listener { handset, words }
+    if @seen.has(to) { none } else { Notice { to, status: :open } }
+  })
 }
 
 fn Alerts.news_for(self, words: Text, seen: Seen, has_coordinator: Bool) -> Status? {

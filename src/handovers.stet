@@ -572,9 +572,33 @@ fn Ask.after_offer(self, may_ask_again: Bool, replies: [Reply]) -> Ask? {
   }
 }
 
+spec fn is_same_but_for_offer(first: Ask, second: Ask) -> Bool {
+  first.id == second.id and first.turn == second.turn and first.answer == second.answer
+}
+
 // Withdraws the offers that no longer stand, and takes in the answers to the rest. Accepting one
 // only forgets the decline, so that its turn is due to be asked about like any other.
 pub fn Handovers.reconsidered(self, roster: Roster, replies: [Reply], now: Moment) -> Handovers {
+  // No reply here puts anyone on duty or takes them off, and no swap begins or comes back.
+  claim every turn: Turn { result.is_accepted(turn) == @is_accepted(turn) }
+  claim result.handbacks == @handbacks and result.beginnings == @beginnings
+  claim every ask in result.asks {
+    any earlier in @asks { is_same_but_for_offer(earlier, ask) }
+  }
+
+  // A question is only forgotten if it's a decline whose latest offer has just been accepted.
+  claim every ask in @asks {
+    (any later in result.asks { is_same_but_for_offer(ask, later) })
+      or (ask.answer is :declined
+        and ask.offer is some(offer)
+        and not offer.is_declined
+        and replies.has(Reply { id: offer.id, answer: :accepted }))
+  }
+
+  claim every ask in @asks {
+    if ask.offer is some(offer) and offer.is_declined { result.asks.has(ask) }
+  }
+
   declines = @declines(roster, now)
   asks = @asks.filter_map(ask => {
     ask.after_offer(roster.coordinator is not none and declines.has(ask), replies)
@@ -591,6 +615,12 @@ pub fn Handovers.offer_to(
   now: Moment,
   new_id: fn() -> Text,
 ) {
+  claim @handbacks == old @handbacks and @beginnings == old @beginnings
+  claim @asks.size == (old @asks).size and every index, earlier in old @asks {
+    is_same_but_for_offer(earlier, @asks[index])
+      and if earlier.offer is some(offer) and offer.is_declined { @asks[index] == earlier }
+  }
+
   declines = @declines(roster, now)
   for edit ask in @asks {
     if not declines.has(ask) { continue }

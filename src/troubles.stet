@@ -8,6 +8,15 @@ pub data Trouble { words: Text, declined: Text? = none }
 
 // Returns the line that gets the alerts, or none if the roster names no coordinator.
 pub fn coordinator(roster: Roster, forwards: Map<Text, Text>) -> Text? {
+  claim if roster.coordinator is none { result is none }
+  claim if roster.coordinator is some(name) and roster.role(name) is some(role) {
+    if any person in roster.staff { forwards.get(role.number) == person.handset } {
+      result == forwards.get(role.number)
+    } else {
+      result == roster.switchboard
+    }
+  }
+
   role = try roster.role(try roster.coordinator)
   staff_handset(roster, forwards, role.number) else roster.switchboard
 }

@@ -31,8 +31,8 @@ Handovers
   shifts and running swaps. Cover and overruns use up no room. Swaps that make room for each other
   begin together, and rivals for one place go in the roster's order. Until then the shift stays in
   force as if the swap were unanswered, with a warning. Once begun, it runs whatever room is left.
-- A shift that isn't accepted yet, or starts later, leaves room for a swap. If the swap's person then
-  takes that shift, it comes first, and the swap's number goes to cover or the switchboard.
+- A shift that isn't accepted yet, or starts later, leaves room for a swap. If the swap's person
+  then takes that shift, it comes first, and the swap's number goes to cover or the switchboard.
 - A swap that comes due while the worker is stopped begins at the restart, if it still stands and
   has room. If it's over by then, and would have had room, the role has to be taken back.
 - An answer is forgotten `overrun_minutes` after its shift ends, so extending it later asks again.
@@ -104,7 +104,8 @@ Alerts
   - A question is unanswered, and its start has come. That includes one about a swap whose answer
     is waiting for the roster to be mended.
   - An accepted swap is waiting for room.
-  - Someone is on duty and not on a break, but their handset is lost. Cover and overruns aren't duty.
+  - Someone is on duty and not on a break, but their handset is lost. Cover and overruns don't
+    count as being on duty.
   - The roster file is refused or can't be read. The last good one names the coordinator.
 - A decline is alerted at once. The others are alerted once they've lasted a minute without a pause,
   counted afresh after a restart. An alert that was open before a restart is still open after it.
@@ -121,9 +122,10 @@ Alerts
   alert are still told when that trouble ends.
 
 Asking again
-- A decline also puts a prompt on the coordinator's handset. Accepting it clears the decline and asks
-  that person afresh, and a second decline is a new trouble. Declining it leaves the decline and its
-  alert standing, and it isn't offered again, even to the next coordinator or after a restart.
+- A decline also puts a prompt on the coordinator's handset. Accepting it clears the decline and
+  asks that person afresh, and a second decline is a new trouble. Declining it leaves the decline
+  and its alert standing, and it isn't offered again, even to the next coordinator or after a
+  restart.
 - While it's unanswered it moves with the coordinator, and it's withdrawn when the trouble ends or
   the roster names no coordinator. An answer that the worker only reads after that changes nothing.
 - If it's about a swap, accepting it waits while the roster is broken.

@@ -1,18 +1,23 @@
 # Notes
 
 ## Open questions
-- **Should the worker start on a broken roster, to tell the coordinator?** It won't, as it keeps no
-  copy of the last good one. So if it's restarted then, it exits with an error and alerts nobody.
+- **May a fallback be a staff handset?** The roster is accepted, but that fallback is never used, as
+  forwarding straight to a handset gives its owner the role (rules 2 and 3). The number goes to the
+  switchboard, with a warning.
+- **Should a fallback ring someone who's on a break, or whose handset is lost?** Calls by way of the
+  switchboard may, as they have nowhere else to go. A fallback's have, so rule 5 is kept, and the
+  number goes to the switchboard meanwhile, with a warning.
 
 ## Rules that must always hold
 1. A call to a duty number never goes round in a loop because of a change that the worker made.
 2. Nobody is given more roles at once than they're allowed, even halfway through a handover.
-3. A number goes only to someone who's listed as qualified for it now, or else to the switchboard.
+3. A number goes only to someone who's listed as qualified for it now, or else to its role's
+   fallback or the switchboard.
 4. A shift or a swap takes effect only once it's accepted, and accepting a swap after it was
    canceled changes nothing.
 5. A number doesn't stay with someone who's on a break or whose handset is lost. Unless the phone
-   system refuses the change, it falls to the switchboard only when no qualified person at work has
-   room for it or is covering a less important role.
+   system refuses the change, it falls to its fallback or the switchboard only when no qualified
+   person at work has room for it or is covering a less important role.
 6. The timeline says where the phone system really sent each number, and says so when it doesn't
    know.
 7. Each handset's last message about a duty number comes to agree with whether that number rings it.
@@ -21,6 +26,9 @@
    on a trouble comes to be true, through handovers, outages and restarts.
 10. Nothing that a coordinator answers puts anyone on duty, or revives a canceled swap.
 11. Alerts, even failing ones, never delay or change the forwarding.
+12. A number never stays at its fallback when a shift, a swap, an overrun or qualified cover could
+    have it.
+13. A roster with no fallbacks works exactly as it did before there were any.
 
 ## Other rules
 Handovers
@@ -85,6 +93,22 @@ Forwarding
 - Calls that arrive by way of another line don't count as roles, though the timeline names whoever
   gets them. That includes the holder of a duty number that another was forwarded to by hand.
 
+Fallbacks
+- When nobody can take a role, with or without a shift, its number is forwarded to its fallback.
+  Wherever these notes send a role to the switchboard for want of a person, the fallback comes first.
+  A number that's waiting on its way to a person, or has left the roster, skips it.
+- Whoever the calls reach by way of a fallback needs no qualification, and it doesn't count as a role.
+- The number goes to the switchboard, with a warning, for as long as its fallback is refused by the
+  phone system, is a staff handset, would send calls round in a loop, or rings someone who's on a
+  break or whose handset is lost. That's also so if it was at the fallback already.
+- When roles that nobody can take fall back on each other in a ring, the last to get there goes to
+  the switchboard, and the others' calls follow it.
+- A refused fallback is tried again every few seconds, after any other change that's due.
+- A fallback that's the switchboard's number is the same as none.
+- The timeline shows `fallback (555)` when the calls end at the role's fallback, and `Bob (202),
+  fallback` when they pass through it to a staff handset, however they came to it. Bob is told `You
+  have Porter (400) as its fallback.`
+
 Messages
 - People get a message when they gain or lose a number, and a reminder of theirs after a restart.
 - Someone who gets a number against the plan is told so if it can't be moved at once.
@@ -96,10 +120,10 @@ Messages
 
 Alerts
 - The coordinator is the staff handset that the `coordinator` role's number is forwarded straight
-  to, or else the switchboard's number.
+  to, or else the switchboard's number, even if that role is at its fallback.
 - There are six troubles:
   - A role has a shift, accepted or not, or a running swap, but its number isn't forwarded straight
-    to a staff handset.
+    to a staff handset. That includes one that's at its fallback.
   - A question was declined, for as long as it would have stayed open.
   - A question is unanswered, and its start has come. That includes one about a swap whose answer
     is waiting for the roster to be mended.
@@ -132,11 +156,12 @@ Asking again
 
 Files
 - A roster is refused whole if it has an unknown field, a name or a number that's used twice, a
-  `coordinator` that isn't a role's name, an unqualified person on a shift or a swap that hasn't
-  ended, or two shifts or two live swaps that overlap in one role, past or not. One that has ended
-  may name anyone, even someone who has left.
-- The worker won't start on such a roster. If it's running, it warns and keeps the last good one,
-  and answers about swaps wait until the file is mended.
+  `coordinator` that isn't a role's name, a `fallback` that isn't a string of digits (even null), an
+  unqualified person on a shift or a swap that hasn't ended, or two shifts or two live swaps that
+  overlap in one role, past or not. One that has ended may name anyone, even someone who has left. A
+  fallback doesn't count as a use of its number.
+- The worker won't start on such a roster, and so alerts nobody. If it's running, it warns and keeps
+  the last good one, and answers about swaps wait until the file is mended.
 - A disk that's failing, slow or hung stops no handover. If the worker then crashes, it asks unsaved
   questions again, and forgets that a swap began if that wasn't saved. After that, or a crash just
   after a change, it may choose other cover.

@@ -97,6 +97,31 @@ test "check accepts a coordinator that's a role, even one that nobody can hold" 
   })
 }
 
+// Returns what `check` says when the porter and the senior porter have these fields as well.
+fn check_porters(porter: Str, senior: Str = "") -> CommandResult {
+  var roster = hospital()
+  roster.staff.truncate(2)
+  roster.roles = [
+    all_day_role("Porter", "400", "Ann", ["Ann"]),
+    all_day_role("Senior porter", "402", "Bob", ["Bob"]),
+  ]
+
+  source = json.encode(roster).replace(`"400"`, `"400"` + porter)
+  write_file("roster.json", source.replace(`"number":"402"`, `"number":"402"` + senior))
+  run_command("check roster.json")
+}
+
+test "check accepts a fallback that's shared or is a role's number, and refuses a name or a blank" {
+  in_hospital(() => {
+    valid = CommandResult { stdout: "The roster is valid, with 2 roles and 2 people.\n" }
+    expect check_porters(`,"fallback":"555"`, `,"fallback":"555"`) == valid
+    expect check_porters(`,"fallback":"402"`) == valid
+
+    refused = check_porters(each(`,"fallback":"Senior porter"`, `,"fallback":""`))
+    expect refused.exit_code == 1 and refused.stdout == "" and refused.stderr.contains("fallback")
+  })
+}
+
 test "a dead battery moves a number on, and a short loss of signal doesn't" {
   in_hospital(() => {
     worker = start_worker()

@@ -33,10 +33,13 @@ pub data Swap { id: Name, person: Name, start: Moment, end: Moment, canceled: Bo
 pub data Role {
   name: Name,
   number: Number,
-  qualified: List<Name>,  // In the order in which they're tried as cover.
+  fallback: Number? = none,  // Where its calls go when nobody can take it.
+  qualified: List<Name>,     // In the order in which they're tried as cover.
   shifts: List<Shift> = [],
   swaps: List<Swap> = [],
 }
+
+pub Role is Json { null_is_none = false }
 
 pub data Roster {
   switchboard: Number,

@@ -37,6 +37,15 @@ test "a coordinator that's no name at all is refused by that word" {
     .contains("coordinator")
 }
 
+test "a fallback is any string of digits, and anything else is refused by that word" {
+  expect problem_after(roster => roster.roles[0].fallback = each("555", "401", "400", "201", "100"))
+    == ""
+
+  value = each(`""`, `"55 5"`, `"+555"`, `"Pharmacist"`, "555", "null", "true", `["555"]`)
+  expect problem_in(json.encode(hospital()).replace(`"400"`, `"400","fallback":` + value))
+    .contains("fallback")
+}
+
 test "only qualified staff can be rostered" {
   expect problem_after(roster => roster.roles[0].qualified.push("Zed"))
     == "Porter: there's no Zed on the staff"

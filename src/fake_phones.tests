@@ -19,6 +19,7 @@ pub shared type FakePhones {
   pub alerts: List<Text> = [],  // These, and their clearings, aren't among the messages.
   pub changes: List<Text> = [],
   pub ignored_number: Text = "",  // Changes to this one are acknowledged, and not made.
+  pub refused_line: Text = "",    // Changes that would forward to this one are refused.
   pub slow_handset: Text = "",    // Prompts to this one hang, and aren't shown.
 
   // For each of these handsets, this JSON is listed in place of "pending", or else no answer is.
@@ -37,6 +38,7 @@ pub FakePhones is Peers {
       }
       ["PUT", "forwards", number] => {
         if request.int_at("if_revision") != @revision { return FakeResponse { status: 409 } }
+        if request.text_at("to") == @refused_line { return FakeResponse { status: 403 } }
         if number != @ignored_number { @change(number, request.text_at("to")) }
         FakeResponse {}
       }

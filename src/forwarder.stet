@@ -1,5 +1,6 @@
 // The job that keeps the phone system's forwarding in line with the plan.
 import ./board { Board, Placed }
+import ./fallbacks { Fallbacks }
 import ./forwarding { Table, Tries }
 import ./messages { Reading }
 import ./phones { Phones }
@@ -24,7 +25,7 @@ fn bring_into_line(phones: Phones, edit observer: Observer, edit warnings: Warni
     now = Clock.now()
     handovers = desk.handovers.as_of(now)
     var placements = Placed.get().after_reading(desk.roster.value, table.forwards)
-    targets = Situation {
+    planned = Situation {
       roster: desk.roster.value,
       handovers,
       reachable,
@@ -33,6 +34,8 @@ fn bring_into_line(phones: Phones, edit observer: Observer, edit warnings: Warni
       now,
     }.targets()
 
+    fallbacks = Fallbacks { roster: desk.roster.value, table, reachable, now }
+    targets = fallbacks.applied_to(planned)
     placements.aim_for(targets)
     Placed.set(placements)
 
@@ -45,6 +48,7 @@ fn bring_into_line(phones: Phones, edit observer: Observer, edit warnings: Warni
     Board.set_reading(Reading { table, holdings: observer.holdings, is_final })
     permit = next else {
       warn_of_misses(table, targets, edit warnings)
+      warn_of_obstacles(fallbacks, targets, edit warnings)
       return warn_of_leftovers(table, desk.roster.switchboard, left_behind, edit warnings)
     }
 
@@ -75,6 +79,16 @@ fn warn_of_misses(table: Table, targets: [Target], edit warnings: Warnings) {
       warnings.add(
         "number {target.number} should be forwarded to {target.to}, but goes to {actual}"
       )
+    }
+  }
+}
+
+fn warn_of_obstacles(fallbacks: Fallbacks, targets: [Target], edit warnings: Warnings) {
+  for index, role in fallbacks.roster.roles {
+    if targets[index].ground is none
+        and role.fallback is some(fallback)
+        and fallbacks.obstacle(role) is some(obstacle) {
+      warnings.add("number {role.number} can't go to its fallback {fallback}, as {obstacle.why}")
     }
   }
 }

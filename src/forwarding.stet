@@ -70,7 +70,10 @@ pub fn Table.permit(self, roster: Roster, role: Role, to: Text) -> Permit? {
     }
   }
 
-  if to != roster.switchboard and roster.owner_of(to) is none { return none }
+  if to != roster.switchboard and to != role.fallback and roster.owner_of(to) is none {
+    return none
+  }
+
   for person in roster.staff {
     if person.handset != to { continue }
     if not role.qualified.has(person.name) or not has_room(roster, @forwards, person) {
@@ -201,6 +204,7 @@ spec fn Table.is_safe(self, roster: Roster, role: Role, to: Text) -> Bool {
   after = before.with_entry(role.number, to)
   is_qualified = to == roster.switchboard
     or any person in roster.staff { person.handset == to and role.qualified.has(person.name) }
+    or (to == role.fallback and every person in roster.staff { person.handset != to })
 
   // Someone who was over their limit already, by another's doing, at least gains nothing.
   overloads_nobody = every person in roster.staff {

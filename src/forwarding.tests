@@ -46,6 +46,15 @@ test "a number can go to a qualified person with room, or to the switchboard" {
   expect porter_may_go_to("204", [("205", "204")])
 }
 
+test "a number can go to its own role's fallback, but not if that breaks a rule" {
+  var roster = hospital()
+  (fallback, is_allowed) = each(("555", true), ("401", true), ("400", false), ("205", false))
+  roster.roles[0].fallback = fallback
+  expect (table_of([]).permit(roster, roster.roles[0], fallback) is not none) == is_allowed
+  expect table_of([(fallback, "400")]).permit(roster, roster.roles[0], fallback) is none
+  expect table_of([]).permit(roster, roster.roles[1], fallback) is none
+}
+
 test "a number can't go anywhere that leads back to it, or into a loop" {
   expect porter_may_go_to("100", [("100", "555")])
   expect not porter_may_go_to("100", [("100", "555"), ("555", "400"), ("400", "201")])

@@ -440,8 +440,10 @@ pub fn expect_safe_change(roster: Roster, forwards: Map<Text, Text>, number: Tex
   role = roster.roles.first_where(role => role.number == number)
     else panic("any other number only goes to the switchboard")
 
-  person = roster.staff.first_where(person => person.handset == forwards[number])
-    else panic("a number only goes to staff or the switchboard")
+  person = roster.staff.first_where(person => person.handset == forwards[number]) else {
+    expect forwards[number] == role.fallback
+    return
+  }
 
   expect role.qualified.has(person.name)
   expect roster.roles.count(other => forwards.get(other.number) == person.handset)

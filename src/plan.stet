@@ -352,7 +352,7 @@ fn choose(options: [Posting], staff: [Person]) -> List<Posting> {
   chosen
 }
 
-// A role that has no posting goes to the switchboard.
+// A role that has no posting goes to its fallback or the switchboard.
 fn Situation.postings(self) -> List<Posting> {
   claim every posting in result { @is_sound(posting) }
   claim has_one_per_role(result)
@@ -414,10 +414,10 @@ fn Situation.postings(self) -> List<Posting> {
   choose(options, @roster.staff)
 }
 
-// Where a duty number should be forwarded. The switchboard has no ground.
+// Where a duty number should be forwarded. A fallback or the switchboard has no ground.
 pub data Target { number: Text, to: Text, ground: Ground? = none }
 
-// Returns one for each role, in the roster's order.
+// Returns one for each role, in the roster's order. Fallbacks are applied to these afterward.
 pub fn Situation.targets(self) -> List<Target> {
   claim result.size == @roster.roles.size
   claim every index, role in @roster.roles {

@@ -1,0 +1,226 @@
+// These tests run the real main, in hospitals whose roles have fallbacks.
+import json
+import server/scenarios {
+  HostProcess, Peers, becomes_true, consistently, move_clock, peer_address, start_command, wait,
+  write_file,
+}
+import ./fake_phones { FakePhones }
+import ./main
+import ./roster { Person, Role, Roster }
+import ./samples { at, period, shift }
+
+with scenarios
+with Peers = FakePhones {}
+
+// Only Ann can be the pharmacist, and she has a break at noon. Cy is the coordinator.
+fn pharmacy() -> Roster {
+  Roster {
+    switchboard: "100",
+    coordinator: "Site manager",
+    staff: [
+      Person { name: "Ann", handset: "201", breaks: [period("12:00", "12:30")] },
+      Person { name: "Bob", handset: "202", standby: [period("08:00", "20:00")] },
+      Person { name: "Cy", handset: "203" },
+    ],
+    roles: [
+      Role {
+        name: "Pharmacist",
+        number: "401",
+        fallback: "555",
+        qualified: ["Ann"],
+        shifts: [shift("Ann", "08:00", "20:00")],
+      },
+      Role {
+        name: "Site manager",
+        number: "499",
+        qualified: ["Cy"],
+        shifts: [shift("Cy", "08:00", "20:00")],
+      },
+    ],
+  }
+}
+
+// The porter's calls fall back on the senior porter, who is Bob and then Cy.
+fn porters() -> Roster {
+  Roster {
+    ..pharmacy(),
+    coordinator: none,
+    roles: [
+      Role {
+        name: "Porter",
+        number: "400",
+        fallback: "402",
+        qualified: ["Ann"],
+        shifts: [shift("Ann", "08:00", "20:00")],
+      },
+      Role {
+        name: "Senior porter",
+        number: "402",
+        qualified: ["Bob", "Cy"],
+        shifts: [shift("Bob", "08:00", "22:00"), shift("Cy", "22:00", "23:00")],
+      },
+    ],
+  }
+}
+
+fn start_worker() -> HostProcess { start_command("run roster.json state") }
+
+fn skip_to(clock: Str) { move_clock(at(clock) - Clock.now()) }
+
+fn edit_roster(change: fn(edit Roster)) {
+  var changed = copy Peers.roster
+  change(edit changed)
+  write_file("roster.json", json.encode(changed))
+  Peers.roster = changed
+}
+
+// Says whether the number is soon forwarded to this line, and then stays there.
+fn settles(number: Text, line: Text) -> Bool {
+  becomes_true(20s, () => Peers.forwards.get(number) == line)
+    and consistently(10s, () => Peers.forwards.get(number) == line)
+}
+
+// Starts the worker at 09:00, with Ann in the first role. Everyone accepts what they're asked.
+fn in_hospital(sample: Roster, scene: fn(HostProcess)) {
+  Peers.roster = sample
+  Peers.accepting = ["201", "202", "203"]
+  scenarios.run(
+    main.main,
+    autostart: false,
+    settings: ["PHONES_URL={peer_address("phones")}", "PHONES_TOKEN=secret"],
+    files: [("roster.json", json.encode(sample))],
+    () => {
+      worker = start_worker()
+      expect settles(sample.roles[0].number, "201")
+      Peers.changes.clear()
+      scene(worker)
+    },
+  )
+}
+
+test "a role that nobody can take goes to its fallback, and is still alerted" {
+  in_hospital(pharmacy(), worker => {
+    skip_to("12:00")
+    expect settles("401", "555") and Peers.alerts.is_empty()
+    wait(1m)
+    expect Peers.alerts == ["203: Alert: nobody has Pharmacist (401)."]
+
+    skip_to("12:30")
+    expect settles("401", "201") and Peers.changes == ["401>555", "401>201"]
+    expect not worker.stderr().contains("warning")
+  })
+}
+
+test "qualified cover comes before the fallback, even if it only comes free later" {
+  var roster = pharmacy()
+  roster.roles[0].qualified.push("Bob")
+  (start, changes) = each(("08:00", "401>202"), ("12:10", "401>555 401>202"))
+  roster.staff[1].standby = [period(start, "20:00")]
+  in_hospital(roster, _ => {
+    skip_to("12:00")
+    wait(10s)
+    skip_to("12:10")
+    expect settles("401", "202") and Peers.changes.join(" ") == changes
+  })
+}
+
+test "alerts go to the switchboard while the coordinator's role is at its fallback" {
+  in_hospital(Roster { ..pharmacy(), coordinator: "Pharmacist" }, _ => {
+    Peers.forward_by_hand("555", "202")
+    skip_to("12:00")
+    wait(70s)
+    expect Peers.forwards["401"] == "555"
+    expect Peers.alerts == ["100: Alert: nobody has Pharmacist (401)."]
+  })
+}
+
+test "a number follows edits to its fallback, and goes to the switchboard without one" {
+  in_hospital(pharmacy(), worker => {
+    skip_to("12:00")
+    expect settles("401", "555")
+    edit_roster(roster => roster.roles[0].fallback = "556")
+    expect becomes_true(5s, () => Peers.forwards["401"] == "556") and settles("401", "556")
+
+    is_restarted = each(false, true)
+    if is_restarted { worker.signal(:kill) }
+    edit_roster(roster => match each(0..3) {
+      0 => roster.roles[0].fallback = none
+      1 => roster.roles[0].fallback = "100"
+      else => _ = roster.roles.remove(0)
+    })
+
+    latest = if is_restarted { start_worker() } else { worker }
+    expect settles("401", "100") and Peers.changes == ["401>555", "401>556", "401>100"]
+    expect not latest.stderr().contains("warning")
+  })
+}
+
+test "the switchboard stands in, with a warning, while the phone system refuses the fallback" {
+  in_hospital(pharmacy(), worker => {
+    Peers.refused_line = "555"
+    skip_to("12:00")
+    expect settles("401", "100")
+    expect worker.stderr().count("warning: number 401 should be forwarded to 555, but goes to 100")
+      == 1
+
+    skip_to("12:10")
+    Peers.refused_line = ""
+    expect settles("401", "555") and Peers.changes == ["401>100", "401>555"]
+  })
+}
+
+test "a number that's waiting for a person does so at the switchboard, and not at its fallback" {
+  in_hospital(pharmacy(), _ => {
+    skip_to("12:00")
+    expect settles("401", "555")
+    Peers.refused_line = "201"
+    skip_to("12:30")
+    expect settles("401", "100")
+  })
+}
+
+test "a fallback that's a staff handset or the role's own number is never used" {
+  (fallback, why) = each(
+    ("201", "that's a staff handset"),
+    ("202", "that's a staff handset"),
+    ("401", "its calls would go round in a loop"),
+  )
+
+  var roster = pharmacy()
+  roster.roles[0].fallback = fallback
+  in_hospital(roster, worker => {
+    // The role also had nobody until Ann accepted it.
+    logged = worker.stderr().size
+    skip_to("12:00")
+    expect settles("401", "100") and Peers.changes == ["401>100"]
+    log = worker.stderr()[logged..]
+    expect log.count("warning") == 1
+    expect log.contains("warning: number 401 can't go to its fallback {fallback}, as {why}")
+  })
+}
+
+test "a number leaves its fallback while that leads back to it, or to someone who can't answer" {
+  in_hospital(pharmacy(), worker => {
+    skip_to("12:00")
+    expect settles("401", "555")
+    Peers.switch_off("202")
+    Peers.forward_by_hand("555", each("401", "555", "201", "202"))
+    expect settles("401", "100")
+    expect worker.stderr().count("warning: number 401 can't go to its fallback 555") == 1
+
+    Peers.forward_by_hand("555", "203")
+    expect settles("401", "555") and Peers.changes == ["401>555", "401>100", "401>555"]
+  })
+}
+
+test "two roles that fall back on each other end at the switchboard once neither has anyone" {
+  var roster = porters()
+  roster.roles[1].fallback = "400"
+  in_hospital(roster, worker => {
+    skip_to("20:00")
+    expect settles("400", "402")
+    skip_to("23:00")
+    expect settles("402", "100") and Peers.changes == ["400>402", "402>100"]
+    expect worker.stderr().count("warning: number 402 can't go to its fallback 400") == 1
+  })
+}

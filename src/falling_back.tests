@@ -224,3 +224,16 @@ test "two roles that fall back on each other end at the switchboard once neither
     expect worker.stderr().count("warning: number 402 can't go to its fallback 400") == 1
   })
 }
+
+test "a number stays at its fallback while that goes to cover" {
+  var roster = porters()
+  roster.staff[1].breaks = [period("21:00", "21:30")]
+  roster.staff[2].standby = [period("20:00", "22:00")]
+  in_hospital(roster, worker => {
+    skip_to("20:00")
+    expect settles("400", "402")
+    skip_to("21:00")
+    expect settles("402", "203") and Peers.changes == ["400>402", "402>203"]
+    expect not worker.stderr().contains("warning")
+  })
+}

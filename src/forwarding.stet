@@ -131,15 +131,18 @@ pub fn Table.next_change(self, roster: Roster, targets: [Target], tries: Tries) 
   for earlier_tries in 0..max_tries {
     invariant earlier_tries == 0 or every index, target in targets {
       not @is_worth_trying(roster, index, target.number, target.to, tries)
+        or @can_wait(roster, roster.roles[index], target)
     }
 
     for index, target in targets {
       invariant earlier_tries > 0 or every done, other in targets[..index] {
         not @is_worth_trying(roster, done, other.number, other.to, tries)
+          or @can_wait(roster, roster.roles[done], other)
       }
 
       if @forwards.get(target.number) == target.to { continue }
       if tries.count(target.number, target.to) != earlier_tries { continue }
+      if @can_wait(roster, roster.roles[index], target) { continue }
       if @permit(roster, roster.roles[index], target.to) is some(permit) { return permit }
     }
   }
@@ -153,7 +156,23 @@ pub fn Table.next_change(self, roster: Roster, targets: [Target], tries: Tries) 
     if @permit(roster, roster.roles[index], roster.switchboard) is some(permit) { return permit }
   }
 
+  // Last come the numbers that are at the switchboard, and could be at their fallbacks.
+  for index, target in targets {
+    if @forwards.get(target.number) == target.to { continue }
+    if tries.count(target.number, target.to) != 0 { continue }
+    if @permit(roster, roster.roles[index], target.to) is some(permit) { return permit }
+  }
+
   none
+}
+
+// A move between a fallback and the switchboard gives way to the others. So a fallback that keeps
+// being refused holds up no handover, and a number stays at one that's only changing hands.
+fn Table.can_wait(self, roster: Roster, role: Role, target: Target) -> Bool {
+  fallback = roster.fallback_of(role) else return false
+  current = @forwards.get(target.number)
+  (current == roster.switchboard and target.to == fallback)
+    or (current == fallback and target.to == roster.switchboard)
 }
 
 // Returns the next change that sends one of these numbers, which have left the roster, to the

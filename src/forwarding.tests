@@ -77,6 +77,15 @@ test "a change that fails holds up no other, and its number falls to the switchb
   expect changes_to(["204", "100"], broken: "401") == "401>100 401>100 400>100"
 }
 
+test "a move between a fallback and the switchboard comes after the others" {
+  var roster = hospital()
+  roster.roles[0].fallback = "555"
+  var table = table_of([("400", "100"), ("401", "204")])
+  expect changes(roster, edit table, ["555", "201"], broken: "555") == ["401>201", "400>555"]
+  expect changes(roster, edit table, ["555", "204"]) == ["401>204", "400>555"]
+  expect changes(roster, edit table, ["100", "201"]) == ["401>201", "400>100"]
+}
+
 type Line = Int where 0 <= it < 9
 
 test "from any tangle of duty numbers, the changes reach the targets" (

@@ -77,6 +77,13 @@ pub fn Roster.owner_of(self, handset: Str) -> read Person? {
   @staff.first_where(person => person.handset == handset)
 }
 
+// Returns the role's fallback, unless it's a line that can never be one.
+pub fn Roster.fallback_of(self, role: Role) -> Number? {
+  line = try role.fallback
+  if line == role.number or line == @switchboard or @owner_of(line) is not none { return none }
+  line
+}
+
 // Says whether the number is a role's, a handset or the switchboard.
 pub fn Roster.lists(self, number: Str) -> Bool {
   @roles.any(role => role.number == number)

@@ -237,3 +237,20 @@ test "a number stays at its fallback while that goes to cover" {
     expect not worker.stderr().contains("warning")
   })
 }
+
+test "someone who has lost a number doesn't overrun, even if its fallback was refused" {
+  var roster = pharmacy()
+  roster.staff[0].breaks = [period("12:00", "12:05")]
+  roster.roles[0].qualified.push("Bob")
+  roster.roles[0].shifts = [shift("Ann", "08:00", "12:02"), shift("Bob", "12:02", "20:00")]
+  in_hospital(roster, _ => {
+    Peers.accepting = []
+    Peers.switch_off("202")
+    Peers.refused_line = "555"
+    wait(15s)
+    skip_to("12:00")
+    expect settles("401", "100")
+    skip_to("12:05")
+    expect settles("401", "100")
+  })
+}

@@ -23,7 +23,13 @@ pub fn Placements.after_reading(self, roster: Roster, forwards: Map<Text, Text>)
   var lines = Map<Text, Text>()
   for role in roster.roles {
     line = @line_of(role.number, forwards) else forwards.get(role.number) else continue
-    lines[role.number] = line
+
+    // A number that couldn't go to its fallback has still left its last holder.
+    is_at_last_resort = forwards.get(role.number) == roster.switchboard
+      and roster.fallback_of(role) is some(fallback)
+      and @wanted.get(role.number) == fallback
+
+    lines[role.number] = if is_at_last_resort { roster.switchboard } else { line }
   }
 
   for number, to in forwards {

@@ -1,8 +1,8 @@
 // These tests run the real main, in hospitals whose roles have fallbacks.
 import json
 import server/scenarios {
-  HostProcess, Peers, becomes_true, consistently, move_clock, peer_address, start_command, wait,
-  write_file,
+  HostProcess, Peers, becomes_true, consistently, move_clock, peer_address, run_command,
+  start_command, wait, write_file,
 }
 import ./fake_phones { FakePhones }
 import ./main
@@ -65,7 +65,11 @@ fn porters() -> Roster {
 
 fn start_worker() -> HostProcess { start_command("run roster.json state") }
 
-fn skip_to(clock: Str) { move_clock(at(clock) - Clock.now()) }
+// The last few seconds really pass, so that the worker is watching when the time comes.
+fn skip_to(clock: Str) {
+  move_clock(at(clock) - 5s - Clock.now())
+  wait(5s)
+}
 
 fn edit_roster(change: fn(edit Roster)) {
   var changed = copy Peers.roster
@@ -78,6 +82,16 @@ fn edit_roster(change: fn(edit Roster)) {
 fn settles(number: Text, line: Text) -> Bool {
   becomes_true(20s, () => Peers.forwards.get(number) == line)
     and consistently(10s, () => Peers.forwards.get(number) == line)
+}
+
+// Returns who the timeline says has held the number since it first went to a shift. Skipping ahead
+// leaves gaps, which this closes up.
+fn holders_of(number: Text) -> List<Text> {
+  rows = run_command("timeline state --number {number}").stdout.lines()[1..]
+  var holders = rows.map(row => (row.split_text("Z  ").last() else "") + "")
+  holders.retain(holder => holder != "unknown")
+  holders.dedup()
+  holders.split_off(holders.find_where(holder => holder.ends_with("shift")) else 0)
 }
 
 // Starts the worker at 09:00, with Ann in the first role. Everyone accepts what they're asked.
@@ -107,6 +121,7 @@ test "a role that nobody can take goes to its fallback, and is still alerted" {
 
     skip_to("12:30")
     expect settles("401", "201") and Peers.changes == ["401>555", "401>201"]
+    expect holders_of("401") == ["Ann (201), shift", "fallback (555)", "Ann (201), shift"]
     expect not worker.stderr().contains("warning")
   })
 }
@@ -134,12 +149,48 @@ test "alerts go to the switchboard while the coordinator's role is at its fallba
   })
 }
 
+// Returns the messages that have been shown since the last call.
+fn new_messages() -> List<Text> {
+  shown = Peers.messages.sorted()
+  Peers.messages.clear()
+  shown
+}
+
+test "whoever has the role that's a fallback gets its calls, and is told so" {
+  in_hospital(porters(), worker => {
+    _ = new_messages()
+    skip_to("20:00")
+    expect settles("400", "402")
+    expect new_messages()
+      == ["201: You no longer have Porter (400).", "202: You have Porter (400) as its fallback."]
+
+    skip_to("21:55")
+    wait(10s)
+    skip_to("22:00")
+    expect settles("402", "203")
+    expect new_messages() == [
+      "202: You no longer have Porter (400).",
+      "202: You no longer have Senior porter (402).",
+      "203: You have Porter (400) as its fallback.",
+      "203: You have Senior porter (402) for your shift.",
+    ]
+
+    skip_to("23:00")
+    expect settles("402", "100") and Peers.changes == ["400>402", "402>203", "402>100"]
+    expect Peers.last_message("203", "400") == "You no longer have Porter (400)."
+    expect holders_of("400")
+      == ["Ann (201), shift", "Bob (202), fallback", "Cy (203), fallback", "switchboard"]
+    expect holders_of("402").last() == "switchboard" and not worker.stderr().contains("warning")
+  })
+}
+
 test "a number follows edits to its fallback, and goes to the switchboard without one" {
   in_hospital(pharmacy(), worker => {
     skip_to("12:00")
     expect settles("401", "555")
     edit_roster(roster => roster.roles[0].fallback = "556")
     expect becomes_true(5s, () => Peers.forwards["401"] == "556") and settles("401", "556")
+    expect holders_of("401") == ["Ann (201), shift", "fallback (555)", "fallback (556)"]
 
     is_restarted = each(false, true)
     if is_restarted { worker.signal(:kill) }

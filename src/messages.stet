@@ -14,10 +14,11 @@ pub type Status = has(Reason) | has_unplanned | released
 pub data Message { to: Recipient, role: Text, status: Status }
 
 table wording(reason: Reason) -> Str {
-  :shift   => "for your shift"
-  :swap    => "as a swap"
-  :overrun => "for a few more minutes, while the next person takes over"
-  :cover   => "as cover"
+  :shift    => "for your shift"
+  :swap     => "as a swap"
+  :overrun  => "for a few more minutes, while the next person takes over"
+  :cover    => "as cover"
+  :fallback => "as its fallback"
 }
 
 pub fn Message.text(self) -> Text {

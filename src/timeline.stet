@@ -3,15 +3,21 @@
 import json { Json }
 import ./forwarding { Table }
 import ./plan { Ground, Target }
-import ./roster { Roster }
+import ./roster { Role, Roster }
 
 // Where a call to a duty number ends up, after all forwarding.
-pub type Holder = person(Held) | switchboard | other_line(Line) | not_forwarded | loop_of_forwards
+pub type Holder =
+  | person(Held)
+  | switchboard
+  | other_line(Line)
+  | not_forwarded
+  | loop_of_forwards
+  | fallback(Line)
 
 // A person who holds a number against the plan has no reason.
 pub data Held { name: Text, handset: Text, reason: Reason? = none }
 pub data Line { number: Text }
-pub type Reason = shift | swap | overrun | cover
+pub type Reason = shift | swap | overrun | cover | fallback
 
 pub type Entry =
   | held(Holding)
@@ -42,6 +48,7 @@ pub fn Holder.description(self) -> Text {
   match self {
     :person(held) => "{held.name} ({held.handset}), {held.reason?.name else "unplanned"}"
     :switchboard => "switchboard"
+    :fallback(line) => "fallback ({line.number})"
     :other_line(line) => "line {line.number}"
     :not_forwarded => "not forwarded"
     :loop_of_forwards => "forwarding loop"
@@ -63,21 +70,30 @@ spec fn is_true(holder: Holder, roster: Roster, table: Table, number: Text) -> B
     :person(held) => held.handset == line
       and any person in roster.staff { person.name == held.name and person.handset == line }
     :switchboard => line == roster.switchboard
-    :other_line(other) => other.number == line
+    :other_line(other) | :fallback(other) => other.number == line
       and line != roster.switchboard
       and every person in roster.staff { person.handset != line }
     :not_forwarded | :loop_of_forwards => false
   }
 }
 
-fn holder_of(roster: Roster, table: Table, number: Text, target: Target) -> Holder {
-  claim is_true(result, roster, table, number)
+fn holder_of(roster: Roster, table: Table, role: Role, target: Target) -> Holder {
+  claim is_true(result, roster, table, role.number)
 
-  line = table.end_of(number) else return :loop_of_forwards
-  if line == number { return :not_forwarded }
+  line = table.end_of(role.number) else return :loop_of_forwards
+  if line == role.number { return :not_forwarded }
   if line == roster.switchboard { return :switchboard }
+  fallback = roster.fallback_of(role)
+  if line == fallback { return :fallback(Line { number: line }) }
   person = roster.owner_of(line) else return :other_line(Line { number: line })
-  reason = if line == target.to { target.ground.map(ground => reason_for(ground)) } else { none }
+  reason: Reason? = if table.end_of(role.number, avoiding: fallback) is none {
+    :fallback
+  } else if line == target.to {
+    target.ground.map(ground => reason_for(ground))
+  } else {
+    none
+  }
+
   :person(Held { name: person.name, handset: line, reason })
 }
 
@@ -104,7 +120,8 @@ spec fn Observer.may_record(self, entry: Entry, roster: Roster, table: Table, no
 }
 
 // `is_final` says that the forwarder has no more changes to try. Until then, a person who's about
-// to hand over isn't recorded as holding the number against the plan.
+// to hand over isn't recorded as holding the number against the plan, nor a fallback that has just
+// been replaced as some other line.
 pub fn Observer.observe(
   edit self,
   roster: Roster,
@@ -157,7 +174,7 @@ pub fn Observer.observe(
       at: now,
       number: role.number,
       role: role.name,
-      holder: holder_of(roster, table, role.number, target),
+      holder: holder_of(roster, table, role, target),
     }
 
     if not is_resuming
@@ -190,6 +207,10 @@ fn is_news(was: Holding, is_now: Holding, is_final: Bool) -> Bool {
   if not is_final
       and was.holder is :person(held)
       and is_now.holder == :person(Held { ..held, reason: none }) {
+    return false
+  }
+
+  if not is_final and was.holder is :fallback(line) and is_now.holder == :other_line(line) {
     return false
   }
 

@@ -1,3 +1,4 @@
+import ./roster { Number }
 import ./samples { at, hospital }
 
 // Observes the porter's number, which is meant for Ann's shift unless `wanted` says otherwise.
@@ -7,10 +8,13 @@ fn Observer.sees(
   forwards: [(Text, Text)],
   wanted: Text = "201",
   is_final: Bool = true,
+  fallback: Number? = none,
 ) -> List<Text> {
+  var roster = hospital()
+  roster.roles[0].fallback = fallback
   table = Table { revision: 0, forwards: Map.of_pairs(forwards) }
   targets = [Target { number: "400", to: wanted, ground: :shift }]
-  @observe(hospital(), table, targets, at("09:00") + 1s * seconds, is_final).map(entry => {
+  @observe(roster, table, targets, at("09:00") + 1s * seconds, is_final).map(entry => {
     match entry {
       :held(holding) => holding.holder.description()
       :dropped(dropped) => "dropped {dropped.number}"
@@ -29,6 +33,38 @@ test "the holder is whoever the calls reach" {
   expect observer.sees(4, [("400", "201"), ("201", "400")]) == ["forwarding loop"]
   expect observer.sees(5, [("400", "100")]) == ["switchboard"]
   expect observer.sees(6, [("400", "100"), ("100", "555")]) == ["line 555"]
+}
+
+test "a fallback is named when calls end at it, or pass through it to a staff handset" {
+  (to, onward, shown) = each(
+    ("555", none, "fallback (555)"),
+    ("555", "202", "Bob (202), fallback"),
+    ("555", "201", "Ann (201), fallback"),
+    ("555", "100", "switchboard"),
+    ("555", "556", "line 556"),
+    ("555", "400", "forwarding loop"),
+    ("556", none, "line 556"),
+    ("201", "201", "Ann (201), shift"),
+    ("202", "202", "Bob (202), unplanned"),
+  )
+
+  var observer = Observer.new(), forwards: List<(Text, Text)> = [("400", to)]
+  if onward is some(line) { forwards.push(("555", line)) }
+  expect observer.sees(0, forwards, fallback: "555") == ["resumed", shown]
+}
+
+test "a handset, the switchboard or the role's own number is never named as its fallback" {
+  var observer = Observer.new()
+  fallback: Number = each("201", "100", "400")
+  expect observer.sees(0, [("400", "201")], fallback: fallback) == ["resumed", "Ann (201), shift"]
+  expect observer.sees(1, [("400", "100")], fallback: fallback) == ["switchboard"]
+}
+
+test "a fallback that's replaced is only recorded as another line once the change has failed" {
+  var observer = Observer.new()
+  _ = observer.sees(0, [("400", "555")], fallback: "555")
+  expect observer.sees(1, [("400", "555")], is_final: false, fallback: "556") == []
+  expect observer.sees(2, [("400", "555")], fallback: "556") == ["line 555"]
 }
 
 test "a person is only recorded as unplanned once the change has failed" {

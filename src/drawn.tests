@@ -1,6 +1,6 @@
 // Random rosters, and random edits to them. They're small and crowded, so that things collide.
 import random { Rng }
-import ./roster { Name, Period, Person, Role, Roster, Shift, Swap }
+import ./roster { Name, Number, Period, Person, Role, Roster, Shift, Swap }
 
 // Every time and length on a drawn roster is a multiple of this.
 pub const tick = 10m
@@ -20,6 +20,12 @@ fn coordinator(edit rng: Rng, choices: [Text]) -> Name? {
   if rng.below(5) == 0 { none } else { Name("Role {pick(edit rng, choices)}") }
 }
 
+// It may be a desk, a role's number, a handset or the switchboard.
+pub fn fallback(edit rng: Rng) -> Number? {
+  if rng.below(4) == 0 { return none }
+  Number(pick(edit rng, numbers + ["555", "555", "201", "206", "100"]))
+}
+
 // Returns a valid roster of five people and four roles.
 pub fn roster_near(edit rng: Rng, now: Moment) -> Roster {
   var roster = Roster { switchboard: "100", staff: [], roles: [] }
@@ -33,8 +39,10 @@ pub fn roster_near(edit rng: Rng, now: Moment) -> Roster {
     })
   }
 
+  has_fallbacks = rng.below(3) > 0
   for number in numbers[..4] {
     var role = Role { name: "Role {number}", number, qualified: names.map(name => Name(name)) }
+    if has_fallbacks { role.fallback = fallback(edit rng) }
     rng.shuffle(edit role.qualified)
     role.qualified.truncate(rng.below(4) + 2)
     var start = now.round_down(tick) - tick
@@ -169,11 +177,12 @@ fn edit_shifts(edit shifts: List<Shift>, edit rng: Rng, period: Period) {
 }
 
 fn edit_role(edit role: Role, edit rng: Rng) {
-  match rng.below(5) {
+  match rng.below(7) {
     0 => role.name = "Role {pick(edit rng, numbers)}"
     1 => role.number = pick(edit rng, numbers + ["100", "201"])
     2 => role.qualified.push(pick(edit rng, names + ["Zed"]))
     3 => _ = role.qualified.pop()
+    4 | 5 => role.fallback = fallback(edit rng)
     else => rng.shuffle(edit role.qualified)
   }
 }

@@ -3,6 +3,7 @@
 import random { Rng }
 import zone { Zone }
 import ./drawn { pick, tick }
+import ./fallbacks { Fallbacks }
 import ./forwarding { Table, Tries }
 import ./handovers { Handovers, Reply, Turn }
 import ./model { Answer, Model, Stint }
@@ -27,7 +28,7 @@ type Day {
 fn Day.let_something_happen(edit self, edit rng: Rng, edit answers: List<Answer>) {
   handset = pick(edit rng, drawn.handsets)
   any_line = pick(edit rng, drawn.handsets + drawn.numbers + ["100", "555"])
-  match rng.below(20) {
+  match rng.below(21) {
     0..=6 => if rng.choice(@model.questions) is some(question) {
       answers.push(Answer { serial: question.serial, is_yes: rng.below(5) > 0 })
     }
@@ -38,6 +39,10 @@ fn Day.let_something_happen(edit self, edit rng: Rng, edit answers: List<Answer>
       @model.now = @model.now.round_down(tick) + tick * (rng.below(2) + 1) - 1ms * rng.below(2)
     16 => @model.reachable = drawn.handsets.filter(_ => rng.below(6) > 0)
     17 | 18 => @table.forwards[pick(edit rng, drawn.numbers)] = any_line
+    19 => {
+      @table.forwards.swap_remove("555")
+      if rng.below(3) > 0 { @table.forwards["555"] = any_line }
+    }
     else => {
       @table.forwards.retain((line, _) => not drawn.handsets.has(line) or rng.below(3) == 0)
       if rng.below(2) == 0 { @table.forwards[handset] = any_line }
@@ -102,15 +107,17 @@ fn Day.forward(edit self) {
   var moves = Map<Text, Int>(), unfinished = List<Target>()
   loop {
     @placements = @placements.after_reading(roster, @table.forwards)
-    @targets = Situation {
+    reachable = Set.of(@model.reachable)
+    planned = Situation {
       roster,
       handovers: @handovers,
-      reachable: Set.of(@model.reachable),
+      reachable,
       forwards: @table.forwards,
       placed: @placements.during(unfinished),
       now: @model.now,
     }.targets()
 
+    @targets = Fallbacks { roster, table: @table, reachable, now: @model.now }.applied_to(planned)
     @placements.aim_for(@targets)
     next = @table.next_release(roster, @placements.left_behind(roster), Tries.new())
       else @table.next_change(roster, @targets, Tries.new())
@@ -130,12 +137,13 @@ fn Day.forward(edit self) {
 fn Day.compare_forwarding(edit self) {
   @model.move_numbers(@table.forwards)
   @forward()
+  @model.break_rings(@table.forwards)
   expect @table.forwards == @model.forwards
 
   // A number that was already where it's wanted only counts as placed in the next round.
   @forward()
   for target in @targets {
-    expect (target.ground?.name else "switchboard") == @model.places[target.number].why
+    expect (target.ground?.name else "nobody") == @model.places[target.number].why
   }
 
   @compare_troubles()

@@ -9,7 +9,7 @@ import ./forwarding { Table }
 import ./history { Query }
 import ./model
 import ./plan { Ground, Target }
-import ./roster { Roster }
+import ./roster { Role, Roster }
 import ./samples { at }
 import ./timeline { Entry, Observer }
 
@@ -37,16 +37,24 @@ fn Recording.write(edit self, entries: [Entry]) {
 }
 
 fn Recording.change_something(edit self, edit rng: Rng) {
-  lines = drawn.handsets + drawn.numbers + ["100"]
+  lines = drawn.handsets + drawn.numbers + ["100", "555"]
   number = pick(edit rng, drawn.numbers)
-  match rng.below(8) {
+  match rng.below(10) {
     0 => @roster = drawn.edited(@roster, edit rng, @now)
     1 => @roster.roles[0].number = drawn.numbers.first_where(free => {
       @roster.roles.all(role => role.number != free)
     }) else panic("there are more numbers than roles")
-    2 => @forwards[pick(edit rng, lines)] = pick(edit rng, lines + ["555"])
+    2 => @forwards[pick(edit rng, lines)] = pick(edit rng, lines)
     3 => @forwards.retain((_, _) => rng.below(3) > 0)
     4 => @targets.swap_remove(number)
+    5 | 6 => {
+      edit role = @roster.roles[rng.below(@roster.roles.size)]
+      if role.fallback is some(fallback) and rng.below(3) > 0 {
+        @forwards[role.number] = fallback
+      } else {
+        role.fallback = drawn.fallback(edit rng)
+      }
+    }
     else => {
       to = pick(edit rng, drawn.handsets)
       @targets[number] = Target { number, to, ground: Ground.all[rng.below(Ground.all.size)] }
@@ -55,7 +63,8 @@ fn Recording.change_something(edit self, edit rng: Rng) {
   }
 }
 
-fn Recording.holder_for(self, target: Target) -> Text {
+fn Recording.holder_for(self, role: Role, target: Target) -> Text {
+  if model.shown_as_fallback(@roster, @forwards, role) is some(shown) { return shown }
   if not @forwards.has(target.number) { return "not forwarded" }
   line = model.line_that_rings(@forwards, target.number) else return "forwarding loop"
   if line == "100" { return "switchboard" }
@@ -78,7 +87,7 @@ fn Recording.take_reading(edit self, is_final: Bool) {
   })
 
   for index, role in @roster.roles {
-    holder = @holder_for(targets[index])
+    holder = @holder_for(role, targets[index])
     seen[role.number] = Sighting { role: role.name, holder }
 
     // Someone isn't called unplanned while the number may be about to leave them.
@@ -88,6 +97,13 @@ fn Recording.take_reading(edit self, is_final: Bool) {
         and was.role == role.name
         and was.holder.starts_with(person) {
       seen[role.number] = was
+    }
+
+    // Nor does a fallback become some other line.
+    if not is_final
+        and holder.strip_prefix("line ") is some(line)
+        and earlier.get(role.number) == Sighting { role: role.name, holder: "fallback ({line})" } {
+      seen[role.number] = earlier[role.number]
     }
   }
 

@@ -11,6 +11,7 @@ import ./drawn { pick, tick }
 import ./fake_phones { FakePhones }
 import ./main
 import ./model { Answer, Model, Offer, Question }
+import ./roster { Role }
 
 with scenarios
 with Peers = FakePhones {}
@@ -106,7 +107,7 @@ fn garble_pending_prompts(edit rng: Rng) {
 
 fn Day.let_something_happen(edit self, edit rng: Rng) {
   any_line = pick(edit rng, drawn.handsets + drawn.numbers + ["100", "555"])
-  match rng.below(12) {
+  match rng.below(13) {
     0..=2 => {
       for question in copy @model.questions {
         if rng.below(3) > 0 { @answer(question, is_yes: rng.below(5) > 0) }
@@ -123,6 +124,7 @@ fn Day.let_something_happen(edit self, edit rng: Rng) {
       Peers.reachable = @model.reachable
     }
     10 => Peers.forward_by_hand(pick(edit rng, drawn.numbers), any_line)
+    11 => Peers.forward_by_hand("555", any_line)
     else => {
       Peers.forwards.retain((line, _) => not drawn.handsets.has(line))
       Peers.forward_by_hand(pick(edit rng, drawn.handsets), any_line)
@@ -202,8 +204,11 @@ fn Day.take_step(edit self, edit rng: Rng) {
   }
 }
 
-fn Day.holder_of(self, number: Text) -> Text {
-  place = @model.places[number]
+fn Day.holder_of(self, role: Role) -> Text {
+  if model.shown_as_fallback(@model.roster, @model.forwards, role) is some(shown) { return shown }
+  place = @model.places[role.number]
+  end = model.line_that_rings(@model.forwards, role.number) else panic("the model has no loops")
+  if end != place.line and end != "100" { return "line {end}" }
   person = @model.roster.staff.first_where(person => person.handset == place.line)
     else return "switchboard"
 
@@ -224,6 +229,9 @@ fn Day.compare_messages(self) {
       if place.line == handset {
         expect Peers.last_message(handset, role.number)
           == "You have {role.name} ({role.number}) {wording(place.why)}."
+      } else if @holder_of(role).ends_with("({handset}), fallback") {
+        expect Peers.last_message(handset, role.number)
+          == "You have {role.name} ({role.number}) as its fallback."
       }
     }
 
@@ -254,6 +262,7 @@ fn Day.catch_up(edit self) {
   @model.move_numbers(Peers.forwards)
   @model.make_offers()
   wait(16s)
+  @model.break_rings(Peers.forwards)
 }
 
 fn Day.compare(edit self, can_save: Bool = true) {
@@ -273,7 +282,7 @@ fn Day.compare(edit self, can_save: Bool = true) {
 
   @compare_messages()
   @compare_alerts()
-  holders = Map.of(@model.places.keys(), number => (number, @holder_of(number)))
+  holders = Map.of(@model.roster.roles, role => (role.number + "", @holder_of(role)))
   @samples.push(Sample { at: Clock.now(), holders })
   wait(3s)
 }

@@ -343,7 +343,7 @@ fn Model.planned(self, forwards: Map<Text, Text>) -> Map<Text, Place> {
   }
 
   for role in @roster.roles {
-    _ = places.get_or_insert(role.number, Place { line: @roster.switchboard, why: "switchboard" })
+    _ = places.get_or_insert(role.number, Place { line: @roster.switchboard, why: "nobody" })
   }
 
   places
@@ -351,6 +351,16 @@ fn Model.planned(self, forwards: Map<Text, Text>) -> Map<Text, Place> {
 
 fn is_handset_or_switchboard(roster: Roster, line: Text) -> Bool {
   line == roster.switchboard or roster.staff.any(person => person.handset == line)
+}
+
+// Follows a call only as far as the next duty number, as that has a place of its own.
+fn Model.can_fall_back(self, role: Role, fallback: Text) -> Bool {
+  if is_handset_or_switchboard(@roster, fallback) { return false }
+  others = @forwards.filter((line, _) => not @places.has(line))
+  line = line_that_rings(others, fallback) else return false
+  line != role.number and @roster.staff.all(person => {
+    person.handset != line or (@reachable.has(line) and not @is_within(person.breaks))
+  })
 }
 
 // Moves every number at once. Where it's forwarded now only matters if it's new to the roster, or
@@ -372,7 +382,29 @@ pub fn Model.move_numbers(edit self, forwards: Map<Text, Text>) {
 
   // This moves nothing, but new cover is by now already covering.
   @places = @planned(forwards)
+  for role in @roster.roles {
+    fallback = role.fallback else continue
+    if @places[role.number].why == "nobody" and @can_fall_back(role, fallback) {
+      @places[role.number].line = fallback
+    }
+  }
+
   for number, place in @places { @forwards[number] = place.line }
+}
+
+// One number in each ring of fallbacks goes to the switchboard. That's the last to get there, which
+// the model can't tell, since it moves them all at once. So it takes that one choice from `seen`.
+pub fn Model.break_rings(edit self, seen: Map<Text, Text>) {
+  for number in @places.keys() {
+    others = @forwards.filter((line, _) => line != number)
+    is_in_ring = line_that_rings(others, @forwards[number]) == number
+    if is_in_ring and seen.get(number) == @roster.switchboard {
+      @forwards[number] = @roster.switchboard
+      @places[number].line = @roster.switchboard
+    }
+  }
+
+  for number, _ in @places { expect line_that_rings(@forwards, number) is not none }
 }
 
 fn Model.is_with_staff(self, role: Role) -> Bool {
@@ -429,6 +461,19 @@ pub fn line_that_rings(forwards: Map<Text, Text>, number: Text) -> Text? {
   }
 
   line
+}
+
+// Returns how the timeline shows a call that ends at the role's fallback, or that passes through it
+// to a staff handset.
+pub fn shown_as_fallback(roster: Roster, forwards: Map<Text, Text>, role: Role) -> Text? {
+  fallback = try role.fallback
+  if is_handset_or_switchboard(roster, fallback) or fallback == role.number { return none }
+  end = try line_that_rings(forwards, role.number)
+  if end == fallback { return "fallback ({fallback})" }
+  person = try roster.staff.first_where(person => person.handset == end)
+  cut_short = forwards.filter((line, _) => line != fallback)
+  if line_that_rings(cut_short, role.number) != fallback { return none }
+  "{person.name} ({end}), fallback"
 }
 
 // Checks rules 1 to 3 on the forwarding just after the worker has changed `number`.

@@ -305,3 +305,21 @@ test "someone who has lost a number doesn't overrun, even if its fallback was re
     expect settles("401", "100")
   })
 }
+
+// The fake phone system checks for a loop at each change, including those that arrive late.
+test "whatever fails as two roles fall back on each other, no call goes round in a loop" {
+  set_time_limit(120s)
+  var roster = porters()
+  roster.roles[1].fallback = "400"
+  in_hospital(roster, worker => {
+    edit_roster(changed => {
+      for edit person in changed.staff { person.breaks = [period("09:00", "20:00")] }
+    })
+
+    simulate(() => wait(4s))
+    if worker.exit_code() is not none { _ = start_worker() }
+
+    wait(30s)
+    expect [Peers.forwards["400"], Peers.forwards["402"]] is ["402", "100"] | ["100", "400"]
+  })
+}

@@ -61,6 +61,11 @@ pub fn Table.permit(self, roster: Roster, role: Role, to: Text) -> Permit? {
     result is not none or to == role.number
   }
 
+  // So is a fallback that isn't a staff handset.
+  claim if to == role.fallback and roster.owner_of(to) is none {
+    (result is not none) == rings(SpecMap.of(@forwards), to, @forwards.size, role.number)
+  }
+
   // A qualified person with room is never refused, if their own handset would ring.
   claim if roster.owner_of(to) is not none and not @forwards.has(to) and to != role.number {
     result is not none or any person in roster.staff {

@@ -80,6 +80,18 @@ spec fn is_true(holder: Holder, roster: Roster, table: Table, number: Text) -> B
 fn holder_of(roster: Roster, table: Table, role: Role, target: Target) -> Holder {
   claim is_true(result, roster, table, role.number)
 
+  // The fallback is named just when calls end at it, or pass through it to a staff handset.
+  spec has_fallback = role.fallback is some(other)
+    and other != role.number
+    and other != roster.switchboard
+    and every person in roster.staff { person.handset != other }
+
+  claim (result is :fallback(_)) == (has_fallback and table.end_of(role.number) == role.fallback)
+  claim if result is :person(held) {
+    (held.reason == :fallback)
+      == (has_fallback and table.end_of(role.number, avoiding: role.fallback) is none)
+  }
+
   line = table.end_of(role.number) else return :loop_of_forwards
   if line == role.number { return :not_forwarded }
   if line == roster.switchboard { return :switchboard }

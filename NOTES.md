@@ -95,9 +95,10 @@ Forwarding
 
 Fallbacks
 - When nobody can take a role, with or without a shift, its number is forwarded to its fallback.
-  Wherever these notes send a role to the switchboard for want of a person, the fallback comes first.
-  A number that's waiting on its way to a person, or has left the roster, skips it.
-- Whoever the calls reach by way of a fallback needs no qualification, and it doesn't count as a role.
+  Wherever these notes send a role to the switchboard for want of a person, the fallback comes
+  first. A number that's waiting on its way to a person, or has left the roster, skips it.
+- Whoever the calls reach by way of a fallback needs no qualification, and it doesn't count as a
+  role.
 - The number goes to the switchboard, with a warning, for as long as its fallback is refused by the
   phone system, is a staff handset, would send calls round in a loop, or rings someone who's on a
   break or whose handset is lost. That's also so if it was at the fallback already.

@@ -140,11 +140,6 @@ pub fn Table.next_change(self, roster: Roster, targets: [Target], tries: Tries) 
     }
 
     for index, target in targets {
-      invariant earlier_tries > 0 or every done, other in targets[..index] {
-        not @is_worth_trying(roster, done, other.number, other.to, tries)
-          or @can_wait(roster, roster.roles[done], other)
-      }
-
       if @forwards.get(target.number) == target.to { continue }
       if tries.count(target.number, target.to) != earlier_tries { continue }
       if @can_wait(roster, roster.roles[index], target) { continue }

@@ -226,7 +226,7 @@ fn Day.compare_messages(self) {
   for handset in drawn.handsets {
     for role in @model.roster.roles {
       place = @model.places[role.number]
-      if place.line == handset {
+      if place.line == handset and place.why != "nobody" {
         expect Peers.last_message(handset, role.number)
           == "You have {role.name} ({role.number}) {wording(place.why)}."
       } else if @holder_of(role).ends_with("({handset}), fallback") {

@@ -7,6 +7,20 @@ import ./samples { hospital }
 
 pub data Prompt { handset: Text, text: Text, answer: Text = "pending" }
 
+// How a change of forwarding fails. It's never made.
+pub type Failure =
+  | refused  // at once
+  | hangs    // while other calls are answered
+  | blocks   // after 12 s, which every other call has to wait for
+  | trips    // at once, and so does every call in the next 0.3 s
+
+// Changes of this number to this line fail. None stands for any.
+pub data Fault { number: Text? = none, to: Text? = none, failure: Failure }
+
+pub fn Fault.applies_to(self, number: Text, to: Text) -> Bool {
+  (@number else number) == number and (@to else to) == to
+}
+
 pub shared type FakePhones {
   pub roster: Roster = hospital(),
   pub reachable: List<Text> = ["201", "202", "203", "204", "205"],
@@ -24,50 +38,87 @@ pub shared type FakePhones {
 
   // For each of these handsets, this JSON is listed in place of "pending", or else no answer is.
   pub odd_answers: Map<Text, Text?> = Map(),
+
+  pub faults: List<Fault> = [],
+  pub calls_per_second: Int? = none,  // Any call beyond these gets a 429.
+  pub recent_calls: List<Moment> = [],
+  pub blocked_until: Moment? = none,
+  pub tripped_until: Moment? = none,
 }
 
 pub FakePhones is Peers {
   fn respond(edit self, request: PeerRequest) -> FakeResponse {
     if request.header("authorization") != "Bearer secret" { return FakeResponse { status: 401 } }
-    match request.route {
-      ["GET", "handsets"] => FakeResponse {
-        body: json.object().put("reachable", @reachable).finish(),
-      }
-      ["GET", "forwards"] => FakeResponse {
-        body: json.object().put("revision", @revision).put("forwards", @forwards).finish(),
-      }
-      ["PUT", "forwards", number] => {
-        if request.int_at("if_revision") != @revision { return FakeResponse { status: 409 } }
-        if request.text_at("to") == @refused_line { return FakeResponse { status: 403 } }
-        if number != @ignored_number { @change(number, request.text_at("to")) }
-        FakeResponse {}
-      }
-      ["GET", "prompts"] => {
-        listed = @prompts.map((id, prompt) => @listing(id, prompt))
-        FakeResponse { body: json.object().raw_list("prompts", listed).finish() }
-      }
-      ["PUT", "prompts", id] => {
-        handset = request.text_at("handset")
-        if handset == @slow_handset { return FakeResponse { status: 504, delay_ms: 60_000 } }
-        answer = if @accepting.has(handset) { "accepted" } else { "pending" }
-        if not @prompts.has(id) { @prompts_shown += 1 }
-        _ = @prompts.get_or_insert(id, Prompt { handset, text: request.text_at("text"), answer })
-        FakeResponse {}
-      }
-      ["DELETE", "prompts", id] => {
-        @prompts.swap_remove(id)
-        FakeResponse {}
-      }
-      ["POST", "messages"] => {
-        text = request.text_at("text")
-        is_alert = text.starts_with("Alert: ") or text.starts_with("Cleared: ")
-        edit shown = if is_alert { @alerts } else { @messages }
-        shown.push("{request.text_at("handset")}: {text}")
-        FakeResponse {}
-      }
-      else => FakeResponse { status: 404 }
+    if @tripped_until is some(end) and request.at < end { return FakeResponse { status: 503 } }
+    if @calls_per_second is some(limit) {
+      @recent_calls.retain(time => request.at - time < 1s)
+      if @recent_calls.size >= limit { return FakeResponse { status: 429 } }
+      @recent_calls.push(request.at)
     }
+
+    var response = @carry_out(request)
+    if @blocked_until is some(end) and request.at < end {
+      response.delay_ms += (end - request.at).ms()
+    }
+
+    response
   }
+}
+
+fn FakePhones.carry_out(edit self, request: PeerRequest) -> FakeResponse {
+  match request.route {
+    ["GET", "handsets"] => FakeResponse {
+      body: json.object().put("reachable", @reachable).finish(),
+    }
+    ["GET", "forwards"] => FakeResponse {
+      body: json.object().put("revision", @revision).put("forwards", @forwards).finish(),
+    }
+    ["PUT", "forwards", number] => {
+      if request.int_at("if_revision") != @revision { return FakeResponse { status: 409 } }
+      if request.text_at("to") == @refused_line { return FakeResponse { status: 403 } }
+      if @faults.first_where(it => it.applies_to(number, request.text_at("to"))) is some(fault) {
+        return @fail_change(fault.failure, request.at)
+      }
+
+      if number != @ignored_number { @change(number, request.text_at("to")) }
+      FakeResponse {}
+    }
+    ["GET", "prompts"] => {
+      listed = @prompts.map((id, prompt) => @listing(id, prompt))
+      FakeResponse { body: json.object().raw_list("prompts", listed).finish() }
+    }
+    ["PUT", "prompts", id] => {
+      handset = request.text_at("handset")
+      if handset == @slow_handset { return FakeResponse { status: 504, delay_ms: 60_000 } }
+      answer = if @accepting.has(handset) { "accepted" } else { "pending" }
+      if not @prompts.has(id) { @prompts_shown += 1 }
+      _ = @prompts.get_or_insert(id, Prompt { handset, text: request.text_at("text"), answer })
+      FakeResponse {}
+    }
+    ["DELETE", "prompts", id] => {
+      @prompts.swap_remove(id)
+      FakeResponse {}
+    }
+    ["POST", "messages"] => {
+      text = request.text_at("text")
+      is_alert = text.starts_with("Alert: ") or text.starts_with("Cleared: ")
+      edit shown = if is_alert { @alerts } else { @messages }
+      shown.push("{request.text_at("handset")}: {text}")
+      FakeResponse {}
+    }
+    else => FakeResponse { status: 404 }
+  }
+}
+
+fn FakePhones.fail_change(edit self, failure: Failure, now: Moment) -> FakeResponse {
+  match failure {
+    :refused => return FakeResponse { status: 403 }
+    :hangs => return FakeResponse { status: 504, delay_ms: 60_000 }
+    :blocks => @blocked_until = max(now, @blocked_until else now) + 12s
+    :trips => @tripped_until = now + 300ms
+  }
+
+  FakeResponse { status: 500 }
 }
 
 fn FakePhones.listing(self, id: Text, prompt: Prompt) -> Text {

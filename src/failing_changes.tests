@@ -1,0 +1,95 @@
+// These tests run the real main against a phone system on which some changes keep failing.
+import json
+import server/scenarios {
+  HostProcess, Peers, becomes_true, consistently, peer_address, start_command, wait,
+}
+import ./fake_phones { Failure, FakePhones, Fault }
+import ./main
+import ./roster { Period, Person, Role, Roster, Shift }
+import ./samples { at, shift }
+
+with scenarios
+with Peers = FakePhones {}
+
+// Adds a role whose holder has it until 09:01. The number 4xx begins on the handset 2xx, and passes
+// to 3xx if it has a next shift.
+fn add_role(edit roster: Roster, has_next_shift: Bool = true) {
+  digits = roster.roles.size.zero_pad(2)
+  (first, second) = ("First {digits}", "Second {digits}")
+  roster.staff.push(Person { name: first, handset: "2{digits}" })
+  roster.staff.push(Person { name: second, handset: "3{digits}" })
+  var shifts: List<Shift> = [shift(first, "08:00", "09:01")]
+  if has_next_shift { shifts.push(shift(second, "09:01", "20:00")) }
+  roster.roles.push(Role {
+    name: "Role {digits}",
+    number: "4{digits}",
+    qualified: [first, second],
+    shifts,
+  })
+}
+
+fn changing_shifts(roles: Size) -> Roster {
+  var roster = Roster { switchboard: "100", staff: [], roles: [] }
+  for _ in 0..roles { add_role(edit roster) }
+  roster
+}
+
+// Starts the worker at 09:00, and the scene just before 09:01. Everyone accepts what they're asked.
+fn in_hospital(sample: Roster, scene: fn(HostProcess)) {
+  Peers.roster = sample
+  Peers.reachable = sample.staff.map(person => person.handset + "")
+  Peers.accepting = Peers.reachable
+  scenarios.run(
+    main.main,
+    autostart: false,
+    settings: ["PHONES_URL={peer_address("phones")}", "PHONES_TOKEN=secret"],
+    files: [("roster.json", json.encode(sample))],
+    () => {
+      worker = start_command("run roster.json state")
+      wait(59s)
+      Peers.changes.clear()
+      scene(worker)
+    },
+  )
+}
+
+// Returns where each role's number is forwarded, in the roster's order.
+fn lines() -> List<Text> {
+  Peers.roster.roles.map(role => Peers.forwards.get(role.number) else "")
+}
+
+test "a change that takes the next call down with it holds up no number and no alert" {
+  var roster = changing_shifts(3)
+  roster.coordinator = "Role 02"
+  for role in 1..3 {
+    roster.roles[role].shifts = [shift("First 0{role}", "08:00", "20:00")]
+  }
+
+  roster.staff[2].breaks = [Period { start: at("09:01") + 25s, end: at("20:00") }]
+  in_hospital(roster, _ => {
+    (failure, retry) = each((Failure.blocks, 30s), (Failure.trips, 7s))
+    Peers.faults = [Fault { number: "400", to: "300", failure }]
+    expect becomes_true(60s, () => lines()[0] == "100")
+    expect becomes_true(at("09:02") + 25s - Clock.now(), () => lines()[1] == "100")
+    expect consistently(90s, () => lines() == ["100", "100", "202"])
+    expect Peers.open_alerts("202") == ["nobody has Role 00 (400).", "nobody has Role 01 (401)."]
+
+    Peers.faults = []
+    expect becomes_true(retry, () => lines()[0] == "300")
+  })
+}
+
+test "refused handsets hold up no number when the phone system limits its calls" {
+  in_hospital(changing_shifts(15), _ => {
+    refused = each(10, 5)
+    handsets = List<Text>.filled_by(15, i => "{300 + i}")
+    Peers.calls_per_second = 20
+    Peers.faults = handsets[..refused].map(to => Fault { to, failure: :refused })
+    expected = List<Text>.filled(refused, "100") + handsets[refused..]
+    expect becomes_true(60s, () => lines() == expected)
+    expect consistently(20s, () => lines() == expected)
+
+    Peers.faults = []
+    expect becomes_true(10s, () => lines() == handsets)
+  })
+}

@@ -1,5 +1,6 @@
 // These tests run the real main against a phone system on which some changes keep failing.
 import json
+import random { Rng }
 import server/scenarios {
   HostProcess, Peers, becomes_true, consistently, peer_address, start_command, wait,
 }
@@ -91,5 +92,69 @@ test "refused handsets hold up no number when the phone system limits its calls"
 
     Peers.faults = []
     expect becomes_true(10s, () => lines() == handsets)
+  })
+}
+
+// ## Drawn faults
+
+// Returns where the role's number should go after 09:01, on a phone system that works.
+fn right_line(role: Role) -> Text {
+  next = "3{role.number[1..]}"
+  if role.shifts.size == 2 and Peers.reachable.has(next) { next } else { role.fallback else "100" }
+}
+
+fn would_work(number: Text, to: Text) -> Bool {
+  not Peers.faults.any(fault => fault.applies_to(number, to))
+}
+
+// Returns the numbers that the phone system would let the worker put somewhere better.
+fn held_up() -> List<Text> {
+  Peers.roster.roles.filter_map(role => {
+    best = try [right_line(role), "100"].first_where(line => would_work(role.number, line))
+    if Peers.forwards[role.number] == best { none } else { role.number + "" }
+  })
+}
+
+fn drawn_roster(edit rng: Rng) -> Roster {
+  var roster = Roster { switchboard: "100", overrun_minutes: 0, staff: [], roles: [] }
+  for index in 0..rng.below(15) + 2 {
+    add_role(edit roster, has_next_shift: rng.below(3) > 0)
+    if rng.below(2) == 0 {
+      roster.roles[index].fallback = "{555 + rng.below(2) * index}"
+    }
+  }
+
+  roster
+}
+
+// Any of the changes that are due may be refused, and two may fail in any way.
+fn drawn_faults(edit rng: Rng) -> List<Fault> {
+  var faults = Peers.roster.roles.map(role => {
+    Fault { number: role.number + "", to: right_line(role), failure: :refused }
+  })
+
+  rng.shuffle(edit faults)
+  for edit fault in faults[..2] { fault.failure = Failure.all[rng.below(Failure.all.size)] }
+  faults.truncate(rng.below(faults.size) + 1)
+  faults
+}
+
+test "whichever changes keep failing, every other is made, and each is once it works" (seed: u32) {
+  set_time_limit(120s)
+  var rng = random.new(seed)
+  in_hospital(drawn_roster(edit rng), _ => {
+    Peers.faults = drawn_faults(edit rng)
+    if rng.below(2) == 0 { Peers.calls_per_second = 20 }
+    expect becomes_true(60s, () => held_up() == [])
+
+    // The worker has to go on hearing of lost handsets, too.
+    wait(1s * rng.below(30))
+    Peers.switch_off("{300 + rng.below(Peers.roster.roles.size)}")
+    expect becomes_true(60s, () => held_up() == [])
+
+    _ = Peers.faults.remove(rng.below(Peers.faults.size))
+    expect becomes_true(90s, () => held_up() == [])
+    Peers.faults = []
+    expect becomes_true(35s, () => held_up() == [])
   })
 }

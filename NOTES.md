@@ -29,6 +29,7 @@
 12. A number never stays at its fallback when a shift, a swap, an overrun or qualified cover could
     have it.
 13. A roster with no fallbacks works exactly as it did before there were any.
+14. A change that keeps failing never blocks one that would work, and is tried until it works.
 
 ## Other rules
 Handovers

@@ -4,13 +4,14 @@ import random { Rng }
 import zone { Zone }
 import ./drawn { pick, tick }
 import ./fallbacks { Fallbacks }
-import ./forwarding { Table, Tries }
+import ./forwarding { Table }
 import ./handovers { Handovers, Reply, Turn }
 import ./model { Answer, Model, Stint }
 import ./placements { Placements }
 import ./plan { Situation, Target }
 import ./roster { Roster, Swap }
 import ./samples { at }
+import ./tries { Tries }
 import ./troubles { Survey }
 
 // The roster, the time and the reachable handsets are the model's.
@@ -119,9 +120,7 @@ fn Day.forward(edit self) {
 
     @targets = Fallbacks { roster, table: @table, reachable, now: @model.now }.applied_to(planned)
     @placements.aim_for(@targets)
-    next = @table.next_release(roster, @placements.left_behind(roster), Tries.new())
-      else @table.next_change(roster, @targets, Tries.new())
-
+    next = @table.next_step(roster, @targets, @placements.left_behind(roster), Tries.new())
     permit = next else break
     expect permit.to == "100" or permit.to == @model.places[permit.number].line
 

@@ -95,6 +95,21 @@ test "refused handsets hold up no number when the phone system limits its calls"
   })
 }
 
+// Trying nine changes again takes 19 calls, and so leaves none for a job whose round comes next.
+test "changes that are tried again at every round don't shut out the polls of the handsets" {
+  in_hospital(changing_shifts(10), _ => {
+    Peers.calls_per_second = 19
+    Peers.faults = List.filled_by(9, i => Fault { to: "{300 + i}", failure: :refused })
+    expect becomes_true(60s, () => lines()[9] == "309")
+    for _ in 0..25 {
+      Peers.switch_off("309")
+      expect becomes_true(30s, () => lines()[9] == "100")
+      Peers.reachable.push("309")
+      expect becomes_true(30s, () => lines()[9] == "309")
+    }
+  })
+}
+
 // ## Drawn faults
 
 // Returns where the role's number should go after 09:01, on a phone system that works.

@@ -1,25 +1,45 @@
 // The job that keeps the phone system's forwarding in line with the plan.
+import tasks
 import ./board { Board, Placed }
 import ./fallbacks { Fallbacks }
-import ./forwarding { Table, Tries }
+import ./forwarding { Permit, Table }
 import ./messages { Reading }
 import ./phones { Phones }
 import ./plan { Situation, Target }
 import ./rounds { Warnings }
 import ./timeline { Entry, Observer }
+import ./tries { Tries }
+
+// While changes keep failing, its rounds are this much longer than the other jobs'. Otherwise its
+// tries could use up a limit on calls just ahead of one of those, round after round.
+const slip = 300ms
+
+type Forwarder {
+  observer: Observer = Observer.new(),
+  tries: Tries = Tries.new(),
+  misses: Warnings = Warnings.new(),  // What was amiss when it last had no more changes to try.
+}
 
 pub fn run(phones: Phones) {
-  var observer = Observer.new()
-  rounds.repeat((edit warnings) => bring_into_line(phones, edit observer, edit warnings))
-  record(observer.closing_entries())
+  var forwarder = Forwarder {}
+  rounds.repeat((edit warnings) => {
+    forwarder.bring_into_line(phones, edit warnings)
+
+    // These stand through a round that's cut short, or that doesn't try their changes.
+    for line in forwarder.tries.problems() + forwarder.misses.lines { warnings.add(line) }
+    if not forwarder.tries.is_empty() { _ = tasks.sleep(slip) }
+  })
+
+  record(forwarder.observer.closing_entries())
 }
 
 // Makes one change at a time. A reply to a change proves nothing, so each is followed by reading
 // the table back, and by planning again from whatever has happened meanwhile.
-fn bring_into_line(phones: Phones, edit observer: Observer, edit warnings: Warnings) {
-  var tries = Tries.new(), unfinished = List<Target>()
+fn Forwarder.bring_into_line(edit self, phones: Phones, edit warnings: Warnings) {
+  var unfinished = List<Target>()
   loop {
     table = phones.forwarding() catch e { return warnings.add("can't read the forwarding: {e}") }
+    @tries.read_back(table.forwards, Clock.monotonic())
     reachable = Board.reachable() else return
     desk = Board.desk()
     now = Clock.now()
@@ -39,25 +59,39 @@ fn bring_into_line(phones: Phones, edit observer: Observer, edit warnings: Warni
     placements.aim_for(targets)
     Placed.set(placements)
 
-    // An old number goes first, so that its holder doesn't have it on top of a new one.
     left_behind = placements.left_behind(desk.roster.value)
-    next = table.next_release(desk.roster.value, left_behind, tries)
-      else table.next_change(desk.roster.value, targets, tries)
+    next = table.next_step(desk.roster.value, targets, left_behind, @tries)
     is_final = next is none
-    record(observer.observe(desk.roster.value, table, targets, now, is_final))
-    Board.set_reading(Reading { table, holdings: observer.holdings, is_final })
-    permit = next else {
-      warn_of_misses(table, targets, edit warnings)
-      warn_of_obstacles(fallbacks, targets, edit warnings)
-      return warn_of_leftovers(table, desk.roster.switchboard, left_behind, edit warnings)
-    }
-
-    tries.add(permit)
+    record(@observer.observe(desk.roster.value, table, targets, now, is_final))
+    Board.set_reading(Reading { table, holdings: @observer.holdings, is_final })
+    permit = next else return @end_round(fallbacks, targets, left_behind)
     unfinished = targets
-    phones.forward(permit) catch e {
-      warnings.add("can't forward {permit.number} to {permit.to}: {e}")
-    }
+    @try_change(phones, permit, edit warnings)
   }
+}
+
+fn Forwarder.try_change(edit self, phones: Phones, permit: Permit, edit warnings: Warnings) {
+  began = Clock.monotonic()
+  phones.forward(permit) catch e {
+    problem: LogLine = "can't forward {permit.number} to {permit.to}: {e}"
+    warnings.add(problem)
+    return @tries.add(permit.number, permit.to, began, problem)
+  }
+
+  @tries.add(permit.number, permit.to, began)
+}
+
+fn Forwarder.end_round(edit self, fallbacks: Fallbacks, targets: [Target], left_behind: [Text]) {
+  Fallbacks { roster, table, .. } = fallbacks
+  @tries.end_round((number, to) => {
+    (to == roster.switchboard and left_behind.has(number))
+      or targets.any(target => target.number == number and table.may_need(roster, target, to))
+  })
+
+  @misses = Warnings.new()
+  warn_of_misses(table, targets, edit @misses)
+  warn_of_obstacles(fallbacks, targets, edit @misses)
+  warn_of_leftovers(table, roster.switchboard, left_behind, edit @misses)
 }
 
 fn record(take entries: List<Entry>) {

@@ -2,6 +2,7 @@
 import json { Json }
 import ./plan { Target }
 import ./roster { Person, Role, Roster }
+import ./tries { Tries, max_tries }
 
 // `forwards` has every line that's forwarded, including handsets and the switchboard. The revision
 // changes whenever any of them does.
@@ -91,20 +92,35 @@ pub fn Table.permit(self, roster: Roster, role: Role, to: Text) -> Permit? {
   Permit { number: role.number, to, revision: @revision }
 }
 
-// How often each change has been tried since the forwarder last rested. A change that keeps failing
-// has to give way to the others.
-pub type Tries { counts: Map<(Text, Text), Int> = Map() }
+// Returns the change to make now. `left_behind` are the numbers that have left the roster.
+pub fn Table.next_step(
+  self,
+  roster: Roster,
+  targets: [Target],
+  left_behind: [Text],
+  tries: Tries,
+) -> Permit? {
+  claim result == @next_release(roster, left_behind, tries)
+    or result == @next_change(roster, targets, tries)
+  claim if result is none {
+    @next_release(roster, left_behind, tries) is none
+      and @next_change(roster, targets, tries) is none
+  }
 
-const max_tries = 2
+  // An old number goes first, so that its holder doesn't have it on top of a new one.
+  release =
+    @next_release(roster, left_behind, tries) else return @next_change(roster, targets, tries)
+  change = @next_change(roster, targets, tries) else return release
+  if comes_before(change.number, change.to, release, tries) { change } else { release }
+}
 
-pub fn Tries.new() -> Tries { Tries {} }
-
-pub fn Tries.add(edit self, permit: Permit) { @counts.increment((permit.number, permit.to)) }
-
-fn Tries.count(self, number: Text, to: Text) -> Int { @counts.get((number, to)) else 0 }
+fn comes_before(number: Text, to: Text, other: Permit?, tries: Tries) -> Bool {
+  permit = other else return true
+  tries.turn(number, to) < tries.turn(permit.number, permit.to)
+}
 
 // Returns the next change on the way to the targets, which has one for each role.
-pub fn Table.next_change(self, roster: Roster, targets: [Target], tries: Tries) -> Permit? {
+fn Table.next_change(self, roster: Roster, targets: [Target], tries: Tries) -> Permit? {
   claim if result is some(permit) {
     permit.revision == @revision and any role in roster.roles {
       role.number == permit.number and @is_safe(roster, role, permit.to)
@@ -148,22 +164,50 @@ pub fn Table.next_change(self, roster: Roster, targets: [Target], tries: Tries) 
   }
 
   // What's left can't go straight to its target, as when two people trade roles and neither has
-  // room for both. It waits at the switchboard, least important first, which frees its holder.
+  // room for both. It waits at the switchboard, which frees its holder.
+  @next_to_switchboard(roster, targets, tries, 0)
+    else @next_to_switchboard(roster, targets, tries, 1)
+    else @next_retry(roster, targets, tries)
+}
+
+// Looks at the least important roles first.
+fn Table.next_to_switchboard(
+  self,
+  roster: Roster,
+  targets: [Target],
+  tries: Tries,
+  earlier_tries: Int,
+) -> Permit? {
   for index, target in reverse targets {
-    current = @forwards.get(target.number)
-    if current == target.to or current == roster.switchboard { continue }
-    if tries.count(target.number, roster.switchboard) >= max_tries { continue }
+    if not @may_need(roster, target, roster.switchboard) { continue }
+    if tries.count(target.number, roster.switchboard) != earlier_tries { continue }
     if @permit(roster, roster.roles[index], roster.switchboard) is some(permit) { return permit }
   }
 
-  // Last come the numbers that are at the switchboard, and could be at their fallbacks.
+  none
+}
+
+// Last come the changes that keep failing, and the numbers that are at the switchboard but could be
+// at their fallbacks.
+fn Table.next_retry(self, roster: Roster, targets: [Target], tries: Tries) -> Permit? {
+  var first: Permit? = none
   for index, target in targets {
-    if @forwards.get(target.number) == target.to { continue }
-    if tries.count(target.number, target.to) != 0 { continue }
-    if @permit(roster, roster.roles[index], target.to) is some(permit) { return permit }
+    for to in [target.to, roster.switchboard] {
+      if @may_need(roster, target, to)
+          and tries.may_retry(target.number, to)
+          and comes_before(target.number, to, first, tries) {
+        first = @permit(roster, roster.roles[index], to) else first
+      }
+    }
   }
 
-  none
+  first
+}
+
+// Says whether sending the target's number to this line would be a step on its way.
+pub fn Table.may_need(self, roster: Roster, target: Target, to: Text) -> Bool {
+  current = @forwards.get(target.number)
+  current != target.to and current != to and (to == target.to or to == roster.switchboard)
 }
 
 // A move between a fallback and the switchboard gives way to the others. So a fallback that keeps
@@ -176,8 +220,8 @@ fn Table.can_wait(self, roster: Roster, role: Role, target: Target) -> Bool {
 }
 
 // Returns the next change that sends one of these numbers, which have left the roster, to the
-// switchboard. Each is tried once.
-pub fn Table.next_release(self, roster: Roster, numbers: [Text], tries: Tries) -> Permit? {
+// switchboard.
+fn Table.next_release(self, roster: Roster, numbers: [Text], tries: Tries) -> Permit? {
   claim if result is some(permit) {
     permit.revision == @revision
       and numbers.has(permit.number)
@@ -192,14 +236,17 @@ pub fn Table.next_release(self, roster: Roster, numbers: [Text], tries: Tries) -
     }
   }
 
+  var first: Permit? = none
   for number in numbers {
-    if tries.count(number, roster.switchboard) != 0 { continue }
+    is_due =
+      tries.count(number, roster.switchboard) == 0 or tries.may_retry(number, roster.switchboard)
+    if not is_due or not comes_before(number, roster.switchboard, first, tries) { continue }
     if @end_of(roster.switchboard, avoiding: number) is none { continue }
     proof no_new_loops(SpecMap.of(@forwards), number, roster.switchboard, @forwards.size)
-    return Permit { number, to: roster.switchboard, revision: @revision }
+    first = Permit { number, to: roster.switchboard, revision: @revision }
   }
 
-  none
+  first
 }
 
 spec fn Table.is_worth_trying(

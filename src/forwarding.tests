@@ -17,7 +17,7 @@ fn changes(roster: Roster, edit table: Table, wanted: [Text], broken: Text = "")
   }
 
   while table.next_change(roster, targets, tries) is some(permit) {
-    tries.add(permit)
+    tries.add(permit.number, permit.to, Clock.monotonic())
     made.push("{permit.number}>{permit.to}")
     if broken != permit.number and broken != permit.to { table.forwards[permit.number] = permit.to }
   }

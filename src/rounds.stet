@@ -4,7 +4,9 @@ import tasks
 const pause = 2s
 
 // What's wrong in one round.
-pub type Warnings { lines: List<LogLine> = [] }
+pub type Warnings { pub readonly lines: List<LogLine> = [] }
+
+pub fn Warnings.new() -> Warnings { Warnings {} }
 
 pub fn Warnings.add(edit self, take line: LogLine) {
   if not @has(line) { @lines.push(line) }

@@ -110,6 +110,55 @@ test "changes that are tried again at every round don't shut out the polls of th
   })
 }
 
+// Adds roles that nobody follows on, and that fall back on 555.
+fn add_shared_fallback(edit roster: Roster, roles: Size) {
+  for _ in 0..roles {
+    add_role(edit roster, has_next_shift: false)
+    roster.roles[roster.roles.size - 1].fallback = "555"
+  }
+}
+
+test "a fallback that hangs holds up no number, however many share it" {
+  var roster = changing_shifts(0)
+  sharing: Size = each(12, 60)
+  add_shared_fallback(edit roster, sharing)
+  add_role(edit roster)
+  in_hospital(roster, worker => {
+    logged = worker.stderr().size
+    Peers.faults = [Fault { to: "555", failure: :hangs }]
+    wait(30s)
+    expect lines() == List<Text>.filled(sharing, "100") + ["{300 + sharing}"]
+    expect Peers.changes.size == sharing + 1
+
+    wait(60s)
+    log = worker.stderr()[logged..]
+    expect log.count("should be forwarded to 555, but goes to 100") == sharing
+    expect not log.contains("cleared")
+  })
+}
+
+test "while forty fallbacks hang, a number still leaves a handset each time that it's lost" {
+  var roster = changing_shifts(1)
+  add_shared_fallback(edit roster, 40)
+  in_hospital(roster, _ => {
+    Peers.faults = [Fault { to: "555", failure: :hangs }]
+    for role in roster.roles[1..] { Peers.forward_by_hand(role.number, "100") }
+    wait(10s)
+    for _ in 0..2 {
+      Peers.switch_off("300")
+      wait(20s)
+      Peers.reachable.push("300")
+      wait(20s)
+    }
+
+    Peers.switch_off("300")
+    expect becomes_true(30s, () => lines()[0] == "100")
+    expect consistently(60s, () => lines()[0] == "100")
+    Peers.faults = []
+    expect becomes_true(15s, () => lines() == ["100"] + List<Text>.filled(40, "555"))
+  })
+}
+
 // ## Drawn faults
 
 // Returns where the role's number should go after 09:01, on a phone system that works.

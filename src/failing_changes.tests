@@ -222,3 +222,50 @@ test "whichever changes keep failing, every other is made, and each is once it w
     expect becomes_true(35s, () => held_up() == [])
   })
 }
+
+// Every change to some lines fails, in one way or in several.
+fn drawn_failing_lines(edit rng: Rng) -> List<Fault> {
+  var failing = Set.of(Peers.roster.roles.map(role => right_line(role))).keys()
+  failing.retain(line => line != "100" and rng.below(4) > 0)
+  kinds = Failure.all.filter(_ => rng.below(2) == 0) + [Failure.hangs]
+  failing.map(to => Fault { to, failure: kinds[rng.below(kinds.size)] })
+}
+
+test "however many lines fail, and however slowly, every number leaves its last holder" (
+  seed: u32,
+) {
+  set_time_limit(120s)
+  var rng = random.new(seed)
+  in_hospital(drawn_roster(edit rng), _ => {
+    Peers.faults = drawn_failing_lines(edit rng)
+    limit = if Peers.faults.any(fault => fault.failure is :blocks) { 45s } else { 25s }
+    expect becomes_true(limit, () => lines().all(line => not line.starts_with("2")))
+
+    // The worker can't know that a line fails until it has tried it.
+    expect becomes_true(15s + 30s * Peers.faults.size, () => held_up() == [])
+    Peers.faults = []
+    expect becomes_true(30s, () => held_up() == [])
+  })
+}
+
+test "a number or a line that keeps failing blocks no other, even if it's the switchboard" (
+  seed: u32,
+) {
+  set_time_limit(120s)
+  var rng = random.new(seed)
+  in_hospital(drawn_roster(edit rng), _ => {
+    role = copy Peers.roster.roles[rng.below(Peers.roster.roles.size)]
+    failure = Failure.all[rng.below(Failure.all.size)]
+    Peers.faults = [
+      match rng.below(3) {
+        0 => Fault { number: role.number + "", failure }
+        1 => Fault { to: right_line(role), failure }
+        else => Fault { to: "100", failure }
+      },
+    ]
+
+    expect becomes_true(if failure is :blocks { 90s } else { 45s }, () => held_up() == [])
+    Peers.faults = []
+    expect becomes_true(30s, () => held_up() == [])
+  })
+}

@@ -89,6 +89,8 @@ Forwarding
 - If the phone system refuses a handset, no other cover is tried. The number waits at the
   switchboard, with a warning, and a lesser role that gave that person up doesn't get them back
   meanwhile.
+- A change that gets a 429 isn't counted as failing, unless it's also the next to get one or the
+  forwarding can be read straight afterward. A restart forgets which changes have failed.
 - If the switchboard is forwarded to a duty number that nobody can take, that number is left where
   it is, with a warning, since moving it would make a loop.
 - Calls that arrive by way of another line don't count as roles, though the timeline names whoever
@@ -105,7 +107,8 @@ Fallbacks
   break or whose handset is lost. That's also so if it was at the fallback already.
 - When roles that nobody can take fall back on each other in a ring, the last to get there goes to
   the switchboard, and the others' calls follow it.
-- A refused fallback is tried again every few seconds, after any other change that's due.
+- A move from the switchboard to a fallback comes after any other change that's due. It's put off
+  after a slow failure, like a change that's being tried again.
 - A fallback that's the switchboard's number is the same as none.
 - The timeline shows `fallback (555)` when the calls end at the role's fallback, and `Bob (202),
   fallback` when they pass through it to a staff handset, however they came to it. Bob is told `You

@@ -2,7 +2,7 @@
 import json
 import random { Rng }
 import server/scenarios {
-  HostProcess, Peers, becomes_true, consistently, peer_address, start_command, wait,
+  HostProcess, Peers, becomes_true, consistently, peer_address, start_command, wait, write_file,
 }
 import ./fake_phones { Failure, FakePhones, Fault }
 import ./main
@@ -156,6 +156,32 @@ test "while forty fallbacks hang, a number still leaves a handset each time that
     expect consistently(60s, () => lines()[0] == "100")
     Peers.faults = []
     expect becomes_true(15s, () => lines() == ["100"] + List<Text>.filled(40, "555"))
+  })
+}
+
+test "a limit on calls sends no number by way of the switchboard" {
+  in_hospital(changing_shifts(90), _ => {
+    Peers.calls_per_second = each(19, 20)
+    expect becomes_true(60s, () => lines().all(line => line.starts_with("3")))
+    expect Peers.changes.size == 90
+  })
+}
+
+test "numbers that have left the roster take turns with the rest while they fail" {
+  var roster = changing_shifts(3)
+  for edit role in roster.roles[..2] { role.shifts = [shift(role.qualified[0], "08:00", "20:00")] }
+  in_hospital(roster, _ => {
+    failure = each(Failure.all)
+    Peers.faults = [Fault { number: "400", failure }, Fault { to: "302", failure }]
+    Peers.roster.roles.remove_range(0, 2)
+    write_file("roster.json", json.encode(Peers.roster))
+    expect becomes_true(60s, () => Peers.forwards["401"] == "100" and lines() == ["100"])
+
+    wait(30s)
+    mended = Peers.faults.remove(each(0, 1))
+    expect becomes_true(60s, () => {
+      if mended.to is none { Peers.forwards["400"] == "100" } else { lines() == ["302"] }
+    })
   })
 }
 

@@ -1,4 +1,5 @@
 // The job that keeps the phone system's forwarding in line with the plan.
+import error
 import tasks
 import ./board { Board, Placed }
 import ./fallbacks { Fallbacks }
@@ -26,7 +27,8 @@ pub fn run(phones: Phones) {
     forwarder.bring_into_line(phones, edit warnings)
 
     // These stand through a round that's cut short, or that doesn't try their changes.
-    for line in forwarder.tries.problems() + forwarder.misses.lines { warnings.add(line) }
+    for (number, to, why) in forwarder.tries.refusals() { warnings.add(refusal(number, to, why)) }
+    for line in forwarder.misses.lines { warnings.add(line) }
     if not forwarder.tries.is_empty() { _ = tasks.sleep(slip) }
   })
 
@@ -73,9 +75,8 @@ fn Forwarder.bring_into_line(edit self, phones: Phones, edit warnings: Warnings)
 fn Forwarder.try_change(edit self, phones: Phones, permit: Permit, edit warnings: Warnings) {
   began = Clock.monotonic()
   phones.forward(permit) catch e {
-    problem: LogLine = "can't forward {permit.number} to {permit.to}: {e}"
-    warnings.add(problem)
-    return @tries.add(permit.number, permit.to, began, problem)
+    warnings.add(refusal(permit.number, permit.to, e))
+    return @tries.add(permit.number, permit.to, began, e)
   }
 
   @tries.add(permit.number, permit.to, began)
@@ -102,6 +103,10 @@ fn record(take entries: List<Entry>) {
   }
 
   Board.record(entries)
+}
+
+fn refusal(number: Text, to: Text, why: error.Error) -> LogLine {
+  "can't forward {number} to {to}: {why}"
 }
 
 fn warn_of_misses(table: Table, targets: [Target], edit warnings: Warnings) {

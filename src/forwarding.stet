@@ -2,7 +2,7 @@
 import json { Json }
 import ./plan { Target }
 import ./roster { Person, Role, Roster }
-import ./tries { Tries, max_tries }
+import ./tries { Tries }
 
 // `forwards` has every line that's forwarded, including handsets and the switchboard. The revision
 // changes whenever any of them does.
@@ -136,7 +136,8 @@ fn Table.next_change(self, roster: Roster, targets: [Target], tries: Tries) -> P
         and @forwards.get(target.number) != target.to
         and if permit.to != target.to {
           permit.to == roster.switchboard
-            and not @is_worth_trying(roster, index, target.number, target.to, tries)
+            and (tries.is_jammed(roster.switchboard)
+              or not @is_worth_trying(roster, index, target.number, target.to, tries))
         }
     }
   }
@@ -149,38 +150,40 @@ fn Table.next_change(self, roster: Roster, targets: [Target], tries: Tries) -> P
     }
   }
 
-  for earlier_tries in 0..max_tries {
-    invariant earlier_tries == 0 or every index, target in targets {
-      not @is_worth_trying(roster, index, target.number, target.to, tries)
-        or @can_wait(roster, roster.roles[index], target)
-    }
+  // In a jam the numbers leave their last holders first, however long the tries then take.
+  is_jammed = tries.is_jammed(roster.switchboard)
+  if is_jammed and @next_to_switchboard(roster, targets, tries) is some(permit) { return permit }
 
-    for index, target in targets {
-      if @forwards.get(target.number) == target.to { continue }
-      if tries.count(target.number, target.to) != earlier_tries { continue }
-      if @can_wait(roster, roster.roles[index], target) { continue }
-      if @permit(roster, roster.roles[index], target.to) is some(permit) { return permit }
-    }
-  }
-
-  // What's left can't go straight to its target, as when two people trade roles and neither has
-  // room for both. It waits at the switchboard, which frees its holder.
-  @next_to_switchboard(roster, targets, tries, 0)
-    else @next_to_switchboard(roster, targets, tries, 1)
+  // Any that still can't go straight to its target, as when two people trade roles and neither has
+  // room for both, waits at the switchboard, which frees its holder.
+  @next_to_target(roster, targets, tries, 0)
+    else (if is_jammed { none } else { @next_to_target(roster, targets, tries, 1) })
+    else @next_to_switchboard(roster, targets, tries)
     else @next_retry(roster, targets, tries)
 }
 
-// Looks at the least important roles first.
-fn Table.next_to_switchboard(
+fn Table.next_to_target(
   self,
   roster: Roster,
   targets: [Target],
   tries: Tries,
-  earlier_tries: Int,
+  strikes: Int,
 ) -> Permit? {
+  for index, target in targets {
+    if @forwards.get(target.number) == target.to { continue }
+    if tries.strikes(target.number, target.to) != strikes { continue }
+    if @can_wait(roster, roster.roles[index], target) { continue }
+    if @permit(roster, roster.roles[index], target.to) is some(permit) { return permit }
+  }
+
+  none
+}
+
+// Each number gets one try, whatever became of the others', and the least important goes first.
+fn Table.next_to_switchboard(self, roster: Roster, targets: [Target], tries: Tries) -> Permit? {
   for index, target in reverse targets {
     if not @may_need(roster, target, roster.switchboard) { continue }
-    if tries.count(target.number, roster.switchboard) != earlier_tries { continue }
+    if tries.count(target.number, roster.switchboard) != 0 { continue }
     if @permit(roster, roster.roles[index], roster.switchboard) is some(permit) { return permit }
   }
 
@@ -231,7 +234,7 @@ fn Table.next_release(self, roster: Roster, numbers: [Text], tries: Tries) -> Pe
 
   // A number is only passed over if it has been tried, or its calls would then ring nowhere.
   claim every number in numbers {
-    if result is none and tries.count(number, roster.switchboard) == 0 {
+    if result is none and tries.strikes(number, roster.switchboard) == 0 {
       not rings(SpecMap.of(@forwards), roster.switchboard, @forwards.size, number)
     }
   }
@@ -239,7 +242,7 @@ fn Table.next_release(self, roster: Roster, numbers: [Text], tries: Tries) -> Pe
   var first: Permit? = none
   for number in numbers {
     is_due =
-      tries.count(number, roster.switchboard) == 0 or tries.may_retry(number, roster.switchboard)
+      tries.strikes(number, roster.switchboard) == 0 or tries.may_retry(number, roster.switchboard)
     if not is_due or not comes_before(number, roster.switchboard, first, tries) { continue }
     if @end_of(roster.switchboard, avoiding: number) is none { continue }
     proof no_new_loops(SpecMap.of(@forwards), number, roster.switchboard, @forwards.size)
@@ -259,7 +262,7 @@ spec fn Table.is_worth_trying(
 ) -> Bool {
   0 <= role < roster.roles.size
     and @forwards.get(number) != to
-    and tries.count(number, to) == 0
+    and tries.strikes(number, to) == 0
     and @permit(roster, roster.roles[role], to) is not none
 }
 

@@ -9,7 +9,7 @@ import server/scenarios {
   set_peer, start_command, wait, write_file,
 }
 import ./fake_phones { FakePhones }
-import ./roster { Name, Person, Role, Roster, Shift, Swap }
+import ./roster { Name, Number, Person, Role, Roster, Shift, Swap }
 import ./samples { at, hospital, period, shift, swap_to }
 
 with scenarios
@@ -354,6 +354,30 @@ test "a change by hand neither ends an overrun nor begins one" {
     expect stays("203 204")
     Peers.forward_by_hand("400", "201")
     expect soon("203 204")
+  })
+}
+
+test "a number that waits at the switchboard for a refused handset doesn't go back as an overrun" {
+  (has_cover, fallback, line) =
+    each<(Bool, Number?, Text)>((true, none, "203"), (false, "555", "555"), (false, none, "100"))
+
+  var roster = hospital()
+  roster.staff[1].breaks = [period("12:01", "12:30")]
+  roster.roles[0].fallback = fallback
+  if not has_cover { roster.staff[2].standby = [] }
+  in_hospital(roster, () => {
+    _ = start_morning()
+    Peers.accepting.push("202")
+    Peers.refused_line = "202"
+    skip_to("12:00")
+    expect soon("100 204") and stays("100 204")
+
+    is_restarted = each(false, true)
+    if is_restarted { power_loss() }
+    skip_to("12:01")
+    if is_restarted { _ = start_worker() }
+    expect soon("{line} 204") and stays("{line} 204")
+    expect Peers.last_message("201", "400") == "You no longer have Porter (400)."
   })
 }
 

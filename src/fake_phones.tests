@@ -32,6 +32,7 @@ pub shared type FakePhones {
   pub messages: List<Text> = [],
   pub alerts: List<Text> = [],  // These, and their clearings, aren't among the messages.
   pub changes: List<Text> = [],
+  pub taken_from: List<Text> = [],  // For each change, where its number was before.
   pub ignored_number: Text = "",  // Changes to this one are acknowledged, and not made.
   pub refused_line: Text = "",    // Changes that would forward to this one are refused.
   pub slow_handset: Text = "",    // Prompts to this one hang, and aren't shown.
@@ -131,6 +132,7 @@ fn FakePhones.listing(self, id: Text, prompt: Prompt) -> Text {
 }
 
 fn FakePhones.change(edit self, number: Text, to: Text) {
+  @taken_from.push(@forwards.get(number) else "")
   @forward_by_hand(number, to)
   @changes.push("{number}>{to}")
   model.expect_safe_change(@roster, @forwards, number)

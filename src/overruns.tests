@@ -1,0 +1,157 @@
+// These tests run the real main while the porter's number is leaving Ann, who isn't on standby.
+import json
+import random { Rng }
+import server/scenarios {
+  Behavior, HostProcess, Peers, becomes_true, consistently, move_clock, peer_address, power_loss,
+  set_disk_fault, set_peer, set_peer_behavior, start_command, wait, write_file,
+}
+import ./drawn { pick }
+import ./fake_phones { FakePhones, Fault }
+import ./main
+import ./roster { Roster }
+import ./samples { at, hospital, period }
+
+with scenarios
+with Peers = FakePhones {}
+
+fn start_worker() -> HostProcess { start_command("run roster.json state") }
+
+fn edit_roster(change: fn(edit Roster)) {
+  var changed = copy Peers.roster
+  change(edit changed)
+  write_file("roster.json", json.encode(changed))
+  Peers.roster = changed
+}
+
+fn wait_until(time: Moment) { wait(time - Clock.now()) }
+
+fn porter() -> Text { Peers.forwards["400"] }
+
+// Starts the scene at 11:59:30, with Ann on duty. Nobody has answered anything else.
+fn in_hospital(take sample: Roster, scene: fn(HostProcess)) {
+  sample.roles.truncate(1)
+  Peers.roster = sample
+  Peers.accepting = ["201"]
+  scenarios.run(
+    main.main,
+    autostart: false,
+    settings: ["PHONES_URL={peer_address("phones")}", "PHONES_TOKEN=secret"],
+    files: [("roster.json", json.encode(sample))],
+    () => {
+      move_clock(at("11:59") - Clock.now())
+      worker = start_worker()
+      wait(30s)
+      expect porter() == "201"
+      Peers.accepting = []
+      Peers.changes.clear()
+      Peers.taken_from.clear()
+      scene(worker)
+    },
+  )
+}
+
+// Starts or ends the break of the person at this position on the staff.
+fn toggle_break(person: Size) {
+  edit_roster(roster => {
+    is_back = not roster.staff[person].breaks.is_empty()
+    roster.staff[person].breaks = if is_back { [] } else { [period("12:00", "13:00")] }
+  })
+}
+
+// A change that lands late and is then changed by hand can't be told from one that never landed, so
+// a day has one or the other.
+fn let_something_happen(edit rng: Rng, has_late_changes: Bool) {
+  match rng.below(8) {
+    0..=2 => toggle_break(1)
+    3 => toggle_break(rng.below(3))
+    4 | 5 => Peers.faults = ["100", "201", "202", "203", "555"]
+      .filter(_ => rng.below(2) == 0)
+      .map(to => Fault { to, failure: if rng.below(4) == 0 { :hangs } else { :refused } })
+    else => if not has_late_changes {
+      Peers.forward_by_hand("400", pick(edit rng, ["100", "201", "203", "205", "555"]))
+    } else if rng.below(3) == 0 {
+      set_peer("phones", :ok)
+    } else {
+      late = Behavior { path: "/forwards/400", response: :late(1s * (rng.below(20) + 1)) }
+      set_peer_behavior("phones", late, optional: true)
+    }
+  }
+}
+
+test "whatever happens after her shift, the worker never gives back a number that it took" (
+  seed: u32,
+) {
+  set_time_limit(120s)
+  var rng = random.new(seed), roster = hospital()
+  if rng.below(2) == 0 { roster.roles[0].fallback = "555" }
+  in_hospital(roster, first => {
+    var worker = first
+    has_late_changes = rng.below(2) == 0
+    Peers.answer("202", "accepted")
+    Peers.faults = [Fault { to: pick(edit rng, ["202", "202", "100"]), failure: :refused }]
+    wait(29s)
+    for _ in 0..20 {
+      is_stopped = rng.below(5) == 0
+      if is_stopped { worker.signal(:kill) }
+      let_something_happen(edit rng, has_late_changes)
+      wait(1s * (rng.below(12) + 1))
+      if is_stopped { worker = start_worker() }
+    }
+
+    if Peers.taken_from.find("201") is some(taken) {
+      expect not Peers.changes[taken..].has("400>201")
+    }
+  })
+}
+
+test "a change by hand is changed back during an overrun, whichever changes have failed" {
+  in_hospital(hospital(), _ => {
+    // The worker may have tried to move the number on, so long as it never did.
+    if each(false, true) {
+      Peers.faults = [Fault { failure: :refused }]
+      Peers.answer("202", "accepted")
+      wait(40s)
+      toggle_break(1)
+    }
+
+    wait_until(at("12:01"))
+    Peers.faults = each<List<Fault>>([], [Fault { to: "201", failure: :refused }])
+    Peers.forward_by_hand("400", each("203", "205"))
+    wait(20s)
+    Peers.faults = []
+    expect becomes_true(5s, () => porter() == "201") and consistently(20s, () => porter() == "201")
+  })
+}
+
+test "a number that was taken isn't given back after a crash, however soon that comes" {
+  in_hospital(hospital(), _ => {
+    Peers.answer("202", "accepted")
+    Peers.refused_line = "202"
+    wait(20s)
+    set_disk_fault(:slow(100ms))
+    while porter() == "201" { wait(20ms) }
+    power_loss()
+    set_disk_fault(:ok)
+    toggle_break(1)
+    _ = start_worker()
+    wait(10s)
+    expect Peers.changes == ["400>100", "400>203"]
+  })
+}
+
+test "a number isn't given back if the change that took it lands after the overrun has begun" {
+  in_hospital(hospital(), worker => {
+    Peers.answer("202", "accepted")
+    set_peer_behavior("phones", Behavior { path: "/forwards/400", response: :late(20s) })
+    wait_until(at("12:00") + 5s)
+    toggle_break(1)
+    wait(5s)
+    set_peer("phones", :ok)
+    is_restarted = each(false, true)
+    if is_restarted { worker.signal(:kill) }
+    wait(30s)
+    if is_restarted { _ = start_worker() }
+    wait(10s)
+    expect Peers.changes == ["400>202", "400>203"]
+  })
+}

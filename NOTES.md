@@ -30,6 +30,7 @@
     have it.
 13. A roster with no fallbacks works exactly as it did before there were any.
 14. A change that keeps failing never blocks one that would work, and is tried until it works.
+15. An overrun never gives a number back to someone the worker took it from.
 
 ## Other rules
 Handovers
@@ -59,6 +60,9 @@ Handovers
 - Someone who's down for more roles than they may hold gets their shifts before their swaps, each in
   the roster's order. The rest overrun, and then go to cover.
 - With no next shift there's no overrun.
+- A number that's changed by hand while the worker is trying to move it on has left its holder too,
+  and no overrun brings it back. During an overrun it's still theirs, even if it has to wait at the
+  switchboard on its way back.
 - On a first run everyone on shift is asked.
 
 Cover
@@ -168,8 +172,8 @@ Files
 - The worker won't start on such a roster, and so alerts nobody. If it's running, it warns and keeps
   the last good one, and answers about swaps wait until the file is mended.
 - A disk that's failing, slow or hung stops no handover. If the worker then crashes, it asks unsaved
-  questions again, and forgets that a swap began if that wasn't saved. After that, or a crash just
-  after a change, it may choose other cover.
+  questions again, and forgets that a swap began if that wasn't saved. It may then choose other
+  cover, or undo a change of its own as if it were by hand, which can break rule 15.
 - A roster that takes over 5 s to read counts as broken, and is tried again 30 s later.
 - The worker won't start unless it can sync and lock STATE.
 - The worker starts, with a warning, if STATE/placements.json, told.json or alerts.json is damaged.

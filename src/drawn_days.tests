@@ -107,7 +107,7 @@ fn Day.forward(edit self) {
   roster = @model.roster
   var moves = Map<Text, Int>(), unfinished = List<Target>()
   loop {
-    @placements = @placements.after_reading(roster, @table.forwards)
+    @placements = @placements.after_reading(roster, @table)
     reachable = Set.of(@model.reachable)
     planned = Situation {
       roster,

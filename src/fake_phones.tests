@@ -33,9 +33,9 @@ pub shared type FakePhones {
   pub alerts: List<Text> = [],  // These, and their clearings, aren't among the messages.
   pub changes: List<Text> = [],
   pub taken_from: List<Text> = [],  // For each change, where its number was before.
-  pub ignored_number: Text = "",  // Changes to this one are acknowledged, and not made.
-  pub refused_line: Text = "",    // Changes that would forward to this one are refused.
-  pub slow_handset: Text = "",    // Prompts to this one hang, and aren't shown.
+  pub ignored_number: Text = "",    // Changes to this one are acknowledged, and not made.
+  pub refused_line: Text = "",      // Changes that would forward to this one are refused.
+  pub slow_handset: Text = "",      // Prompts to this one hang, and aren't shown.
 
   // For each of these handsets, this JSON is listed in place of "pending", or else no answer is.
   pub odd_answers: Map<Text, Text?> = Map(),

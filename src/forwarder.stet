@@ -4,8 +4,10 @@ import tasks
 import ./board { Board, Placed }
 import ./fallbacks { Fallbacks }
 import ./forwarding { Permit, Table }
+import ./memo
 import ./messages { Reading }
 import ./phones { Phones }
+import ./placements { Placements }
 import ./plan { Situation, Target }
 import ./rounds { Warnings }
 import ./timeline { Entry, Observer }
@@ -46,7 +48,7 @@ fn Forwarder.bring_into_line(edit self, phones: Phones, edit warnings: Warnings)
     desk = Board.desk()
     now = Clock.now()
     handovers = desk.handovers.as_of(now)
-    var placements = Placed.get().after_reading(desk.roster.value, table.forwards)
+    var placements = Placed.get().after_reading(desk.roster.value, table)
     planned = Situation {
       roster: desk.roster.value,
       handovers,
@@ -59,13 +61,14 @@ fn Forwarder.bring_into_line(edit self, phones: Phones, edit warnings: Warnings)
     fallbacks = Fallbacks { roster: desk.roster.value, table, reachable, now }
     targets = fallbacks.applied_to(planned)
     placements.aim_for(targets)
-    Placed.set(placements)
-
     left_behind = placements.left_behind(desk.roster.value)
     next = table.next_step(desk.roster.value, targets, left_behind, @tries)
     is_final = next is none
     record(@observer.observe(desk.roster.value, table, targets, now, is_final))
     Board.set_reading(Reading { table, holdings: @observer.holdings, is_final })
+    if next is some(permit) { placements.expect_change(permit) }
+    remember(placements)
+
     permit = next else return @end_round(fallbacks, targets, left_behind)
     unfinished = targets
     @try_change(phones, permit, edit warnings)
@@ -93,6 +96,16 @@ fn Forwarder.end_round(edit self, fallbacks: Fallbacks, targets: [Target], left_
   warn_of_misses(table, targets, edit @misses)
   warn_of_obstacles(fallbacks, targets, edit @misses)
   warn_of_leftovers(table, roster.switchboard, left_behind, edit @misses)
+}
+
+// A new plan is saved before it's carried out, or else after a crash the worker could take its own
+// change for one by hand, and undo it.
+fn remember(take placements: Placements) {
+  if placements.wanted == Placed.get().wanted {
+    Placed.set(placements)
+  } else {
+    memo.save(Placed, placements)
+  }
 }
 
 fn record(take entries: List<Entry>) {

@@ -1,35 +1,56 @@
 // Where the worker last put each duty number. The forwarding can't say, as anyone may change that.
 import json { Json }
+import ./forwarding { Permit, Table }
 import ./plan { Target }
 import ./roster { Roster }
 
 // `wanted` is where the latest plan sends each number. It's saved too, as the worker may be stopped
 // between making a change and reading it back.
-pub data Placements { lines: Map<Text, Text> = Map(), wanted: Map<Text, Text> = Map() }
+pub data Placements {
+  lines: Map<Text, Text> = Map(),
+  wanted: Map<Text, Text> = Map(),
+  strays: List<Stray> = [],
+}
+
 pub Placements is Json { is_saved = true }
+
+// A change that was sent to take a number from its holder. It may be made for as long as the table
+// is at this revision, even if it seemed to fail and the plan has moved on.
+pub data Stray { number: Text, to: Text, revision: Int }
 
 // A number that the worker hasn't placed yet is taken as it's found, so that a first run doesn't
 // replace cover for no reason. One that has left the roster is kept until it has been moved.
-pub fn Placements.after_reading(self, roster: Roster, forwards: Map<Text, Text>) -> Placements {
+pub fn Placements.after_reading(self, roster: Roster, table: Table) -> Placements {
+  // A number that the worker was moving on, and that has gone, is no longer with its last holder.
+  claim every role in roster.roles {
+    if @lines.get(role.number) is some(line)
+        and line != roster.switchboard
+        and table.forwards.get(role.number) != line
+        and ((@wanted.get(role.number) is some(next) and next != line) or any stray in @strays {
+          stray.number == role.number and table.forwards.get(role.number) == stray.to
+        }) {
+      result.lines.get(role.number) != line
+    }
+  }
+
   // Any other line is only kept if it's no handset or switchboard, and still goes where it was put.
   claim every number, line in result.lines {
     roster.roles.any(role => role.number == number)
       or (number != roster.switchboard
         and roster.staff.all(person => person.handset != number)
-        and forwards.get(number) == line
+        and table.forwards.get(number) == line
         and (@lines.get(number) == line or @wanted.get(number) == line))
   }
 
+  forwards = table.forwards
   var lines = Map<Text, Text>()
   for role in roster.roles {
-    line = @line_of(role.number, forwards) else forwards.get(role.number) else continue
+    found = forwards.get(role.number)
+    line = @line_of(role.number, forwards) else found else continue
 
-    // A number that couldn't go to its fallback has still left its last holder.
-    is_at_last_resort = forwards.get(role.number) == roster.switchboard
-      and roster.fallback_of(role) is some(fallback)
-      and @wanted.get(role.number) == fallback
-
-    lines[role.number] = if is_at_last_resort { roster.switchboard } else { line }
+    // One that has left its holder, but isn't where it's wanted, is nobody's.
+    has_left = found != line and @was_moving_on(role.number, line, found)
+    lines[role.number] = if has_left { roster.switchboard } else { line }
   }
 
   for number, to in forwards {
@@ -38,7 +59,13 @@ pub fn Placements.after_reading(self, roster: Roster, forwards: Map<Text, Text>)
     }
   }
 
-  Placements { ..self, lines }
+  Placements { ..self, lines, strays: @strays.filter(stray => stray.revision == table.revision) }
+}
+
+// Otherwise a number that has moved was changed by hand, and is still its holder's.
+fn Placements.was_moving_on(self, number: Text, line: Text, found: Text?) -> Bool {
+  (@wanted.get(number) else line) != line
+    or @strays.any(stray => stray.number == number and stray.to == found)
 }
 
 // A number has moved once the forwarding shows it where it was wanted.
@@ -49,6 +76,12 @@ fn Placements.line_of(self, number: Text, forwards: Map<Text, Text>) -> Text? {
 
 pub fn Placements.aim_for(edit self, targets: [Target]) {
   @wanted = Map.of(targets, target => (target.number, target.to))
+}
+
+// Call this before the change is sent.
+pub fn Placements.expect_change(edit self, permit: Permit) {
+  if @wanted.get(permit.number) == @lines.get(permit.number) { return }
+  @strays.push_unique(Stray { number: permit.number, to: permit.to, revision: permit.revision })
 }
 
 // Returns the numbers that have left the roster, and are still where the worker put them.

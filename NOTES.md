@@ -63,6 +63,7 @@ Handovers
 - A number that's changed by hand while the worker is trying to move it on has left its holder too,
   and no overrun brings it back. During an overrun it's still theirs, even if it has to wait at the
   switchboard on its way back.
+- Someone who has lost a number may get it back as cover, and then only has it as cover.
 - On a first run everyone on shift is asked.
 
 Cover

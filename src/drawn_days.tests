@@ -115,6 +115,7 @@ fn Day.forward(edit self) {
       reachable,
       forwards: @table.forwards,
       placed: @placements.during(unfinished),
+      cover: @placements.cover,
       now: @model.now,
     }.targets()
 

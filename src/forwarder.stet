@@ -55,6 +55,7 @@ fn Forwarder.bring_into_line(edit self, phones: Phones, edit warnings: Warnings)
       reachable,
       forwards: table.forwards,
       placed: placements.during(unfinished),
+      cover: placements.cover,
       now,
     }.targets()
 

@@ -34,6 +34,8 @@ pub type Model {
   pub left_standing: List<Stint> = [],  // The coordinator has said not to ask these again.
   pub runs: List<Run> = [],
   pub places: Map<Text, Place> = Map(),
+  // Each number and handset that came together as cover, and have stayed so.
+  pub covers: List<(Text, Text)> = [],
   // How every line should be forwarded, after the last move.
   pub forwards: Map<Text, Text> = Map(),
 }
@@ -294,7 +296,10 @@ fn Model.has_ground(self, ground: Str, role: Role, person: Person) -> Bool {
   match ground {
     "shift" => @on_duty(role, person, @now) is some(stint) and stint.swap is none
     "swap" => @on_duty(role, person, @now) is some(stint) and stint.swap is not none
-    "overrun" => has_it and @rostered(role, @now) is not none and @has_just_left(role, person)
+    "overrun" => has_it
+      and not @covers.has((role.number + "", person.handset + ""))
+      and @rostered(role, @now) is not none
+      and @has_just_left(role, person)
     "already_covering" => has_it and @is_at_work(person)
     else => @is_at_work(person)
   }
@@ -379,6 +384,10 @@ pub fn Model.move_numbers(edit self, forwards: Map<Text, Text>) {
   }
 
   @places = @planned(forwards)
+  @covers = @places.filter_map((number, place) => {
+    has_stayed = place.why == "already_covering" and @covers.has((number, place.line))
+    if place.why == "cover" or has_stayed { (number, place.line) } else { none }
+  })
 
   // This moves nothing, but new cover is by now already covering.
   @places = @planned(forwards)

@@ -155,3 +155,23 @@ test "a number isn't given back if the change that took it lands after the overr
     expect Peers.changes == ["400>202", "400>203"]
   })
 }
+
+test "someone who gets a number back as cover only has it as cover" {
+  var roster = hospital()
+  roster.staff[0].standby = [period("12:00", "12:05")]
+  in_hospital(roster, worker => {
+    Peers.answer("202", "accepted")
+    wait_until(at("12:01"))
+    toggle_break(1)
+    wait(10s)
+    if each(false, true) {
+      worker.signal(:kill)
+      _ = start_worker()
+      wait(10s)
+    }
+
+    expect Peers.last_message("201", "400") == "You have Porter (400) as cover."
+    wait_until(at("12:05") + 5s)
+    expect Peers.changes == ["400>202", "400>201", "400>203"]
+  })
+}

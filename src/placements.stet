@@ -10,6 +10,7 @@ pub data Placements {
   lines: Map<Text, Text> = Map(),
   wanted: Map<Text, Text> = Map(),
   strays: List<Stray> = [],
+  cover: Map<Text, Text> = Map(),  // The wanted handsets that were given their numbers as cover.
 }
 
 pub Placements is Json { is_saved = true }
@@ -76,6 +77,12 @@ fn Placements.line_of(self, number: Text, forwards: Map<Text, Text>) -> Text? {
 
 pub fn Placements.aim_for(edit self, targets: [Target]) {
   @wanted = Map.of(targets, target => (target.number, target.to))
+  covered = targets.filter(target => {
+    target.ground == :cover
+      or (target.ground == :already_covering and @cover.get(target.number) == target.to)
+  })
+
+  @cover = Map.of(covered, target => (target.number, target.to))
 }
 
 // Call this before the change is sent.

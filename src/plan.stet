@@ -8,6 +8,7 @@ pub data Situation {
   reachable: read Set<Text>,
   forwards: read Map<Text, Text>,
   placed: read Map<Text, Text>,  // Where the worker last put each duty number.
+  cover: read Map<Text, Text>,   // The handsets that were given their numbers as cover.
   now: Moment,
 }
 
@@ -71,7 +72,9 @@ spec fn Situation.is_sound(self, posting: Posting) -> Bool {
   person = @roster.staff[posting.person]
   @can_answer(role, person) and match posting.ground {
     :shift | :swap => @is_on_duty(role, person, posting.ground)
-    :overrun => @has_number(role, person) and @has_just_left(role, person)
+    :overrun => @has_number(role, person)
+      and @cover.get(role.number) != person.handset
+      and @has_just_left(role, person)
     :already_covering => @has_number(role, person) and @is_at_work(person.name)
     :cover => @is_at_work(person.name)
   }
@@ -168,9 +171,11 @@ fn Situation.at_work(self) -> Set<Text> {
   names
 }
 
-// The outgoing person only stays on while there's an incoming one to wait for.
+// The outgoing person only stays on while there's an incoming one to wait for. Once the number has
+// left them that's over, even if it comes back to them as cover.
 fn Situation.may_overrun(self, role: Role, person: Person) -> Bool {
-  @handovers.turn_at(role, @now) is not none
+  @cover.get(role.number) != person.handset
+    and @handovers.turn_at(role, @now) is not none
     and @handovers.was_on_duty(role, person.name, @now - @roster.overrun(), @now)
 }
 

@@ -695,6 +695,21 @@ test "a swap that's accepted just after it was canceled changes nothing" {
   })
 }
 
+test "a swap that's canceled or deleted a second before its start changes nothing" {
+  in_hospital(() => {
+    _ = start_morning()
+    Peers.accepting = ["202"]
+    swap = swap_to("Bob", "09:01", "10:00")
+    write_roster(changed => changed.roles[0].swaps = [swap])
+    move_clock(each(0ms, 500ms, 1s, 1500ms))
+    wait(swap.start - 1s - Clock.now())
+    before = (copy Peers.changes, copy Peers.messages, Peers.prompts_shown)
+
+    write_roster(changed => changed.roles[0].swaps = each([Swap { ..swap, canceled: true }], []))
+    expect stays("201 204") and (Peers.changes, Peers.messages, Peers.prompts_shown) == before
+  })
+}
+
 test "while the roster is broken the last good one is used, but no swap is accepted" {
   in_hospital(() => {
     worker = start_morning()

@@ -445,6 +445,13 @@ pub fn Handovers.settled(self, roster: Roster, replies: [Reply], now: Moment) ->
     }
   }
 
+  // A swap only begins if it stands on this roster, unless it has passed altogether unseen.
+  claim every handback in result.handbacks {
+    (any earlier in @handbacks { earlier.swap == handback.swap })
+      or (any beginning in @beginnings { beginning.swap == handback.swap and beginning.end <= now })
+      or end_of_swap(handback.swap, roster) is not none
+  }
+
   // A swap that has begun runs until the roster says, whatever room its person has by then.
   claim every handback in @as_of(now).handbacks {
     if handback.swap.start <= now < handback.at

@@ -710,6 +710,32 @@ test "a swap that's canceled or deleted a second before its start changes nothin
   })
 }
 
+// Neither half of a trade has room without the other, so nothing at all may happen.
+test "however and however late half a trade is called off before its start, nothing changes" (
+  seed: u32,
+) {
+  var rng = random.new(seed)
+  in_hospital(with_trade(), () => {
+    _ = start_shifts("201", "202")
+    Peers.accepting = ["201", "202"]
+    move_clock(at("11:59") + 45s + 1ms * rng.below(2000) - Clock.now())
+    wait(at("12:00") - 1ms * (rng.below(2500) + 1) - Clock.now())
+    Peers.accepting = []
+    before = (copy Peers.changes, copy Peers.messages, Peers.prompts_shown)
+
+    role = rng.below(2)
+    match rng.below(3) {
+      0 => Peers.roster.roles[role].swaps = []
+      1 => Peers.roster.roles[role].swaps[0].canceled = true
+      else => Peers.roster.roles[role].swaps[0].start = at("15:00")
+    }
+
+    write_file("roster.json", json.encode(Peers.roster))
+    wait(20s)
+    expect (Peers.changes, Peers.messages, Peers.prompts_shown) == before
+  })
+}
+
 test "while the roster is broken the last good one is used, but no swap is accepted" {
   in_hospital(() => {
     worker = start_morning()

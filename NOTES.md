@@ -31,6 +31,7 @@
 13. A roster with no fallbacks works exactly as it did before there were any.
 14. A change that keeps failing never blocks one that would work, and is tried until it works.
 15. An overrun never gives a number back to someone the worker took it from.
+16. A swap that's called off before its start, while the worker runs, changes nothing.
 
 ## Other rules
 Handovers
@@ -43,8 +44,12 @@ Handovers
   force as if the swap were unanswered, with a warning. Once begun, it runs whatever room is left.
 - A shift that isn't accepted yet, or starts later, leaves room for a swap. If the swap's person
   then takes that shift, it comes first, and the swap's number goes to cover or the switchboard.
+- A swap that's due only begins once the roster has been read again, or found to be broken. Until
+  then, which is a moment unless the disk is slow, every other shift and break waits too.
 - A swap that comes due while the worker is stopped begins at the restart, if it still stands and
-  has room. If it's over by then, and would have had room, the role has to be taken back.
+  has room. If it's over by then, and would have had room, the role has to be taken back, even if it
+  was canceled during the stop. So it does if a whole swap passes between two reads of the roster,
+  as when the clock is put forward.
 - An answer is forgotten `overrun_minutes` after its shift ends, so extending it later asks again.
 - When a swap ends, the person with the shift is asked to take the role back. If it's canceled or
   deleted while it runs, or its person or start is changed, they're asked from the moment that the

@@ -49,12 +49,11 @@ fn send_alerts(phones: Phones, local_zone: Zone, edit state: Alerts, edit warnin
 fn look(local_zone: Zone, edit state: Alerts) -> List<Notice> {
   reading = Board.reading() else return []
   reachable = Board.reachable() else return []
-  (desk, now) = (Board.desk(), Clock.now())
-  handovers = desk.handovers.as_of(now)
+  (desk, now) = Board.desk_at(Clock.now())
   present = Survey {
     roster: desk.roster.value,
     is_roster_broken: desk.is_roster_broken,
-    handovers,
+    handovers: desk.handovers.value,
     reachable,
     forwards: reading.table.forwards,
     now,

@@ -12,11 +12,13 @@ pub data Desk {
   roster: Frozen<Roster>,
   is_roster_broken: Bool,
   handovers: Frozen<Handovers>,
+  settled_at: Moment,
   is_saved: Bool,
 }
 
 pub type Whiteboard {
   latest_desk: Desk,
+  roster_time: Moment,
   handsets: Set<Text>? = none,
   latest_replies: List<Reply> = [],
   entries: List<Entry> = [],
@@ -27,6 +29,7 @@ pub type Whiteboard {
 pub shared port Board = Whiteboard {
   desk,
   set_desk,
+  desk_at,
   reachable,
   set_reachable,
   replies,
@@ -45,10 +48,24 @@ pub shared port Placed = Memo<Placements>
 pub shared port Informed = Memo<Believers>
 pub shared port Alerted = Memo<SavedAlerts>
 
-pub fn Whiteboard.new(take desk: Desk) -> Whiteboard { Whiteboard { latest_desk: desk } }
+pub fn Whiteboard.new(take desk: Desk) -> Whiteboard {
+  Whiteboard { roster_time: desk.settled_at, latest_desk: desk }
+}
 
 fn Whiteboard.desk(self) -> Desk { @latest_desk }
 fn Whiteboard.set_desk(edit self, take desk: Desk) { @latest_desk = desk }
+
+// Returns the desk, and the time to go by in judging who is on duty. That stands still while a swap
+// is due, as only the clerk can tell whether it has just been called off.
+fn Whiteboard.desk_at(edit self, now: Moment) -> (Desk, Moment) {
+  @roster_time = if @latest_desk.handovers.is_settled_at(now) {
+    now
+  } else {
+    max(@roster_time, @latest_desk.settled_at)
+  }
+
+  (@latest_desk, @roster_time)
+}
 
 // Returns none until the handsets have been polled.
 fn Whiteboard.reachable(self) -> Set<Text>? { @handsets }

@@ -18,21 +18,20 @@ pub type Clerk {
   source: List<u8>,  // What `current` was parsed from.
   current: Frozen<Roster>,
   handovers: Handovers,
+  settled_at: Moment,
   is_roster_broken: Bool = false,
 }
 
 // `replies` are those that were waiting when the worker started.
 pub fn Clerk.open(take roster_path: Path, saved: Handovers, replies: [Reply]) -> Clerk {
-  source = io.read(roster_path)
   now = Clock.now()
+  source = io.read(roster_path)
   current = Frozen.of(roster.parse(source, now))
 
   // The roster may have changed while the worker was stopped.
-  handovers = saved.after_stop(now)
-    .settled(current.value, replies, now)
-    .reconsidered(current.value, replies, now)
+  handovers = saved.settled(current.value, replies, now).reconsidered(current.value, replies, now)
 
-  Clerk { roster_file: Rereader.new(roster_path), source, current, handovers }
+  Clerk { roster_file: Rereader.new(roster_path), source, current, handovers, settled_at: now }
 }
 
 pub fn load_answers(path: Path) -> Handovers {
@@ -47,6 +46,7 @@ pub fn Clerk.desk(self, is_saved: Bool) -> Desk {
     roster: @current,
     is_roster_broken: @is_roster_broken,
     handovers: Frozen.of(@handovers),
+    settled_at: @settled_at,
     is_saved,
   }
 }
@@ -55,22 +55,24 @@ pub fn Clerk.run(edit self) {
   rounds.repeat_with(rest, (edit warnings) => @catch_up(edit warnings))
 }
 
-// Wakes as a swap begins, so that a crash just after its number has moved doesn't forget that.
+// Wakes as a swap comes due, since it only begins once the roster has been read again.
 fn rest(pause: Duration) -> Bool {
   until_next = Answers.get().next_beginning().map(at => at - Clock.now())
   tasks.sleep(min(pause, until_next else pause)) is :woke
 }
 
 fn Clerk.catch_up(edit self, edit warnings: Warnings) {
-  // If a swap was canceled before it was accepted, a roster that's read after the acceptance has
-  // the cancellation in it.
+  // If a swap was canceled before it was accepted, or before its start, a roster that's read after
+  // that has the cancellation in it.
+  claim before Clock.now() { Rereader.read never called }
   claim before Board.replies() { Rereader.read never called }
   claim before Handovers.settled(_, _, _, _) { Rereader.read called }
   claim before Handovers.reconsidered(_, _, _, _) { Rereader.read called }
 
   var replies = Board.replies()
+  now = Clock.now()
   @is_roster_broken = false
-  @reload_roster() catch e {
+  @reload_roster(now) catch e {
     @is_roster_broken = true
     warnings.add("still using the last good roster: {e}")
 
@@ -83,7 +85,6 @@ fn Clerk.catch_up(edit self, edit warnings: Warnings) {
     })
   }
 
-  now = Clock.now()
   var handovers =
     @handovers.settled(@current.value, replies, now).reconsidered(@current.value, replies, now)
 
@@ -102,15 +103,15 @@ fn Clerk.catch_up(edit self, edit warnings: Warnings) {
     warnings.add("the swap of {role.name} to {swap.person} is waiting until they have room for it")
   }
 
-  @handovers = handovers
+  (@handovers, @settled_at) = (handovers, now)
   memo.save(Answers, @handovers)
   Board.set_desk(@desk(Answers.is_saved()))
 }
 
-fn Clerk.reload_roster(edit self) {
+fn Clerk.reload_roster(edit self, now: Moment) {
   source = @roster_file.read()
   if source == @source { return }
-  @current = Frozen.of(roster.parse(source, Clock.now()))
+  @current = Frozen.of(roster.parse(source, now))
   @source = source
   Log.line("the roster has changed")
 }

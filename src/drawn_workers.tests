@@ -25,7 +25,6 @@ type Day {
   answers: List<Answer> = [],  // The model hasn't heard these yet.
   to_offers: List<Answer> = [],
   samples: List<Sample> = [],
-  stopped_at: Moment = Moment.epoch(),
 }
 
 fn start_worker() -> HostProcess { start_command("run roster.json state") }
@@ -75,7 +74,6 @@ fn Day.set_model_clock(edit self) {
 
 fn Day.restart_worker(edit self) {
   @set_model_clock()
-  @model.resume(@stopped_at)
   @worker = start_worker()
 }
 
@@ -133,7 +131,6 @@ fn Day.let_something_happen(edit self, edit rng: Rng) {
 }
 
 fn Day.stop_worker(edit self, edit rng: Rng) {
-  @stopped_at = Clock.now()
   if rng.below(2) == 0 {
     @worker.signal(:term)
     expect @worker.wait_for_exit(1s) == 0

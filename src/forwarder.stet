@@ -45,13 +45,12 @@ fn Forwarder.bring_into_line(edit self, phones: Phones, edit warnings: Warnings)
     table = phones.forwarding() catch e { return warnings.add("can't read the forwarding: {e}") }
     @tries.read_back(table.forwards, Clock.monotonic())
     reachable = Board.reachable() else return
-    desk = Board.desk()
-    now = Clock.now()
-    handovers = desk.handovers.as_of(now)
+    read_at = Clock.now()
+    (desk, now) = Board.desk_at(read_at)
     var placements = Placed.get().after_reading(desk.roster.value, table)
     planned = Situation {
       roster: desk.roster.value,
-      handovers,
+      handovers: desk.handovers.value,
       reachable,
       forwards: table.forwards,
       placed: placements.during(unfinished),
@@ -65,7 +64,7 @@ fn Forwarder.bring_into_line(edit self, phones: Phones, edit warnings: Warnings)
     left_behind = placements.left_behind(desk.roster.value)
     next = table.next_step(desk.roster.value, targets, left_behind, @tries)
     is_final = next is none
-    record(@observer.observe(desk.roster.value, table, targets, now, is_final))
+    record(@observer.observe(desk.roster.value, table, targets, read_at, is_final))
     Board.set_reading(Reading { table, holdings: @observer.holdings, is_final })
     if next is some(permit) { placements.expect_change(permit) }
     remember(placements)

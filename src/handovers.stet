@@ -33,7 +33,7 @@ pub data Reply { id: Text, answer: Answer }
 pub data Handback { swap: Turn, at: Moment }
 
 // When an accepted swap will have room, and when it will end, if nothing changes first. That's
-// worked out ahead so that the forwarder never sees the shift in force when the swap should be.
+// worked out ahead so that the other jobs never see the shift in force when the swap should be.
 pub data Beginning { swap: Turn, at: Moment, end: Moment }
 
 pub type Handovers {
@@ -385,7 +385,7 @@ fn Handovers.with_beginnings(self, roster: Roster, now: Moment) -> Handovers {
 }
 
 // Begins each swap that was foreseen to begin by now.
-pub fn Handovers.as_of(self, now: Moment) -> Handovers {
+fn Handovers.as_of(self, now: Moment) -> Handovers {
   begun = @beginnings.filter(beginning => beginning.at <= now)
   Handovers {
     ..self,
@@ -398,10 +398,15 @@ pub fn Handovers.next_beginning(self) -> Moment? {
   @beginnings.map(beginning => beginning.at).min()
 }
 
-// A swap that was due during a stop has moved nothing, so it's judged again by how things are now.
-// One that has passed altogether still has to be handed back.
-pub fn Handovers.after_stop(self, now: Moment) -> Handovers {
-  Handovers { ..self, beginnings: @beginnings.filter(beginning => beginning.end <= now) }
+// Says whether this still shows who is on duty, or has to be settled again first.
+pub fn Handovers.is_settled_at(self, now: Moment) -> Bool {
+  @beginnings.all(beginning => now < beginning.at)
+}
+
+// A swap that has come due has moved nothing yet, so it's judged again by how things are now. One
+// that has passed altogether, as during a stop, still has to be handed back.
+fn Handovers.caught_up(self, now: Moment) -> Handovers {
+  Handovers { ..self, beginnings: @beginnings.filter(beginning => beginning.end <= now) }.as_of(now)
 }
 
 // Whoever has the old handset mustn't answer for someone who has moved to a spare.
@@ -431,8 +436,8 @@ fn Handovers.answered(self, roster: Roster, replies: [Reply], now: Moment) -> Ha
 }
 
 // Drops the questions that no longer stand, records the answers to the rest, and notes when each
-// accepted swap begins and ends. The roster has to have been read after the replies were, so that a
-// cancellation that came first is seen first.
+// accepted swap begins and ends. The roster has to have been read after the replies and the time
+// were, so that a cancellation that came first is seen first.
 pub fn Handovers.settled(self, roster: Roster, replies: [Reply], now: Moment) -> Handovers {
   // Nothing counts as accepted unless a reply to that very question said so.
   claim every ask in result.asks {
@@ -453,7 +458,7 @@ pub fn Handovers.settled(self, roster: Roster, replies: [Reply], now: Moment) ->
   }
 
   // A swap that has begun runs until the roster says, whatever room its person has by then.
-  claim every handback in @as_of(now).handbacks {
+  claim every handback in @caught_up(now).handbacks {
     if handback.swap.start <= now < handback.at
         and end_of_swap(handback.swap, roster) is some(end)
         and now < end {
@@ -462,7 +467,7 @@ pub fn Handovers.settled(self, roster: Roster, replies: [Reply], now: Moment) ->
   }
 
   // If it's called off or cut short, no answer is left that could put a shift's person on duty now.
-  claim every handback in @as_of(now).handbacks {
+  claim every handback in @caught_up(now).handbacks {
     if handback.swap.swap is not none
         and handback.swap.start <= now < handback.at
         and (end_of_swap(handback.swap, roster) else now) <= now {
@@ -474,12 +479,12 @@ pub fn Handovers.settled(self, roster: Roster, replies: [Reply], now: Moment) ->
 
   // No role has to be handed back for any other reason.
   claim every handback in result.handbacks {
-    (@as_of(now).handbacks.has(handback) and handback.at <= now)
+    (@caught_up(now).handbacks.has(handback) and handback.at <= now)
       or handback.at == (end_of_swap(handback.swap, roster) else now)
   }
 
   // A hand-back during the current shift is never undone.
-  claim every handback in @as_of(now).handbacks {
+  claim every handback in @caught_up(now).handbacks {
     if roster.role(handback.swap.role) is some(role)
         and handback.swap.start <= now
         and horizon(role, roster, now) < handback.at <= now {
@@ -487,7 +492,7 @@ pub fn Handovers.settled(self, roster: Roster, replies: [Reply], now: Moment) ->
     }
   }
 
-  @as_of(now)
+  @caught_up(now)
     .following(roster, now)
     .answered(roster, replies, now)
     .with_beginnings(roster, now)
@@ -522,13 +527,13 @@ pub proof fn late_reply_changes_nothing(
     first == second
   }
 
-  followed = before.as_of(now).following(roster, now)
+  followed = before.caught_up(now).following(roster, now)
   standing = followed.standing_asks(roster, now)
-  prove if before.as_of(now) returns _ {
+  prove if before.caught_up(now) returns _ {
     every ask in standing { before.asks.has(ask) and ask.id != late.id }
   }
 
-  prove if before.as_of(now) returns _ {
+  prove if before.caught_up(now) returns _ {
     identical(followed.answered(roster, with_late, now), followed.answered(roster, others, now))
   }
 }

@@ -548,6 +548,26 @@ test "a swap that starts with its shift gets the number straight from the person
   })
 }
 
+test "an accepted swap begins, with no detour, if the roster is broken or hangs just then" {
+  in_hospital(() => {
+    _ = start_morning()
+    Peers.accepting = ["202", "203"]
+    write_roster(changed => changed.roles[0].swaps = [swap_to("Cy", "12:00", "13:00")])
+    skip_to("11:59")
+    wait(59s)
+    Peers.changes.clear()
+    if each(true, false) {
+      write_file("roster.json", "")
+    } else {
+      set_disk_fault(:stalled("roster.json"))
+    }
+
+    wait(10s)
+    expect Peers.changes == ["400>203"]
+    set_disk_fault(:ok)
+  })
+}
+
 test "a trade that's half canceled before it could begin, while the worker is stopped, waits" {
   in_hospital(with_trade(), () => {
     worker = start_shifts("201", "202")

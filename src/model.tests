@@ -19,7 +19,7 @@ pub data Offer { serial: Int, stint: Stint, handset: Text }
 // Where a number should go, and why.
 pub data Place { line: Text, why: Text }
 
-// A time for which a swap is in force. One that's `from` a later time is only foreseen.
+// A time for which a swap is in force.
 pub data Run { swap: Stint, from: Moment, end: Moment }
 
 pub type Model {
@@ -33,6 +33,7 @@ pub type Model {
   pub offers_made: Int = 0,
   pub left_standing: List<Stint> = [],  // The coordinator has said not to ask these again.
   pub runs: List<Run> = [],
+  pub foreseen: List<Run> = [],
   pub places: Map<Text, Place> = Map(),
   // Each number and handset that came together as cover, and have stayed so.
   pub covers: List<(Text, Text)> = [],
@@ -56,19 +57,17 @@ fn offered(role: Role, time: Moment) -> Stint? {
   none
 }
 
-fn Model.begun(self) -> List<Run> { @runs.filter(run => run.from <= @now) }
-
 fn Model.is_swapped(self, role: Role, time: Moment) -> Bool {
   offered(role, time) is some(stint)
     and @said_yes(stint)
-    and @begun().any(run => run.swap == stint and time < run.end)
+    and @runs.any(run => run.swap == stint and time < run.end)
 }
 
 // Returns who should have the role, whether or not they've accepted.
 fn Model.rostered(self, role: Role, time: Moment) -> Stint? {
   if @is_swapped(role, time) { return offered(role, time) }
   shift = try role.shifts.first_where(shift => shift.start <= time < shift.end)
-  ends = @begun().filter(run => run.swap.role == role.name and run.end <= time).map(run => run.end)
+  ends = @runs.filter(run => run.swap.role == role.name and run.end <= time).map(run => run.end)
   start = max(shift.start, ends.max() else shift.start)
   Stint { role: role.name, person: shift.person, start, swap: none }
 }
@@ -141,10 +140,10 @@ fn Model.has_handover(self, name: Text, time: Moment) -> Bool {
 }
 
 // An end that has passed stays as it was, and one that's still to come follows the roster. A swap
-// that has gone from the roster ends now.
+// that has gone from the roster ends now. One that was foreseen only counts if it's over by now.
 fn Model.follow_roster(edit self) {
   var runs = List<Run>()
-  for run in @begun() {
+  for run in @runs + @foreseen.filter(run => run.end <= @now) {
     role = @roster.roles.first_where(role => role.name == run.swap.role) else continue
     var end = run.end
     if end > @now {
@@ -155,7 +154,7 @@ fn Model.follow_roster(edit self) {
     if @still_matters(role, end) { runs.push(Run { ..run, end }) }
   }
 
-  @runs = runs
+  (@runs, @foreseen) = (runs, [])
   for stint in @answers.keys() {
     if stint.swap is none and stint.start > @now and not @has_handover(stint.role, stint.start) {
       @answers.swap_remove(stint)
@@ -199,7 +198,7 @@ fn Model.next_to_begin(self) -> List<Run>? {
   })
 }
 
-// Swaps begin on time even if the next call comes later, so this looks as far ahead as they go.
+// A whole swap may pass before the next call, so this looks as far ahead as they go.
 fn Model.begin_swaps(edit self) {
   last = @roster.roles.flat_map(role => role.swaps.map(swap => swap.end)).max() else return
   var later = copy self
@@ -208,13 +207,8 @@ fn Model.begin_swaps(edit self) {
     later.now = later.now.round_down(tick) + tick
   }
 
-  @runs = later.runs
-}
-
-// Only a swap that's over by now can have begun while the worker was stopped.
-pub fn Model.resume(edit self, stopped_at: Moment) {
-  now = @now
-  @runs.retain(run => run.from <= stopped_at or run.end <= now)
+  @runs = later.runs.filter(run => run.from <= @now)
+  @foreseen = later.runs.filter(run => run.from > @now)
 }
 
 pub fn Model.standing_questions(self) -> List<Question> {

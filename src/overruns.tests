@@ -9,7 +9,7 @@ import ./drawn { pick }
 import ./fake_phones { FakePhones, Fault }
 import ./main
 import ./roster { Roster }
-import ./samples { at, hospital, period }
+import ./samples { at, hospital, period, shift, swap_to }
 
 with scenarios
 with Peers = FakePhones {}
@@ -173,5 +173,37 @@ test "someone who gets a number back as cover only has it as cover" {
     expect Peers.last_message("201", "400") == "You have Porter (400) as cover."
     wait_until(at("12:05") + 5s)
     expect Peers.changes == ["400>202", "400>201", "400>203"]
+  })
+}
+
+// Bob has a swap from noon, but he's on a break, and there's no cover. The overrun is a minute.
+fn with_swap_at_noon() -> Roster {
+  var roster = Roster { ..hospital(), overrun_minutes: 1 }
+  roster.staff[1].breaks = [period("11:00", "13:00")]
+  roster.staff[2].standby = []
+  roster.roles[0].shifts = [shift("Ann", "08:00", "20:00")]
+  roster.roles[0].swaps = [swap_to("Bob", "12:00", "14:00")]
+  roster
+}
+
+// Says whether Ann keeps the number until about this time, and it then goes to the switchboard.
+fn leaves_ann_at(time: Moment) -> Bool {
+  wait_until(time - 1s)
+  Peers.changes.is_empty() and becomes_true(9s, () => Peers.changes == ["400>100"])
+}
+
+test "a swap that's accepted late leaves a whole overrun, and a restart doesn't lengthen it" {
+  in_hospital(with_swap_at_noon(), worker => {
+    accepted_at = at("12:00") + each(35s, 70s)
+    wait_until(accepted_at)
+    Peers.answer("202", "accepted")
+    if each(false, true) {
+      wait(20s)
+      worker.signal(:term)
+      wait(10s)
+      _ = start_worker()
+    }
+
+    expect leaves_ann_at(accepted_at + 1m)
   })
 }

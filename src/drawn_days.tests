@@ -314,6 +314,32 @@ test "once a swap has begun, its shift's person is only on duty by a new questio
   }
 }
 
+// An overrun goes by who was on duty, so that has to stay as it really was. This doesn't ask the
+// model, which could share a mistake in the rules.
+test "however late a swap begins, it doesn't change who was on duty before that" (seed: u32) {
+  set_time_limit(120s)
+  var rng = random.new(seed)
+  for _ in 0..20 {
+    var day = Day.crowded(edit rng), past = List<(Moment, List<Turn?>)>()
+    day.model.roster.overrun_minutes = 60
+    for _ in 0..12 {
+      answering =
+        day.handovers.unanswered().filter(ask => ask.turn.swap is none or rng.below(3) == 0)
+      day.settle(answering.map(ask => Reply { id: ask.id, answer: :accepted }))
+      on_duty = day.duties().0
+      past.push((day.model.now, on_duty))
+      for (time, turns) in past {
+        for index, turn in turns {
+          person = turn?.person else continue
+          expect day.handovers.was_on_duty(day.model.roster.roles[index], person, time, time)
+        }
+      }
+
+      day.model.now += 1m * (rng.below(4) + 1)
+    }
+  }
+}
+
 fn swaps_to_come(roster: Roster, now: Moment) -> List<List<Swap>> {
   roster.roles.map(role => role.swaps.filter(swap => swap.end > now))
 }

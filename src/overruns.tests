@@ -207,3 +207,27 @@ test "a swap that's accepted late leaves a whole overrun, and a restart doesn't 
     expect leaves_ann_at(accepted_at + 1m)
   })
 }
+
+test "an overrun runs from when a swap began, whatever made it late" {
+  var roster = with_swap_at_noon()
+  cause = each("no room", "a broken roster", "a stop", "a late entry")
+  if cause == "no room" { roster.staff[1].max_roles = 0 }
+  if cause == "a late entry" { roster.roles[0].swaps = [] }
+  in_hospital(roster, worker => {
+    if cause == "a broken roster" { write_file("roster.json", "") }
+    Peers.accepting = ["202"]
+    if cause != "a late entry" { Peers.answer("202", "accepted") }
+    wait(10s)
+    if cause == "a stop" { worker.signal(:kill) }
+
+    began = at("12:00") + each(35s, 70s)
+    wait_until(began)
+    edit_roster(mended => {
+      mended.staff[1].max_roles = 1
+      mended.roles[0].swaps = with_swap_at_noon().roles[0].swaps
+    })
+
+    if cause == "a stop" { _ = start_worker() }
+    expect leaves_ann_at(began + 1m)
+  })
+}

@@ -64,6 +64,8 @@ Handovers
 - A swap that's canceled and put back is asked again, if the worker was running to see that.
 - Someone who's down for more roles than they may hold gets their shifts before their swaps, each in
   the roster's order. The rest overrun, and then go to cover.
+- An overrun runs from when its person stopped being on duty. For a swap that's late, for whatever
+  reason, that's when it began. If an end is moved into the past, it runs from that end.
 - With no next shift there's no overrun.
 - A number that's changed by hand while the worker is trying to move it on has left its holder too,
   and no overrun brings it back. During an overrun it's still theirs, even if it has to wait at the

@@ -89,8 +89,17 @@ fn Day.edit_roster(edit self, edit rng: Rng) {
   }
 }
 
+// An overrun after a swap that began late ends partway through a tick. The model's time doesn't
+// pass by itself, so this skips past that too, and on to the next tick if it leaves too little.
 fn Day.skip_ahead(edit self) {
-  move_clock(Clock.now().round_down(tick) + tick + 1s - Clock.now())
+  var time = Clock.now().round_down(tick) + tick + 1s
+  for end in @model.runs.flat_map(run => [run.from + tick, run.from + 2 * tick]).sorted() {
+    if end.round_down(tick) != time.round_down(tick) { continue }
+    time = max(time, end + 15s)
+    if time - time.round_down(tick) > 5m { time = time.round_down(tick) + tick + 1s }
+  }
+
+  move_clock(time - Clock.now())
   @model.now = Clock.now()
 }
 
@@ -107,6 +116,7 @@ fn Day.let_something_happen(edit self, edit rng: Rng) {
   any_line = pick(edit rng, drawn.handsets + drawn.numbers + ["100", "555"])
   match rng.below(13) {
     0..=2 => {
+      @set_model_clock()
       for question in copy @model.questions {
         if rng.below(3) > 0 { @answer(question, is_yes: rng.below(5) > 0) }
       }

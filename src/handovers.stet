@@ -29,8 +29,10 @@ pub data Offer { id: Text, handset: Text, is_declined: Bool = false }
 pub data Reply { id: Text, answer: Answer }
 
 // When a swap that has begun ends. That's kept here because the roster's past may be tidied or
-// corrected.
-pub data Handback { swap: Turn, at: Moment }
+// corrected. `began` is when it took the role, which earlier releases didn't save.
+pub data Handback { swap: Turn, at: Moment, began: Moment? = none }
+
+fn Handback.since(self) -> Moment { @began else @swap.start }
 
 // When an accepted swap will have room, and when it will end, if nothing changes first. That's
 // worked out ahead so that the other jobs never see the shift in force when the swap should be.
@@ -55,7 +57,7 @@ pub fn Handovers.is_accepted(self, turn: Turn) -> Bool {
 }
 
 fn Handovers.is_running(self, swap: Turn, time: Moment) -> Bool {
-  @handbacks.any(handback => handback.swap == swap and time < handback.at)
+  @handbacks.any(handback => handback.swap == swap and handback.since() <= time < handback.at)
 }
 
 fn swap_turn_at(role: Role, time: Moment) -> Turn? {
@@ -111,7 +113,7 @@ spec fn Handovers.is_agreed(self, role: Role, swap: Swap) -> Bool {
 
 spec fn Handovers.is_in_force(self, role: Role, swap: Swap, time: Moment) -> Bool {
   has_begun = any handback in @handbacks {
-    time < handback.at
+    (handback.began else swap.start) <= time < handback.at
       and handback.swap.role == role.name
       and handback.swap.person == swap.person
       and handback.swap.swap == swap.id
@@ -220,7 +222,9 @@ fn Handovers.turning_points(self, role: Role, first: Moment, last: Moment) -> Li
   }
 
   for handback in @handbacks {
-    if handback.swap.role == role.name and first < handback.at <= last { times.push(handback.at) }
+    if handback.swap.role != role.name { continue }
+    if first < handback.since() <= last { times.push(handback.since()) }
+    if first < handback.at <= last { times.push(handback.at) }
   }
 
   times
@@ -291,7 +295,9 @@ fn Handovers.is_current(self, turn: Turn, roster: Roster, now: Moment) -> Bool {
 // A hand-back follows the roster until its time has come. If its swap is called off, that's now.
 fn Handback.following(self, roster: Roster, now: Moment) -> Handback {
   if @at <= now { return self }
-  Handback { ..self, at: end_of_swap(@swap, roster) else now }
+
+  // It stays begun if the clock is put back.
+  Handback { ..self, at: end_of_swap(@swap, roster) else now, began: min(@since(), now) }
 }
 
 fn Handback.matters(self, roster: Roster, now: Moment) -> Bool {
@@ -376,7 +382,7 @@ fn Handovers.with_beginnings(self, roster: Roster, now: Moment) -> Handovers {
   for at in @chances_to_begin(roster, now) {
     for swap in later.ready_swaps(roster, at) {
       end = end_of_swap(swap, roster) else panic("a waiting swap is on the roster")
-      later.handbacks.push(Handback { swap, at: end })
+      later.handbacks.push(Handback { swap, at: end, began: at })
       beginnings.push(Beginning { swap, at, end })
     }
   }
@@ -389,7 +395,7 @@ fn Handovers.as_of(self, now: Moment) -> Handovers {
   begun = @beginnings.filter(beginning => beginning.at <= now)
   Handovers {
     ..self,
-    handbacks: @handbacks + begun.map(it => Handback { swap: it.swap, at: it.end }),
+    handbacks: @handbacks + begun.map(it => Handback { swap: it.swap, at: it.end, began: it.at }),
     beginnings: @beginnings.filter(beginning => beginning.at > now),
   }
 }
@@ -401,6 +407,7 @@ pub fn Handovers.next_beginning(self) -> Moment? {
 // Says whether this still shows who is on duty, or has to be settled again first.
 pub fn Handovers.is_settled_at(self, now: Moment) -> Bool {
   @beginnings.all(beginning => now < beginning.at)
+    and not @handbacks.any(handback => now < handback.since() and now < handback.at)
 }
 
 // A swap that has come due has moved nothing yet, so it's judged again by how things are now. One
@@ -457,12 +464,18 @@ pub fn Handovers.settled(self, roster: Roster, replies: [Reply], now: Moment) ->
       or end_of_swap(handback.swap, roster) is not none
   }
 
-  // A swap that has begun runs until the roster says, whatever room its person has by then.
+  // One that begins now takes no time from whoever was on duty until now.
+  claim every handback in result.handbacks {
+    (any earlier in @caught_up(now).handbacks { earlier.swap == handback.swap })
+      or handback.began == now
+  }
+
+  // A swap that has begun runs from then until the roster says, whatever room its person has.
   claim every handback in @caught_up(now).handbacks {
     if handback.swap.start <= now < handback.at
         and end_of_swap(handback.swap, roster) is some(end)
         and now < end {
-      result.handbacks.has(Handback { ..handback, at: end })
+      result.handbacks.has(Handback { ..handback, at: end, began: min(handback.since(), now) })
     }
   }
 

@@ -82,6 +82,15 @@ test "a swap counts once it's accepted, and the role is handed back with a new q
   expect desk.on_duty_at("11:45") == "Ann" and desk.asked_at("11:45") == ""
 }
 
+test "a swap that began late stays begun if the clock is put back, even with no room" {
+  var desk = desk_with([swap_to("Cy", "09:00", "10:00")])
+  desk.answer("Ann", "08:00")
+  desk.answer("Cy", "09:30")
+  desk.roster.staff[2].max_roles = 0
+  expect not desk.handovers.is_settled_at(at("09:10"))
+  expect desk.on_duty_at("09:10") == "Cy" and desk.handovers.is_settled_at(at("09:10"))
+}
+
 test "a swap that's declined, ignored or accepted after its end leaves the shift alone" {
   var desk = desk_with([swap_to("Cy", "09:00", "10:00")])
   desk.answer("Ann", "08:00")

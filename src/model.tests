@@ -60,7 +60,7 @@ fn offered(role: Role, time: Moment) -> Stint? {
 fn Model.is_swapped(self, role: Role, time: Moment) -> Bool {
   offered(role, time) is some(stint)
     and @said_yes(stint)
-    and @runs.any(run => run.swap == stint and time < run.end)
+    and @runs.any(run => run.swap == stint and run.from <= time < run.end)
 }
 
 // Returns who should have the role, whether or not they've accepted.
@@ -280,9 +280,12 @@ fn Model.is_at_work(self, person: Person) -> Bool {
 }
 
 fn Model.has_just_left(self, role: Role, person: Person) -> Bool {
-  var times = @runs.map(run => run.end).filter(end => @recently() <= end <= @now)
-  for minutes in 0..=@roster.overrun_minutes by 10 { times.push(@now - 1m * minutes) }
-  times.any(time => @on_duty(role, person, time) is not none)
+  var times = @runs.flat_map(run => [run.from, run.end]) + [@recently()]
+  for minutes in 0..=@roster.overrun_minutes by 10 {
+    times.push(@now.round_down(tick) - 1m * minutes)
+  }
+
+  times.any(time => @recently() <= time <= @now and @on_duty(role, person, time) is not none)
 }
 
 fn Model.has_ground(self, ground: Str, role: Role, person: Person) -> Bool {

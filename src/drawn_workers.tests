@@ -264,16 +264,17 @@ fn Day.compare_alerts(self, has_minute_passed: Bool = false) {
 }
 
 // Has the model and the worker both act on the last step.
-fn Day.catch_up(edit self) {
+fn Day.catch_up(edit self, can_save: Bool = true) {
   @model.hear(replace(edit @answers, []), replace(edit @to_offers, []))
   @model.move_numbers(Peers.forwards)
   @model.make_offers()
   wait(16s)
+  if not can_save { wait(1s) }  // The forwarder gives the disk that long to save a new plan.
   @model.break_rings(Peers.forwards)
 }
 
 fn Day.compare(edit self, can_save: Bool = true) {
-  @catch_up()
+  @catch_up(can_save)
   expect Peers.forwards == @model.forwards
 
   // An answered prompt stays until its answer has been saved.

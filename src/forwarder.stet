@@ -21,6 +21,7 @@ type Forwarder {
   observer: Observer = Observer.new(),
   tries: Tries = Tries.new(),
   misses: Warnings = Warnings.new(),  // What was amiss when it last had no more changes to try.
+  is_disk_behind: Bool = false,
 }
 
 pub fn run(phones: Phones) {
@@ -67,12 +68,21 @@ fn Forwarder.bring_into_line(edit self, phones: Phones, edit warnings: Warnings)
     record(@observer.observe(desk.roster.value, table, targets, read_at, is_final))
     Board.set_reading(Reading { table, holdings: @observer.holdings, is_final })
     if next is some(permit) { placements.expect_change(permit) }
-    remember(placements)
+    @remember(placements)
 
     permit = next else return @end_round(fallbacks, targets, left_behind)
     unfinished = targets
     @try_change(phones, permit, edit warnings)
   }
+}
+
+// A new plan is saved before it's carried out, or else after a crash the worker could take its own
+// change for one by hand, and undo it. A disk that's too slow for that is only waited for once.
+fn Forwarder.remember(edit self, take placements: Placements) {
+  if Placed.is_saved() { @is_disk_behind = false }
+  if @is_disk_behind or placements.wanted == Placed.get().wanted { return Placed.set(placements) }
+  memo.save(Placed, placements)
+  @is_disk_behind = not Placed.is_saved()
 }
 
 fn Forwarder.try_change(edit self, phones: Phones, permit: Permit, edit warnings: Warnings) {
@@ -96,16 +106,6 @@ fn Forwarder.end_round(edit self, fallbacks: Fallbacks, targets: [Target], left_
   warn_of_misses(table, targets, edit @misses)
   warn_of_obstacles(fallbacks, targets, edit @misses)
   warn_of_leftovers(table, roster.switchboard, left_behind, edit @misses)
-}
-
-// A new plan is saved before it's carried out, or else after a crash the worker could take its own
-// change for one by hand, and undo it.
-fn remember(take placements: Placements) {
-  if placements.wanted == Placed.get().wanted {
-    Placed.set(placements)
-  } else {
-    memo.save(Placed, placements)
-  }
 }
 
 fn record(take entries: List<Entry>) {

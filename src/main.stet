@@ -3,6 +3,7 @@ import cli
 import client
 import io
 import sockets
+import system
 import ./history
 import ./phones
 import ./roster
@@ -29,6 +30,11 @@ fn run_worker(roster_path: Path, state: Path) {
 
 fn check_roster(path: Path) {
   checked = roster.parse(io.read(path), Clock.now())
+  for role in checked.roles {
+    why = checked.flaw_in_fallback(role) else continue
+    Log.line("warning: {system.unquoted_line(role.name)}: its fallback is never used, as {why}")
+  }
+
   roles = checked.roles.size.with_noun("role", "roles")
   staff = checked.staff.size.with_noun("person", "people")
   Console.print("The roster is valid, with {roles} and {staff}.")

@@ -122,6 +122,21 @@ test "check accepts a fallback that's shared or is a role's number, and refuses 
   })
 }
 
+test "check warns of each fallback that's a staff handset or its role's own number" {
+  in_hospital(() => {
+    valid = CommandResult { stdout: "The roster is valid, with 2 roles and 2 people.\n" }
+    porter = "warning: Porter: its fallback is never used, as that's a staff handset\n"
+    senior = "warning: Senior porter: its fallback is never used, as that's the role's own number\n"
+    expect check_porters(`,"fallback":"202"`) == CommandResult { ..valid, stderr: porter }
+    expect check_porters(`,"fallback":"555"`, `,"fallback":"402"`)
+      == CommandResult { ..valid, stderr: senior }
+    expect check_porters(`,"fallback":"202"`, `,"fallback":"402"`)
+      == CommandResult { ..valid, stderr: porter + senior }
+    expect check_porters(`,"fallback":"100"`) == valid
+    expect check_porters(`,"fallback":"402"`, `,"fallback":"400"`) == valid
+  })
+}
+
 test "a dead battery moves a number on, and a short loss of signal doesn't" {
   in_hospital(() => {
     worker = start_worker()

@@ -84,6 +84,14 @@ pub fn Roster.fallback_of(self, role: Role) -> Number? {
   line
 }
 
+// Returns why the role's fallback looks like a mistake. Naming the switchboard is harmless.
+pub fn Roster.flaw_in_fallback(self, role: Role) -> LogLine? {
+  line = try role.fallback
+  if line == role.number { return "that's the role's own number" }
+  if @owner_of(line) is not none { return "that's a staff handset" }
+  none
+}
+
 // Says whether the number is a role's, a handset or the switchboard.
 pub fn Roster.lists(self, number: Str) -> Bool {
   @roles.any(role => role.number == number)

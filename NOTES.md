@@ -1,12 +1,7 @@
 # Notes
 
 ## Open questions
-- **May a fallback be a staff handset?** The roster is accepted, but that fallback is never used, as
-  forwarding straight to a handset gives its owner the role (rules 2 and 3). The number goes to the
-  switchboard, with a warning.
-- **Should a fallback ring someone who's on a break, or whose handset is lost?** Calls by way of the
-  switchboard may, as they have nowhere else to go. A fallback's have, so rule 5 is kept, and the
-  number goes to the switchboard meanwhile, with a warning.
+None.
 
 ## Rules that must always hold
 1. A call to a duty number never goes round in a loop because of a change that the worker made.
@@ -42,6 +37,7 @@ Handovers
   shifts and running swaps. Cover and overruns use up no room. Swaps that make room for each other
   begin together, and rivals for one place go in the roster's order. Until then the shift stays in
   force as if the swap were unanswered, with a warning. Once begun, it runs whatever room is left.
+  It begins even if its person is on a break or their handset is lost.
 - A shift that isn't accepted yet, or starts later, leaves room for a swap. If the swap's person
   then takes that shift, it comes first, and the swap's number goes to cover or the switchboard.
 - A swap that's due only begins once the roster has been read again, or found to be broken. Until
@@ -60,7 +56,9 @@ Handovers
   Extending it beyond now begins it again, when there's room. Deleting a finished shift or swap does
   end its overrun.
 - Changing a shift's or a swap's person or start, or a role's name, asks again. Changing an end
-  doesn't. An open question follows a person to a new handset.
+  doesn't, and nobody is told. Correcting a running shift's start drops its holder, with no overrun,
+  until they accept again. An open question follows a person to a new handset.
+- A shift that's wholly swapped away is still asked about until the swap begins.
 - A swap that's canceled and put back is asked again, if the worker was running to see that.
 - Someone who's down for more roles than they may hold gets their shifts before their swaps, each in
   the roster's order. The rest overrun, and then go to cover.
@@ -80,6 +78,7 @@ Cover
   else has it by a swap, or until it's taken back.
 - Cover keeps a role until its rostered person can have it, they can't cover any more, or a more
   important role takes them. It isn't moved back just because someone comes free.
+- Someone who forwards their own handset holds no number meanwhile, with no warning.
 - Roles look for cover in the roster's order. One that finds nobody with room takes the qualified
   person who's covering the least important role below it, and that role then looks in its turn.
   Nobody is taken off a shift, a swap or an overrun for this.
@@ -104,7 +103,8 @@ Forwarding
 - A change that gets a 429 isn't counted as failing, unless it's also the next to get one or the
   forwarding can be read straight afterward. A restart forgets which changes have failed.
 - If the switchboard is forwarded to a duty number that nobody can take, that number is left where
-  it is, with a warning, since moving it would make a loop.
+  it is, with a warning, since moving it would make a loop. So is a number that the switchboard
+  reaches by way of a fallback. Both are exceptions to rule 5.
 - Calls that arrive by way of another line don't count as roles, though the timeline names whoever
   gets them. That includes the holder of a duty number that another was forwarded to by hand.
 
@@ -112,8 +112,8 @@ Fallbacks
 - When nobody can take a role, with or without a shift, its number is forwarded to its fallback.
   Wherever these notes send a role to the switchboard for want of a person, the fallback comes
   first. A number that's waiting on its way to a person, or has left the roster, skips it.
-- Whoever the calls reach by way of a fallback needs no qualification, and it doesn't count as a
-  role.
+- Whoever the calls reach by way of a fallback needs no qualification and needn't be at work, and it
+  doesn't count as a role.
 - The number goes to the switchboard, with a warning, for as long as its fallback is refused by the
   phone system, is a staff handset, would send calls round in a loop, or rings someone who's on a
   break or whose handset is lost. That's also so if it was at the fallback already.
@@ -130,6 +130,7 @@ Messages
 - People get a message when they gain or lose a number, and a reminder of theirs after a restart.
 - Someone who gets a number against the plan is told so if it can't be moved at once.
 - Someone whose number leaves the roster is only told that it has gone once it stops ringing them.
+- Messages that hang delay other people's, and so do prompts.
 - A message that seemed to fail, or was on its way at a stop, may be shown late. So if the news has
   changed since, the latest is repeated a minute after the failure or the restart.
 - Rules 7 and 9 assume that a message is shown within a minute or never. They can also fail if the
@@ -148,6 +149,8 @@ Alerts
   - Someone is on duty and not on a break, but their handset is lost. Cover and overruns don't
     count as being on duty.
   - The roster file is refused or can't be read. The last good one names the coordinator.
+- A handover that the phone system won't make is no trouble while the number is with a staff
+  handset, and nor is a poll that fails. They're only in the log.
 - A decline is alerted at once. The others are alerted once they've lasted a minute without a pause,
   counted afresh after a restart. An alert that was open before a restart is still open after it.
 - Troubles are looked for every few seconds, so a shorter pause may go unnoticed. While the phone
@@ -192,4 +195,5 @@ Files
   A change is dated from when it was first read back. If the clock is put back, a time that came
   twice has a row for each.
 - If timeline.jsonl is moved away while the worker runs, the new one has nothing for a number until
-  that next changes or the worker restarts.
+  that next changes or the worker restarts. If the old one is then put back, it doesn't show what it
+  missed.

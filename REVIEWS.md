@@ -1,4 +1,6 @@
 # Reviews
+The five bugs below have since been fixed. The owner has settled the other cases as they work, and
+NOTES.md has them.
 
 ## 2027-01-07, at 9f24d38
 I ran the built worker against a stand-in phone system that could refuse calls or hang on them.

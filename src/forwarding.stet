@@ -127,7 +127,8 @@ fn Table.next_change(self, roster: Roster, targets: [Target], tries: Tries) -> P
     }
   }
 
-  // A number only moves to its target, or to the switchboard if that isn't permitted or has failed.
+  // A number only moves to its target, or to the switchboard if that isn't permitted, has a strike
+  // against it, or would have to wait out a jam.
   claim if result is some(permit) {
     any index in 0..targets.size {
       target = targets[index]
@@ -142,11 +143,23 @@ fn Table.next_change(self, roster: Roster, targets: [Target], tries: Tries) -> P
     }
   }
 
-  // No number is left away from its target while there's a permitted change that hasn't been tried.
+  // No change is tried again while there's one that hasn't been tried and can't wait.
+  claim every index, target in targets {
+    if @is_worth_trying(roster, index, target.number, target.to, tries)
+        and not @can_wait(roster, roster.roles[index], target) {
+      result is some(permit) and any chosen in 0..targets.size {
+        roster.roles.get(chosen)?.number == permit.number
+          and tries.count(targets[chosen].number, permit.to) <= 0
+      }
+    }
+  }
+
+  // No number is left away from its target while there's a permitted change that may be tried.
   claim every index, target in targets {
     if result is none and @forwards.get(target.number) != target.to {
-      not @is_worth_trying(roster, index, target.number, target.to, tries)
-        and not @is_worth_trying(roster, index, target.number, roster.switchboard, tries)
+      not @is_worth_trying(roster, index, target.number, roster.switchboard, tries)
+        and not @is_worth_retrying(roster, index, target, target.to, tries)
+        and not @is_worth_retrying(roster, index, target, roster.switchboard, tries)
     }
   }
 
@@ -154,14 +167,15 @@ fn Table.next_change(self, roster: Roster, targets: [Target], tries: Tries) -> P
   is_jammed = tries.is_jammed(roster.switchboard)
   if is_jammed and @next_to_switchboard(roster, targets, tries) is some(permit) { return permit }
 
-  // Any that still can't go straight to its target, as when two people trade roles and neither has
-  // room for both, waits at the switchboard, which frees its holder.
+  // Each move gets two tries. A number that can't go straight to its target, as when two people
+  // trade roles and neither has room for both, waits at the switchboard, which frees its holder.
   @next_to_target(roster, targets, tries, 0)
     else (if is_jammed { none } else { @next_to_target(roster, targets, tries, 1) })
     else @next_to_switchboard(roster, targets, tries)
     else @next_retry(roster, targets, tries)
 }
 
+// Looks only at the moves that have this many strikes against them.
 fn Table.next_to_target(
   self,
   roster: Roster,
@@ -181,9 +195,15 @@ fn Table.next_to_target(
 
 // Each number gets one try, whatever became of the others', and the least important goes first.
 fn Table.next_to_switchboard(self, roster: Roster, targets: [Target], tries: Tries) -> Permit? {
+  claim every index, target in targets {
+    if result is none and @forwards.get(target.number) != target.to {
+      not @is_worth_trying(roster, index, target.number, roster.switchboard, tries)
+    }
+  }
+
   for index, target in reverse targets {
     if not @may_need(roster, target, roster.switchboard) { continue }
-    if tries.count(target.number, roster.switchboard) != 0 { continue }
+    if tries.count(target.number, roster.switchboard) > 0 { continue }
     if @permit(roster, roster.roles[index], roster.switchboard) is some(permit) { return permit }
   }
 
@@ -193,6 +213,21 @@ fn Table.next_to_switchboard(self, roster: Roster, targets: [Target], tries: Tri
 // Last come the changes that keep failing, and the numbers that are at the switchboard but could be
 // at their fallbacks.
 fn Table.next_retry(self, roster: Roster, targets: [Target], tries: Tries) -> Permit? {
+  claim if result is some(permit) {
+    any index in 0..targets.size {
+      index < roster.roles.size
+        and @may_need(roster, targets[index], permit.to)
+        and @permit(roster, roster.roles[index], permit.to) == permit
+    }
+  }
+
+  claim every index, target in targets {
+    if result is none {
+      not @is_worth_retrying(roster, index, target, target.to, tries)
+        and not @is_worth_retrying(roster, index, target, roster.switchboard, tries)
+    }
+  }
+
   var first: Permit? = none
   for index, target in targets {
     for to in [target.to, roster.switchboard] {
@@ -232,9 +267,11 @@ fn Table.next_release(self, roster: Roster, numbers: [Text], tries: Tries) -> Pe
       and @makes_no_loop(permit.number, permit.to)
   }
 
-  // A number is only passed over if it has been tried, or its calls would then ring nowhere.
+  // A number is only passed over if it's waiting its turn, or its calls would then ring nowhere.
   claim every number in numbers {
-    if result is none and tries.strikes(number, roster.switchboard) == 0 {
+    if result is none
+        and (tries.strikes(number, roster.switchboard) == 0
+          or tries.may_retry(number, roster.switchboard)) {
       not rings(SpecMap.of(@forwards), roster.switchboard, @forwards.size, number)
     }
   }
@@ -263,6 +300,21 @@ spec fn Table.is_worth_trying(
   0 <= role < roster.roles.size
     and @forwards.get(number) != to
     and tries.strikes(number, to) == 0
+    and @permit(roster, roster.roles[role], to) is not none
+}
+
+spec fn Table.is_worth_retrying(
+  self,
+  roster: Roster,
+  role: Int,
+  target: Target,
+  to: Text,
+  tries: Tries,
+) -> Bool {
+  0 <= role < roster.roles.size
+    and @forwards.get(target.number) != target.to
+    and @forwards.get(target.number) != to
+    and tries.may_retry(target.number, to)
     and @permit(roster, roster.roles[role], to) is not none
 }
 

@@ -354,6 +354,8 @@ fn Handovers.ready_swaps(self, roster: Roster, time: Moment) -> List<Turn> {
 // Returns, in order, each time from now on at which a swap may find room. That's when it starts, or
 // when its person comes off another turn.
 fn Handovers.chances_to_begin(self, roster: Roster, now: Moment) -> List<Moment> {
+  claim every time in result { now <= time }
+
   accepted = @asks.filter(ask => ask.answer is :accepted).map(ask => ask.turn)
   unbegun = accepted.filter(turn => turn.swap is not none and not @is_running(turn, now))
   var times = Set.of([now])
@@ -375,7 +377,7 @@ fn Handovers.chances_to_begin(self, roster: Roster, now: Moment) -> List<Moment>
 fn Handovers.with_beginnings(self, roster: Roster, now: Moment) -> Handovers {
   claim result.asks == @asks and result.handbacks == @handbacks
   claim every beginning in result.beginnings {
-    end_of_swap(beginning.swap, roster) == beginning.end
+    now <= beginning.at and end_of_swap(beginning.swap, roster) == beginning.end
   }
 
   var later = copy self, beginnings = List<Beginning>()

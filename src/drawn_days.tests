@@ -115,12 +115,12 @@ fn Day.forward(edit self) {
       reachable,
       forwards: @table.forwards,
       placed: @placements.during(unfinished),
-      cover: @placements.cover,
+      covers: @placements.covers,
       now: @model.now,
     }.targets()
 
     @targets = Fallbacks { roster, table: @table, reachable, now: @model.now }.applied_to(planned)
-    @placements.aim_for(@targets)
+    @placements.aim_for(@targets, @model.now)
     next = @table.next_step(roster, @targets, @placements.left_behind(roster), Tries.new())
     permit = next else break
     expect permit.to == "100" or permit.to == @model.places[permit.number].line

@@ -55,13 +55,13 @@ fn Forwarder.bring_into_line(edit self, phones: Phones, edit warnings: Warnings)
       reachable,
       forwards: table.forwards,
       placed: placements.during(unfinished),
-      cover: placements.cover,
+      covers: placements.covers,
       now,
     }.targets()
 
     fallbacks = Fallbacks { roster: desk.roster.value, table, reachable, now }
     targets = fallbacks.applied_to(planned)
-    placements.aim_for(targets)
+    placements.aim_for(targets, now)
     left_behind = placements.left_behind(desk.roster.value)
     next = table.next_step(desk.roster.value, targets, left_behind, @tries)
     is_final = next is none

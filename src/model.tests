@@ -35,8 +35,8 @@ pub type Model {
   pub runs: List<Run> = [],
   pub foreseen: List<Run> = [],
   pub places: Map<Text, Place> = Map(),
-  // Each number and handset that came together as cover, and have stayed so.
-  pub covers: List<(Text, Text)> = [],
+  // When each number went to its holder, if that was as cover.
+  pub covered_at: Map<Text, Moment> = Map(),
   // How every line should be forwarded, after the last move.
   pub forwards: Map<Text, Text> = Map(),
 }
@@ -280,12 +280,13 @@ fn Model.is_at_work(self, person: Person) -> Bool {
 }
 
 fn Model.has_just_left(self, role: Role, person: Person) -> Bool {
-  var times = @runs.flat_map(run => [run.from, run.end]) + [@recently()]
+  first = max(@recently(), @covered_at.get(role.number) else @recently())
+  var times = @runs.flat_map(run => [run.from, run.end]) + [first]
   for minutes in 0..=@roster.overrun_minutes by 10 {
     times.push(@now.round_down(tick) - 1m * minutes)
   }
 
-  times.any(time => @recently() <= time <= @now and @on_duty(role, person, time) is not none)
+  times.any(time => first <= time <= @now and @on_duty(role, person, time) is not none)
 }
 
 fn Model.has_ground(self, ground: Str, role: Role, person: Person) -> Bool {
@@ -293,10 +294,7 @@ fn Model.has_ground(self, ground: Str, role: Role, person: Person) -> Bool {
   match ground {
     "shift" => @on_duty(role, person, @now) is some(stint) and stint.swap is none
     "swap" => @on_duty(role, person, @now) is some(stint) and stint.swap is not none
-    "overrun" => has_it
-      and not @covers.has((role.number + "", person.handset + ""))
-      and @rostered(role, @now) is not none
-      and @has_just_left(role, person)
+    "overrun" => has_it and @rostered(role, @now) is not none and @has_just_left(role, person)
     "already_covering" => has_it and @is_at_work(person)
     else => @is_at_work(person)
   }
@@ -381,10 +379,14 @@ pub fn Model.move_numbers(edit self, forwards: Map<Text, Text>) {
   }
 
   @places = @planned(forwards)
-  @covers = @places.filter_map((number, place) => {
-    has_stayed = place.why == "already_covering" and @covers.has((number, place.line))
-    if place.why == "cover" or has_stayed { (number, place.line) } else { none }
-  })
+  @covered_at = Map.of_pairs(@places.filter_map((number, place) => {
+    if place.why == "cover" { return (number, @now) }
+    if place.why is "overrun" | "already_covering" {
+      (number, try @covered_at.get(number))
+    } else {
+      none
+    }
+  }))
 
   // This moves nothing, but new cover is by now already covering.
   @places = @planned(forwards)

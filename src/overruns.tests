@@ -171,8 +171,32 @@ test "someone who gets a number back as cover only has it as cover" {
     }
 
     expect Peers.last_message("201", "400") == "You have Porter (400) as cover."
-    wait_until(at("12:05") + 5s)
+
+    // It has to stay that way while the number is on its way elsewhere.
+    Peers.faults = each<List<Fault>>([], [Fault { failure: :refused }])
+    wait_until(at("12:05") + 10s)
+    Peers.faults = []
+    wait(5s)
     expect Peers.changes == ["400>202", "400>201", "400>203"]
+  })
+}
+
+test "cover whose own shift has passed while the worker was stopped still overruns" {
+  var roster = hospital()
+  roster.roles[0].shifts = [
+    shift("Ann", "08:00", "12:00"),
+    shift("Cy", "12:05", "12:20"),
+    shift("Bob", "12:20", "20:00"),
+  ]
+  in_hospital(roster, worker => {
+    Peers.answer("203", "accepted")
+    wait_until(at("12:01"))
+    expect Peers.last_message("203", "400") == "You have Porter (400) as cover."
+    worker.signal(:kill)
+    move_clock(20m)
+    _ = start_worker()
+    wait(10s)
+    expect Peers.last_message("203", "400").contains("for a few more minutes")
   })
 }
 

@@ -1,7 +1,7 @@
 // Where the worker last put each duty number. The forwarding can't say, as anyone may change that.
 import json { Json }
 import ./forwarding { Permit, Table }
-import ./plan { Target }
+import ./plan { Cover, Target }
 import ./roster { Roster }
 
 // `wanted` is where the latest plan sends each number. It's saved too, as the worker may be stopped
@@ -10,7 +10,7 @@ pub data Placements {
   lines: Map<Text, Text> = Map(),
   wanted: Map<Text, Text> = Map(),
   strays: List<Stray> = [],
-  cover: Map<Text, Text> = Map(),  // The wanted handsets that were given their numbers as cover.
+  covers: List<Cover> = [],
 }
 
 pub Placements is Json { is_saved = true }
@@ -75,14 +75,30 @@ fn Placements.line_of(self, number: Text, forwards: Map<Text, Text>) -> Text? {
   if found is not none and found == @wanted.get(number) { found } else { @lines.get(number) }
 }
 
-pub fn Placements.aim_for(edit self, targets: [Target]) {
+pub fn Placements.aim_for(edit self, targets: [Target], now: Moment) {
   @wanted = Map.of(targets, target => (target.number, target.to))
-  covered = targets.filter(target => {
-    target.ground == :cover
-      or (target.ground == :already_covering and @cover.get(target.number) == target.to)
+
+  // Cover is remembered until its number has left it, or it's on duty for that role.
+  on_duty = Set.of(
+    targets
+      .filter(target => target.ground is some(:shift | :swap))
+      .map(target => (target.number, target.to))
+  )
+  var covers = @covers.filter(cover => {
+    (@lines.get(cover.number) == cover.handset or @wanted.get(cover.number) == cover.handset)
+      and not on_duty.has((cover.number, cover.handset))
   })
 
-  @cover = Map.of(covered, target => (target.number, target.to))
+  for target in targets {
+    if target.ground != :cover
+        or covers.any(cover => cover.number == target.number and cover.handset == target.to) {
+      continue
+    }
+
+    covers.push(Cover { number: target.number, handset: target.to, since: now })
+  }
+
+  @covers = covers
 }
 
 // Call this before the change is sent.

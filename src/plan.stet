@@ -8,9 +8,12 @@ pub data Situation {
   reachable: read Set<Text>,
   forwards: read Map<Text, Text>,
   placed: read Map<Text, Text>,  // Where the worker last put each duty number.
-  cover: read Map<Text, Text>,   // The handsets that were given their numbers as cover.
+  covers: read List<Cover>,
   now: Moment,
 }
+
+// When a handset was given a number as cover.
+pub data Cover { number: Text, handset: Text, since: Moment }
 
 // Why a person may have a role, strongest first.
 pub type Ground = shift | swap | overrun | already_covering | cover
@@ -43,13 +46,15 @@ spec fn Situation.is_on_duty(self, role: Role, person: Person, ground: Ground) -
     and if turn.swap is none { ground is :shift } else { ground is :swap }
 }
 
-// Someone is due to have the role, and this person was on duty no longer ago than an overrun.
+// Someone is due to have the role, and this person was on duty no longer ago than an overrun. If
+// they got the number as cover, that was since then.
 spec fn Situation.has_just_left(self, role: Role, person: Person) -> Bool {
   is_wanted = @handovers.accepted_turn_at(role, @now) is not none
     or any shift in role.shifts { shift.start <= @now < shift.end }
 
   is_wanted and any time: Moment {
     @now - 1m * @roster.overrun_minutes <= time <= @now
+      and (@covering_since(role, person) else time) <= time
       and @handovers.accepted_turn_at(role, time) is some(turn)
       and turn.person == person.name
   }
@@ -72,9 +77,7 @@ spec fn Situation.is_sound(self, posting: Posting) -> Bool {
   person = @roster.staff[posting.person]
   @can_answer(role, person) and match posting.ground {
     :shift | :swap => @is_on_duty(role, person, posting.ground)
-    :overrun => @has_number(role, person)
-      and @cover.get(role.number) != person.handset
-      and @has_just_left(role, person)
+    :overrun => @has_number(role, person) and @has_just_left(role, person)
     :already_covering => @has_number(role, person) and @is_at_work(person.name)
     :cover => @is_at_work(person.name)
   }
@@ -171,12 +174,18 @@ fn Situation.at_work(self) -> Set<Text> {
   names
 }
 
+fn Situation.covering_since(self, role: Role, person: Person) -> Moment? {
+  cover = try @covers.first_where(it => it.number == role.number and it.handset == person.handset)
+  min(cover.since, @now)  // The clock may have been put back.
+}
+
 // The outgoing person only stays on while there's an incoming one to wait for. Once the number has
 // left them that's over, even if it comes back to them as cover.
 fn Situation.may_overrun(self, role: Role, person: Person) -> Bool {
-  @cover.get(role.number) != person.handset
-    and @handovers.turn_at(role, @now) is not none
-    and @handovers.was_on_duty(role, person.name, @now - @roster.overrun(), @now)
+  recently = @now - @roster.overrun()
+  first = max(recently, @covering_since(role, person) else recently)
+  @handovers.turn_at(role, @now) is not none
+    and @handovers.was_on_duty(role, person.name, first, @now)
 }
 
 // Returns each name's first position in the list.

@@ -29,7 +29,7 @@ fn Day.holders_at(edit self, clock: Str) -> Text {
     reachable: @reachable,
     forwards: @forwards,
     placed: @forwards,
-    cover: Map(),
+    covers: [],
     now,
   }.targets()
 

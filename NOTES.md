@@ -8,25 +8,23 @@ None.
 2. Nobody is given more roles at once than they're allowed, even halfway through a handover.
 3. A number goes only to someone who's listed as qualified for it now, or else to its role's
    fallback or the switchboard.
-4. A shift or a swap takes effect only once it's accepted, and accepting a swap after it was
-   canceled changes nothing.
+4. A shift or a swap takes effect only once it's accepted, and nothing that a coordinator answers
+   puts anyone on duty.
 5. A number doesn't stay with someone who's on a break or whose handset is lost. Unless the phone
    system refuses the change, it falls to its fallback or the switchboard only when no qualified
-   person at work has room for it or is covering a less important role.
+   person at work has room for it or is covering a less important role. It never stays at its
+   fallback when a shift, a swap, an overrun or qualified cover could have it.
 6. The timeline says where the phone system really sent each number, and says so when it doesn't
    know.
 7. Each handset's last message about a duty number comes to agree with whether that number rings it.
 8. Once a swap has begun, its shift's person is only on duty again by accepting a new question.
 9. Whoever is coordinator comes to be told of every trouble that lasts, and each handset's last word
    on a trouble comes to be true, through handovers, outages and restarts.
-10. Nothing that a coordinator answers puts anyone on duty, or revives a canceled swap.
+10. No answer revives a canceled swap, whether it's a late acceptance or the coordinator's. A swap
+    that's called off before its start, while the worker runs, changes nothing.
 11. Alerts, even failing ones, never delay or change the forwarding.
-12. A number never stays at its fallback when a shift, a swap, an overrun or qualified cover could
-    have it.
-13. A roster with no fallbacks works exactly as it did before there were any.
-14. A change that keeps failing never blocks one that would work, and is tried until it works.
-15. An overrun never gives a number back to someone the worker took it from.
-16. A swap that's called off before its start, while the worker runs, changes nothing.
+12. A change that keeps failing never blocks one that would work, and is tried until it works.
+13. An overrun never gives a number back to someone the worker took it from.
 
 ## Other rules
 Handovers
@@ -184,7 +182,7 @@ Files
   the last good one, and answers about swaps wait until the file is mended.
 - A disk that's failing, slow or hung stops no handover. If the worker then crashes, it asks unsaved
   questions again, and forgets that a swap began if that wasn't saved. It may then choose other
-  cover, or undo a change of its own as if it were by hand, which can break rule 15.
+  cover, or undo a change of its own as if it were by hand, which can break rule 13.
 - A roster that takes over 5 s to read counts as broken, and is tried again 30 s later.
 - The worker won't start unless it can sync and lock STATE.
 - The worker starts, with a warning, if STATE/placements.json, told.json or alerts.json is damaged.

@@ -1,13 +1,14 @@
 // These tests run the real main on a Thursday, in a hospital that has a coordinator.
-import json
 import server/scenarios {
-  Behavior, HostProcess, Peers, becomes_true, move_clock, peer_address, power_loss, read_file,
-  set_disk_fault, set_peer, set_peer_behavior, start_command, wait, write_file,
+  Behavior, HostProcess, Peers, becomes_true, move_clock, power_loss, read_file, set_disk_fault,
+  set_peer, set_peer_behavior, wait, write_file,
 }
 import ./fake_phones { FakePhones }
-import ./main
 import ./roster { Period, Person, Role, Roster, Shift, Swap }
 import ./samples
+import ./scene {
+  edit_roster, in_hospital, is_asked, save_roster, skip_to, soon_rings, start_worker, wait_until,
+}
 
 with scenarios
 with Peers = FakePhones {}
@@ -55,38 +56,16 @@ fn site_with_ann_all_day() -> Roster {
   roster
 }
 
-fn start_worker() -> HostProcess { start_command("run roster.json state") }
-
-fn skip_to(clock: Str) { move_clock(at(clock) - Clock.now()) }
-
-fn edit_roster(change: fn(edit Roster)) {
-  var changed = copy Peers.roster
-  change(edit changed)
-  write_file("roster.json", json.encode(changed))
-  Peers.roster = changed
-}
-
-fn soon_rings(number: Text, line: Text) -> Bool {
-  becomes_true(20s, () => Peers.forwards.get(number) == line)
-}
-
 // Starts the worker at this time, and has Ann and Cy accept their shifts but nothing after that.
 fn on_site(clock: Str, sample: Roster, scene: fn(HostProcess)) {
-  Peers.roster = sample
-  scenarios.run(
-    main.main,
-    autostart: false,
-    settings: ["PHONES_URL={peer_address("phones")}", "PHONES_TOKEN=secret"],
-    files: [("roster.json", json.encode(sample))],
-    () => {
-      skip_to(clock)
-      Peers.accepting = ["201", "203"]
-      worker = start_worker()
-      expect soon_rings("400", "201") and soon_rings("499", "203")
-      Peers.accepting = []
-      scene(worker)
-    },
-  )
+  in_hospital(sample, () => {
+    move_clock(at(clock) - Clock.now())
+    Peers.accepting = ["201", "203"]
+    worker = start_worker()
+    expect soon_rings("400", "201") and soon_rings("499", "203")
+    Peers.accepting = []
+    scene(worker)
+  })
 }
 
 // Waits, and returns the alerts and clearings that have been shown since the last call.
@@ -96,8 +75,6 @@ fn sent_within(time: Duration) -> List<Text> {
   Peers.alerts.clear()
   sent
 }
-
-fn is_asked(handset: Text) -> Bool { becomes_true(10s, () => Peers.question_on(handset) != "") }
 
 const nobody = "nobody has Porter (400)."
 const unanswered = "Bob hasn't answered for Porter (400) from Thu 08:00."
@@ -124,7 +101,7 @@ test "a handover that's ignored is alerted, and then so is the role that it leav
 
 test "a handover that's accepted half a minute late isn't alerted" {
   on_site("07:59", site(), _ => {
-    wait(at("08:00") + 30s - Clock.now())
+    wait_until(at("08:00") + 30s)
     Peers.answer("202", "accepted")
     expect sent_within(2m).is_empty() and Peers.forwards["400"] == "202"
   })
@@ -200,7 +177,7 @@ test "a role with no shift is no trouble, and a roster that can't be used is" {
     expect sent_within(59s).is_empty()
     expect sent_within(12s) == ["203: Alert: the roster can't be used."]
     set_disk_fault(:ok)
-    edit_roster(_ => {})
+    save_roster(Peers.roster)
     expect sent_within(35s) == ["203: Cleared: the roster can't be used."]
   })
 }

@@ -1,17 +1,17 @@
 // Runs the real main through drawn days, and compares what people see with the model: the prompts,
 // the forwarding, the messages, the alerts and the timeline.
-import json
 import random { Rng }
-import server/scenarios {
-  Behavior, DiskFault, HostProcess, Peers, move_clock, peer_address, power_loss, run_command,
-  set_disk_fault, set_peer, set_peer_behavior, start_command, wait, write_file,
-}
 import time
+import server/scenarios {
+  Behavior, DiskFault, HostProcess, Peers, move_clock, power_loss, run_command, set_disk_fault,
+  set_peer, set_peer_behavior, wait,
+}
 import ./drawn { pick, tick }
 import ./fake_phones { FakePhones }
-import ./main
 import ./model { Answer, Model, Offer, Question }
 import ./roster { Role }
+import ./samples { holder_in }
+import ./scene { in_hospital, save_roster, start_worker }
 
 with scenarios
 with Peers = FakePhones {}
@@ -26,8 +26,6 @@ type Day {
   to_offers: List<Answer> = [],
   samples: List<Sample> = [],
 }
-
-fn start_worker() -> HostProcess { start_command("run roster.json state") }
 
 // A prompt that's already showing keeps its text if the role's number changes, so this omits that.
 fn shows(question: Question, handset: Text, text: Text) -> Bool {
@@ -78,11 +76,10 @@ fn Day.restart_worker(edit self) {
 }
 
 // Anyone whose question this withdraws accepts it, just too late.
-fn Day.edit_roster(edit self, edit rng: Rng) {
+fn Day.change_roster(edit self, edit rng: Rng) {
   @set_model_clock()
   @model.roster = drawn.edited(@model.roster, edit rng, @model.now)
-  write_file("roster.json", json.encode(@model.roster))
-  Peers.roster = @model.roster
+  save_roster(@model.roster)
   standing = @model.standing_questions()
   for question in @model.questions.filter(question => not standing.has(question)) {
     @answer(question, is_yes: true)
@@ -125,7 +122,7 @@ fn Day.let_something_happen(edit self, edit rng: Rng) {
         if rng.below(3) > 0 { @answer_offer(offer, is_yes: rng.below(3) > 0) }
       }
     }
-    3..=6 => @edit_roster(edit rng)
+    3..=6 => @change_roster(edit rng)
     7 | 8 => @skip_ahead()
     9 => {
       @model.reachable = drawn.handsets.filter(_ => rng.below(4) > 0)
@@ -300,7 +297,7 @@ fn compare_timeline(sample: Sample) {
   expect shown.exit_code == 0
   var holders = Map<Text, Text>()
   for row in shown.stdout.lines()[1..] {
-    holder = row.split_text("Z  ").last() else ""
+    holder = holder_in(row)
     if holder != "unknown" { holders[row.cut(' ').0] = holder }
   }
 
@@ -311,11 +308,9 @@ fn compare_timeline(sample: Sample) {
 test "on any day, the worker asks, forwards, tells and records what the model does" (seed: u32) {
   set_time_limit(120s)
   var rng = random.new(seed)
-  settings = ["PHONES_URL={peer_address("phones")}", "PHONES_TOKEN=secret"]
-  scenarios.run(main.main, autostart: false, settings: settings, () => {
+  in_hospital(() => {
     roster = drawn.roster_near(edit rng, Clock.now())
-    write_file("roster.json", json.encode(roster))
-    Peers.roster = roster
+    save_roster(roster)
     Peers.reachable = drawn.handsets
 
     var day = Day {

@@ -1,13 +1,10 @@
 // These tests run the real main against a phone system on which some changes keep failing.
-import json
 import random { Rng }
-import server/scenarios {
-  HostProcess, Peers, becomes_true, consistently, peer_address, start_command, wait, write_file,
-}
+import server/scenarios { HostProcess, Peers, becomes_true, consistently, wait }
 import ./fake_phones { Failure, FakePhones, Fault }
-import ./main
 import ./roster { Period, Person, Role, Roster, Shift }
 import ./samples { at, shift }
+import ./scene { edit_roster, in_hospital, start_worker }
 
 with scenarios
 with Peers = FakePhones {}
@@ -36,22 +33,15 @@ fn changing_shifts(roles: Size) -> Roster {
 }
 
 // Starts the worker at 09:00, and the scene just before 09:01. Everyone accepts what they're asked.
-fn in_hospital(sample: Roster, scene: fn(HostProcess)) {
-  Peers.roster = sample
+fn before_handover(sample: Roster, scene: fn(HostProcess)) {
   Peers.reachable = sample.staff.map(person => person.handset + "")
   Peers.accepting = Peers.reachable
-  scenarios.run(
-    main.main,
-    autostart: false,
-    settings: ["PHONES_URL={peer_address("phones")}", "PHONES_TOKEN=secret"],
-    files: [("roster.json", json.encode(sample))],
-    () => {
-      worker = start_command("run roster.json state")
-      wait(59s)
-      Peers.changes.clear()
-      scene(worker)
-    },
-  )
+  in_hospital(sample, () => {
+    worker = start_worker()
+    wait(59s)
+    Peers.changes.clear()
+    scene(worker)
+  })
 }
 
 // Returns where each role's number is forwarded, in the roster's order.
@@ -67,7 +57,7 @@ test "a change that takes the next call down with it holds up no number and no a
   }
 
   roster.staff[2].breaks = [Period { start: at("09:01") + 25s, end: at("20:00") }]
-  in_hospital(roster, _ => {
+  before_handover(roster, _ => {
     (failure, retry) = each((Failure.blocks, 30s), (Failure.trips, 7s))
     Peers.faults = [Fault { number: "400", to: "300", failure }]
     expect becomes_true(60s, () => lines()[0] == "100")
@@ -81,7 +71,7 @@ test "a change that takes the next call down with it holds up no number and no a
 }
 
 test "refused handsets hold up no number when the phone system limits its calls" {
-  in_hospital(changing_shifts(15), _ => {
+  before_handover(changing_shifts(15), _ => {
     refused = each(10, 5)
     handsets = List<Text>.filled_by(15, i => "{300 + i}")
     Peers.calls_per_second = 20
@@ -97,7 +87,7 @@ test "refused handsets hold up no number when the phone system limits its calls"
 
 // Trying nine changes again takes 19 calls, and so leaves none for a job whose round comes next.
 test "changes that are tried again at every round don't shut out the polls of the handsets" {
-  in_hospital(changing_shifts(10), _ => {
+  before_handover(changing_shifts(10), _ => {
     Peers.calls_per_second = 19
     Peers.faults = List.filled_by(9, i => Fault { to: "{300 + i}", failure: :refused })
     expect becomes_true(60s, () => lines()[9] == "309")
@@ -123,7 +113,7 @@ test "a fallback that hangs holds up no number, however many share it" {
   sharing: Size = each(12, 60)
   add_shared_fallback(edit roster, sharing)
   add_role(edit roster)
-  in_hospital(roster, worker => {
+  before_handover(roster, worker => {
     logged = worker.stderr().size
     Peers.faults = [Fault { to: "555", failure: :hangs }]
     wait(30s)
@@ -140,7 +130,7 @@ test "a fallback that hangs holds up no number, however many share it" {
 test "while forty fallbacks hang, a number still leaves a handset each time that it's lost" {
   var roster = changing_shifts(1)
   add_shared_fallback(edit roster, 40)
-  in_hospital(roster, _ => {
+  before_handover(roster, _ => {
     Peers.faults = [Fault { to: "555", failure: :hangs }]
     for role in roster.roles[1..] { Peers.forward_by_hand(role.number, "100") }
     wait(10s)
@@ -160,7 +150,7 @@ test "while forty fallbacks hang, a number still leaves a handset each time that
 }
 
 test "a limit on calls sends no number by way of the switchboard" {
-  in_hospital(changing_shifts(90), _ => {
+  before_handover(changing_shifts(90), _ => {
     Peers.calls_per_second = each(19, 20)
     expect becomes_true(60s, () => lines().all(line => line.starts_with("3")))
     expect Peers.changes.size == 90
@@ -170,11 +160,10 @@ test "a limit on calls sends no number by way of the switchboard" {
 test "numbers that have left the roster take turns with the rest while they fail" {
   var roster = changing_shifts(3)
   for edit role in roster.roles[..2] { role.shifts = [shift(role.qualified[0], "08:00", "20:00")] }
-  in_hospital(roster, _ => {
+  before_handover(roster, _ => {
     failure = each(Failure.all)
     Peers.faults = [Fault { number: "400", failure }, Fault { to: "302", failure }]
-    Peers.roster.roles.remove_range(0, 2)
-    write_file("roster.json", json.encode(Peers.roster))
+    edit_roster(changed => changed.roles.remove_range(0, 2))
     expect becomes_true(60s, () => Peers.forwards["401"] == "100" and lines() == ["100"])
 
     wait(30s)
@@ -232,7 +221,7 @@ fn drawn_faults(edit rng: Rng) -> List<Fault> {
 test "whichever changes keep failing, every other is made, and each is once it works" (seed: u32) {
   set_time_limit(120s)
   var rng = random.new(seed)
-  in_hospital(drawn_roster(edit rng), _ => {
+  before_handover(drawn_roster(edit rng), _ => {
     Peers.faults = drawn_faults(edit rng)
     if rng.below(2) == 0 { Peers.calls_per_second = 20 }
     expect becomes_true(60s, () => held_up() == [])
@@ -262,7 +251,7 @@ test "however many lines fail, and however slowly, every number leaves its last 
 ) {
   set_time_limit(120s)
   var rng = random.new(seed)
-  in_hospital(drawn_roster(edit rng), _ => {
+  before_handover(drawn_roster(edit rng), _ => {
     Peers.faults = drawn_failing_lines(edit rng)
     limit = if Peers.faults.any(fault => fault.failure is :blocks) { 45s } else { 25s }
     expect becomes_true(limit, () => lines().all(line => not line.starts_with("2")))
@@ -279,7 +268,7 @@ test "a number or a line that keeps failing blocks no other, even if it's the sw
 ) {
   set_time_limit(120s)
   var rng = random.new(seed)
-  in_hospital(drawn_roster(edit rng), _ => {
+  before_handover(drawn_roster(edit rng), _ => {
     role = copy Peers.roster.roles[rng.below(Peers.roster.roles.size)]
     failure = Failure.all[rng.below(Failure.all.size)]
     Peers.faults = [

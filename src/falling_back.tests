@@ -1,13 +1,9 @@
 // These tests run the real main, in hospitals whose roles have fallbacks.
-import json
-import server/scenarios {
-  HostProcess, Peers, becomes_true, consistently, move_clock, peer_address, run_command,
-  start_command, wait, write_file,
-}
+import server/scenarios { HostProcess, Peers, becomes_true, consistently, wait }
 import ./fake_phones { FakePhones }
-import ./main
 import ./roster { Person, Role, Roster }
-import ./samples { at, period, shift }
+import ./samples { period, shift }
+import ./scene { edit_roster, holders_of, in_hospital, skip_to, soon_rings, start_worker }
 
 with scenarios
 with Peers = FakePhones {}
@@ -63,65 +59,46 @@ fn porters() -> Roster {
   }
 }
 
-fn start_worker() -> HostProcess { start_command("run roster.json state") }
-
 // The last few seconds really pass, so that the worker is watching when the time comes.
-fn skip_to(clock: Str) {
-  move_clock(at(clock) - 5s - Clock.now())
+fn run_up_to(clock: Str) {
+  skip_to(clock, ahead: 5s)
   wait(5s)
-}
-
-fn edit_roster(change: fn(edit Roster)) {
-  var changed = copy Peers.roster
-  change(edit changed)
-  write_file("roster.json", json.encode(changed))
-  Peers.roster = changed
 }
 
 // Says whether the number is soon forwarded to this line, and then stays there.
 fn settles(number: Text, line: Text) -> Bool {
-  becomes_true(20s, () => Peers.forwards.get(number) == line)
-    and consistently(10s, () => Peers.forwards.get(number) == line)
+  soon_rings(number, line) and consistently(10s, () => Peers.forwards.get(number) == line)
 }
 
 // Returns who the timeline says has held the number since it first went to a shift. Skipping ahead
 // leaves gaps, which this closes up.
-fn holders_of(number: Text) -> List<Text> {
-  rows = run_command("timeline state --number {number}").stdout.lines()[1..]
-  var holders = rows.map(row => (row.split_text("Z  ").last() else "") + "")
-  holders.retain(holder => holder != "unknown")
+fn holders_since_shift(number: Text) -> List<Text> {
+  var holders = holders_of(number).filter(holder => holder != "unknown")
   holders.dedup()
   holders.split_off(holders.find_where(holder => holder.ends_with("shift")) else 0)
 }
 
 // Starts the worker at 09:00, with Ann in the first role. Everyone accepts what they're asked.
-fn in_hospital(sample: Roster, scene: fn(HostProcess)) {
-  Peers.roster = sample
+fn with_ann_on_duty(sample: Roster, scene: fn(HostProcess)) {
   Peers.accepting = ["201", "202", "203"]
-  scenarios.run(
-    main.main,
-    autostart: false,
-    settings: ["PHONES_URL={peer_address("phones")}", "PHONES_TOKEN=secret"],
-    files: [("roster.json", json.encode(sample))],
-    () => {
-      worker = start_worker()
-      expect settles(sample.roles[0].number, "201")
-      Peers.changes.clear()
-      scene(worker)
-    },
-  )
+  in_hospital(sample, () => {
+    worker = start_worker()
+    expect settles(sample.roles[0].number, "201")
+    Peers.changes.clear()
+    scene(worker)
+  })
 }
 
 test "a role that nobody can take goes to its fallback, and is still alerted" {
-  in_hospital(pharmacy(), worker => {
-    skip_to("12:00")
+  with_ann_on_duty(pharmacy(), worker => {
+    run_up_to("12:00")
     expect settles("401", "555") and Peers.alerts.is_empty()
     wait(1m)
     expect Peers.alerts == ["203: Alert: nobody has Pharmacist (401)."]
 
-    skip_to("12:30")
+    run_up_to("12:30")
     expect settles("401", "201") and Peers.changes == ["401>555", "401>201"]
-    expect holders_of("401") == ["Ann (201), shift", "fallback (555)", "Ann (201), shift"]
+    expect holders_since_shift("401") == ["Ann (201), shift", "fallback (555)", "Ann (201), shift"]
     expect not worker.stderr().contains("warning")
   })
 }
@@ -131,18 +108,18 @@ test "qualified cover comes before the fallback, even if it only comes free late
   roster.roles[0].qualified.push("Bob")
   (start, changes) = each(("08:00", "401>202"), ("12:10", "401>555 401>202"))
   roster.staff[1].standby = [period(start, "20:00")]
-  in_hospital(roster, _ => {
-    skip_to("12:00")
+  with_ann_on_duty(roster, _ => {
+    run_up_to("12:00")
     wait(10s)
-    skip_to("12:10")
+    run_up_to("12:10")
     expect settles("401", "202") and Peers.changes.join(" ") == changes
   })
 }
 
 test "alerts go to the switchboard while the coordinator's role is at its fallback" {
-  in_hospital(Roster { ..pharmacy(), coordinator: "Pharmacist" }, _ => {
+  with_ann_on_duty(Roster { ..pharmacy(), coordinator: "Pharmacist" }, _ => {
     Peers.forward_by_hand("555", "202")
-    skip_to("12:00")
+    run_up_to("12:00")
     wait(70s)
     expect Peers.forwards["401"] == "555"
     expect Peers.alerts == ["100: Alert: nobody has Pharmacist (401)."]
@@ -157,16 +134,16 @@ fn new_messages() -> List<Text> {
 }
 
 test "whoever has the role that's a fallback gets its calls, and is told so" {
-  in_hospital(porters(), worker => {
+  with_ann_on_duty(porters(), worker => {
     _ = new_messages()
-    skip_to("20:00")
+    run_up_to("20:00")
     expect settles("400", "402")
     expect new_messages()
       == ["201: You no longer have Porter (400).", "202: You have Porter (400) as its fallback."]
 
-    skip_to("21:55")
+    run_up_to("21:55")
     wait(10s)
-    skip_to("22:00")
+    run_up_to("22:00")
     expect settles("402", "203")
     expect new_messages() == [
       "202: You no longer have Porter (400).",
@@ -175,22 +152,23 @@ test "whoever has the role that's a fallback gets its calls, and is told so" {
       "203: You have Senior porter (402) for your shift.",
     ]
 
-    skip_to("23:00")
+    run_up_to("23:00")
     expect settles("402", "100") and Peers.changes == ["400>402", "402>203", "402>100"]
     expect Peers.last_message("203", "400") == "You no longer have Porter (400)."
-    expect holders_of("400")
+    expect holders_since_shift("400")
       == ["Ann (201), shift", "Bob (202), fallback", "Cy (203), fallback", "switchboard"]
-    expect holders_of("402").last() == "switchboard" and not worker.stderr().contains("warning")
+    expect holders_since_shift("402").last() == "switchboard"
+      and not worker.stderr().contains("warning")
   })
 }
 
 test "a number follows edits to its fallback, and goes to the switchboard without one" {
-  in_hospital(pharmacy(), worker => {
-    skip_to("12:00")
+  with_ann_on_duty(pharmacy(), worker => {
+    run_up_to("12:00")
     expect settles("401", "555")
     edit_roster(roster => roster.roles[0].fallback = "556")
     expect becomes_true(5s, () => Peers.forwards["401"] == "556") and settles("401", "556")
-    expect holders_of("401") == ["Ann (201), shift", "fallback (555)", "fallback (556)"]
+    expect holders_since_shift("401") == ["Ann (201), shift", "fallback (555)", "fallback (556)"]
 
     is_restarted = each(false, true)
     if is_restarted { worker.signal(:kill) }
@@ -207,25 +185,25 @@ test "a number follows edits to its fallback, and goes to the switchboard withou
 }
 
 test "the switchboard stands in, with a warning, while the phone system refuses the fallback" {
-  in_hospital(pharmacy(), worker => {
+  with_ann_on_duty(pharmacy(), worker => {
     Peers.refused_line = "555"
-    skip_to("12:00")
+    run_up_to("12:00")
     expect settles("401", "100")
     expect worker.stderr().count("warning: number 401 should be forwarded to 555, but goes to 100")
       == 1
 
-    skip_to("12:10")
+    run_up_to("12:10")
     Peers.refused_line = ""
     expect settles("401", "555") and Peers.changes == ["401>100", "401>555"]
   })
 }
 
 test "a number that's waiting for a person does so at the switchboard, and not at its fallback" {
-  in_hospital(pharmacy(), _ => {
-    skip_to("12:00")
+  with_ann_on_duty(pharmacy(), _ => {
+    run_up_to("12:00")
     expect settles("401", "555")
     Peers.refused_line = "201"
-    skip_to("12:30")
+    run_up_to("12:30")
     expect settles("401", "100")
   })
 }
@@ -239,10 +217,10 @@ test "a fallback that's a staff handset or the role's own number is never used" 
 
   var roster = pharmacy()
   roster.roles[0].fallback = fallback
-  in_hospital(roster, worker => {
+  with_ann_on_duty(roster, worker => {
     // The role also had nobody until Ann accepted it.
     logged = worker.stderr().size
-    skip_to("12:00")
+    run_up_to("12:00")
     expect settles("401", "100") and Peers.changes == ["401>100"]
     log = worker.stderr()[logged..]
     expect log.count("warning") == 1
@@ -251,8 +229,8 @@ test "a fallback that's a staff handset or the role's own number is never used" 
 }
 
 test "a number leaves its fallback while that leads back to it, or to someone who can't answer" {
-  in_hospital(pharmacy(), worker => {
-    skip_to("12:00")
+  with_ann_on_duty(pharmacy(), worker => {
+    run_up_to("12:00")
     expect settles("401", "555")
     Peers.switch_off("202")
     Peers.forward_by_hand("555", each("401", "555", "201", "202"))
@@ -267,10 +245,10 @@ test "a number leaves its fallback while that leads back to it, or to someone wh
 test "two roles that fall back on each other end at the switchboard once neither has anyone" {
   var roster = porters()
   roster.roles[1].fallback = "400"
-  in_hospital(roster, worker => {
-    skip_to("20:00")
+  with_ann_on_duty(roster, worker => {
+    run_up_to("20:00")
     expect settles("400", "402")
-    skip_to("23:00")
+    run_up_to("23:00")
     expect settles("402", "100") and Peers.changes == ["400>402", "402>100"]
     expect worker.stderr().count("warning: number 402 can't go to its fallback 400") == 1
   })
@@ -280,10 +258,10 @@ test "a number stays at its fallback while that goes to cover" {
   var roster = porters()
   roster.staff[1].breaks = [period("21:00", "21:30")]
   roster.staff[2].standby = [period("20:00", "22:00")]
-  in_hospital(roster, worker => {
-    skip_to("20:00")
+  with_ann_on_duty(roster, worker => {
+    run_up_to("20:00")
     expect settles("400", "402")
-    skip_to("21:00")
+    run_up_to("21:00")
     expect settles("402", "203") and Peers.changes == ["400>402", "402>203"]
     expect not worker.stderr().contains("warning")
   })
@@ -294,14 +272,14 @@ test "someone who has lost a number doesn't overrun, even if its fallback was re
   roster.staff[0].breaks = [period("12:00", "12:05")]
   roster.roles[0].qualified.push("Bob")
   roster.roles[0].shifts = [shift("Ann", "08:00", "12:02"), shift("Bob", "12:02", "20:00")]
-  in_hospital(roster, _ => {
+  with_ann_on_duty(roster, _ => {
     Peers.accepting = []
     Peers.switch_off("202")
     Peers.refused_line = "555"
     wait(15s)
-    skip_to("12:00")
+    run_up_to("12:00")
     expect settles("401", "100")
-    skip_to("12:05")
+    run_up_to("12:05")
     expect settles("401", "100")
   })
 }
@@ -311,7 +289,7 @@ test "whatever fails as two roles fall back on each other, no call goes round in
   set_time_limit(120s)
   var roster = porters()
   roster.roles[1].fallback = "400"
-  in_hospital(roster, worker => {
+  with_ann_on_duty(roster, worker => {
     edit_roster(changed => {
       for edit person in changed.staff { person.breaks = [period("09:00", "20:00")] }
     })

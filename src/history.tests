@@ -1,4 +1,4 @@
-import ./samples { at }
+import ./samples { at, holder_in }
 import ./timeline { Dropped, Held, Stamp }
 
 fn held(clock: Str, number: Text, holder: Holder) -> Text {
@@ -47,7 +47,7 @@ expect table_for(morning()) == """
 fn holder_at(lines: [Text], clock: Str) -> Text {
   rows = table_for(lines, "400", clock).lines().map(row => row + "")
   [_, row] = rows else return rows.join("\n")
-  row.split_text("Z  ").last() else ""
+  holder_in(row)
 }
 
 test "one holder is found for any time that the record covers" {

@@ -5,33 +5,18 @@ import server/scenarios {
   Behavior, move_clock, power_loss, read_file, set_disk_fault, set_peer_behavior,
 }
 import server/scenarios {
-  CommandResult, HostProcess, Peers, becomes_true, consistently, peer_address, run_command,
-  set_peer, start_command, wait, write_file,
+  CommandResult, HostProcess, Peers, becomes_true, run_command, set_peer, wait, write_file,
 }
 import ./fake_phones { FakePhones }
 import ./roster { Name, Number, Person, Role, Roster, Shift, Swap }
-import ./samples { at, hospital, period, shift, swap_to }
+import ./samples { at, holder_in, hospital, period, shift, swap_to }
+import ./scene {
+  edit_roster, holders_of, in_hospital, is_asked, save_roster, skip_to, soon, start_worker, stays,
+  wait_until,
+}
 
 with scenarios
 with Peers = FakePhones {}
-
-fn in_hospital(sample: Roster = hospital(), scene: fn()) {
-  Peers.roster = sample
-  scenarios.run(
-    main,
-    autostart: false,
-    settings: ["PHONES_URL={peer_address("phones")}", "PHONES_TOKEN=secret"],
-    files: [("roster.json", json.encode(sample))],
-    scene,
-  )
-}
-
-fn start_worker() -> HostProcess { start_command("run roster.json state") }
-
-// Says whether the porter's number and the pharmacist's soon go to these lines.
-fn soon(lines: Str) -> Bool { becomes_true(20s, () => Peers.duty_lines() == lines) }
-
-fn stays(lines: Str) -> Bool { consistently(20s, () => Peers.duty_lines() == lines) }
 
 test "check says whether a roster can be used" {
   in_hospital(() => {
@@ -205,17 +190,6 @@ test "an outage of the phone system moves nothing" {
   })
 }
 
-fn is_asked(handset: Text) -> Bool { becomes_true(10s, () => Peers.question_on(handset) != "") }
-
-fn skip_to(clock: Str) { move_clock(at(clock) - Clock.now()) }
-
-fn write_roster(change: fn(edit Roster)) {
-  var changed = hospital()
-  change(edit changed)
-  write_file("roster.json", json.encode(changed))
-  Peers.roster = changed
-}
-
 // Starts the worker, and has Ann and Dee accept their shifts.
 fn start_morning() -> HostProcess {
   Peers.accepting = ["201", "204"]
@@ -284,7 +258,7 @@ test "a prompt with an unknown answer counts as pending, and holds up no other" 
 test "a break that's added to the roster is covered" {
   in_hospital(() => {
     _ = start_morning()
-    write_roster(changed => changed.staff[0].breaks = [period("09:00", "09:30")])
+    edit_roster(changed => changed.staff[0].breaks = [period("09:00", "09:30")])
     expect soon("203 204")
     skip_to("09:30")
     expect soon("201 204")
@@ -305,9 +279,11 @@ test "someone who's struck off doesn't cover, though they had a shift before" {
     worker = start_morning()
     is_restarted = each(false, true)
     if is_restarted { worker.signal(:kill) }
-    Peers.roster.roles[0].qualified = ["Ann", "Cy"]
-    if each(false, true) { _ = Peers.roster.staff.remove(1) }
-    write_file("roster.json", json.encode(Peers.roster))
+    edit_roster(changed => {
+      changed.roles[0].qualified = ["Ann", "Cy"]
+      if each(false, true) { _ = changed.staff.remove(1) }
+    })
+
     if is_restarted { _ = start_worker() }
 
     Peers.switch_off("201")
@@ -407,7 +383,7 @@ test "the worker starts without its placements if they're damaged, and keeps the
 }
 
 fn offer_swap_to_bob() {
-  write_roster(changed => changed.roles[0].swaps = [swap_to("Bob", "09:00", "10:00")])
+  edit_roster(changed => changed.roles[0].swaps = [swap_to("Bob", "09:00", "10:00")])
   expect is_asked("202")
 }
 
@@ -418,7 +394,7 @@ test "a swap moves the number when it's accepted, and back when it's canceled" {
     expect Peers.question_on("202") == "Take Porter (400) as a swap, from Mon 09:00?"
     Peers.answer("202", "accepted")
     expect soon("202 204")
-    write_roster(_ => {})
+    save_roster(hospital())
     expect soon("201 204")
   })
 }
@@ -548,7 +524,7 @@ test "a swap that starts with its shift gets the number straight from the person
   in_hospital(() => {
     _ = start_morning()
     Peers.accepting = ["202", "203"]
-    write_roster(changed => changed.roles[0].swaps = [swap_to("Cy", "12:00", "13:00")])
+    edit_roster(changed => changed.roles[0].swaps = [swap_to("Cy", "12:00", "13:00")])
     skip_to("11:59")
     wait(10s)
     Peers.changes.clear()
@@ -567,7 +543,7 @@ test "an accepted swap begins, with no detour, if the roster is broken or hangs 
   in_hospital(() => {
     _ = start_morning()
     Peers.accepting = ["202", "203"]
-    write_roster(changed => changed.roles[0].swaps = [swap_to("Cy", "12:00", "13:00")])
+    edit_roster(changed => changed.roles[0].swaps = [swap_to("Cy", "12:00", "13:00")])
     skip_to("11:59")
     wait(59s)
     Peers.changes.clear()
@@ -591,8 +567,7 @@ test "a trade that's half canceled before it could begin, while the worker is st
     wait(10s)
     worker.signal(:kill)
     Peers.accepting = []
-    Peers.roster.roles[0].swaps = []
-    write_file("roster.json", json.encode(Peers.roster))
+    edit_roster(changed => changed.roles[0].swaps = [])
 
     skip_to("12:30")
     _ = start_worker()
@@ -604,11 +579,11 @@ test "a swap is known to have begun after a crash, however soon that comes" {
   in_hospital(() => {
     worker = start_morning()
     Peers.accepting = ["202"]
-    write_roster(changed => changed.roles[0].swaps = [swap_to("Bob", "09:01", "10:00")])
+    edit_roster(changed => changed.roles[0].swaps = [swap_to("Bob", "09:01", "10:00")])
     move_clock(each(0ms, 500ms, 1s, 1500ms))
-    wait(at("09:01") + 100ms - Clock.now())
+    wait_until(at("09:01") + 100ms)
     worker.signal(:kill)
-    write_roster(_ => {})
+    save_roster(hospital())
     _ = start_worker()
     expect is_asked("201") and soon("203 204")
   })
@@ -618,7 +593,7 @@ test "the role has to be taken back after a swap that passed while the worker wa
   in_hospital(() => {
     worker = start_morning()
     Peers.accepting = ["202"]
-    write_roster(changed => changed.roles[0].swaps = [swap_to("Bob", "09:05", "10:00")])
+    edit_roster(changed => changed.roles[0].swaps = [swap_to("Bob", "09:05", "10:00")])
     wait(10s)
     worker.signal(:kill)
     skip_to("10:30")
@@ -662,7 +637,7 @@ test "canceling a running swap asks the shift's person afresh, even after a rest
 
     skip_to("09:55")
     swap = swap_to("Bob", "09:00", "10:00")
-    write_roster(
+    edit_roster(
       changed => changed.roles[0].swaps = each(
         [Swap { ..swap, canceled: true }],
         [],
@@ -694,14 +669,14 @@ test "tidying up a swap that's over doesn't undo the answer about taking the rol
     expect is_asked("201")
     Peers.answer("201", at_first)
     swap = swap_to("Bob", "09:00", "10:00")
-    write_roster(changed => changed.roles[0].swaps = [swap])
+    edit_roster(changed => changed.roles[0].swaps = [swap])
     expect soon("202 204")
     skip_to("10:15")
     expect is_asked("201")
     Peers.answer("201", afterward)
     expect soon(lines) and stays(lines)
 
-    write_roster(
+    edit_roster(
       changed => changed.roles[0].swaps = each(
         [],
         [Swap { ..swap, canceled: true }],
@@ -720,7 +695,7 @@ test "a swap that's accepted just after it was canceled changes nothing" {
     offer_swap_to_bob()
     simulate(only: [], () => {
       wait(each(0ms, 500ms, 1500ms))
-      write_roster(_ => {})
+      save_roster(hospital())
       Peers.answer("202", "accepted")
       wait(10s)
     })
@@ -735,12 +710,12 @@ test "a swap that's canceled or deleted a second before its start changes nothin
     _ = start_morning()
     Peers.accepting = ["202"]
     swap = swap_to("Bob", "09:01", "10:00")
-    write_roster(changed => changed.roles[0].swaps = [swap])
+    edit_roster(changed => changed.roles[0].swaps = [swap])
     move_clock(each(0ms, 500ms, 1s, 1500ms))
-    wait(swap.start - 1s - Clock.now())
+    wait_until(swap.start - 1s)
     before = (copy Peers.changes, copy Peers.messages, Peers.prompts_shown)
 
-    write_roster(changed => changed.roles[0].swaps = each([Swap { ..swap, canceled: true }], []))
+    edit_roster(changed => changed.roles[0].swaps = each([Swap { ..swap, canceled: true }], []))
     expect stays("201 204") and (Peers.changes, Peers.messages, Peers.prompts_shown) == before
   })
 }
@@ -754,18 +729,17 @@ test "however and however late half a trade is called off before its start, noth
     _ = start_shifts("201", "202")
     Peers.accepting = ["201", "202"]
     move_clock(at("11:59") + 45s + 1ms * rng.below(2000) - Clock.now())
-    wait(at("12:00") - 1ms * (rng.below(2500) + 1) - Clock.now())
+    wait_until(at("12:00") - 1ms * (rng.below(2500) + 1))
     Peers.accepting = []
     before = (copy Peers.changes, copy Peers.messages, Peers.prompts_shown)
 
     role = rng.below(2)
-    match rng.below(3) {
-      0 => Peers.roster.roles[role].swaps = []
-      1 => Peers.roster.roles[role].swaps[0].canceled = true
-      else => Peers.roster.roles[role].swaps[0].start = at("15:00")
-    }
+    edit_roster(changed => match rng.below(3) {
+      0 => changed.roles[role].swaps = []
+      1 => changed.roles[role].swaps[0].canceled = true
+      else => changed.roles[role].swaps[0].start = at("15:00")
+    })
 
-    write_file("roster.json", json.encode(Peers.roster))
     wait(20s)
     expect (Peers.changes, Peers.messages, Peers.prompts_shown) == before
   })
@@ -793,7 +767,7 @@ test "a swap that was accepted while the roster was broken goes ahead if it's st
     write_file("roster.json", "")
     Peers.answer("202", "accepted")
     wait(10s)
-    write_roster(changed => changed.roles[0].swaps = [swap_to("Bob", "09:00", "10:00")])
+    edit_roster(changed => changed.roles[0].swaps = [swap_to("Bob", "09:00", "10:00")])
     expect soon("202 204")
   })
 }
@@ -829,7 +803,7 @@ test "a swap that's canceled and then accepted while the worker is stopped chang
     worker = start_morning()
     offer_swap_to_bob()
     worker.signal(:kill)
-    write_roster(_ => {})
+    save_roster(hospital())
     Peers.answer("202", "accepted")
     _ = start_worker()
     expect stays("201 204") and Peers.prompts.is_empty()
@@ -864,7 +838,7 @@ test "a disk that's slow or has hung stops no handover, cover or message" {
     // What was held up is written in the end, so a restart doesn't ask Bob again.
     set_disk_fault(:ok)
     wait(5m)
-    expect timeline_of_porter().last_items(2) == ["Bob (202), shift", "Cy (203), cover"]
+    expect holders_of("400").last_items(2) == ["Bob (202), shift", "Cy (203), cover"]
     power_loss()
     Peers.accepting = []
     Peers.reachable.push("202")
@@ -905,7 +879,7 @@ test "whatever fails while two people trade roles, no rule is broken and the tra
   set_time_limit(120s)
   in_hospital(() => {
     worker = start_morning()
-    write_roster(changed => {
+    edit_roster(changed => {
       changed.roles[0].swaps = [swap_to("Dee", "09:00", "20:00")]
       changed.roles[1].swaps = [swap_to("Ann", "09:00", "20:00")]
     })
@@ -960,12 +934,6 @@ test "the timeline is written as JSON lines, with nothing lost to a full disk or
   })
 }
 
-fn timeline_of_porter(options: Str = "") -> List<Text> {
-  shown = run_command("timeline state --number 400 {options}")
-  expect shown.exit_code == 0
-  shown.stdout.lines()[1..].map(row => (row.split_text("Z  ").last() else "") + "")
-}
-
 test "the timeline shows what the phone system did, and when nobody was watching" {
   in_hospital(() => {
     expect run_command("timeline state").exit_code == 1
@@ -979,8 +947,8 @@ test "the timeline shows what the phone system did, and when nobody was watching
     skip_to("10:00")
     _ = start_worker()
     wait(70s)
-    expect timeline_of_porter("--at 2027-03-01T10:30:00+01:00") == ["unknown"]
-    expect timeline_of_porter() == [
+    expect holders_of("400", "--at 2027-03-01T10:30:00+01:00") == ["unknown"]
+    expect holders_of("400") == [
       "not forwarded",
       "Cy (203), cover",
       "Ann (201), shift",
@@ -999,7 +967,7 @@ test "people are told when they get a number and when it leaves them, even after
     Peers.messages.clear()
 
     set_peer_behavior("phones", Behavior { path: "/messages", response: :status(503) })
-    write_roster(changed => changed.staff[0].breaks = [period("09:00", "09:30")])
+    edit_roster(changed => changed.staff[0].breaks = [period("09:00", "09:30")])
     expect soon("203 204") and stays("203 204")
     set_peer("phones", :ok)
     wait(20s)
@@ -1014,7 +982,7 @@ test "nobody is told of a change that didn't read back" {
     wait(5s)
     Peers.messages.clear()
     Peers.ignored_number = "400"
-    write_roster(changed => changed.staff[0].breaks = [period("09:00", "09:30")])
+    edit_roster(changed => changed.staff[0].breaks = [period("09:00", "09:30")])
     wait(20s)
     expect Peers.messages.is_empty()
   })
@@ -1045,7 +1013,7 @@ test "someone whose break began while the worker was stopped is told that the nu
     worker.signal(:kill)
     set_disk_fault(:ok)
     Peers.messages.clear()
-    write_roster(changed => changed.staff[0].breaks = [period("09:00", "09:30")])
+    edit_roster(changed => changed.staff[0].breaks = [period("09:00", "09:30")])
     _ = start_worker()
     expect are_sent([
       "201: You no longer have Porter (400).",
@@ -1070,7 +1038,7 @@ test "a message that was still owed at a power cut is sent after it" {
   })
 }
 
-fn renumber_porter() { write_roster(changed => changed.roles[0].number = "450") }
+fn renumber_porter() { edit_roster(changed => changed.roles[0].number = "450") }
 
 test "a number that leaves the roster goes to the switchboard, and is then left alone" {
   in_hospital(() => {
@@ -1097,7 +1065,7 @@ test "a number that leaves the roster stays if it was moved by hand, or is now a
     worker.signal(:kill)
     reason = each(0..3)
     if reason == 0 { Peers.forward_by_hand("400", "203") }
-    write_roster(changed => {
+    edit_roster(changed => {
       changed.roles[0].number = "450"
       if reason == 1 { changed.staff[4].handset = "400" }
       if reason == 2 { changed.switchboard = "400" }
@@ -1131,12 +1099,13 @@ test "a number that leaves the roster after a stop goes even if its last move wa
   in_hospital(() => {
     worker = start_quiet_morning()
     set_peer_behavior("phones", Behavior { path: "/forwards/400", response: :late(20s) })
-    write_roster(changed => changed.staff[0].breaks = [period("09:00", "09:30")])
+    edit_roster(changed => changed.staff[0].breaks = [period("09:00", "09:30")])
     wait(6s)
     worker.signal(each(:term, :kill))
     expect Peers.duty_lines() == "201 204" and soon("203 204")
 
     set_peer("phones", :ok)
+    save_roster(hospital())
     renumber_porter()
     _ = start_worker()
     expect soon("100 204")
@@ -1163,7 +1132,7 @@ test "someone who keeps a role that's renamed isn't told that it has gone" {
     _ = start_worker()
     expect are_sent(["203: You have Porter (400) as cover."])
     Peers.messages.clear()
-    write_roster(changed => changed.roles[0].name = "Night porter")
+    edit_roster(changed => changed.roles[0].name = "Night porter")
     expect are_sent(["203: You have Night porter (400) as cover."])
   })
 }
@@ -1186,11 +1155,11 @@ test "someone who's given a number by hand is told if it can't be changed back" 
 // Cy covers for a moment, and only hears that he has the number after hearing that it has gone.
 fn cover_for_ann_with_late_messages() {
   set_peer_behavior("phones", Behavior { path: "/messages", response: :late(25s) })
-  write_roster(changed => changed.staff[0].breaks = [period("09:00", "09:30")])
+  edit_roster(changed => changed.staff[0].breaks = [period("09:00", "09:30")])
   expect soon("203 204")
   wait(3s)
   set_peer("phones", :ok)
-  write_roster(_ => {})
+  save_roster(hospital())
   wait(40s)
   expect Peers.last_message("203", "400") == "You have Porter (400) as cover."
 }
@@ -1220,14 +1189,14 @@ test "a message that's on its way at a stop isn't left as the last word" {
   in_hospital(() => {
     worker = start_quiet_morning()
     set_peer_behavior("phones", Behavior { path: "/messages", response: :late(25s) })
-    write_roster(changed => changed.staff[0].breaks = [period("09:00", "09:30")])
+    edit_roster(changed => changed.staff[0].breaks = [period("09:00", "09:30")])
     expect soon("203 204")
     wait(each(3s, 10s))
     worker.signal(each(:term, :kill))
     wait(1s)
 
     set_peer("phones", :ok)
-    write_roster(_ => {})
+    save_roster(hospital())
     _ = start_worker()
     wait(70s)
     expect Peers.last_message("201", "400") == "You have Porter (400) for your shift."
@@ -1251,7 +1220,7 @@ test "someone who moves to a spare handset is asked there, and the old one can't
     Peers.accepting = ["204"]
     _ = start_worker()
     expect is_asked("201")
-    write_roster(changed => {
+    edit_roster(changed => {
       changed.staff[0].handset = "202"
       changed.staff[1].handset = "201"
     })
@@ -1268,7 +1237,7 @@ test "whatever fails as a break begins, people are told and the timeline has one
   in_hospital(() => {
     worker = start_morning()
     wait(5s)
-    write_roster(changed => changed.staff[0].breaks = [period("09:00", "20:00")])
+    edit_roster(changed => changed.staff[0].breaks = [period("09:00", "20:00")])
     (date, steady) = (Clock.now(), Clock.monotonic())
     simulate(() => wait(6s))
     if worker.exit_code() is not none { _ = start_worker() }
@@ -1279,7 +1248,7 @@ test "whatever fails as a break begins, people are told and the timeline has one
     expect Peers.last_message("203", "400") == "You have Porter (400) as cover."
 
     table = run_command("timeline state --number 400").stdout
-    holders = table.lines().map(row => (row.split_text("Z  ").last() else "") + "")
+    holders = table.lines().map(row => holder_in(row))
     expect holders.has("Ann (201), shift")
       and holders.count(holder => holder == "Cy (203), cover") >= 2
 

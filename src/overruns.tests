@@ -1,53 +1,34 @@
 // These tests run the real main while the porter's number is leaving Ann, who isn't on standby.
-import json
 import random { Rng }
 import server/scenarios {
-  Behavior, HostProcess, Peers, becomes_true, consistently, move_clock, peer_address, power_loss,
-  set_disk_fault, set_peer, set_peer_behavior, start_command, wait, write_file,
+  Behavior, HostProcess, Peers, becomes_true, consistently, move_clock, power_loss, set_disk_fault,
+  set_peer, set_peer_behavior, wait, write_file,
 }
 import ./drawn { pick }
 import ./fake_phones { FakePhones, Fault }
-import ./main
 import ./roster { Roster }
 import ./samples { at, hospital, period, shift, swap_to }
+import ./scene { edit_roster, in_hospital, skip_to, start_worker, wait_until }
 
 with scenarios
 with Peers = FakePhones {}
 
-fn start_worker() -> HostProcess { start_command("run roster.json state") }
-
-fn edit_roster(change: fn(edit Roster)) {
-  var changed = copy Peers.roster
-  change(edit changed)
-  write_file("roster.json", json.encode(changed))
-  Peers.roster = changed
-}
-
-fn wait_until(time: Moment) { wait(time - Clock.now()) }
-
 fn porter() -> Text { Peers.forwards["400"] }
 
 // Starts the scene at 11:59:30, with Ann on duty. Nobody has answered anything else.
-fn in_hospital(take sample: Roster, scene: fn(HostProcess)) {
+fn just_before_noon(take sample: Roster, scene: fn(HostProcess)) {
   sample.roles.truncate(1)
-  Peers.roster = sample
   Peers.accepting = ["201"]
-  scenarios.run(
-    main.main,
-    autostart: false,
-    settings: ["PHONES_URL={peer_address("phones")}", "PHONES_TOKEN=secret"],
-    files: [("roster.json", json.encode(sample))],
-    () => {
-      move_clock(at("11:59") - Clock.now())
-      worker = start_worker()
-      wait(30s)
-      expect porter() == "201"
-      Peers.accepting = []
-      Peers.changes.clear()
-      Peers.taken_from.clear()
-      scene(worker)
-    },
-  )
+  in_hospital(sample, () => {
+    skip_to("11:59")
+    worker = start_worker()
+    wait(30s)
+    expect porter() == "201"
+    Peers.accepting = []
+    Peers.changes.clear()
+    Peers.taken_from.clear()
+    scene(worker)
+  })
 }
 
 // Starts or ends the break of the person at this position on the staff.
@@ -84,7 +65,7 @@ test "whatever happens after her shift, the worker never gives back a number tha
   set_time_limit(120s)
   var rng = random.new(seed), roster = hospital()
   if rng.below(2) == 0 { roster.roles[0].fallback = "555" }
-  in_hospital(roster, first => {
+  just_before_noon(roster, first => {
     var worker = first
     has_late_changes = rng.below(2) == 0
     Peers.answer("202", "accepted")
@@ -105,7 +86,7 @@ test "whatever happens after her shift, the worker never gives back a number tha
 }
 
 test "a change by hand is changed back during an overrun, whichever changes have failed" {
-  in_hospital(hospital(), _ => {
+  just_before_noon(hospital(), _ => {
     // The worker may have tried to move the number on, so long as it never did.
     if each(false, true) {
       Peers.faults = [Fault { failure: :refused }]
@@ -124,7 +105,7 @@ test "a change by hand is changed back during an overrun, whichever changes have
 }
 
 test "a number that was taken isn't given back after a crash, however soon that comes" {
-  in_hospital(hospital(), _ => {
+  just_before_noon(hospital(), _ => {
     Peers.answer("202", "accepted")
     Peers.refused_line = "202"
     wait(20s)
@@ -140,7 +121,7 @@ test "a number that was taken isn't given back after a crash, however soon that 
 }
 
 test "a number isn't given back if the change that took it lands after the overrun has begun" {
-  in_hospital(hospital(), worker => {
+  just_before_noon(hospital(), worker => {
     Peers.answer("202", "accepted")
     set_peer_behavior("phones", Behavior { path: "/forwards/400", response: :late(20s) })
     wait_until(at("12:00") + 5s)
@@ -159,7 +140,7 @@ test "a number isn't given back if the change that took it lands after the overr
 test "someone who gets a number back as cover only has it as cover" {
   var roster = hospital()
   roster.staff[0].standby = [period("12:00", "12:05")]
-  in_hospital(roster, worker => {
+  just_before_noon(roster, worker => {
     Peers.answer("202", "accepted")
     wait_until(at("12:01"))
     toggle_break(1)
@@ -188,7 +169,7 @@ test "cover whose own shift has passed while the worker was stopped still overru
     shift("Cy", "12:05", "12:20"),
     shift("Bob", "12:20", "20:00"),
   ]
-  in_hospital(roster, worker => {
+  just_before_noon(roster, worker => {
     Peers.answer("203", "accepted")
     wait_until(at("12:01"))
     expect Peers.last_message("203", "400") == "You have Porter (400) as cover."
@@ -217,7 +198,7 @@ fn leaves_ann_at(time: Moment) -> Bool {
 }
 
 test "a swap that's accepted late leaves a whole overrun, and a restart doesn't lengthen it" {
-  in_hospital(with_swap_at_noon(), worker => {
+  just_before_noon(with_swap_at_noon(), worker => {
     accepted_at = at("12:00") + each(35s, 70s)
     wait_until(accepted_at)
     Peers.answer("202", "accepted")
@@ -237,7 +218,7 @@ test "an overrun runs from when a swap began, whatever made it late" {
   cause = each("no room", "a broken roster", "a stop", "a late entry")
   if cause == "no room" { roster.staff[1].max_roles = 0 }
   if cause == "a late entry" { roster.roles[0].swaps = [] }
-  in_hospital(roster, worker => {
+  just_before_noon(roster, worker => {
     if cause == "a broken roster" { write_file("roster.json", "") }
     Peers.accepting = ["202"]
     if cause != "a late entry" { Peers.answer("202", "accepted") }

@@ -47,3 +47,6 @@ pub fn hospital() -> Roster {
     ],
   }
 }
+
+// Returns the last column of a row that `timeline` printed, which follows two times.
+pub fn holder_in(row: Str) -> Text { row.split_text("Z  ").last() else "" }

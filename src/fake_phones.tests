@@ -34,7 +34,6 @@ pub shared type FakePhones {
   pub changes: List<Text> = [],
   pub taken_from: List<Text> = [],  // For each change, where its number was before.
   pub ignored_number: Text = "",    // Changes to this one are acknowledged, and not made.
-  pub refused_line: Text = "",      // Changes that would forward to this one are refused.
   pub slow_handset: Text = "",      // Prompts to this one hang, and aren't shown.
 
   // For each of these handsets, this JSON is listed in place of "pending", or else no answer is.
@@ -76,7 +75,6 @@ fn FakePhones.carry_out(edit self, request: PeerRequest) -> FakeResponse {
     }
     ["PUT", "forwards", number] => {
       if request.int_at("if_revision") != @revision { return FakeResponse { status: 409 } }
-      if request.text_at("to") == @refused_line { return FakeResponse { status: 403 } }
       if @faults.first_where(it => it.applies_to(number, request.text_at("to"))) is some(fault) {
         return @fail_change(fault.failure, request.at)
       }
@@ -142,6 +140,9 @@ pub fn FakePhones.forward_by_hand(edit self, number: Text, to: Text) {
   @forwards[number] = to
   @revision += 1
 }
+
+// Refuses every change that would forward to this line, until `faults` is emptied.
+pub fn FakePhones.refuse(edit self, to: Text) { @faults.push(Fault { to, failure: :refused }) }
 
 pub fn FakePhones.switch_off(edit self, handset: Text) {
   @reachable.retain(other => other != handset)

@@ -186,14 +186,14 @@ test "a number follows edits to its fallback, and goes to the switchboard withou
 
 test "the switchboard stands in, with a warning, while the phone system refuses the fallback" {
   with_ann_on_duty(pharmacy(), worker => {
-    Peers.refused_line = "555"
+    Peers.refuse("555")
     run_up_to("12:00")
     expect settles("401", "100")
     expect worker.stderr().count("warning: number 401 should be forwarded to 555, but goes to 100")
       == 1
 
     run_up_to("12:10")
-    Peers.refused_line = ""
+    Peers.faults = []
     expect settles("401", "555") and Peers.changes == ["401>100", "401>555"]
   })
 }
@@ -202,7 +202,7 @@ test "a number that's waiting for a person does so at the switchboard, and not a
   with_ann_on_duty(pharmacy(), _ => {
     run_up_to("12:00")
     expect settles("401", "555")
-    Peers.refused_line = "201"
+    Peers.refuse("201")
     run_up_to("12:30")
     expect settles("401", "100")
   })
@@ -275,7 +275,7 @@ test "someone who has lost a number doesn't overrun, even if its fallback was re
   with_ann_on_duty(roster, _ => {
     Peers.accepting = []
     Peers.switch_off("202")
-    Peers.refused_line = "555"
+    Peers.refuse("555")
     wait(15s)
     run_up_to("12:00")
     expect settles("401", "100")

@@ -359,7 +359,7 @@ test "a number that waits at the switchboard for a refused handset doesn't go ba
   in_hospital(roster, () => {
     _ = start_morning()
     Peers.accepting.push("202")
-    Peers.refused_line = "202"
+    Peers.refuse("202")
     skip_to("12:00")
     expect soon("100 204") and stays("100 204")
 

@@ -107,7 +107,7 @@ test "a change by hand is changed back during an overrun, whichever changes have
 test "a number that was taken isn't given back after a crash, however soon that comes" {
   just_before_noon(hospital(), _ => {
     Peers.answer("202", "accepted")
-    Peers.refused_line = "202"
+    Peers.refuse("202")
     wait(20s)
     set_disk_fault(:slow(100ms))
     while porter() == "201" { wait(20ms) }

@@ -7,10 +7,10 @@ import server/scenarios {
 import server/scenarios {
   CommandResult, HostProcess, Peers, becomes_true, run_command, set_peer, wait, write_file,
 }
-import ./fake_phones { FakePhones }
+import ./scenes/fake_phones { FakePhones }
 import ./roster { Name, Number, Person, Role, Roster, Shift, Swap }
 import ./samples { at, holder_in, hospital, period, shift, swap_to }
-import ./scene {
+import ./scenes/scene {
   edit_roster, holders_of, in_hospital, is_asked, save_roster, skip_to, soon, start_worker, stays,
   wait_until,
 }

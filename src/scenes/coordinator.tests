@@ -4,8 +4,8 @@ import server/scenarios {
   set_peer, set_peer_behavior, wait, write_file,
 }
 import ./fake_phones { FakePhones }
-import ./roster { Period, Person, Role, Roster, Shift, Swap }
-import ./samples
+import ../roster { Period, Person, Role, Roster, Shift, Swap }
+import ../samples
 import ./scene {
   edit_roster, in_hospital, is_asked, save_roster, skip_to, soon_rings, start_worker, wait_until,
 }

@@ -2,8 +2,8 @@
 import random { Rng }
 import server/scenarios { HostProcess, Peers, becomes_true, consistently, wait }
 import ./fake_phones { Failure, FakePhones, Fault }
-import ./roster { Period, Person, Role, Roster, Shift }
-import ./samples { at, shift }
+import ../roster { Period, Person, Role, Roster, Shift }
+import ../samples { at, shift }
 import ./scene { edit_roster, in_hospital, start_worker }
 
 with scenarios

@@ -4,10 +4,10 @@ import server/scenarios {
   Behavior, HostProcess, Peers, becomes_true, consistently, move_clock, power_loss, set_disk_fault,
   set_peer, set_peer_behavior, wait, write_file,
 }
-import ./drawn { pick }
+import ../drawn { pick }
 import ./fake_phones { FakePhones, Fault }
-import ./roster { Roster }
-import ./samples { at, hospital, period, shift, swap_to }
+import ../roster { Roster }
+import ../samples { at, hospital, period, shift, swap_to }
 import ./scene { edit_roster, in_hospital, skip_to, start_worker, wait_until }
 
 with scenarios

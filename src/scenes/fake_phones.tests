@@ -1,9 +1,9 @@
 // A phone system that fails the test at any change that breaks a rule, by the roster that it has.
 import json
 import server/scenarios { FakeResponse, PeerRequest, Peers }
-import ./model
-import ./roster { Roster }
-import ./samples { hospital }
+import ../model
+import ../roster { Roster }
+import ../samples { hospital }
 
 pub data Prompt { handset: Text, text: Text, answer: Text = "pending" }
 

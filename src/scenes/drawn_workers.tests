@@ -6,11 +6,11 @@ import server/scenarios {
   Behavior, DiskFault, HostProcess, Peers, move_clock, power_loss, run_command, set_disk_fault,
   set_peer, set_peer_behavior, wait,
 }
-import ./drawn { pick, tick }
+import ../drawn { pick, tick }
 import ./fake_phones { FakePhones }
-import ./model { Answer, Model, Offer, Question }
-import ./roster { Role }
-import ./samples { holder_in }
+import ../model { Answer, Model, Offer, Question }
+import ../roster { Role }
+import ../samples { holder_in }
 import ./scene { in_hospital, save_roster, start_worker }
 
 with scenarios

@@ -6,9 +6,9 @@ import server/scenarios {
   start_command, wait, write_file,
 }
 import ./fake_phones { FakePhones }
-import ./main
-import ./roster { Roster }
-import ./samples { at, holder_in, hospital }
+import ../main
+import ../roster { Roster }
+import ../samples { at, holder_in, hospital }
 
 with scenarios
 with Peers = FakePhones {}

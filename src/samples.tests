@@ -1,7 +1,7 @@
 // A small hospital that the tests share. Its day is the one on which scenario tests begin, at
 // 09:00.
 import time
-import ./roster { Period, Person, Role, Roster, Shift, Swap }
+import ./roster { Name, Period, Person, Role, Roster, Shift, Swap }
 
 // Takes a time of day, such as "09:30".
 pub fn at(clock: Str) -> Moment {
@@ -50,3 +50,12 @@ pub fn hospital() -> Roster {
 
 // Returns the last column of a row that `timeline` printed, which follows two times.
 pub fn holder_in(row: Str) -> Text { row.split_text("Z  ").last() else "" }
+
+pub fn all_day_role(name: Str, number: Str, person: Str, qualified: [Text]) -> Role {
+  Role {
+    name,
+    number,
+    qualified: qualified.map(other => Name(other)),
+    shifts: [shift(person, "08:00", "20:00")],
+  }
+}

@@ -8,7 +8,7 @@ import server/scenarios {
 import ./fake_phones { FakePhones }
 import ../main
 import ../roster { Roster }
-import ../samples { at, holder_in, hospital }
+import ../samples { at, holder_in, hospital, swap_to }
 
 with scenarios
 with Peers = FakePhones {}
@@ -64,4 +64,28 @@ pub fn holders_of(number: Str, options: Str = "") -> List<Text> {
   shown = run_command("timeline state --number {number} {options}")
   expect shown.exit_code == 0
   shown.stdout.lines()[1..].map(row => holder_in(row))
+}
+
+// ## Ways for a scene to begin
+
+// Starts the worker, and has Ann and Dee accept their shifts.
+pub fn start_morning() -> HostProcess {
+  Peers.accepting = ["201", "204"]
+  worker = start_worker()
+  expect soon("201 204")
+  worker
+}
+
+// Starts the worker, and has these two accept their shifts but nothing after that.
+pub fn start_shifts(porter: Text, other: Text) -> HostProcess {
+  Peers.accepting = [porter, other]
+  worker = start_worker()
+  expect soon("{porter} {other}")
+  Peers.accepting = []
+  worker
+}
+
+pub fn offer_swap_to_bob() {
+  edit_roster(changed => changed.roles[0].swaps = [swap_to("Bob", "09:00", "10:00")])
+  expect is_asked("202")
 }

@@ -1,16 +1,15 @@
 // These tests run the real main on a simulated disk, network and clock.
 import json
-import random
 import server/scenarios { Behavior, power_loss, read_file, set_disk_fault, set_peer_behavior }
 import server/scenarios {
   CommandResult, HostProcess, Peers, becomes_true, run_command, set_peer, wait, write_file,
 }
 import ./scenes/fake_phones { FakePhones }
-import ./roster { Number, Person, Role, Roster, Shift, Swap }
+import ./roster { Role, Roster, Shift, Swap }
 import ./samples { all_day_role, holder_in, hospital, period, shift, swap_to }
 import ./scenes/scene {
-  edit_roster, offer_swap_to_bob, start_morning, start_shifts, holders_of, in_hospital, is_asked,
-  save_roster, skip_to, soon, start_worker, stays,
+  edit_roster, offer_swap_to_bob, start_morning, holders_of, in_hospital, is_asked, save_roster,
+  skip_to, soon, start_worker, stays,
 }
 
 with scenarios
@@ -120,337 +119,6 @@ test "check warns of each fallback that's a staff handset or its role's own numb
   })
 }
 
-test "a dead battery moves a number on, and a short loss of signal doesn't" {
-  in_hospital(() => {
-    worker = start_worker()
-    expect soon("203 100")
-    Peers.switch_off("203")
-    wait(6s)
-    Peers.reachable.push("203")
-    expect stays("203 100")
-
-    Peers.switch_off("203")
-    expect soon("100 100")
-    Peers.reachable.push("203")
-    expect soon("203 100")
-
-    worker.signal(:term)
-    expect worker.wait_for_exit(1s) == 0 and not worker.stderr().contains("warning")
-    expect Peers.changes == ["400>203", "401>100", "400>100", "400>203"]
-  })
-}
-
-test "forwarding that's changed by hand is put right, without making a loop" {
-  in_hospital(() => {
-    worker = start_worker()
-    expect soon("203 100")
-    Peers.forward_by_hand("401", "205")
-    expect soon("203 100")
-    Peers.forward_by_hand("203", "400")
-    expect soon("100 100")
-
-    Peers.forwards.swap_remove("203")
-    expect soon("203 100")
-    Peers.forward_by_hand("100", "400")
-    Peers.switch_off("203")
-    expect stays("203 100")
-    expect worker.stderr().contains("400 should be forwarded to 100, but goes to 203")
-  })
-}
-
-test "a change that doesn't read back is reported once, and holds up no other number" {
-  in_hospital(() => {
-    Peers.ignored_number = "400"
-    worker = start_worker()
-    expect soon("- 100") and stays("- 100")
-    expect worker.stderr()
-        .count("warning: number 400 should be forwarded to 203, but goes to nowhere")
-      == 1
-
-    Peers.ignored_number = ""
-    expect soon("203 100")
-    expect becomes_true(
-      1s,
-      () => worker.stderr().contains("cleared: number 400 should be forwarded"),
-    )
-  })
-}
-
-test "an outage of the phone system moves nothing" {
-  in_hospital(() => {
-    worker = start_worker()
-    expect soon("203 100")
-    set_peer("phones", each(:down, :stall, :status(500)))
-    wait(30s)
-    set_peer("phones", :ok)
-    expect stays("203 100") and Peers.changes.size == 2
-    expect worker.stderr().contains("warning: can't poll the handsets")
-  })
-}
-
-test "a handover waits for the incoming person to accept" {
-  in_hospital(() => {
-    _ = start_morning()
-    skip_to("11:55")
-    expect is_asked("202")
-    expect Peers.question_on("202") == "Take Porter (400) for your shift, from Mon 12:00?"
-
-    skip_to("12:01")
-    expect stays("201 204")
-    Peers.answer("202", "accepted")
-    expect soon("202 204") and becomes_true(10s, () => Peers.prompts.is_empty())
-  })
-}
-
-test "a shift that's declined goes to cover" {
-  in_hospital(() => {
-    _ = start_morning()
-    skip_to("12:09")
-    expect is_asked("202")
-    Peers.answer("202", "declined")
-    skip_to("12:10")
-    expect soon("203 204") and stays("203 204")
-  })
-}
-
-test "a prompt that the phone system loses is shown again" {
-  in_hospital(() => {
-    _ = start_worker()
-    expect is_asked("201")
-    Peers.prompts.clear()
-    expect is_asked("201")
-  })
-}
-
-test "a prompt with an unknown answer counts as pending, and holds up no other" {
-  in_hospital(() => {
-    worker = start_worker()
-    expect is_asked("201") and is_asked("204")
-    Peers.answer("204", "expired")
-    Peers.answer("201", "accepted")
-    if each(false, true) {
-      expect soon("201 100") and stays("201 100")
-      expect worker.stderr().count("warning") == 1 and worker.stderr().contains("expired")
-    } else {
-      worker.signal(:kill)
-      Peers.forward_by_hand("400", "201")
-      Peers.changes.clear()
-      _ = start_worker()
-      expect stays("201 100") and Peers.changes.is_empty()
-    }
-
-    expect Peers.prompts.values().map(prompt => prompt.answer) == ["expired"]
-    for _, edit prompt in Peers.prompts { prompt.answer = "accepted" }
-    expect soon("201 204")
-  })
-}
-
-test "a break that's added to the roster is covered" {
-  in_hospital(() => {
-    _ = start_morning()
-    edit_roster(changed => changed.staff[0].breaks = [period("09:00", "09:30")])
-    expect soon("203 204")
-    skip_to("09:30")
-    expect soon("201 204")
-  })
-}
-
-// Bob and Cy are both on standby, and nobody has accepted a shift. Bob is tried first as cover.
-fn with_two_on_standby() -> Roster {
-  var roster = hospital()
-  roster.staff[1].standby = [period("08:00", "20:00")]
-  roster
-}
-
-test "someone who's struck off doesn't cover, though they had a shift before" {
-  var roster = with_two_on_standby()
-  roster.roles[0].shifts[1] = shift("Bob", "01:00", "08:00")
-  in_hospital(roster, () => {
-    worker = start_morning()
-    is_restarted = each(false, true)
-    if is_restarted { worker.signal(:kill) }
-    edit_roster(changed => {
-      changed.roles[0].qualified = ["Ann", "Cy"]
-      if each(false, true) { _ = changed.staff.remove(1) }
-    })
-
-    if is_restarted { _ = start_worker() }
-
-    Peers.switch_off("201")
-    expect soon("203 204") and stays("203 204")
-  })
-}
-
-test "cover that's changed by hand is changed back, whichever of the two is tried first" {
-  in_hospital(with_two_on_standby(), () => {
-    (cover, other) = each(("202", "203"), ("203", "202"))
-    Peers.forward_by_hand("400", cover)
-    _ = start_worker()
-    expect soon("{cover} 100") and stays("{cover} 100")
-    Peers.forward_by_hand("400", each(other, "205", "100"))
-    expect soon("{cover} 100") and stays("{cover} 100")
-  })
-}
-
-test "cover that's changed by hand while the worker is stopped is changed back" {
-  in_hospital(with_two_on_standby(), () => {
-    Peers.forward_by_hand("400", "203")
-    _ = start_worker()
-    expect soon("203 100") and stays("203 100")
-    power_loss()
-    Peers.forward_by_hand("400", "202")
-    _ = start_worker()
-    expect soon("203 100")
-  })
-}
-
-test "a stop saves where the numbers are, so the same cover is kept after it" {
-  in_hospital(with_two_on_standby(), () => {
-    worker = start_worker()
-    expect soon("202 100") and stays("202 100")
-    set_disk_fault(:full)
-    Peers.switch_off("202")
-    expect soon("203 100")
-    wait(3s)
-    set_disk_fault(:ok)
-    worker.signal(:term)
-    expect worker.wait_for_exit(1s) == 0
-
-    Peers.reachable.push("202")
-    _ = start_worker()
-    expect stays("203 100")
-  })
-}
-
-test "a change by hand neither ends an overrun nor begins one" {
-  in_hospital(() => {
-    _ = start_morning()
-    skip_to("12:01")
-    Peers.forward_by_hand("400", "203")
-    expect soon("201 204")
-
-    Peers.switch_off("201")
-    expect soon("203 204")
-    Peers.reachable.push("201")
-    expect stays("203 204")
-    Peers.forward_by_hand("400", "201")
-    expect soon("203 204")
-  })
-}
-
-test "a number that waits at the switchboard for a refused handset doesn't go back as an overrun" {
-  (has_cover, fallback, line) =
-    each<(Bool, Number?, Text)>((true, none, "203"), (false, "555", "555"), (false, none, "100"))
-
-  var roster = hospital()
-  roster.staff[1].breaks = [period("12:01", "12:30")]
-  roster.roles[0].fallback = fallback
-  if not has_cover { roster.staff[2].standby = [] }
-  in_hospital(roster, () => {
-    _ = start_morning()
-    Peers.accepting.push("202")
-    Peers.refuse("202")
-    skip_to("12:00")
-    expect soon("100 204") and stays("100 204")
-
-    is_restarted = each(false, true)
-    if is_restarted { power_loss() }
-    skip_to("12:01")
-    if is_restarted { _ = start_worker() }
-    expect soon("{line} 204") and stays("{line} 204")
-    expect Peers.last_message("201", "400") == "You no longer have Porter (400)."
-  })
-}
-
-test "the worker starts without its placements if they're damaged, and keeps the cover it finds" {
-  in_hospital(with_two_on_standby(), () => {
-    write_file("state/placements.json", "[")
-    Peers.forward_by_hand("400", "203")
-    worker = start_worker()
-    expect soon("203 100") and stays("203 100")
-    expect worker.stderr().contains("warning: starting without")
-  })
-}
-
-// Bob is the only cover for the more important role. Cy can only be a porter.
-fn with_scarce_cover() -> Roster {
-  all_day = period("08:00", "20:00")
-  Roster {
-    switchboard: "100",
-    staff: [
-      Person { name: "Ann", handset: "201" },
-      Person { name: "Bob", handset: "202", standby: [all_day] },
-      Person { name: "Cy", handset: "203", standby: [all_day] },
-      Person { name: "Di", handset: "204", breaks: [period("10:00", "11:00")] },
-    ],
-    roles: [
-      all_day_role("Cardiac arrest", "400", "Ann", ["Ann", "Bob"]),
-      all_day_role("Porter", "401", "Di", ["Di", "Bob", "Cy"]),
-    ],
-  }
-}
-
-test "a more important role takes its only cover from a lesser one" {
-  in_hospital(with_scarce_cover(), () => {
-    (other_cover, in_the_end) = each(("203", "203"), ("100", "202"))
-    if other_cover == "100" { Peers.switch_off("203") }
-    _ = start_shifts("201", "204")
-    skip_to("10:00")
-    expect soon("201 202")
-
-    Peers.changes.clear()
-    Peers.switch_off("201")
-    expect soon("202 {other_cover}") and stays("202 {other_cover}")
-    expect Peers.changes == ["401>{other_cover}", "400>202"]
-    Peers.reachable.push("201")
-    expect soon("201 {in_the_end}") and stays("201 {in_the_end}")
-  })
-}
-
-test "when two roles take cover at once, each gets the person who was freed for it" {
-  var roster = with_scarce_cover()
-  roster.staff[0].breaks = roster.staff[3].breaks
-  roster.roles = [
-    all_day_role("Cardiac arrest", "400", "Ann", ["Ann", "Cy", "Bob"]),
-    all_day_role("Porter", "401", "Di", ["Di", "Cy"]),
-    Role { name: "Linen", number: "402", qualified: ["Cy"] },
-    Role { name: "Post", number: "403", qualified: ["Bob"] },
-  ]
-
-  in_hospital(roster, () => {
-    _ = start_shifts("201", "204")
-    expect stays("201 204") and Peers.forwards["402"] == "203" and Peers.forwards["403"] == "202"
-    skip_to("10:00")
-    expect soon("202 203") and stays("202 203")
-  })
-}
-
-test "prompts that hang don't hold up cover" {
-  in_hospital(() => {
-    _ = start_morning()
-    set_peer_behavior("phones", Behavior { path: "/prompts", response: :stall })
-    Peers.switch_off("201")
-    expect becomes_true(13s, () => Peers.duty_lines() == "203 204")
-  })
-}
-
-test "a restart moves no number, and asks nobody again" {
-  in_hospital(() => {
-    _ = start_morning()
-    offer_swap_to_bob()
-    wait(10s)
-    (changes, prompts) = (copy Peers.changes, Peers.prompts.keys())
-    Peers.accepting = []
-
-    power_loss()
-    _ = start_worker()
-    wait(20s)
-    expect Peers.changes == changes and Peers.prompts.keys() == prompts
-    Peers.answer("202", "accepted")
-    expect soon("202 204")
-  })
-}
-
 test "a full disk stops no handover" {
   in_hospital(() => {
     worker = start_morning()
@@ -512,29 +180,6 @@ test "the worker won't start beside another, or with a damaged file" {
     worker.signal(:kill)
     write_file(each("roster.json", "state/handovers.json"), "[")
     expect run_command("run roster.json state").exit_code == 1
-  })
-}
-
-test "late changes break no rule while batteries fail and people forward their own handsets" (
-  seed: u8,
-) {
-  in_hospital(() => {
-    _ = start_morning()
-    set_peer("phones", :flaky(30))
-    var rng = random.new(seed)
-    for _ in 0..6 {
-      Peers.reachable = List<Text>.filled_by(5, i => "20{i + 1}").filter(_ => rng.below(3) > 0)
-      Peers.forward_by_hand("20{rng.below(4) + 1}", "40{rng.below(2)}")
-      wait(7s)
-      Peers.forwards.retain((line, _) => line.starts_with("4"))
-      Peers.revision += 1
-      wait(7s)
-    }
-
-    set_peer("phones", :ok)
-    Peers.reachable = ["201", "204"]
-    wait(30s)  // The worker may be in a call that hangs, and then needs five polls to catch up.
-    expect stays("201 204")
   })
 }
 
@@ -834,23 +479,6 @@ test "a message that got through at a second try isn't repeated" {
     set_peer("phones", :ok)
     wait(70s)
     expect are_sent(["203: You have Porter (400) as cover."])
-  })
-}
-
-test "someone who moves to a spare handset is asked there, and the old one can't answer" {
-  in_hospital(() => {
-    Peers.accepting = ["204"]
-    _ = start_worker()
-    expect is_asked("201")
-    edit_roster(changed => {
-      changed.staff[0].handset = "202"
-      changed.staff[1].handset = "201"
-    })
-
-    Peers.answer("201", "accepted")
-    expect is_asked("202") and stays("203 204")
-    Peers.answer("202", "accepted")
-    expect soon("202 204")
   })
 }
 

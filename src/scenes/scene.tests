@@ -59,6 +59,12 @@ pub fn soon_rings(number: Text, line: Text) -> Bool {
   becomes_true(20s, () => Peers.forwards.get(number) == line)
 }
 
+// Waits, and says whether just these messages have been shown, in any order.
+pub fn are_sent(messages: [Text]) -> Bool {
+  wait(20s)
+  Peers.messages.sorted() == messages
+}
+
 // Returns who the timeline says has held the number, row by row.
 pub fn holders_of(number: Str, options: Str = "") -> List<Text> {
   shown = run_command("timeline state --number {number} {options}")
@@ -88,4 +94,12 @@ pub fn start_shifts(porter: Text, other: Text) -> HostProcess {
 pub fn offer_swap_to_bob() {
   edit_roster(changed => changed.roles[0].swaps = [swap_to("Bob", "09:00", "10:00")])
   expect is_asked("202")
+}
+
+// Starts the morning, and forgets the messages that Ann and Dee get for it.
+pub fn start_quiet_morning() -> HostProcess {
+  worker = start_morning()
+  wait(5s)
+  Peers.messages.clear()
+  worker
 }

@@ -1,10 +1,9 @@
 // The commands that don't start the worker. The tests of `run` are in scenes/.
 import json
-import server/scenarios
 import server/scenarios { CommandResult, Peers, run_command, write_file }
-import ./scenes/fake_phones { FakePhones }
 import ./roster { Role, Roster, Shift, Swap }
 import ./samples { all_day_role, hospital, shift, swap_to }
+import ./scenes/fake_phones { FakePhones }
 import ./scenes/scene { in_hospital }
 
 with scenarios

@@ -3,9 +3,9 @@ import server/scenarios {
   Behavior, HostProcess, Peers, becomes_true, move_clock, power_loss, read_file, set_disk_fault,
   set_peer, set_peer_behavior, wait, write_file,
 }
-import ./fake_phones { FakePhones }
 import ../roster { Period, Person, Role, Roster, Shift, Swap }
 import ../samples
+import ./fake_phones { FakePhones }
 import ./scene {
   edit_roster, in_hospital, is_asked, save_roster, skip_to, soon_rings, start_worker, wait_until,
 }

@@ -1,15 +1,13 @@
 // Who covers when a holder has a break or loses their handset, and how cover keeps a number.
-import json
-import random
 import server/scenarios {
   Behavior, Peers, becomes_true, power_loss, set_disk_fault, set_peer_behavior, wait, write_file,
 }
+import ../roster { Person, Role, Roster }
+import ../samples { all_day_role, hospital, period, shift }
 import ./fake_phones { FakePhones }
 import ./scene {
   edit_roster, in_hospital, skip_to, soon, start_morning, start_shifts, start_worker, stays,
 }
-import ../roster { Person, Role, Roster }
-import ../samples { all_day_role, hospital, period, shift }
 
 with scenarios
 with Peers = FakePhones {}

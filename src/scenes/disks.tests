@@ -1,6 +1,4 @@
 // A disk that is full, slow or hung, and files that the worker can't start with.
-import json
-import random
 import server/scenarios {
   Peers, becomes_true, power_loss, run_command, set_disk_fault, wait, write_file,
 }
@@ -8,8 +6,6 @@ import ./fake_phones { FakePhones }
 import ./scene {
   holders_of, in_hospital, offer_swap_to_bob, skip_to, soon, start_morning, start_worker, stays,
 }
-import ../roster
-import ../samples
 
 with scenarios
 with Peers = FakePhones {}

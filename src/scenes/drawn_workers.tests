@@ -1,16 +1,16 @@
 // Runs the real main through drawn days, and compares what people see with the model: the prompts,
 // the forwarding, the messages, the alerts and the timeline.
 import random { Rng }
-import time
 import server/scenarios {
   Behavior, DiskFault, HostProcess, Peers, move_clock, power_loss, run_command, set_disk_fault,
   set_peer, set_peer_behavior, wait,
 }
+import time
 import ../drawn { pick, tick }
-import ./fake_phones { FakePhones }
 import ../model { Answer, Model, Offer, Question }
 import ../roster { Role }
 import ../samples { holder_in }
+import ./fake_phones { FakePhones }
 import ./scene { in_hospital, save_roster, start_worker }
 
 with scenarios

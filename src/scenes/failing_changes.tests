@@ -1,9 +1,9 @@
 // These tests run the real main against a phone system on which some changes keep failing.
 import random { Rng }
 import server/scenarios { HostProcess, Peers, becomes_true, consistently, wait }
-import ./fake_phones { Failure, FakePhones, Fault }
 import ../roster { Period, Person, Role, Roster, Shift }
 import ../samples { at, shift }
+import ./fake_phones { Failure, FakePhones, Fault }
 import ./scene { edit_roster, in_hospital, start_worker }
 
 with scenarios

@@ -1,8 +1,8 @@
 // These tests run the real main, in hospitals whose roles have fallbacks.
 import server/scenarios { HostProcess, Peers, becomes_true, consistently, wait }
-import ./fake_phones { FakePhones }
 import ../roster { Person, Role, Roster }
 import ../samples { period, shift }
+import ./fake_phones { FakePhones }
 import ./scene { edit_roster, holders_of, in_hospital, skip_to, soon_rings, start_worker }
 
 with scenarios

@@ -1,13 +1,10 @@
 // Numbers that leave the roster.
-import json
-import random
 import server/scenarios { Behavior, Peers, power_loss, set_peer, set_peer_behavior, wait }
+import ../samples { hospital, period }
 import ./fake_phones { FakePhones }
 import ./scene {
   are_sent, edit_roster, in_hospital, save_roster, soon, start_quiet_morning, start_worker, stays,
 }
-import ../roster
-import ../samples { hospital, period }
 
 with scenarios
 with Peers = FakePhones {}

@@ -5,9 +5,9 @@ import server/scenarios {
   set_peer, set_peer_behavior, wait, write_file,
 }
 import ../drawn { pick }
-import ./fake_phones { FakePhones, Fault }
 import ../roster { Roster }
 import ../samples { at, hospital, period, shift, swap_to }
+import ./fake_phones { FakePhones, Fault }
 import ./scene { edit_roster, in_hospital, skip_to, start_worker, wait_until }
 
 with scenarios

@@ -1,11 +1,10 @@
 // A phone system that fails, or whose forwarding other people change.
-import json
 import random
 import server/scenarios { Peers, becomes_true, power_loss, set_peer, wait }
-import ./fake_phones { FakePhones }
-import ./scene { in_hospital, skip_to, soon, start_morning, start_worker, stays }
 import ../roster { Number }
 import ../samples { hospital, period }
+import ./fake_phones { FakePhones }
+import ./scene { in_hospital, skip_to, soon, start_morning, start_worker, stays }
 
 with scenarios
 with Peers = FakePhones {}

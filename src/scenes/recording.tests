@@ -1,13 +1,11 @@
 // What a running worker records in the timeline.
 import json
-import random
 import server/scenarios { Peers, read_file, run_command, set_disk_fault, wait }
+import ../samples { holder_in, period }
 import ./fake_phones { FakePhones }
 import ./scene {
   edit_roster, holders_of, in_hospital, skip_to, soon, start_morning, start_worker, stays,
 }
-import ../roster
-import ../samples { holder_in, period }
 
 with scenarios
 with Peers = FakePhones {}

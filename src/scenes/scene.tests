@@ -5,10 +5,10 @@ import server/scenarios {
   HostProcess, Peers, becomes_true, consistently, move_clock, peer_address, run_command,
   start_command, wait, write_file,
 }
-import ./fake_phones { FakePhones }
 import ../main
 import ../roster { Roster }
 import ../samples { at, holder_in, hospital, swap_to }
+import ./fake_phones { FakePhones }
 
 with scenarios
 with Peers = FakePhones {}

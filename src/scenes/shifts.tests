@@ -1,14 +1,10 @@
 // Asking people to take their shifts, and hearing their answers.
-import json
-import random
 import server/scenarios { Peers, becomes_true, power_loss, wait }
 import ./fake_phones { FakePhones }
 import ./scene {
   edit_roster, in_hospital, is_asked, offer_swap_to_bob, skip_to, soon, start_morning, start_worker,
   stays,
 }
-import ../roster
-import ../samples
 
 with scenarios
 with Peers = FakePhones {}

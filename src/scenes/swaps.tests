@@ -1,16 +1,15 @@
 // Swaps and trades: when they begin, and what happens when they end or are called off.
-import json
 import random
 import server/scenarios {
   Peers, becomes_true, move_clock, power_loss, run_command, set_disk_fault, wait, write_file,
 }
+import ../roster { Person, Roster, Swap }
+import ../samples { all_day_role, at, hospital, period, swap_to }
 import ./fake_phones { FakePhones }
 import ./scene {
   edit_roster, in_hospital, is_asked, offer_swap_to_bob, save_roster, skip_to, soon, start_morning,
   start_shifts, start_worker, stays, wait_until,
 }
-import ../roster { Person, Roster, Swap }
-import ../samples { all_day_role, at, hospital, period, swap_to }
 
 with scenarios
 with Peers = FakePhones {}

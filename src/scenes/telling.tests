@@ -1,16 +1,13 @@
 // The messages that tell people which numbers they have.
-import json
-import random
 import server/scenarios {
   Behavior, Peers, power_loss, set_disk_fault, set_peer, set_peer_behavior, wait,
 }
+import ../samples { hospital, period }
 import ./fake_phones { FakePhones }
 import ./scene {
   are_sent, edit_roster, in_hospital, is_asked, save_roster, soon, start_morning,
   start_quiet_morning, start_worker, stays,
 }
-import ../roster
-import ../samples { hospital, period }
 
 with scenarios
 with Peers = FakePhones {}

@@ -1,33 +1,12 @@
 #!/usr/bin/env python3
 """With 2,000 staff, 199 roles lose their holders together, and their shared fallback hangs."""
-import json
-import os
 import time
 
+from big_roster import ROLES, handsets, lines_in, names, role, save_roster, staff
 from harness import PhoneSystem, wait_until, worker
 
-ROLES, STAFF = 200, 2000
-ALWAYS = {"start": "2025-01-01T00:00:00Z", "end": "2099-01-01T00:00:00Z"}
-names = [f"Person {person}" for person in range(STAFF)]
-handsets = [str(20000 + person) for person in range(STAFF)]
-numbers = [str(4000 + index) for index in range(ROLES)]
-
-
-def save_roster(at_work):
-    roster = {
-        "switchboard": "100",
-        "staff": [{"name": name, "handset": handset} for name, handset in zip(names, handsets)],
-        "roles": [
-            {"name": f"Role {number}", "number": number, "fallback": "555", "qualified": [name]}
-            for number, name in zip(numbers, names)
-        ],
-    }
-    roster["roles"][-1]["qualified"].append(names[ROLES])
-    for person in at_work:
-        roster["staff"][person]["standby"] = [ALWAYS]
-    with open("roster.new", "w") as file:
-        json.dump(roster, file)
-    os.replace("roster.new", "roster.json")
+roles = [role(index, fallback="555") for index in range(ROLES)]
+roles[-1]["qualified"].append(names[ROLES])
 
 
 class HangingPhones(PhoneSystem):
@@ -43,7 +22,7 @@ class HangingPhones(PhoneSystem):
 
 
 def go_to(lines):
-    return [phones.forwards.get(number) for number in numbers] == lines
+    return lines_in(phones) == lines
 
 
 def count_warnings():
@@ -52,10 +31,10 @@ def count_warnings():
 
 
 phones = HangingPhones(handsets, show=lambda _: None)
-save_roster(range(ROLES))
+save_roster(staff(on_standby=range(ROLES)), roles)
 with worker(phones, "roster.json"):
     wait_until("every role is covered", lambda: go_to(handsets[:ROLES]))
-    save_roster([ROLES])
+    save_roster(staff(on_standby=[ROLES]), roles)
     wait_until("every number has moved", lambda: go_to(["100"] * (ROLES - 1) + [handsets[ROLES]]), 30)
     wait_until("each has its warning", lambda: count_warnings() == ROLES - 1)
     phones.hanging = "none"

@@ -1,12 +1,10 @@
 #!/usr/bin/env python3
 """200 roles, 2,000 staff and 90 days of shifts. Then every holder swaps to the next one's role."""
 import datetime
-import json
-import os
 
+from big_roster import ROLES, STAFF, handsets, lines_in, names, role, save_roster, staff
 from harness import PhoneSystem, command, wait_until, worker
 
-ROLES, STAFF = 200, 2000
 NOW = datetime.datetime.now(datetime.timezone.utc)
 
 
@@ -14,39 +12,19 @@ def period(start, end):
     return {name: (NOW + datetime.timedelta(hours=hours)).isoformat() for name, hours in [("start", start), ("end", end)]}
 
 
-def name(person):
-    return f"Person {person % STAFF}"
-
-
-def handset(person):
-    return str(20000 + person)
-
-
-def role(index):
+def busy_role(index):
     # Person `index` has the current shift.
-    return {
-        "name": f"Role {index}",
-        "number": str(4000 + index),
-        "qualified": [name(person) for person in range(STAFF) if (person - index) % ROLES < 10],
-        "shifts": [{"person": name(index + ROLES * n), **period(8 * n - 4, 8 * n + 4)} for n in range(-90, 180)],
-        "swaps": [{"id": str(n), "person": name(index), **period(24 * n + 6, 24 * n + 8)} for n in range(-30, 60)],
-    }
+    return role(
+        index,
+        qualified=[names[person] for person in range(STAFF) if (person - index) % ROLES < 10],
+        shifts=[{"person": names[(index + ROLES * n) % STAFF], **period(8 * n - 4, 8 * n + 4)} for n in range(-90, 180)],
+        swaps=[{"id": str(n), "person": names[index], **period(24 * n + 6, 24 * n + 8)} for n in range(-30, 60)],
+    )
 
 
-roster = {
-    "switchboard": "100",
-    "staff": [
-        {"name": name(p), "handset": handset(p), "breaks": [period(24 * n + 2, 24 * n + 3) for n in range(-10, 20)]}
-        for p in range(STAFF)
-    ],
-    "roles": [role(index) for index in range(ROLES)],
-}
-
-
-def save_roster():
-    with open("roster.new", "w") as file:
-        json.dump(roster, file)
-    os.replace("roster.new", "roster.json")
+breaks = [period(24 * n + 2, 24 * n + 3) for n in range(-10, 20)]
+people = [{**person, "breaks": breaks} for person in staff()]
+roles = [busy_role(index) for index in range(ROLES)]
 
 
 class EagerPhones(PhoneSystem):
@@ -63,16 +41,16 @@ class EagerPhones(PhoneSystem):
 
 
 def is_moved_on_by(places):
-    return all(phones.forwards.get(str(4000 + i)) == handset((i + places) % ROLES) for i in range(ROLES))
+    return lines_in(phones) == handsets[places:ROLES] + handsets[:places]
 
 
-save_roster()
-phones = EagerPhones(map(handset, range(STAFF)), show=lambda _: None)
+save_roster(people, roles)
+phones = EagerPhones(handsets, show=lambda _: None)
 with worker(phones, "roster.json"):
     wait_until("every shift is taken", lambda: is_moved_on_by(0), 150)
-    for index, each in enumerate(roster["roles"]):
-        each["swaps"].append({"id": "ring", "person": name((index + 1) % ROLES), **period(-1, 1)})
-    save_roster()
+    for index, each in enumerate(roles):
+        each["swaps"].append({"id": "ring", "person": names[(index + 1) % ROLES], **period(-1, 1)})
+    save_roster(people, roles)
     wait_until("every swap is made", lambda: is_moved_on_by(1), 150)
     revision = phones.revision
 

@@ -1,10 +1,13 @@
 // A disk that is full, slow or hung, and files that the worker can't start with.
+import json
 import server/scenarios {
-  Peers, becomes_true, power_loss, run_command, set_disk_fault, wait, write_file,
+  Peers, becomes_true, power_loss, read_file, run_command, set_disk_fault, wait, write_file,
 }
-import ./fake_phones { FakePhones }
+import ../samples { at, swap_to }
+import ./fake_phones { FakePhones, Fault }
 import ./scene {
-  holders_of, in_hospital, offer_swap_to_bob, skip_to, soon, start_morning, start_worker, stays,
+  edit_roster, holders_of, in_hospital, offer_swap_to_bob, skip_to, soon, start_morning,
+  start_worker, stays, wait_until,
 }
 
 with scenarios
@@ -71,5 +74,32 @@ test "the worker won't start beside another, or with a damaged file" {
     worker.signal(:kill)
     write_file(each("roster.json", "state/handovers.json"), "[")
     expect run_command("run roster.json state").exit_code == 1
+  })
+}
+
+// The code's names for these fields may change, but an older or a newer release has to read them.
+test "the files in STATE keep their names for swaps, and for a change that may yet be made" {
+  in_hospital(() => {
+    worker = start_morning()
+    Peers.accepting = ["202", "203"]
+    Peers.faults = [Fault { number: "400", failure: :refused }]
+    edit_roster(changed => {
+      changed.roles[0].swaps = [swap_to("Bob", "09:01", "09:05"), swap_to("Cy", "09:05", "09:30")]
+    })
+
+    wait_until(at("09:02"))
+    worker.signal(:term)
+    expect worker.wait_for_exit(1s) == 0
+
+    answers = json.parse(read_file("state/handovers.json") else "")
+    expect answers.at("handbacks").item(0).at("at").text() == "{at("09:05")}"
+    expect answers.at("handbacks").item(0).at("began").text().starts_with("2027-03-01T09:01:00")
+    expect answers.at("beginnings").item(0).at("at").text() == "{at("09:05")}"
+    expect answers.at("beginnings").item(0).at("end").text() == "{at("09:30")}"
+
+    placements = json.parse(read_file("state/placements.json") else "")
+    expect placements.at("lines").at("400").text() == "201"
+    expect placements.at("wanted").at("400").text() == "202"
+    expect placements.at("strays").item(0).at("to").text() == "202"
   })
 }

@@ -12,26 +12,38 @@ const longest_quiet = 15s
 // This many slow failures in one round are a jam. That's more than one change makes by itself.
 const stalls_in_jam = 3
 
-type Outcome = unread | quick | slow
+// A duty number, and the line that it's to be forwarded to.
+type Change = (Text, Text)
 
-// How often one change has been tried, and how that went the last time.
+type Outcome =
+  | unread  // The forwarding hasn't been read since.
+  | quick
+  | slow
+  | excused  // It was slow, but only because it ran into a limit on calls.
+
+// The last try of one change.
 data Try {
-  count: Int,
+  earlier_failures: Size,
   began: MonotonicTime,
   refusal: error.Error?,
   outcome: Outcome = :unread,
   is_this_round: Bool = true,
 }
 
-// The tries of all the changes to one line that are slow to fail, and when the last one began.
-data SlowLine { count: Int, began: MonotonicTime }
+// A try counts as a failure until the change is seen to have lasted.
+fn Try.failures(self) -> Size {
+  @earlier_failures + if @outcome is :excused { 0 } else { 1 }
+}
+
+// The failures of all the changes to one line that are slow to fail, and when the last one began.
+data SlowLine { failures: Size, began: MonotonicTime }
 
 // This outlives a round, since a failing change may also fail the reading that follows it.
 pub type Tries {
-  changes: Map<(Text, Text), Try> = Map(),
+  changes: Map<Change, Try> = Map(),
   slow_lines: Map<Text, SlowLine> = Map(),
   quiet_until: MonotonicTime? = none,
-  excused: (Text, Text)? = none,
+  last_excused: Change? = none,
   stalls: Int = 0,  // The slow failures in this round.
 }
 
@@ -44,39 +56,49 @@ pub fn Tries.add(
   began: MonotonicTime,
   take refusal: error.Error? = none,
 ) {
-  @changes[(number, to)] = Try { count: @count(number, to) + 1, began, refusal }
+  @changes[(number, to)] = Try { earlier_failures: @count(number, to), began, refusal }
 }
 
+// Learns what became of the tries, from a reading of the forwarding that has just come.
 pub fn Tries.read_back(edit self, forwards: Map<Text, Text>, now: MonotonicTime) {
-  // A change that has worked is kept for a moment, in case something undoes it every time.
-  @changes.retain(((number, to), last) => forwards.get(number) != to or now - last.began < slow)
+  @forget_what_worked(forwards, now)
   if @quiet_until is some(end) and end <= now { @quiet_until = none }
-
-  for change, edit last in @changes {
-    if last.outcome is not :unread { continue }
-    took = now - last.began
-    last.outcome = if took < slow { :quick } else { :slow }
-    if last.outcome is :quick { continue }
-    @quiet_until = now + min(took, longest_quiet)
-
-    // A change that runs into a limit on calls isn't to blame, unless it's the next to do so too.
-    if last.refusal?.code == "429" and @excused != change {
-      @excused = change
-      last.count -= 1
-    } else {
-      @stalls += 1
-    }
-  }
-
+  unread =
+    @changes.filter_map((change, last) => if last.outcome is :unread { change } else { none })
+  for change in unread { @judge(change, now) }
   @slow_lines = slow_lines_in(@changes)
 }
 
-fn slow_lines_in(changes: Map<(Text, Text), Try>) -> Map<Text, SlowLine> {
+// A change that has worked is kept for a moment, in case something undoes it every time.
+fn Tries.forget_what_worked(edit self, forwards: Map<Text, Text>, now: MonotonicTime) {
+  @changes.retain(((number, to), last) => forwards.get(number) != to or now - last.began < slow)
+}
+
+fn Tries.judge(edit self, change: Change, now: MonotonicTime) {
+  took = now - @changes[change].began
+  outcome = @outcome_of(change, took)
+  @changes[change].outcome = outcome
+  if outcome is not :quick { @quiet_until = now + min(took, longest_quiet) }
+  if outcome is :slow { @stalls += 1 }
+  if outcome is :excused { @last_excused = change }
+}
+
+// A change that runs into a limit on calls isn't to blame, unless it's the next to do so too.
+fn Tries.outcome_of(self, change: Change, took: Duration) -> Outcome {
+  if took < slow { return :quick }
+  is_over_limit = @changes[change].refusal?.code == "429"
+  if is_over_limit and @last_excused != change { :excused } else { :slow }
+}
+
+fn slow_lines_in(changes: Map<Change, Try>) -> Map<Text, SlowLine> {
   var lines = Map<Text, SlowLine>()
   for (_, to), last in changes {
-    if last.outcome is not :slow { continue }
-    edit line = lines.get_or_insert(to, SlowLine { count: 0, began: last.began })
-    line = SlowLine { count: line.count + last.count, began: max(line.began, last.began) }
+    if last.outcome is :unread | :quick { continue }
+    edit line = lines.get_or_insert(to, SlowLine { failures: 0, began: last.began })
+    line = SlowLine {
+      failures: line.failures + last.failures(),
+      began: max(line.began, last.began),
+    }
   }
 
   lines
@@ -91,13 +113,15 @@ pub fn Tries.end_round(edit self, is_wanted: fn(Text, Text) -> Bool) {
 
 pub fn Tries.is_empty(self) -> Bool { @changes.is_empty() }
 
-pub fn Tries.count(self, number: Text, to: Text) -> Int { @changes.get((number, to))?.count else 0 }
+pub fn Tries.count(self, number: Text, to: Text) -> Size {
+  @changes.get((number, to))?.failures() else 0
+}
 
 // A slow failure counts against every change to the same line, since many numbers may share one.
-pub fn Tries.strikes(self, number: Text, to: Text) -> Int {
+pub fn Tries.strikes(self, number: Text, to: Text) -> Size {
   claim result >= @count(number, to)
 
-  max(@count(number, to), @slow_lines.get(to)?.count else 0)
+  max(@count(number, to), @slow_lines.get(to)?.failures else 0)
 }
 
 // Says whether changes are failing so slowly that numbers should go to the switchboard to wait.

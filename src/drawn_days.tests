@@ -11,6 +11,7 @@ import ./placements { Placements }
 import ./plan { Situation, Target }
 import ./roster { Roster, Swap }
 import ./samples { at }
+import ./steps { Chooser }
 import ./tries { Tries }
 import ./troubles { Survey }
 
@@ -121,7 +122,8 @@ fn Day.forward(edit self) {
 
     @targets = Fallbacks { roster, table: @table, reachable, now: @model.now }.applied_to(planned)
     @placements.aim_for(@targets, @model.now)
-    next = @table.next_step(roster, @targets, @placements.left_behind(roster), Tries.new())
+    (left_behind, tries) = (@placements.left_behind(roster), Tries.new())
+    next = Chooser { roster, table: @table, targets: @targets, left_behind, tries }.next_step()
     permit = next else break
     expect permit.to == "100" or permit.to == @model.places[permit.number].line
 

@@ -2,6 +2,7 @@ import random { Rng }
 import ./drawn { pick }
 import ./model { line_that_rings }
 import ./samples { at, hospital, period }
+import ./steps { Chooser }
 import ./tries { Tries }
 
 const duty_numbers: List<Text> = ["400", "401", "402", "403"]
@@ -34,7 +35,8 @@ fn settle(roster: Roster, edit table: Table, is_ann_on_duty: Bool) {
   reachable = Set<Text>.of(["201", "202"])
   for _ in 0..20 {
     targets = Fallbacks { roster, table, reachable, now: at("09:00") }.applied_to(planned)
-    permit = table.next_step(roster, targets, [], Tries.new()) else return
+    tries = Tries.new()
+    permit = Chooser { roster, table, targets, left_behind: [], tries }.next_step() else return
     table.forwards[permit.number] = permit.to
     model.expect_safe_change(roster, table.forwards, permit.number)
   }

@@ -3,13 +3,15 @@ import error
 import tasks
 import ./board { Board, Placed }
 import ./fallbacks { Fallbacks }
-import ./forwarding { Permit, Table }
+import ./forwarding { Table }
 import ./memo
 import ./messages { Reading }
+import ./permits { Permit }
 import ./phones { Phones }
 import ./placements { Placements }
 import ./plan { Situation, Target }
 import ./rounds { Warnings }
+import ./steps { Chooser, is_on_the_way }
 import ./timeline { Entry, Observer }
 import ./tries { Tries }
 
@@ -63,7 +65,8 @@ fn Forwarder.bring_into_line(edit self, phones: Phones, edit warnings: Warnings)
     targets = fallbacks.applied_to(planned)
     placements.aim_for(targets, now)
     left_behind = placements.left_behind(desk.roster.value)
-    next = table.next_step(desk.roster.value, targets, left_behind, @tries)
+    next =
+      Chooser { roster: desk.roster.value, table, targets, left_behind, tries: @tries }.next_step()
     is_final = next is none
     record(@observer.observe(desk.roster.value, table, targets, read_at, is_final))
     Board.set_reading(Reading { table, holdings: @observer.holdings, is_final })
@@ -99,7 +102,7 @@ fn Forwarder.end_round(edit self, fallbacks: Fallbacks, targets: [Target], left_
   Fallbacks { roster, table, .. } = fallbacks
   @tries.end_round((number, to) => {
     (to == roster.switchboard and left_behind.has(number))
-      or targets.any(target => target.number == number and table.may_need(roster, target, to))
+      or targets.any(target => target.number == number and is_on_the_way(table, roster, target, to))
   })
 
   @misses = Warnings.new()

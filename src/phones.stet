@@ -1,8 +1,9 @@
 // The phone system's API, which README.md describes.
 import json { Json }
 import web
-import ./forwarding { Permit, Table }
+import ./forwarding { Table }
 import ./handovers { Answer, Reply }
+import ./permits { Permit }
 
 pub type Phones { api: web.Client }
 

@@ -1,6 +1,7 @@
 // Where the worker last put each duty number. The forwarding can't say, as anyone may change that.
 import json { Json }
-import ./forwarding { Permit, Table }
+import ./forwarding { Table }
+import ./permits { Permit }
 import ./plan { Cover, Target }
 import ./roster { Roster }
 

@@ -1,6 +1,7 @@
 // A small hospital that the tests share. Its day is the one on which scenario tests begin, at
 // 09:00.
 import time
+import ./forwarding { Table }
 import ./roster { Name, Period, Person, Role, Roster, Shift, Swap }
 
 // Takes a time of day, such as "09:30".
@@ -58,4 +59,8 @@ pub fn all_day_role(name: Str, number: Str, person: Str, qualified: [Text]) -> R
     qualified: qualified.map(other => Name(other)),
     shifts: [shift(person, "08:00", "20:00")],
   }
+}
+
+pub fn table_of(forwards: [(Text, Text)]) -> Table {
+  Table { revision: 7, forwards: Map.of_pairs(forwards) }
 }

@@ -1,5 +1,6 @@
-// Remembers which changes of forwarding have been tried, so that those that keep failing give way
-// to the others. A change has failed if the next reading doesn't show it, whatever its reply was.
+// The rules for trying a change of forwarding again, so that one that keeps failing gives way to
+// the others. A change has failed if the next reading doesn't show it, whatever its reply was. A
+// round is the forwarder's: it makes changes until none is left to try, and then rests.
 import error
 
 // A failure is slow if it takes this long to get the next reading, for whatever reason.
@@ -56,7 +57,7 @@ pub fn Tries.add(
   began: MonotonicTime,
   take refusal: error.Error? = none,
 ) {
-  @changes[(number, to)] = Try { earlier_failures: @count(number, to), began, refusal }
+  @changes[(number, to)] = Try { earlier_failures: @failures(number, to), began, refusal }
 }
 
 // Learns what became of the tries, from a reading of the forwarding that has just come.
@@ -113,24 +114,37 @@ pub fn Tries.end_round(edit self, is_wanted: fn(Text, Text) -> Bool) {
 
 pub fn Tries.is_empty(self) -> Bool { @changes.is_empty() }
 
-pub fn Tries.count(self, number: Text, to: Text) -> Size {
-  @changes.get((number, to))?.failures() else 0
+// Returns each number and line whose last try was refused, and why.
+pub fn Tries.refusals(self) -> List<(Text, Text, error.Error)> {
+  @changes.filter_map(((number, to), last) => (number, to, try last.refusal))
 }
 
-// A slow failure counts against every change to the same line, since many numbers may share one.
-pub fn Tries.strikes(self, number: Text, to: Text) -> Size {
-  claim result >= @count(number, to)
+// ## What may be tried now
 
-  max(@count(number, to), @slow_lines.get(to)?.failures else 0)
+// Every change at one stage is made before any at the next.
+pub type Stage =
+  | early_parking  // In a jam the numbers leave their last holders first, however long tries take.
+  | first_try
+  | second_try
+  | parking  // A number that can't get to its target waits at the switchboard.
+  | retry    // What keeps failing is tried once in a round, unless there's a quiet spell.
+
+pub fn Tries.skips(self, stage: Stage, switchboard: Text) -> Bool {
+  match stage {
+    :early_parking => not @is_jammed(switchboard)
+    :second_try => @is_jammed(switchboard)
+    :first_try | :parking | :retry => false
+  }
 }
 
-// Says whether changes are failing so slowly that numbers should go to the switchboard to wait.
-pub fn Tries.is_jammed(self, switchboard: Text) -> Bool {
-  @stalls >= stalls_in_jam and not @slow_lines.has(switchboard)
-}
-
-pub fn Tries.may_retry(self, number: Text, to: Text) -> Bool {
-  @quiet_until is none and @changes.get((number, to))?.is_this_round != true
+pub fn Tries.allows(self, stage: Stage, number: Text, to: Text) -> Bool {
+  match stage {
+    :first_try => @strikes(number, to) == 0
+    :second_try => @strikes(number, to) == 1
+    // Each number gets one try at the switchboard, whatever became of the others'.
+    :early_parking | :parking => @failures(number, to) == 0
+    :retry => @may_retry(number, to)
+  }
 }
 
 // Changes are tried again in this order. Those that are quick to fail come first. Then the slow
@@ -140,7 +154,25 @@ pub fn Tries.turn(self, number: Text, to: Text) -> (MonotonicTime, MonotonicTime
   (@slow_lines.get(to)?.began else untried, @changes.get((number, to))?.began else untried)
 }
 
-// Returns each number and line whose last try was refused, and why.
-pub fn Tries.refusals(self) -> List<(Text, Text, error.Error)> {
-  @changes.filter_map(((number, to), last) => (number, to, try last.refusal))
+// ## What those go by
+// These are only public for the claims in steps.stet, which mustn't take the stages on trust.
+
+pub fn Tries.failures(self, number: Text, to: Text) -> Size {
+  @changes.get((number, to))?.failures() else 0
+}
+
+// A slow failure counts against every change to the same line, since many numbers may share one.
+pub fn Tries.strikes(self, number: Text, to: Text) -> Size {
+  claim result >= @failures(number, to)
+
+  max(@failures(number, to), @slow_lines.get(to)?.failures else 0)
+}
+
+// Says whether changes are failing so slowly that numbers should go to the switchboard to wait.
+pub fn Tries.is_jammed(self, switchboard: Text) -> Bool {
+  @stalls >= stalls_in_jam and not @slow_lines.has(switchboard)
+}
+
+pub fn Tries.may_retry(self, number: Text, to: Text) -> Bool {
+  @quiet_until is none and @changes.get((number, to))?.is_this_round != true
 }

@@ -28,23 +28,34 @@ pub data Offer { id: Text, handset: Text, is_declined: Bool = false }
 
 pub data Reply { id: Text, answer: Answer }
 
-// When a swap that has begun ends. That's kept here because the roster's past may be tidied or
-// corrected. `began` is when it took the role, which earlier releases didn't save.
-pub data Handback { swap: Turn, at: Moment, began: Moment? = none }
+// A swap that has taken its role, which has to be handed back at `end`. That's kept here because
+// the roster's past may be tidied or corrected. Earlier releases didn't save `began`.
+pub data BegunSwap { swap: Turn, end: Moment, began: Moment? = none }
 
-fn Handback.since(self) -> Moment { @began else @swap.start }
+pub BegunSwap is Json { end as "at" }
 
-// When an accepted swap will have room, and when it will end, if nothing changes first. That's
-// worked out ahead so that the other jobs never see the shift in force when the swap should be.
-pub data Beginning { swap: Turn, at: Moment, end: Moment }
+fn BegunSwap.since(self) -> Moment { @began else @swap.start }
+
+// An accepted swap that will have room at `begins`, if nothing changes first. That's worked out
+// ahead so that the other jobs never see the shift in force when the swap should be. It's only a
+// type of its own because handovers.json spells the two differently.
+pub data ForeseenSwap { swap: Turn, begins: Moment, end: Moment }
+
+pub ForeseenSwap is Json { begins as "at" }
+
+fn ForeseenSwap.as_begun(self) -> BegunSwap { BegunSwap { swap: @swap, end: @end, began: @begins } }
 
 pub type Handovers {
   pub readonly asks: List<Ask> = [],
-  handbacks: List<Handback> = [],
-  beginnings: List<Beginning> = [],
+  begun_swaps: List<BegunSwap> = [],
+  foreseen_swaps: List<ForeseenSwap> = [],
 }
 
-pub Handovers is Json { is_saved = true }
+pub Handovers is Json {
+  is_saved = true
+  begun_swaps as "handbacks"
+  foreseen_swaps as "beginnings"
+}
 
 pub fn Handovers.new() -> Handovers { Handovers {} }
 
@@ -57,7 +68,7 @@ pub fn Handovers.is_accepted(self, turn: Turn) -> Bool {
 }
 
 fn Handovers.is_running(self, swap: Turn, time: Moment) -> Bool {
-  @handbacks.any(handback => handback.swap == swap and handback.since() <= time < handback.at)
+  @begun_swaps.any(begun => begun.swap == swap and begun.since() <= time < begun.end)
 }
 
 fn swap_turn_at(role: Role, time: Moment) -> Turn? {
@@ -84,8 +95,8 @@ fn Handovers.shift_turn_at(self, role: Role, time: Moment) -> Turn? {
 
   shift = try shift_at(role, time)
   var start = shift.start
-  for handback in @handbacks {
-    if handback.swap.role == role.name and start < handback.at <= time { start = handback.at }
+  for begun in @begun_swaps {
+    if begun.swap.role == role.name and start < begun.end <= time { start = begun.end }
   }
 
   Turn { role: role.name, person: shift.person, start }
@@ -112,12 +123,12 @@ spec fn Handovers.is_agreed(self, role: Role, swap: Swap) -> Bool {
 }
 
 spec fn Handovers.is_in_force(self, role: Role, swap: Swap, time: Moment) -> Bool {
-  has_begun = any handback in @handbacks {
-    (handback.began else swap.start) <= time < handback.at
-      and handback.swap.role == role.name
-      and handback.swap.person == swap.person
-      and handback.swap.swap == swap.id
-      and handback.swap.start == swap.start
+  has_begun = any begun in @begun_swaps {
+    (begun.began else swap.start) <= time < begun.end
+      and begun.swap.role == role.name
+      and begun.swap.person == swap.person
+      and begun.swap.swap == swap.id
+      and begun.swap.start == swap.start
   }
 
   swap.start <= time < swap.end and @is_agreed(role, swap) and has_begun
@@ -126,12 +137,12 @@ spec fn Handovers.is_in_force(self, role: Role, swap: Swap, time: Moment) -> Boo
 // The role is handed to the shift's person at this time, as the shift begins or a swap ends.
 spec fn Handovers.is_handover(self, role: Role, shift: Shift, time: Moment) -> Bool {
   time == shift.start
-    or any handback in @handbacks { handback.swap.role == role.name and handback.at == time }
+    or any begun in @begun_swaps { begun.swap.role == role.name and begun.end == time }
 }
 
 spec fn Handovers.has_no_swap_ending(self, role: Role, after: Moment, until: Moment) -> Bool {
-  every handback in @handbacks {
-    if after < handback.at <= until { handback.swap.role != role.name }
+  every begun in @begun_swaps {
+    if after < begun.end <= until { begun.swap.role != role.name }
   }
 }
 
@@ -221,10 +232,10 @@ fn Handovers.turning_points(self, role: Role, first: Moment, last: Moment) -> Li
     if first < swap.end <= last { times.push(swap.end) }
   }
 
-  for handback in @handbacks {
-    if handback.swap.role != role.name { continue }
-    if first < handback.since() <= last { times.push(handback.since()) }
-    if first < handback.at <= last { times.push(handback.at) }
+  for begun in @begun_swaps {
+    if begun.swap.role != role.name { continue }
+    if first < begun.since() <= last { times.push(begun.since()) }
+    if first < begun.end <= last { times.push(begun.end) }
   }
 
   times
@@ -292,16 +303,16 @@ fn Handovers.is_current(self, turn: Turn, roster: Roster, now: Moment) -> Bool {
   })
 }
 
-// A hand-back follows the roster until its time has come. If its swap is called off, that's now.
-fn Handback.following(self, roster: Roster, now: Moment) -> Handback {
-  if @at <= now { return self }
+// Its end follows the roster until that has come. If it's called off, it ends now.
+fn BegunSwap.following(self, roster: Roster, now: Moment) -> BegunSwap {
+  if @end <= now { return self }
 
   // It stays begun if the clock is put back.
-  Handback { ..self, at: end_of_swap(@swap, roster) else now, began: min(@since(), now) }
+  BegunSwap { ..self, end: end_of_swap(@swap, roster) else now, began: min(@since(), now) }
 }
 
-fn Handback.matters(self, roster: Roster, now: Moment) -> Bool {
-  roster.role(@swap.role) is some(role) and @at > horizon(role, roster, now)
+fn BegunSwap.matters(self, roster: Roster, now: Moment) -> Bool {
+  roster.role(@swap.role) is some(role) and @end > horizon(role, roster, now)
 }
 
 // When a swap stops early, the answers about its role's earlier turns are void. So they put nobody
@@ -316,14 +327,14 @@ fn is_voided_by(stopped: Turn, turn: Turn, roster: Roster, now: Moment) -> Bool 
 // Brings the swaps that have begun up to date with the roster.
 fn Handovers.following(self, roster: Roster, now: Moment) -> Handovers {
   // The clock may have been put back, and earlier releases saved swaps that were still to begin.
-  begun = @handbacks.filter(handback => handback.swap.start <= now)
-  stopped = begun.filter(handback => handback.following(roster, now).at <= now < handback.at)
+  started = @begun_swaps.filter(begun => begun.swap.start <= now)
+  stopped = started.filter(begun => begun.following(roster, now).end <= now < begun.end)
   Handovers {
     ..self,
     asks: @asks.filter(ask => not stopped.any(it => is_voided_by(it.swap, ask.turn, roster, now))),
-    handbacks: begun
-      .map(handback => handback.following(roster, now))
-      .filter(handback => handback.matters(roster, now)),
+    begun_swaps: started
+      .map(begun => begun.following(roster, now))
+      .filter(begun => begun.matters(roster, now)),
   }
 }
 
@@ -375,47 +386,51 @@ fn Handovers.chances_to_begin(self, roster: Roster, now: Moment) -> List<Moment>
 }
 
 fn Handovers.with_beginnings(self, roster: Roster, now: Moment) -> Handovers {
-  claim result.asks == @asks and result.handbacks == @handbacks
-  claim every beginning in result.beginnings {
-    now <= beginning.at and end_of_swap(beginning.swap, roster) == beginning.end
+  claim result.asks == @asks and result.begun_swaps == @begun_swaps
+  claim every foreseen in result.foreseen_swaps {
+    now <= foreseen.begins and end_of_swap(foreseen.swap, roster) == foreseen.end
   }
 
-  var later = copy self, beginnings = List<Beginning>()
-  for at in @chances_to_begin(roster, now) {
-    for swap in later.ready_swaps(roster, at) {
+  var later = copy self, foreseen_swaps = List<ForeseenSwap>()
+  for begins in @chances_to_begin(roster, now) {
+    for swap in later.ready_swaps(roster, begins) {
       end = end_of_swap(swap, roster) else panic("a waiting swap is on the roster")
-      later.handbacks.push(Handback { swap, at: end, began: at })
-      beginnings.push(Beginning { swap, at, end })
+      foreseen = ForeseenSwap { swap, begins, end }
+      later.begun_swaps.push(foreseen.as_begun())
+      foreseen_swaps.push(foreseen)
     }
   }
 
-  Handovers { ..self, beginnings }
+  Handovers { ..self, foreseen_swaps }
 }
 
 // Begins each swap that was foreseen to begin by now.
 fn Handovers.as_of(self, now: Moment) -> Handovers {
-  begun = @beginnings.filter(beginning => beginning.at <= now)
+  due = @foreseen_swaps.filter(foreseen => foreseen.begins <= now)
   Handovers {
     ..self,
-    handbacks: @handbacks + begun.map(it => Handback { swap: it.swap, at: it.end, began: it.at }),
-    beginnings: @beginnings.filter(beginning => beginning.at > now),
+    begun_swaps: @begun_swaps + due.map(foreseen => foreseen.as_begun()),
+    foreseen_swaps: @foreseen_swaps.filter(foreseen => foreseen.begins > now),
   }
 }
 
 pub fn Handovers.next_beginning(self) -> Moment? {
-  @beginnings.map(beginning => beginning.at).min()
+  @foreseen_swaps.map(foreseen => foreseen.begins).min()
 }
 
 // Says whether this still shows who is on duty, or has to be settled again first.
 pub fn Handovers.is_settled_at(self, now: Moment) -> Bool {
-  @beginnings.all(beginning => now < beginning.at)
-    and not @handbacks.any(handback => now < handback.since() and now < handback.at)
+  @foreseen_swaps.all(foreseen => now < foreseen.begins)
+    and not @begun_swaps.any(begun => now < begun.since() and now < begun.end)
 }
 
 // A swap that has come due has moved nothing yet, so it's judged again by how things are now. One
 // that has passed altogether, as during a stop, still has to be handed back.
 fn Handovers.caught_up(self, now: Moment) -> Handovers {
-  Handovers { ..self, beginnings: @beginnings.filter(beginning => beginning.end <= now) }.as_of(now)
+  Handovers {
+    ..self,
+    foreseen_swaps: @foreseen_swaps.filter(foreseen => foreseen.end <= now),
+  }.as_of(now)
 }
 
 // Whoever has the old handset mustn't answer for someone who has moved to a spare.
@@ -460,50 +475,50 @@ pub fn Handovers.settled(self, roster: Roster, replies: [Reply], now: Moment) ->
   }
 
   // A swap only begins if it stands on this roster, unless it has passed altogether unseen.
-  claim every handback in result.handbacks {
-    (any earlier in @handbacks { earlier.swap == handback.swap })
-      or (any beginning in @beginnings { beginning.swap == handback.swap and beginning.end <= now })
-      or end_of_swap(handback.swap, roster) is not none
+  claim every begun in result.begun_swaps {
+    (any earlier in @begun_swaps { earlier.swap == begun.swap })
+      or (any foreseen in @foreseen_swaps { foreseen.swap == begun.swap and foreseen.end <= now })
+      or end_of_swap(begun.swap, roster) is not none
   }
 
   // One that begins now takes no time from whoever was on duty until now.
-  claim every handback in result.handbacks {
-    (any earlier in @caught_up(now).handbacks { earlier.swap == handback.swap })
-      or handback.began == now
+  claim every begun in result.begun_swaps {
+    (any earlier in @caught_up(now).begun_swaps { earlier.swap == begun.swap })
+      or begun.began == now
   }
 
   // A swap that has begun runs from then until the roster says, whatever room its person has.
-  claim every handback in @caught_up(now).handbacks {
-    if handback.swap.start <= now < handback.at
-        and end_of_swap(handback.swap, roster) is some(end)
+  claim every begun in @caught_up(now).begun_swaps {
+    if begun.swap.start <= now < begun.end
+        and end_of_swap(begun.swap, roster) is some(end)
         and now < end {
-      result.handbacks.has(Handback { ..handback, at: end, began: min(handback.since(), now) })
+      result.begun_swaps.has(BegunSwap { ..begun, end, began: min(begun.since(), now) })
     }
   }
 
   // If it's called off or cut short, no answer is left that could put a shift's person on duty now.
-  claim every handback in @caught_up(now).handbacks {
-    if handback.swap.swap is not none
-        and handback.swap.start <= now < handback.at
-        and (end_of_swap(handback.swap, roster) else now) <= now {
+  claim every begun in @caught_up(now).begun_swaps {
+    if begun.swap.swap is not none
+        and begun.swap.start <= now < begun.end
+        and (end_of_swap(begun.swap, roster) else now) <= now {
       every ask in result.asks {
-        if ask.turn.role == handback.swap.role and ask.turn.swap is none { now < ask.turn.start }
+        if ask.turn.role == begun.swap.role and ask.turn.swap is none { now < ask.turn.start }
       }
     }
   }
 
   // No role has to be handed back for any other reason.
-  claim every handback in result.handbacks {
-    (@caught_up(now).handbacks.has(handback) and handback.at <= now)
-      or handback.at == (end_of_swap(handback.swap, roster) else now)
+  claim every begun in result.begun_swaps {
+    (@caught_up(now).begun_swaps.has(begun) and begun.end <= now)
+      or begun.end == (end_of_swap(begun.swap, roster) else now)
   }
 
   // A hand-back during the current shift is never undone.
-  claim every handback in @caught_up(now).handbacks {
-    if roster.role(handback.swap.role) is some(role)
-        and handback.swap.start <= now
-        and horizon(role, roster, now) < handback.at <= now {
-      result.handbacks.has(handback)
+  claim every begun in @caught_up(now).begun_swaps {
+    if roster.role(begun.swap.role) is some(role)
+        and begun.swap.start <= now
+        and horizon(role, roster, now) < begun.end <= now {
+      result.begun_swaps.has(begun)
     }
   }
 
@@ -608,7 +623,7 @@ spec fn is_same_but_for_offer(first: Ask, second: Ask) -> Bool {
 pub fn Handovers.reconsidered(self, roster: Roster, replies: [Reply], now: Moment) -> Handovers {
   // No reply here puts anyone on duty or takes them off, and no swap begins or comes back.
   claim every turn: Turn { result.is_accepted(turn) == @is_accepted(turn) }
-  claim result.handbacks == @handbacks and result.beginnings == @beginnings
+  claim result.begun_swaps == @begun_swaps and result.foreseen_swaps == @foreseen_swaps
   claim every ask in result.asks {
     any earlier in @asks { is_same_but_for_offer(earlier, ask) }
   }
@@ -642,7 +657,7 @@ pub fn Handovers.offer_to(
   now: Moment,
   new_id: fn() -> Text,
 ) {
-  claim @handbacks == old @handbacks and @beginnings == old @beginnings
+  claim @begun_swaps == old @begun_swaps and @foreseen_swaps == old @foreseen_swaps
   claim @asks.size == (old @asks).size and every index, earlier in old @asks {
     is_same_but_for_offer(earlier, @asks[index])
       and if earlier.offer is some(offer) and offer.is_declined { @asks[index] == earlier }

@@ -49,14 +49,14 @@ fn send_alerts(phones: Phones, local_zone: Zone, edit state: Alerts, edit warnin
 fn look(local_zone: Zone, edit state: Alerts) -> List<Notice> {
   reading = Board.reading() else return []
   reachable = Board.reachable() else return []
-  (desk, now) = Board.desk_at(Clock.now())
+  (desk, duty_time) = Board.advance_duty_clock(Clock.now())
   present = Survey {
     roster: desk.roster.value,
     is_roster_broken: desk.is_roster_broken,
     handovers: desk.handovers.value,
     reachable,
     forwards: reading.table.forwards,
-    now,
+    now: duty_time,
   }.troubles(local_zone)
 
   coordinator = troubles.coordinator(desk.roster.value, reading.table.forwards)

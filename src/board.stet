@@ -7,18 +7,18 @@ import ./placements { Placements }
 import ./roster { Roster }
 import ./timeline { Entry, Holding }
 
-// The last good roster, and the answers that were settled against that same roster.
+// The last good roster, and the answers that were checked against that same roster.
 pub data Desk {
   roster: Frozen<Roster>,
   is_roster_broken: Bool,
   handovers: Frozen<Handovers>,
-  settled_at: Moment,
+  updated_at: Moment,
   is_saved: Bool,
 }
 
 pub type Whiteboard {
   latest_desk: Desk,
-  roster_time: Moment,
+  duty_time: Moment,  // The time by which the jobs judge who is on duty.
   handsets: Set<Text>? = none,
   latest_replies: List<Reply> = [],
   entries: List<Entry> = [],
@@ -29,7 +29,7 @@ pub type Whiteboard {
 pub shared port Board = Whiteboard {
   desk,
   set_desk,
-  desk_at,
+  advance_duty_clock,
   reachable,
   set_reachable,
   replies,
@@ -49,22 +49,22 @@ pub shared port Informed = Memo<Believers>
 pub shared port Alerted = Memo<SavedAlerts>
 
 pub fn Whiteboard.new(take desk: Desk) -> Whiteboard {
-  Whiteboard { roster_time: desk.settled_at, latest_desk: desk }
+  Whiteboard { duty_time: desk.updated_at, latest_desk: desk }
 }
 
 fn Whiteboard.desk(self) -> Desk { @latest_desk }
 fn Whiteboard.set_desk(edit self, take desk: Desk) { @latest_desk = desk }
 
-// Returns the desk, and the time to go by in judging who is on duty. That stands still while a swap
-// is due, as only the clerk can tell whether it has just been called off.
-fn Whiteboard.desk_at(edit self, now: Moment) -> (Desk, Moment) {
-  @roster_time = if @latest_desk.handovers.is_settled_at(now) {
+// Moves the duty time on to `now`, and returns it with the desk that it goes with. While a swap is
+// due it stands still instead, as only the clerk can tell whether that has just been called off.
+fn Whiteboard.advance_duty_clock(edit self, now: Moment) -> (Desk, Moment) {
+  @duty_time = if @latest_desk.handovers.is_up_to_date_at(now) {
     now
   } else {
-    max(@roster_time, @latest_desk.settled_at)
+    max(@duty_time, @latest_desk.updated_at)
   }
 
-  (@latest_desk, @roster_time)
+  (@latest_desk, @duty_time)
 }
 
 // Returns none until the handsets have been polled.

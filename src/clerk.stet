@@ -18,7 +18,7 @@ pub type Clerk {
   source: List<u8>,  // What `current` was parsed from.
   current: Frozen<Roster>,
   handovers: Handovers,
-  settled_at: Moment,
+  updated_at: Moment,
   is_roster_broken: Bool = false,
 }
 
@@ -29,9 +29,10 @@ pub fn Clerk.open(take roster_path: Path, saved: Handovers, replies: [Reply]) ->
   current = Frozen.of(roster.parse(source, now))
 
   // The roster may have changed while the worker was stopped.
-  handovers = saved.settled(current.value, replies, now).reconsidered(current.value, replies, now)
+  handovers =
+    saved.updated(current.value, replies, now).with_offers_answered(current.value, replies, now)
 
-  Clerk { roster_file: Rereader.new(roster_path), source, current, handovers, settled_at: now }
+  Clerk { roster_file: Rereader.new(roster_path), source, current, handovers, updated_at: now }
 }
 
 pub fn load_answers(path: Path) -> Handovers {
@@ -46,7 +47,7 @@ pub fn Clerk.desk(self, is_saved: Bool) -> Desk {
     roster: @current,
     is_roster_broken: @is_roster_broken,
     handovers: Frozen.of(@handovers),
-    settled_at: @settled_at,
+    updated_at: @updated_at,
     is_saved,
   }
 }
@@ -57,7 +58,7 @@ pub fn Clerk.run(edit self) {
 
 // Wakes as a swap comes due, since it only begins once the roster has been read again.
 fn rest(pause: Duration) -> Bool {
-  until_next = Answers.get().next_beginning().map(at => at - Clock.now())
+  until_next = Answers.get().when_next_swap_begins().map(at => at - Clock.now())
   tasks.sleep(min(pause, until_next else pause)) is :woke
 }
 
@@ -66,8 +67,8 @@ fn Clerk.catch_up(edit self, edit warnings: Warnings) {
   // that has the cancellation in it.
   claim before Clock.now() { Rereader.read never called }
   claim before Board.replies() { Rereader.read never called }
-  claim before Handovers.settled(_, _, _, _) { Rereader.read called }
-  claim before Handovers.reconsidered(_, _, _, _) { Rereader.read called }
+  claim before Handovers.updated(_, _, _, _) { Rereader.read called }
+  claim before Handovers.with_offers_answered(_, _, _, _) { Rereader.read called }
 
   var replies = Board.replies()
   now = Clock.now()
@@ -85,8 +86,8 @@ fn Clerk.catch_up(edit self, edit warnings: Warnings) {
     })
   }
 
-  var handovers =
-    @handovers.settled(@current.value, replies, now).reconsidered(@current.value, replies, now)
+  var handovers = @handovers.updated(@current.value, replies, now)
+    .with_offers_answered(@current.value, replies, now)
 
   handovers.ask_what_is_due(@current.value, now, new_id)
   if Board.reading() is some(reading)
@@ -103,7 +104,7 @@ fn Clerk.catch_up(edit self, edit warnings: Warnings) {
     warnings.add("the swap of {role.name} to {swap.person} is waiting until they have room for it")
   }
 
-  (@handovers, @settled_at) = (handovers, now)
+  (@handovers, @updated_at) = (handovers, now)
   memo.save(Answers, @handovers)
   Board.set_desk(@desk(Answers.is_saved()))
 }

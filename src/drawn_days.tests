@@ -52,10 +52,10 @@ fn Day.let_something_happen(edit self, edit rng: Rng, edit answers: List<Answer>
   }
 }
 
-fn Day.settle(edit self, replies: [Reply]) {
+fn Day.update(edit self, replies: [Reply]) {
   var ids_used = @ids_used
-  var handovers = @handovers.settled(@model.roster, replies, @model.now)
-    .reconsidered(@model.roster, replies, @model.now)
+  var handovers = @handovers.updated(@model.roster, replies, @model.now)
+    .with_offers_answered(@model.roster, replies, @model.now)
 
   handovers.ask_what_is_due(@model.roster, @model.now, () => {
     ids_used += 1
@@ -83,8 +83,8 @@ fn replies_for(answers: [Answer], ids: [Text]) -> List<Reply> {
 
 fn Day.compare_questions(edit self, answers: [Answer], to_offers: [Answer] = []) {
   // An answer can make another question needless, and that's withdrawn in the next round.
-  @settle(replies_for(answers, @ids) + replies_for(to_offers, @offer_ids))
-  @settle([])
+  @update(replies_for(answers, @ids) + replies_for(to_offers, @offer_ids))
+  @update([])
   @model.hear(answers, to_offers)
 
   open = @handovers.unanswered()
@@ -253,7 +253,7 @@ test "no swap takes a role from its shift for someone who can't hold it" (seed: 
   var rng = random.new(seed)
   for _ in 0..20 {
     var day = Day.crowded(edit rng)
-    day.settle(day.most_say_yes(edit rng)
+    day.update(day.most_say_yes(edit rng)
       .map(yes => Reply { id: day.ids[yes.serial], answer: :accepted }))
 
     on_duty = day.duties().0.filter_map(turn => turn)
@@ -277,7 +277,7 @@ test "when cover is scarce, the right roles take it and give it up" (seed: u32) 
 
 // Returns who is on duty in each role, and which questions are open.
 fn Day.duties(edit self) -> (List<Turn?>, Set<Turn>) {
-  @settle([])
+  @update([])
   on_duty = @model.roster.roles.map(role => @handovers.accepted_turn_at(role, @model.now))
   (on_duty, Set.of(@handovers.unanswered().map(ask => ask.turn)))
 }
@@ -300,7 +300,7 @@ test "once a swap has begun, its shift's person is only on duty by a new questio
     for _ in 0..12 {
       asks = copy day.handovers.asks
       answering = day.handovers.unanswered().filter(_ => rng.below(3) > 0)
-      day.settle(answering.map(ask => Reply { id: ask.id, answer: :accepted }))
+      day.update(answering.map(ask => Reply { id: ask.id, answer: :accepted }))
       on_duty = day.duties().0
       for turn in on_duty.filter_map(turn => turn) {
         if turn.swap is none {
@@ -327,7 +327,7 @@ test "however late a swap begins, it doesn't change who was on duty before that"
     for _ in 0..12 {
       answering =
         day.handovers.unanswered().filter(ask => ask.turn.swap is none or rng.below(3) == 0)
-      day.settle(answering.map(ask => Reply { id: ask.id, answer: :accepted }))
+      day.update(answering.map(ask => Reply { id: ask.id, answer: :accepted }))
       on_duty = day.duties().0
       past.push((day.model.now, on_duty))
       for (time, turns) in past {

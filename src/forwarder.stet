@@ -49,7 +49,7 @@ fn Forwarder.bring_into_line(edit self, phones: Phones, edit warnings: Warnings)
     @tries.read_back(table.forwards, Clock.monotonic())
     reachable = Board.reachable() else return
     read_at = Clock.now()
-    (desk, now) = Board.desk_at(read_at)
+    (desk, now) = Board.advance_duty_clock(read_at)
     var placements = Placed.get().after_reading(desk.roster.value, table)
     planned = Situation {
       roster: desk.roster.value,

@@ -304,7 +304,7 @@ fn Handovers.is_current(self, turn: Turn, roster: Roster, now: Moment) -> Bool {
 }
 
 // Its end follows the roster until that has come. If it's called off, it ends now.
-fn BegunSwap.following(self, roster: Roster, now: Moment) -> BegunSwap {
+fn BegunSwap.with_end_from(self, roster: Roster, now: Moment) -> BegunSwap {
   if @end <= now { return self }
 
   // It stays begun if the clock is put back.
@@ -324,16 +324,16 @@ fn is_voided_by(stopped: Turn, turn: Turn, roster: Roster, now: Moment) -> Bool 
     and not (end_of_swap(turn, roster) is some(end) and now < end)
 }
 
-// Brings the swaps that have begun up to date with the roster.
-fn Handovers.following(self, roster: Roster, now: Moment) -> Handovers {
+// Moves the end of each running swap to where the roster has it, and forgets those long over.
+fn Handovers.with_swap_ends_from(self, roster: Roster, now: Moment) -> Handovers {
   // The clock may have been put back, and earlier releases saved swaps that were still to begin.
   started = @begun_swaps.filter(begun => begun.swap.start <= now)
-  stopped = started.filter(begun => begun.following(roster, now).end <= now < begun.end)
+  stopped = started.filter(begun => begun.with_end_from(roster, now).end <= now < begun.end)
   Handovers {
     ..self,
     asks: @asks.filter(ask => not stopped.any(it => is_voided_by(it.swap, ask.turn, roster, now))),
     begun_swaps: started
-      .map(begun => begun.following(roster, now))
+      .map(begun => begun.with_end_from(roster, now))
       .filter(begun => begun.matters(roster, now)),
   }
 }
@@ -385,7 +385,8 @@ fn Handovers.chances_to_begin(self, roster: Roster, now: Moment) -> List<Moment>
   times.keys().filter(time => time >= now).sorted()
 }
 
-fn Handovers.with_beginnings(self, roster: Roster, now: Moment) -> Handovers {
+// Works out when each accepted swap will have room, which may be now.
+fn Handovers.with_swaps_foreseen(self, roster: Roster, now: Moment) -> Handovers {
   claim result.asks == @asks and result.begun_swaps == @begun_swaps
   claim every foreseen in result.foreseen_swaps {
     now <= foreseen.begins and end_of_swap(foreseen.swap, roster) == foreseen.end
@@ -405,7 +406,7 @@ fn Handovers.with_beginnings(self, roster: Roster, now: Moment) -> Handovers {
 }
 
 // Begins each swap that was foreseen to begin by now.
-fn Handovers.as_of(self, now: Moment) -> Handovers {
+fn Handovers.with_due_swaps_begun(self, now: Moment) -> Handovers {
   due = @foreseen_swaps.filter(foreseen => foreseen.begins <= now)
   Handovers {
     ..self,
@@ -414,23 +415,23 @@ fn Handovers.as_of(self, now: Moment) -> Handovers {
   }
 }
 
-pub fn Handovers.next_beginning(self) -> Moment? {
+pub fn Handovers.when_next_swap_begins(self) -> Moment? {
   @foreseen_swaps.map(foreseen => foreseen.begins).min()
 }
 
-// Says whether this still shows who is on duty, or has to be settled again first.
-pub fn Handovers.is_settled_at(self, now: Moment) -> Bool {
+// Says whether this still shows who is on duty, or has to be updated first.
+pub fn Handovers.is_up_to_date_at(self, now: Moment) -> Bool {
   @foreseen_swaps.all(foreseen => now < foreseen.begins)
     and not @begun_swaps.any(begun => now < begun.since() and now < begun.end)
 }
 
-// A swap that has come due has moved nothing yet, so it's judged again by how things are now. One
-// that has passed altogether, as during a stop, still has to be handed back.
-fn Handovers.caught_up(self, now: Moment) -> Handovers {
+// Counts each foreseen swap that has passed altogether, as during a stop, as one that ran, so that
+// it has to be handed back. The rest have moved nothing yet, so they're dropped to be judged again.
+fn Handovers.with_missed_swaps(self, now: Moment) -> Handovers {
   Handovers {
     ..self,
     foreseen_swaps: @foreseen_swaps.filter(foreseen => foreseen.end <= now),
-  }.as_of(now)
+  }.with_due_swaps_begun(now)
 }
 
 // Whoever has the old handset mustn't answer for someone who has moved to a spare.
@@ -455,14 +456,14 @@ fn Ask.after(self, replies: [Reply]) -> Ask {
   Ask { ..self, answer: reply.answer }
 }
 
-fn Handovers.answered(self, roster: Roster, replies: [Reply], now: Moment) -> Handovers {
+// Drops the questions that no longer stand, and records the answers to the rest.
+fn Handovers.with_replies(self, roster: Roster, replies: [Reply], now: Moment) -> Handovers {
   Handovers { ..self, asks: @standing_asks(roster, now).map(ask => ask.after(replies)) }
 }
 
-// Drops the questions that no longer stand, records the answers to the rest, and notes when each
-// accepted swap begins and ends. The roster has to have been read after the replies and the time
-// were, so that a cancellation that came first is seen first.
-pub fn Handovers.settled(self, roster: Roster, replies: [Reply], now: Moment) -> Handovers {
+// Takes in the time, the roster and the replies, in that order. The roster has to have been read
+// after the other two were, so that a cancellation that came first is seen first.
+pub fn Handovers.updated(self, roster: Roster, replies: [Reply], now: Moment) -> Handovers {
   // Nothing counts as accepted unless a reply to that very question said so.
   claim every ask in result.asks {
     if ask.answer is :accepted {
@@ -483,12 +484,12 @@ pub fn Handovers.settled(self, roster: Roster, replies: [Reply], now: Moment) ->
 
   // One that begins now takes no time from whoever was on duty until now.
   claim every begun in result.begun_swaps {
-    (any earlier in @caught_up(now).begun_swaps { earlier.swap == begun.swap })
+    (any earlier in @with_missed_swaps(now).begun_swaps { earlier.swap == begun.swap })
       or begun.began == now
   }
 
   // A swap that has begun runs from then until the roster says, whatever room its person has.
-  claim every begun in @caught_up(now).begun_swaps {
+  claim every begun in @with_missed_swaps(now).begun_swaps {
     if begun.swap.start <= now < begun.end
         and end_of_swap(begun.swap, roster) is some(end)
         and now < end {
@@ -497,7 +498,7 @@ pub fn Handovers.settled(self, roster: Roster, replies: [Reply], now: Moment) ->
   }
 
   // If it's called off or cut short, no answer is left that could put a shift's person on duty now.
-  claim every begun in @caught_up(now).begun_swaps {
+  claim every begun in @with_missed_swaps(now).begun_swaps {
     if begun.swap.swap is not none
         and begun.swap.start <= now < begun.end
         and (end_of_swap(begun.swap, roster) else now) <= now {
@@ -509,12 +510,12 @@ pub fn Handovers.settled(self, roster: Roster, replies: [Reply], now: Moment) ->
 
   // No role has to be handed back for any other reason.
   claim every begun in result.begun_swaps {
-    (@caught_up(now).begun_swaps.has(begun) and begun.end <= now)
+    (@with_missed_swaps(now).begun_swaps.has(begun) and begun.end <= now)
       or begun.end == (end_of_swap(begun.swap, roster) else now)
   }
 
   // A hand-back during the current shift is never undone.
-  claim every begun in @caught_up(now).begun_swaps {
+  claim every begun in @with_missed_swaps(now).begun_swaps {
     if roster.role(begun.swap.role) is some(role)
         and begun.swap.start <= now
         and horizon(role, roster, now) < begun.end <= now {
@@ -522,11 +523,11 @@ pub fn Handovers.settled(self, roster: Roster, replies: [Reply], now: Moment) ->
     }
   }
 
-  @caught_up(now)
-    .following(roster, now)
-    .answered(roster, replies, now)
-    .with_beginnings(roster, now)
-    .as_of(now)
+  @with_missed_swaps(now)
+    .with_swap_ends_from(roster, now)
+    .with_replies(roster, replies, now)
+    .with_swaps_foreseen(roster, now)
+    .with_due_swaps_begun(now)
 }
 
 // The turn is for a swap that has been canceled, or taken off the roster.
@@ -552,19 +553,22 @@ pub proof fn late_reply_changes_nothing(
   }
 
   require others == with_late.filter(reply => reply.id != late.id)
-  claim if before.settled(roster, with_late, now) returns first
-      and before.settled(roster, others, now) returns second {
+  claim if before.updated(roster, with_late, now) returns first
+      and before.updated(roster, others, now) returns second {
     first == second
   }
 
-  followed = before.caught_up(now).following(roster, now)
-  standing = followed.standing_asks(roster, now)
-  prove if before.caught_up(now) returns _ {
+  current = before.with_missed_swaps(now).with_swap_ends_from(roster, now)
+  standing = current.standing_asks(roster, now)
+  prove if before.with_missed_swaps(now) returns _ {
     every ask in standing { before.asks.has(ask) and ask.id != late.id }
   }
 
-  prove if before.caught_up(now) returns _ {
-    identical(followed.answered(roster, with_late, now), followed.answered(roster, others, now))
+  prove if before.with_missed_swaps(now) returns _ {
+    identical(
+      current.with_replies(roster, with_late, now),
+      current.with_replies(roster, others, now),
+    )
   }
 }
 
@@ -620,7 +624,12 @@ spec fn is_same_but_for_offer(first: Ask, second: Ask) -> Bool {
 
 // Withdraws the offers that no longer stand, and takes in the answers to the rest. Accepting one
 // only forgets the decline, so that its turn is due to be asked about like any other.
-pub fn Handovers.reconsidered(self, roster: Roster, replies: [Reply], now: Moment) -> Handovers {
+pub fn Handovers.with_offers_answered(
+  self,
+  roster: Roster,
+  replies: [Reply],
+  now: Moment,
+) -> Handovers {
   // No reply here puts anyone on duty or takes them off, and no swap begins or comes back.
   claim every turn: Turn { result.is_accepted(turn) == @is_accepted(turn) }
   claim result.begun_swaps == @begun_swaps and result.foreseen_swaps == @foreseen_swaps

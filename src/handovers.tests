@@ -11,8 +11,8 @@ fn desk_with(swaps: [Swap]) -> Desk {
 }
 
 fn Desk.update(edit self, clock: Str, replies: [Reply] = []) {
-  settled = @handovers.settled(@roster, replies, at(clock))
-  var handovers = settled.reconsidered(@roster, replies, at(clock)), ids_used = @ids_used
+  updated = @handovers.updated(@roster, replies, at(clock))
+  var handovers = updated.with_offers_answered(@roster, replies, at(clock)), ids_used = @ids_used
   handovers.ask_what_is_due(@roster, at(clock), () => {
     ids_used += 1
     "{ids_used}"
@@ -87,8 +87,8 @@ test "a swap that began late stays begun if the clock is put back, even with no 
   desk.answer("Ann", "08:00")
   desk.answer("Cy", "09:30")
   desk.roster.staff[2].max_roles = 0
-  expect not desk.handovers.is_settled_at(at("09:10"))
-  expect desk.on_duty_at("09:10") == "Cy" and desk.handovers.is_settled_at(at("09:10"))
+  expect not desk.handovers.is_up_to_date_at(at("09:10"))
+  expect desk.on_duty_at("09:10") == "Cy" and desk.handovers.is_up_to_date_at(at("09:10"))
 }
 
 test "a swap that's declined, ignored or accepted after its end leaves the shift alone" {
@@ -188,7 +188,7 @@ test "a question is still overdue between leaving one handset and reaching the n
   var desk = desk_with([])
   desk.update("08:00")
   desk.roster.staff[0].handset = "206"
-  moving = desk.handovers.settled(desk.roster, [], at("08:05"))
+  moving = desk.handovers.updated(desk.roster, [], at("08:05"))
   expect moving.asks.is_empty()
   expect moving.overdue(desk.roster, at("08:05")).map(turn => turn.person) == ["Ann"]
 }

@@ -22,7 +22,7 @@ fn Day.holders_at(edit self, clock: Str) -> Text {
 
   answered = asked.unanswered().filter(ask => not @silent.has(ask.turn.person))
   @handovers =
-    asked.settled(@roster, answered.map(ask => Reply { id: ask.id, answer: :accepted }), now)
+    asked.updated(@roster, answered.map(ask => Reply { id: ask.id, answer: :accepted }), now)
   targets = Situation {
     roster: @roster,
     handovers: @handovers,

@@ -25,7 +25,7 @@ fn troubles_at(clock: Str, roster: Roster, answers: [(Text, Answer)]) -> List<Te
   Survey {
     roster,
     is_roster_broken: false,
-    handovers: handovers.settled(roster, replies, at(clock)),
+    handovers: handovers.updated(roster, replies, at(clock)),
     reachable: Set<Text>.of(["201", "204"]),
     forwards: Map<Text, Text>.of_pairs([("400", "201"), ("401", "204")]),
     now: at(clock),

@@ -121,7 +121,8 @@ fn Day.forward(edit self) {
     }.targets()
 
     @targets = Fallbacks { roster, table: @table, reachable, now: @model.now }.applied_to(planned)
-    @placements.aim_for(@targets, @model.now)
+    @placements.aim_for(@targets)
+    @placements.note_cover(@targets, @model.now)
     (left_behind, tries) = (@placements.left_behind(roster), Tries.new())
     next = Chooser { roster, table: @table, targets: @targets, left_behind, tries }.next_step()
     permit = next else break

@@ -63,7 +63,8 @@ fn Forwarder.bring_into_line(edit self, phones: Phones, edit warnings: Warnings)
 
     fallbacks = Fallbacks { roster: desk.roster.value, table, reachable, now }
     targets = fallbacks.applied_to(planned)
-    placements.aim_for(targets, now)
+    placements.aim_for(targets)
+    placements.note_cover(targets, now)
     left_behind = placements.left_behind(desk.roster.value)
     next =
       Chooser { roster: desk.roster.value, table, targets, left_behind, tries: @tries }.next_step()

@@ -2,16 +2,15 @@
 // anything may happen in any order.
 import random { Rng }
 import zone { Zone }
+import ./decision { Outlook }
 import ./drawn { pick, tick }
-import ./fallbacks { Fallbacks }
 import ./forwarding { Table }
 import ./handovers { Handovers, Reply, Turn }
 import ./model { Answer, Model, Stint }
 import ./placements { Placements }
-import ./plan { Situation, Target }
+import ./plan { Target }
 import ./roster { Roster, Swap }
 import ./samples { at }
-import ./steps { Chooser }
 import ./tries { Tries }
 import ./troubles { Survey }
 
@@ -108,24 +107,11 @@ fn Day.forward(edit self) {
   roster = @model.roster
   var moves = Map<Text, Int>(), unfinished = List<Target>()
   loop {
-    @placements = @placements.after_reading(roster, @table)
     reachable = Set.of(@model.reachable)
-    planned = Situation {
-      roster,
-      handovers: @handovers,
-      reachable,
-      forwards: @table.forwards,
-      placed: @placements.during(unfinished),
-      covers: @placements.covers,
-      now: @model.now,
-    }.targets()
-
-    @targets = Fallbacks { roster, table: @table, reachable, now: @model.now }.applied_to(planned)
-    @placements.aim_for(@targets)
-    @placements.note_cover(@targets, @model.now)
-    (left_behind, tries) = (@placements.left_behind(roster), Tries.new())
-    next = Chooser { roster, table: @table, targets: @targets, left_behind, tries }.next_step()
-    permit = next else break
+    outlook = Outlook { roster, handovers: @handovers, table: @table, reachable, now: @model.now }
+    decision = outlook.decide(edit @placements, unfinished, Tries.new())
+    @targets = decision.targets
+    permit = decision.next else break
     expect permit.to == "100" or permit.to == @model.places[permit.number].line
 
     // A number moves once, or twice if it has to wait at the switchboard.

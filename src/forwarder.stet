@@ -2,6 +2,7 @@
 import error
 import tasks
 import ./board { Board, Placed }
+import ./decision { Decision, Outlook }
 import ./fallbacks { Fallbacks }
 import ./forwarding { Table }
 import ./memo
@@ -9,9 +10,9 @@ import ./messages { Reading }
 import ./permits { Permit }
 import ./phones { Phones }
 import ./placements { Placements }
-import ./plan { Situation, Target }
+import ./plan { Target }
 import ./rounds { Warnings }
-import ./steps { Chooser, is_on_the_way }
+import ./steps { is_on_the_way }
 import ./timeline { Entry, Observer }
 import ./tries { Tries }
 
@@ -48,41 +49,41 @@ fn Forwarder.bring_into_line(edit self, phones: Phones, edit warnings: Warnings)
     table = phones.forwarding() catch e { return warnings.add("can't read the forwarding: {e}") }
     @tries.read_back(table.forwards, Clock.monotonic())
     reachable = Board.reachable() else return
+
+    // The timeline goes by the real time, and the plan by the duty time, which may be held back.
     read_at = Clock.now()
-    (desk, now) = Board.advance_duty_clock(read_at)
-    var placements = Placed.get().after_reading(desk.roster.value, table)
-    planned = Situation {
+    (desk, duty_time) = Board.advance_duty_clock(read_at)
+    outlook = Outlook {
       roster: desk.roster.value,
       handovers: desk.handovers.value,
+      table,
       reachable,
-      forwards: table.forwards,
-      placed: placements.during(unfinished),
-      covers: placements.covers,
-      now,
-    }.targets()
+      now: duty_time,
+    }
 
-    fallbacks = Fallbacks { roster: desk.roster.value, table, reachable, now }
-    targets = fallbacks.applied_to(planned)
-    placements.aim_for(targets)
-    placements.note_cover(targets, now)
-    left_behind = placements.left_behind(desk.roster.value)
-    next =
-      Chooser { roster: desk.roster.value, table, targets, left_behind, tries: @tries }.next_step()
-    is_final = next is none
-    record(@observer.observe(desk.roster.value, table, targets, read_at, is_final))
-    Board.set_reading(Reading { table, holdings: @observer.holdings, is_final })
-    if next is some(permit) { placements.expect_change(permit) }
-    @remember(placements)
+    var placements = Placed.get()
+    decision = outlook.decide(edit placements, unfinished, @tries)
 
-    permit = next else return @end_round(fallbacks, targets, left_behind)
-    unfinished = targets
+    // Saving and changing both wait, so the other jobs are told of the reading while it's fresh.
+    @publish(outlook, decision, read_at)
+    @remember(placements, decision.next)
+    permit = decision.next else return @end_round(outlook, decision)
     @try_change(phones, permit, edit warnings)
+    unfinished = take decision.targets
   }
+}
+
+// Gives the reading to the timeline, and to the jobs that send messages and alerts.
+fn Forwarder.publish(edit self, outlook: Outlook, decision: Decision, read_at: Moment) {
+  is_final = decision.next is none
+  record(@observer.observe(outlook.roster, outlook.table, decision.targets, read_at, is_final))
+  Board.set_reading(Reading { table: outlook.table, holdings: @observer.holdings, is_final })
 }
 
 // A new plan is saved before it's carried out, or else after a crash the worker could take its own
 // change for one by hand, and undo it. A disk that's too slow for that is only waited for once.
-fn Forwarder.remember(edit self, take placements: Placements) {
+fn Forwarder.remember(edit self, take placements: Placements, next: Permit?) {
+  if next is some(permit) { placements.expect_change(permit) }
   if Placed.is_saved() { @is_disk_behind = false }
   if @is_disk_behind or placements.wanted == Placed.get().wanted { return Placed.set(placements) }
   memo.save(Placed, placements)
@@ -99,8 +100,9 @@ fn Forwarder.try_change(edit self, phones: Phones, permit: Permit, edit warnings
   @tries.add(permit.number, permit.to, began)
 }
 
-fn Forwarder.end_round(edit self, fallbacks: Fallbacks, targets: [Target], left_behind: [Text]) {
-  Fallbacks { roster, table, .. } = fallbacks
+fn Forwarder.end_round(edit self, outlook: Outlook, decision: Decision) {
+  Outlook { roster, table, .. } = outlook
+  Decision { targets, left_behind, .. } = decision
   @tries.end_round((number, to) => {
     (to == roster.switchboard and left_behind.has(number))
       or targets.any(target => target.number == number and is_on_the_way(table, roster, target, to))
@@ -108,7 +110,7 @@ fn Forwarder.end_round(edit self, fallbacks: Fallbacks, targets: [Target], left_
 
   @misses = Warnings.new()
   warn_of_misses(table, targets, edit @misses)
-  warn_of_obstacles(fallbacks, targets, edit @misses)
+  warn_of_obstacles(outlook.fallbacks(), targets, edit @misses)
   warn_of_leftovers(table, roster.switchboard, left_behind, edit @misses)
 }
 

@@ -30,7 +30,7 @@ pub data SentChange { number: Text, to: Text, revision: Int }
 
 // A number that the worker hasn't placed yet is taken as it's found, so that a first run doesn't
 // replace cover for no reason. One that has left the roster is kept until it has been moved.
-pub fn Placements.after_reading(self, roster: Roster, table: Table) -> Placements {
+pub fn Placements.after_reading(take self, roster: Roster, table: Table) -> Placements {
   // A number that the worker was moving on, and that has gone, is no longer with its last holder.
   claim every role in roster.roles {
     if @belongs_to.get(role.number) is some(line)

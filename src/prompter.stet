@@ -3,7 +3,7 @@
 import tasks
 import zone { Zone }
 import ./board { Board }
-import ./handovers { Ask, Offer, Turn }
+import ./handovers { Handovers, Turn }
 import ./phones { Phones, Prompt }
 import ./roster { Roster }
 import ./rounds { Warnings }
@@ -12,14 +12,21 @@ import ./troubles
 // Each offer's id begins with this, so that the two jobs leave each other's prompts alone.
 pub const offer_prefix = "again-"
 
-fn is_offer(id: Str) -> Bool { id.starts_with(offer_prefix) }
+// An ask goes to the person who would take a role, and an offer to the coordinator.
+type Kind = ask | offer
+
+fn kind_of(id: Str) -> Kind {
+  if id.starts_with(offer_prefix) { :offer } else { :ask }
+}
+
+// An ask or an offer, as a handset shows it.
+data Question { id: Text, handset: Text, turn: Turn, is_answered: Bool }
 
 pub fn run(phones: Phones, local_zone: Zone) {
   rounds.repeat((edit warnings) => update_prompts(phones, local_zone, edit warnings))
 }
 
-// It remembers nothing between rounds, so a lost call or a restart at either end mends itself. An
-// answered prompt stays until the clerk has saved its answer, as it's the only copy till then.
+// This job collects the replies to both kinds.
 fn update_prompts(phones: Phones, local_zone: Zone, edit warnings: Warnings) {
   prompts = phones.prompts() catch e { return warnings.add("can't read the prompts: {e}") }
   Board.set_replies(prompts.map(prompt => prompt.reply()))
@@ -29,15 +36,7 @@ fn update_prompts(phones: Phones, local_zone: Zone, edit warnings: Warnings) {
     warnings.add("prompt {prompt.id} counts as pending, since its answer is unknown: {answer}")
   }
 
-  desk = Board.desk()
-  open = desk.handovers.unanswered()
-  missing = open.filter(ask => not prompts.any(prompt => prompt.id == ask.id))
-  kept = if desk.is_saved { open } else { desk.handovers.asks }
-  finished =
-    prompts.filter(prompt => not is_offer(prompt.id) and not kept.any(ask => ask.id == prompt.id))
-  show_and_withdraw(phones, missing, finished, edit warnings, ask => {
-    show(phones, desk.roster.value, local_zone, ask)
-  })
+  show_and_withdraw(phones, local_zone, :ask, prompts, edit warnings)
 }
 
 // Offers have a job of their own, so that one that hangs doesn't hold up the answers to handovers.
@@ -46,34 +45,34 @@ pub fn run_offers(phones: Phones, local_zone: Zone) {
 }
 
 fn update_offers(phones: Phones, local_zone: Zone, edit warnings: Warnings) {
-  is_any_shown = Board.replies().any(reply => is_offer(reply.id))
+  is_any_shown = Board.replies().any(reply => kind_of(reply.id) is :offer)
   if not is_any_shown and Board.desk().handovers.open_offers().is_empty() { return }
   prompts = phones.prompts() catch e { return warnings.add("can't check the offers: {e}") }
-
-  desk = Board.desk()
-  open = desk.handovers.open_offers()
-  missing = open.filter(((offer, _)) => not prompts.any(prompt => prompt.id == offer.id))
-  kept = if desk.is_saved {
-    open.map(((offer, _)) => offer.id)
-  } else {
-    desk.handovers.asks.filter_map(ask => ask.offer?.id)
-  }
-
-  finished = prompts.filter(prompt => is_offer(prompt.id) and not kept.has(prompt.id))
-  show_and_withdraw(phones, missing, finished, edit warnings, ((offer, turn)) => {
-    show_offer(phones, desk.roster.value, local_zone, offer, turn)
-  })
+  show_and_withdraw(phones, local_zone, :offer, prompts, edit warnings)
 }
 
-fn show_and_withdraw<T>(
+// Brings the prompts of one kind into line with the desk. It remembers nothing between rounds, so a
+// lost call or a restart at either end mends itself.
+fn show_and_withdraw(
   phones: Phones,
-  missing: [T],
-  finished: [Prompt],
+  local_zone: Zone,
+  kind: Kind,
+  prompts: [Prompt],
   edit warnings: Warnings,
-  show_one: concurrent fn(T) -> LogLine?,
 ) {
+  // An answered prompt stays until the clerk has saved its answer, as it's the only copy till then.
+  desk = Board.desk()
+  kept = questions_in(desk.handovers.value, kind, with_answered: not desk.is_saved)
+  missing = kept.filter(it => not it.is_answered and not prompts.any(prompt => prompt.id == it.id))
+  finished =
+    prompts.filter(prompt => kind_of(prompt.id) == kind and not kept.any(it => it.id == prompt.id))
+
   (not_shown, not_withdrawn) = tasks.all(
-    () => tasks.map(missing, max_tasks: 8, show_one),
+    () => tasks.map(
+      missing,
+      max_tasks: 8,
+      it => show(phones, kind, it, desk.roster.value, local_zone),
+    ),
     () => tasks.map(finished, max_tasks: 8, prompt => withdraw(phones, prompt.id)),
   )
 
@@ -82,35 +81,53 @@ fn show_and_withdraw<T>(
   }
 }
 
+fn questions_in(handovers: Handovers, kind: Kind, with_answered: Bool) -> List<Question> {
+  handovers.asks.filter_map(ask => {
+    (id, handset, is_answered) = match kind {
+      :ask => (ask.id[..], ask.handset[..], ask.answer is not :pending)
+      :offer => {
+        offer = try ask.offer
+        (offer.id[..], offer.handset[..], offer.is_declined)
+      }
+    }
+
+    if is_answered and not with_answered { return none }
+    Question { id, handset, turn: ask.turn, is_answered }
+  })
+}
+
 // Returns what went wrong, if anything did.
-fn show(phones: Phones, roster: Roster, local_zone: Zone, ask: Ask) -> LogLine? {
-  role = roster.role(ask.turn.role) else panic("an ask is for a role on its roster")
-  kind = if ask.turn.swap is none { "for your shift" } else { "as a swap" }
-  start = ask.turn.shown_start(local_zone)
+fn show(
+  phones: Phones,
+  kind: Kind,
+  question: Question,
+  roster: Roster,
+  local_zone: Zone,
+) -> LogLine? {
+  turn = question.turn
   phones.show_prompt(
-    ask.id,
-    ask.handset,
-    "Take {role.name} ({role.number}) {kind}, from {start}?",
+    question.id,
+    question.handset,
+    wording(kind, turn, roster, local_zone),
   ) catch e {
-    return "can't ask {ask.turn.person} to take {role.name}: {e}"
+    return match kind {
+      :ask => "can't ask {turn.person} to take {turn.role}: {e}"
+      :offer => "can't offer to ask {turn.person} again to take {turn.role}: {e}"
+    }
   }
 
   none
 }
 
-fn show_offer(
-  phones: Phones,
-  roster: Roster,
-  local_zone: Zone,
-  offer: Offer,
-  turn: Turn,
-) -> LogLine? {
-  text = "Ask {turn.person} again to take {troubles.duty(turn, roster, local_zone)}?"
-  phones.show_prompt(offer.id, offer.handset, text) catch e {
-    return "can't offer to ask {turn.person} again to take {turn.role}: {e}"
+fn wording(kind: Kind, turn: Turn, roster: Roster, local_zone: Zone) -> Text {
+  match kind {
+    :ask => {
+      role = roster.role(turn.role) else panic("an ask is for a role on its roster")
+      how = if turn.swap is none { "for your shift" } else { "as a swap" }
+      "Take {role.name} ({role.number}) {how}, from {turn.shown_start(local_zone)}?"
+    }
+    :offer => "Ask {turn.person} again to take {troubles.duty(turn, roster, local_zone)}?"
   }
-
-  none
 }
 
 fn withdraw(phones: Phones, id: Str) -> LogLine? {

@@ -7,9 +7,8 @@ import ./board { Alerted, Board }
 import ./memo
 import ./phones { Phones }
 import ./rounds { Warnings }
+import ./sending
 import ./troubles { Survey }
-
-const batch_size = 8
 
 pub fn run(phones: Phones, local_zone: Zone) {
   claim Phones.forward never called
@@ -27,20 +26,12 @@ fn send_alerts(phones: Phones, local_zone: Zone, edit state: Alerts, edit warnin
   var tried = Set<Notice>()
   while not tasks.is_canceled() {
     untried = look(local_zone, edit state).filter(notice => not tried.has(notice))
-    batch = untried.first_items(batch_size)
+    batch = untried.first_items(sending.at_once)
     memo.save(Alerted, state.saved(sending: batch))
     if batch.is_empty() { return }
 
     tried.extend(batch)
-    problems = tasks.map(batch, notice => send(phones, notice))
-    for index, notice in batch {
-      if problems[index] is some(problem) {
-        warnings.add(problem)
-        state.mark_failed(notice, Clock.monotonic())
-      } else {
-        state.mark_sent(notice)
-      }
-    }
+    sending.send_all(phones, "an alert", batch, edit state, edit warnings)
   }
 }
 
@@ -66,13 +57,4 @@ fn look(local_zone: Zone, edit state: Alerts) -> List<Notice> {
 
   state.outwait_strays(Clock.monotonic())
   state.news(coordinator)
-}
-
-// Returns what went wrong, if anything did.
-fn send(phones: Phones, notice: Notice) -> LogLine? {
-  phones.send_message(notice.to.handset, notice.text()) catch e {
-    return "can't send an alert to {notice.to.handset}: {e}"
-  }
-
-  none
 }

@@ -1,6 +1,7 @@
 // Which troubles are alerted, and which messages make each handset's last word on them true.
 import json { Json }
 import ./messages { longest_delay }
+import ./sending { Ledger, Sendable }
 import ./troubles { Trouble }
 
 // How long a trouble has to last before it's alerted, unless it's a decline.
@@ -20,7 +21,11 @@ pub data Listener { handset: Text, words: Text }
 
 pub data Notice { to: Listener, status: Status }
 
-pub fn Notice.text(self) -> Text { wording(@status, @to.words) }
+pub Notice is Sendable {
+  fn handset(self) -> Text { @to.handset }
+
+  fn text(self) -> Text { wording(@status, @to.words) }
+}
 
 // What a listener last saw.
 type Seen =
@@ -42,6 +47,22 @@ pub type Alerts {
   since: Map<Text, MonotonicTime> = Map(),     // When this run first saw each present trouble.
   seen: Map<Listener, Seen> = Map(),           // One who knows that it's cleared isn't listed.
   strays: Map<Notice, MonotonicTime> = Map(),  // When each of these last failed.
+}
+
+pub Alerts is Ledger {
+  Item = Notice
+
+  fn mark_sent(edit self, notice: Notice) {
+    match notice.status {
+      :open => @seen[notice.to] = :alert
+      :cleared => _ = @seen.swap_remove(notice.to)
+    }
+  }
+
+  fn mark_failed(edit self, notice: Notice, now: MonotonicTime) {
+    @seen[notice.to] = :unknown
+    @strays[notice] = now
+  }
 }
 
 // Carries on from what the last run saved. That may be out of date if its disk was failing, so
@@ -173,18 +194,6 @@ fn Alerts.news_for(self, words: Text, seen: Seen, has_coordinator: Bool) -> Stat
     // If the trouble is back but isn't alerted yet, neither message would do.
     :unknown => if @since.has(words) { none } else { :cleared }
   }
-}
-
-pub fn Alerts.mark_sent(edit self, notice: Notice) {
-  match notice.status {
-    :open => @seen[notice.to] = :alert
-    :cleared => _ = @seen.swap_remove(notice.to)
-  }
-}
-
-pub fn Alerts.mark_failed(edit self, notice: Notice, now: MonotonicTime) {
-  @seen[notice.to] = :unknown
-  @strays[notice] = now
 }
 
 // A stray may have been shown after a newer notice, so that one is repeated once it's safe to.

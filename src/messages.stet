@@ -1,6 +1,7 @@
 // Which messages to send, so that each handset's last one about a number agrees with where it goes.
 import json { Json }
 import ./forwarding { Table }
+import ./sending { Ledger, Sendable }
 import ./timeline { Holding, Reason }
 
 // One reading of the forwarding. `is_final` says that the forwarder has no more changes to try.
@@ -21,12 +22,16 @@ table wording(reason: Reason) -> Str {
   :fallback => "as its fallback"
 }
 
-pub fn Message.text(self) -> Text {
-  duty = "{@role} ({@to.number})"
-  match @status {
-    :has(reason) => "You have {duty} {wording(reason)}."
-    :has_unplanned => "You have {duty} for now, as its calls are forwarded to you."
-    :released => "You no longer have {duty}."
+pub Message is Sendable {
+  fn handset(self) -> Text { @to.handset }
+
+  fn text(self) -> Text {
+    duty = "{@role} ({@to.number})"
+    match @status {
+      :has(reason) => "You have {duty} {wording(reason)}."
+      :has_unplanned => "You have {duty} for now, as its calls are forwarded to you."
+      :released => "You no longer have {duty}."
+    }
   }
 }
 
@@ -49,12 +54,29 @@ pub fn holders_in(holdings: Map<Text, Holding>) -> List<Believer> {
 // The status is none if it isn't known what they last saw.
 data Told { role: Text, status: Status? }
 
-// A message that seemed to fail may still be shown for up to this long afterward.
+// A stray is a message that seemed to fail. It may still be shown for up to this long afterward.
 pub const longest_delay = 1m
 
 pub type Outbox {
   told: Map<Recipient, Told> = Map(),  // Someone who knows that a number has gone isn't listed.
   strays: Map<Message, MonotonicTime> = Map(),  // When each of these last failed.
+}
+
+pub Outbox is Ledger {
+  Item = Message
+
+  fn mark_sent(edit self, message: Message) {
+    if message.status is :released {
+      @told.swap_remove(message.to)
+    } else {
+      @told[message.to] = Told { role: message.role, status: message.status }
+    }
+  }
+
+  fn mark_failed(edit self, message: Message, now: MonotonicTime) {
+    @doubt(message.believer())
+    @strays[message] = now
+  }
 }
 
 // Carries on from what the last run saved.
@@ -79,19 +101,6 @@ pub fn Outbox.believers(self, sending: [Message]) -> Believers {
 // They'll be told where they stand, whatever they were told before.
 pub fn Outbox.doubt(edit self, believer: Believer) {
   @told[believer.to] = Told { role: believer.role, status: none }
-}
-
-pub fn Outbox.mark_sent(edit self, message: Message) {
-  if message.status is :released {
-    @told.swap_remove(message.to)
-  } else {
-    @told[message.to] = Told { role: message.role, status: message.status }
-  }
-}
-
-pub fn Outbox.mark_failed(edit self, message: Message, now: MonotonicTime) {
-  @doubt(message.believer())
-  @strays[message] = now
 }
 
 // A stray may have been shown after a newer message, so that one is repeated once it's safe to.

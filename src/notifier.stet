@@ -1,11 +1,11 @@
 // The job that tells people which numbers they have. Cover isn't asked first, so this is how they
 // find out.
-import tasks
 import ./board { Board, Informed }
 import ./memo
-import ./messages { Message, Outbox }
+import ./messages { Outbox }
 import ./phones { Phones }
 import ./rounds { Warnings }
+import ./sending
 
 pub fn run(phones: Phones) {
   var outbox = Outbox.new(Informed.get(), Clock.monotonic())
@@ -24,23 +24,5 @@ fn send_news(phones: Phones, edit outbox: Outbox, edit warnings: Warnings) {
   outbox.outwait_strays(Clock.monotonic())
   news = outbox.news(reading)
   memo.save(Informed, outbox.believers(sending: news))
-
-  problems = tasks.map(news, max_tasks: 8, message => send(phones, message))
-  for index, message in news {
-    if problems[index] is some(problem) {
-      warnings.add(problem)
-      outbox.mark_failed(message, Clock.monotonic())
-    } else {
-      outbox.mark_sent(message)
-    }
-  }
-}
-
-// Returns what went wrong, if anything did.
-fn send(phones: Phones, message: Message) -> LogLine? {
-  phones.send_message(message.to.handset, message.text()) catch e {
-    return "can't send a message to {message.to.handset}: {e}"
-  }
-
-  none
+  sending.send_all(phones, "a message", news, edit outbox, edit warnings)
 }

@@ -1,7 +1,7 @@
 // Decides whether a role that nobody can take goes to its own fallback, or to the switchboard.
 import ./forwarding { Table }
 import ./plan { Target }
-import ./roster { Role, Roster }
+import ./roster { Flaw, Role, Roster }
 
 pub data Fallbacks {
   roster: read Roster,
@@ -15,6 +15,13 @@ pub table Obstacle | why: LogLine {
   handset          | "that's a staff handset"
   loop_of_forwards | "its calls would go round in a loop"
   absence          | "that rings someone who's on a break or whose handset is lost"
+}
+
+// Nothing keeps a role from the switchboard.
+table obstacle_for(flaw: Flaw) -> Obstacle? {
+  :switchboard => none
+  :handset     => :handset
+  :own_number  => :loop_of_forwards
 }
 
 // It's no staff handset, and a call to it rings a line without coming back to the number. If that's
@@ -39,9 +46,8 @@ pub fn Fallbacks.obstacle(self, role: Role) -> Obstacle? {
     result is none
   }
 
+  if @roster.flaw_in_fallback(role) is some(flaw) { return obstacle_for(flaw) }
   fallback = try role.fallback
-  if fallback == @roster.switchboard { return none }
-  if @roster.owner_of(fallback) is not none { return :handset }
   line = @table.end_of(fallback, avoiding: role.number) else return :loop_of_forwards
   is_absent = @roster.staff.any(person => {
     person.handset == line and (person.is_on_break(@now) or not @reachable.has(line))

@@ -31,8 +31,11 @@ fn run_worker(roster_path: Path, state: Path) {
 fn check_roster(path: Path) {
   checked = roster.parse(io.read(path), Clock.now())
   for role in checked.roles {
-    why = checked.flaw_in_fallback(role) else continue
-    Log.line("warning: {system.unquoted_line(role.name)}: its fallback is never used, as {why}")
+    flaw = checked.flaw_in_fallback(role) else continue
+    if flaw is :switchboard { continue }  // That's harmless, as it's the same as having none.
+    Log.line(
+      "warning: {system.unquoted_line(role.name)}: its fallback is never used, as {flaw.why}"
+    )
   }
 
   roles = checked.roles.size.with_noun("role", "roles")

@@ -77,19 +77,25 @@ pub fn Roster.owner_of(self, handset: Str) -> read Person? {
   @staff.first_where(person => person.handset == handset)
 }
 
-// Returns the role's fallback, unless it's a line that can never be one.
-pub fn Roster.fallback_of(self, role: Role) -> Number? {
-  line = try role.fallback
-  if line == role.number or line == @switchboard or @owner_of(line) is not none { return none }
-  line
+// The lines that can never be a role's fallback, whatever the forwarding is.
+pub table Flaw | why: LogLine {
+  switchboard  | "that's the switchboard"
+  handset      | "that's a staff handset"
+  own_number   | "that's the role's own number"
 }
 
-// Returns why the role's fallback looks like a mistake. Naming the switchboard is harmless.
-pub fn Roster.flaw_in_fallback(self, role: Role) -> LogLine? {
+// Returns none if the role has no fallback, or one that may be usable.
+pub fn Roster.flaw_in_fallback(self, role: Role) -> Flaw? {
   line = try role.fallback
-  if line == role.number { return "that's the role's own number" }
-  if @owner_of(line) is not none { return "that's a staff handset" }
+  if line == @switchboard { return :switchboard }
+  if @owner_of(line) is not none { return :handset }
+  if line == role.number { return :own_number }
   none
+}
+
+// Returns the role's fallback, unless it's a line that can never be one.
+pub fn Roster.fallback_of(self, role: Role) -> Number? {
+  if @flaw_in_fallback(role) is none { role.fallback } else { none }
 }
 
 // Says whether the number is a role's, a handset or the switchboard.

@@ -19,8 +19,8 @@ fn kind_of(id: Str) -> Kind {
   if id.starts_with(offer_prefix) { :offer } else { :ask }
 }
 
-// An ask or an offer, as a handset shows it.
-data Question { id: Text, handset: Text, turn: Turn, is_answered: Bool }
+// An ask or an offer that has no answer yet.
+data Question { id: Text, handset: Text, turn: Turn }
 
 pub fn run(phones: Phones, local_zone: Zone) {
   rounds.repeat((edit warnings) => update_prompts(phones, local_zone, edit warnings))
@@ -60,12 +60,18 @@ fn show_and_withdraw(
   prompts: [Prompt],
   edit warnings: Warnings,
 ) {
-  // An answered prompt stays until the clerk has saved its answer, as it's the only copy till then.
   desk = Board.desk()
-  kept = questions_in(desk.handovers.value, kind, with_answered: not desk.is_saved)
-  missing = kept.filter(it => not it.is_answered and not prompts.any(prompt => prompt.id == it.id))
-  finished =
-    prompts.filter(prompt => kind_of(prompt.id) == kind and not kept.any(it => it.id == prompt.id))
+  open = open_questions(desk.handovers.value, kind)
+  missing = open.filter(question => not prompts.any(prompt => prompt.id == question.id))
+
+  // An answered prompt stays until the clerk has saved its answer, as it's the only copy till then.
+  kept = if desk.is_saved {
+    open.map(question => question.id)
+  } else {
+    all_ids(desk.handovers.value, kind)
+  }
+
+  finished = prompts.filter(prompt => kind_of(prompt.id) == kind and not kept.has(prompt.id))
 
   (not_shown, not_withdrawn) = tasks.all(
     () => tasks.map(
@@ -81,19 +87,20 @@ fn show_and_withdraw(
   }
 }
 
-fn questions_in(handovers: Handovers, kind: Kind, with_answered: Bool) -> List<Question> {
-  handovers.asks.filter_map(ask => {
-    (id, handset, is_answered) = match kind {
-      :ask => (ask.id[..], ask.handset[..], ask.answer is not :pending)
-      :offer => {
-        offer = try ask.offer
-        (offer.id[..], offer.handset[..], offer.is_declined)
-      }
-    }
+fn open_questions(handovers: Handovers, kind: Kind) -> List<Question> {
+  match kind {
+    :ask => handovers.unanswered()
+      .map(ask => Question { id: ask.id, handset: ask.handset, turn: ask.turn })
+    :offer => handovers.open_offers()
+      .map(((offer, turn)) => Question { id: offer.id, handset: offer.handset, turn })
+  }
+}
 
-    if is_answered and not with_answered { return none }
-    Question { id, handset, turn: ask.turn, is_answered }
-  })
+fn all_ids(handovers: Handovers, kind: Kind) -> List<Text> {
+  match kind {
+    :ask => handovers.asks.map(ask => ask.id)
+    :offer => handovers.asks.filter_map(ask => ask.offer?.id)
+  }
 }
 
 // Returns what went wrong, if anything did.

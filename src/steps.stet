@@ -131,7 +131,7 @@ fn Chooser.next_retry(self) -> Permit? {
     any index in 0..@targets.size {
       index < @roster.roles.size
         and is_on_the_way(@table, @roster, @targets[index], permit.to)
-        and @permit(index, permit.to) == permit
+        and permits.for_role(@table, @roster, @roster.roles[index], permit.to) == permit
     }
   }
 
@@ -241,7 +241,7 @@ spec fn Chooser.is_worth_trying(self, role: Int, number: Text, to: Text) -> Bool
   0 <= role < @roster.roles.size
     and @table.forwards.get(number) != to
     and @tries.strikes(number, to) == 0
-    and @permit(role, to) is not none
+    and permits.for_role(@table, @roster, @roster.roles[role], to) is not none
 }
 
 spec fn Chooser.is_worth_retrying(self, role: Int, target: Target, to: Text) -> Bool {
@@ -249,5 +249,5 @@ spec fn Chooser.is_worth_retrying(self, role: Int, target: Target, to: Text) -> 
     and @table.forwards.get(target.number) != target.to
     and @table.forwards.get(target.number) != to
     and @tries.may_retry(target.number, to)
-    and @permit(role, to) is not none
+    and permits.for_role(@table, @roster, @roster.roles[role], to) is not none
 }

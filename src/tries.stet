@@ -32,12 +32,12 @@ data Try {
 }
 
 // A try counts as a failure until the change is seen to have lasted.
-fn Try.failures(self) -> Size {
+fn Try.failures(self) -> Int {
   @earlier_failures + if @outcome is :excused { 0 } else { 1 }
 }
 
 // The failures of all the changes to one line that are slow to fail, and when the last one began.
-data SlowLine { failures: Size, began: MonotonicTime }
+data SlowLine { failures: Int, began: MonotonicTime }
 
 // This outlives a round, since a failing change may also fail the reading that follows it.
 pub type Tries {
@@ -57,7 +57,7 @@ pub fn Tries.add(
   began: MonotonicTime,
   take refusal: error.Error? = none,
 ) {
-  @changes[(number, to)] = Try { earlier_failures: @failures(number, to), began, refusal }
+  @changes[(number, to)] = Try { earlier_failures: Size(@failures(number, to)), began, refusal }
 }
 
 // Learns what became of the tries, from a reading of the forwarding that has just come.
@@ -157,12 +157,12 @@ pub fn Tries.turn(self, number: Text, to: Text) -> (MonotonicTime, MonotonicTime
 // ## What those go by
 // These are only public for the claims in steps.stet, which mustn't take the stages on trust.
 
-pub fn Tries.failures(self, number: Text, to: Text) -> Size {
+pub fn Tries.failures(self, number: Text, to: Text) -> Int {
   @changes.get((number, to))?.failures() else 0
 }
 
 // A slow failure counts against every change to the same line, since many numbers may share one.
-pub fn Tries.strikes(self, number: Text, to: Text) -> Size {
+pub fn Tries.strikes(self, number: Text, to: Text) -> Int {
   claim result >= @failures(number, to)
 
   max(@failures(number, to), @slow_lines.get(to)?.failures else 0)

@@ -1,5 +1,6 @@
-// A slow, plain hospital, written from NOTES.md for the tests to compare with. It mustn't call the
-// code that it checks. It looks at time a tick at a time, so it only suits drawn rosters.
+// A slow, plain hospital, written from README.md and NOTES.md for the tests to compare with. It
+// mustn't call the code that it checks. It looks at time a tick at a time, so it only suits drawn
+// rosters.
 import time
 import ./drawn { tick }
 import ./roster { Period, Person, Role, Roster }
